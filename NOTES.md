@@ -1,0 +1,23 @@
+# Notes
+
+## Open questions
+- **Which rule gives way when waiting would miss an end?** Waiting does. A follower that a change of
+  lead has left behind moves during the leader's last half viewport, even in a section that it
+  lacks. If it lacks all of the leader's document, the two scroll in proportion.
+- **What is "a section that it lacks"?** Here, a stretch that has no height in the follower: a pair
+  with an empty region, or the gap between two pairs that touch on that side. If the follower has a
+  margin there, it creeps through the margin.
+- **Can one pane's reports arrive out of order?** We assume not. They may be late by any time,
+  repeated, or merged into the latest one.
+- **Do pairs that overlap or nest count as crossing?** Here they do, since they give one place two
+  matches.
+
+## Rules that must always hold
+1. Scrolling the leader down never moves the follower up, nor the reverse, even just after I switch
+   panes.
+2. When I reach the top or the bottom, both panes are exactly there.
+3. An echo of a commanded scroll never takes the lead, however late it comes.
+4. The follower waits while a section that it lacks goes by.
+5. The follower doesn't jump, either over a section that only it has or when I switch panes.
+6. Away from those sections, matching places are shown together.
+7. Bands never cross, and no more pairs are discarded than have to be.
