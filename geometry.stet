@@ -31,3 +31,53 @@ pub fn Pair.on(self, side: Side) -> Region {
 internal fn Pair.precedes(self, other: Pair) -> Bool {
   @left.bottom <= other.left.top and @right.bottom <= other.right.top
 }
+
+// The heights of a document and of the window onto it.
+pub data Pane { content: Pixels, viewport: Pixels }
+
+// The offset at the bottom, which is 0 if the whole document fits.
+pub fn Pane.max_offset(self) -> Pixels {
+  claim result + @viewport == max(@content, @viewport)
+
+  max(@content - @viewport, 0)
+}
+
+// An elastic pane reports offsets beyond its ends, and those count as the ends.
+internal fn Pane.nearest_offset(self, offset: Int) -> Pixels { offset.clamp(0, @max_offset()) }
+
+internal fn Pane.contains(self, region: Region) -> Bool {
+  0 <= region.top <= region.bottom <= @content
+}
+
+// Returns the offset that puts a place in the document on the reading line.
+//
+// That line is the middle of the viewport, but slides out to the edge as the pane nears an end.
+// Every place therefore reaches it, and the document's ends do so just at the pane's ends.
+internal fn Pane.offset_reading(self, place: Pixels) -> Pixels {
+  require place <= @content
+
+  claim result <= @max_offset()
+  claim result <= place <= result + @viewport
+
+  if @content <= @viewport { return 0 }
+
+  // A short document has no room for the line to rest in the middle.
+  if @content <= 2 * @viewport { return share(@max_offset(), place, @content) }
+
+  below = @content - place
+  if place <= @viewport { return place / 2 }
+  if below <= @viewport { return @max_offset() - below / 2 }
+  place - @viewport / 2
+}
+
+// Returns `amount * part / whole`, rounded down.
+internal fn share(amount: Pixels, part: Pixels, whole: Pixels) -> Pixels {
+  require part <= whole and whole > 0
+
+  claim result * whole <= amount * part < (result + 1) * whole
+  claim result <= amount
+  claim if part == 0 { result == 0 }
+  claim if part == whole { result == amount }
+
+  amount.mul_div(part, whole, :floor) else never
+}

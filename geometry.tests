@@ -1,0 +1,16 @@
+test "the reading line is in the middle, except near an end" {
+  pane = Pane { content: 3000, viewport: 600 }
+  offsets = [0, 300, 600, 1500, 2400, 2700, 3000].map(place => pane.offset_reading(place))
+  expect offsets == [0, 150, 300, 1200, 2100, 2250, 2400]
+}
+
+test "every small pane reads its document in order, from end to end" {
+  for content in 0..30 {
+    for viewport in 0..12 {
+      pane = Pane { content, viewport }
+      offsets = List.filled_by(content + 1, place => pane.offset_reading(place))
+      expect offsets.is_sorted()
+      expect offsets[0] == 0 and offsets[content] == max(0, content - viewport)
+    }
+  }
+}

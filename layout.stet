@@ -1,0 +1,68 @@
+// One set of measurements, and everything that follows from it.
+import ./chain { longest_chain }
+import ./geometry { Pair, Pane, Pixels, Region, Side }
+
+// A pair that was kept, and its index among those that the caller gave.
+type Landmark { index: Size, pair: Pair }
+
+pub type Layout { left: Pane, right: Pane, landmarks: List<Landmark> }
+
+// A region is upside down or outside its document. That usually means that the pairs and the panes
+// were measured at different times, and following such pairs would show the wrong places.
+pub data BadRegion { pair_index: Size, side: Side }
+
+pub BadRegion is Shown {
+  fn text(self) -> Text {
+    "the {@side.name} region of pair {@pair_index} is upside down or outside its document"
+  }
+}
+
+// What to draw across the gutter for one pair. Each region is measured from the top of its
+// viewport. It isn't clipped, since that would change the band's slope.
+pub data Band { pair_index: Size, left: Region, right: Region }
+
+// The pairs may be in any order. Where they cross or overlap, as few as possible are discarded.
+pub fn Layout.new(left: Pane, right: Pane, pairs: [Pair]) -> Layout fails BadRegion {
+  claim succeeds == pairs.all(pair => left.contains(pair.left) and right.contains(pair.right))
+  claim if succeeds { result.pane(:left) == left and result.pane(:right) == right }
+
+  for pair_index, pair in pairs {
+    if not left.contains(pair.left) { fail BadRegion { pair_index, side: :left } }
+    if not right.contains(pair.right) { fail BadRegion { pair_index, side: :right } }
+  }
+
+  landmarks = longest_chain(pairs).map(index => Landmark { index, pair: pairs[index] })
+  Layout { left, right, landmarks }
+}
+
+pub fn Layout.pane(self, side: Side) -> Pane {
+  match side {
+    :left => @left
+    :right => @right
+  }
+}
+
+// Returns the indexes of the pairs that weren't discarded, from top to bottom.
+pub fn Layout.kept(self) -> List<Size> { @landmarks.map(landmark => landmark.index) }
+
+// Returns the bands that touch the gutter at these offsets, from top to bottom. That includes one
+// which passes from above one viewport to below the other.
+pub fn Layout.bands(self, left_offset: Pixels, right_offset: Pixels) -> List<Band> {
+  first = @landmarks.partition_point(landmark => {
+    landmark.pair.left.bottom < left_offset and landmark.pair.right.bottom < right_offset
+  })
+
+  var bands = List<Band>()
+  for landmark in @landmarks[first..] {
+    left = seen_from(landmark.pair.left, left_offset)
+    right = seen_from(landmark.pair.right, right_offset)
+    if left.top > @left.viewport and right.top > @right.viewport { break }
+    bands.push(Band { pair_index: landmark.index, left, right })
+  }
+
+  bands
+}
+
+fn seen_from(region: Region, offset: Pixels) -> Region {
+  Region { top: region.top - offset, bottom: region.bottom - offset }
+}
