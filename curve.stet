@@ -44,11 +44,14 @@ internal fn Curve.at(self, x: Pixels) -> Pixels {
 // A rise that would be too sudden if it all happened at `x`.
 internal data Step { x: Pixels, rise: Pixels }
 
-// Returns a curve of the given length that climbs each step evenly, over a ramp of the given width.
-// A ramp is centered on its step unless an end is in the way, and ramps that overlap add up.
-internal fn Curve.of_ramps(steps: [Step], width: Pixels, length: Pixels) -> Curve {
-  require 0 < width <= length
+// Returns a curve of the given length that climbs each step evenly, over a ramp as wide as it may
+// be. A ramp is centered on its step unless an end is in the way, and ramps that overlap add up.
+internal fn Curve.of_ramps(steps: [Step], max_width: Pixels, length: Pixels) -> Curve {
+  require max_width > 0 and (length > 0 or steps.is_empty())
 
+  if length == 0 { return Curve() }
+
+  width = min(max_width, length)
   var slope_changes = List<(Pixels, Int)>()
   for step in steps {
     start = (step.x - width / 2).clamp(0, length - width)

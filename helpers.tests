@@ -1,4 +1,5 @@
 import ./geometry { Pair, Pane, Region }
+import ./layout { Layout }
 
 pub fn pair(left_top: Int, left_bottom: Int, right_top: Int, right_bottom: Int) -> Pair {
   Pair {
@@ -34,4 +35,12 @@ pub fn stack(sections: [Section], left_viewport: u8, right_viewport: u8) -> Docu
     right: Pane { content: right, viewport: right_viewport },
     pairs,
   }
+}
+
+// The documents are the same, except that only the left one has its section from 1000 to 1800.
+pub fn with_left_section() -> Layout {
+  Layout(Pane { content: 3800, viewport: 400 }, Pane { content: 3000, viewport: 400 }, [
+    pair(0, 1000, 0, 1000),
+    pair(1800, 3800, 1000, 3000),
+  ])
 }

@@ -1,11 +1,18 @@
 // One set of measurements, and everything that follows from it.
 import ./chain { longest_chain }
 import ./geometry { Pair, Pane, Pixels, Region, Side }
+import ./route { Route, Stop }
 
 // A pair that was kept, and its index among those that the caller gave.
 type Landmark { index: Size, pair: Pair }
 
-pub type Layout { left: Pane, right: Pane, landmarks: List<Landmark> }
+pub type Layout {
+  left: Pane,
+  right: Pane,
+  landmarks: List<Landmark>,
+  left_leading: Route,
+  right_leading: Route,
+}
 
 // A region is upside down or outside its document. That usually means that the pairs and the panes
 // were measured at different times, and following such pairs would show the wrong places.
@@ -32,7 +39,29 @@ pub fn Layout.new(left: Pane, right: Pane, pairs: [Pair]) -> Layout fails BadReg
   }
 
   landmarks = longest_chain(pairs).map(index => Landmark { index, pair: pairs[index] })
-  Layout { left, right, landmarks }
+  left_leading = plan_route(:left, left, right, landmarks)
+  right_leading = plan_route(:right, right, left, landmarks)
+  Layout { left, right, landmarks, left_leading, right_leading }
+}
+
+// The route has a stop wherever an edge of a pair is on both reading lines.
+fn plan_route(side: Side, leader: Pane, follower: Pane, landmarks: [Landmark]) -> Route {
+  var stops: List<Stop> = [Stop { leader: 0, follower: 0 }]
+  for landmark in landmarks {
+    (own, other) = (landmark.pair.on(side), landmark.pair.on(side.other()))
+    stops.push(Stop {
+      leader: leader.offset_reading(own.top),
+      follower: follower.offset_reading(other.top),
+    })
+
+    stops.push(Stop {
+      leader: leader.offset_reading(own.bottom),
+      follower: follower.offset_reading(other.bottom),
+    })
+  }
+
+  stops.push(Stop { leader: leader.max_offset(), follower: follower.max_offset() })
+  Route(stops, glide: max(leader.viewport / 2, 1))
 }
 
 pub fn Layout.pane(self, side: Side) -> Pane {
@@ -40,6 +69,18 @@ pub fn Layout.pane(self, side: Side) -> Pane {
     :left => @left
     :right => @right
   }
+}
+
+internal fn Layout.route(self, leader: Side) -> read Route {
+  match leader {
+    :left => @left_leading
+    :right => @right_leading
+  }
+}
+
+// Returns the other pane's offset when it's in step with this one.
+pub fn Layout.follower_offset(self, leader: Side, offset: Int) -> Pixels {
+  @route(leader).aligned(@pane(leader).nearest_offset(offset))
 }
 
 // Returns the indexes of the pairs that weren't discarded, from top to bottom.

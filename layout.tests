@@ -1,4 +1,4 @@
-import ./helpers { Section, pair, stack }
+import ./helpers { Section, pair, stack, with_left_section }
 
 const page = Pane { content: 1000, viewport: 100 }
 
@@ -44,4 +44,71 @@ test "the bands are those that a full scan finds" (
   }
 
   expect Layout(documents.left, documents.right, documents.pairs).bands(left, right) == expected
+}
+
+fn followed(layout: Layout, leader: Side, offsets: [Int]) -> List<Int> {
+  offsets.map(offset => layout.follower_offset(leader, offset))
+}
+
+test "with no pairs, the panes scroll in proportion" {
+  layout = Layout(page, Pane { content: 1900, viewport: 100 }, [])
+  expect followed(layout, :left, [-5, 0, 1, 450, 900, 905]) == [0, 0, 2, 900, 1800, 1800]
+}
+
+test "a landmark is in the middle of both viewports at once" {
+  layout = Layout(page, Pane { content: 2000, viewport: 300 }, [pair(400, 500, 700, 1000)])
+  expect followed(layout, :left, [350, 400, 450]) == [550, 700, 850]
+  expect followed(layout, :right, [550, 700, 850]) == [350, 400, 450]
+}
+
+test "the follower waits for a section that it lacks" {
+  expect followed(with_left_section(), :left, [799, 800, 1200, 1600, 1601])
+    == [799, 800, 800, 800, 801]
+}
+
+test "the follower glides through a section that the leader lacks" {
+  expect followed(with_left_section(), :right, [699, 700, 701, 800, 900, 901])
+    == [699, 700, 705, 1200, 1700, 1701]
+}
+
+test "a section at the follower's very top or bottom is no jump" {
+  layout = Layout(page, Pane { content: 2000, viewport: 100 }, [pair(0, 1000, 550, 1450)])
+  expect followed(layout, :left, [0, 1, 899, 900]) == [0, 11, 1889, 1900]
+}
+
+test "a glide doesn't reach into the wait beside it" {
+  pairs = [
+    pair(0, 400, 0, 400),
+    pair(400, 600, 400, 400),
+    pair(600, 600, 400, 600),
+    pair(600, 1000, 600, 1000),
+  ]
+  expect followed(Layout(page, page, pairs), :left, [325, 350, 450, 550, 575])
+    == [325, 450, 450, 450, 575]
+}
+
+test "documents with nothing in common scroll in proportion" {
+  layout = Layout(page, page, [pair(0, 1000, 0, 0)])
+  expect followed(layout, each(Side.all), [0, 1, 899, 900]) == [0, 1, 899, 900]
+}
+
+test "an aligned follower goes from end to end, never back, and waits" (
+  sections: List<Section>,
+  viewports: (u8, u8),
+  side: Side,
+) {
+  // The documents share at least two viewports in the middle.
+  documents =
+    stack(sections + [:matched(255, 255), :matched(255, 255)] + sections, viewports.0, viewports.1)
+  layout = Layout(documents.left, documents.right, documents.pairs)
+  pane = layout.pane(side)
+  offsets = List.filled_by(pane.max_offset() + 1, offset => layout.follower_offset(side, offset))
+  expect offsets.is_sorted() and offsets[0] == 0
+  expect offsets.last() == layout.pane(side.other()).max_offset()
+  for given in documents.pairs {
+    (own, other) = (given.on(side), given.on(side.other()))
+    if other.top == other.bottom {
+      expect offsets[pane.offset_reading(own.top)] == offsets[pane.offset_reading(own.bottom)]
+    }
+  }
 }
