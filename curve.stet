@@ -41,6 +41,12 @@ internal fn Curve.at(self, x: Pixels) -> Pixels {
   from.y + share(to.y - from.y, x - from.x, to.x - from.x)
 }
 
+internal proof fn never_falls(curve: Curve, a: Pixels, b: Pixels) {
+  require a <= b <= curve.end().x
+
+  claim curve.at(a) <= curve.at(b)
+}
+
 // A rise that would be too sudden if it all happened at `x`.
 internal data Step { x: Pixels, rise: Pixels }
 

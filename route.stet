@@ -1,6 +1,6 @@
 // Where the follower goes as one pane leads. Everything here is a scroll offset.
-import ./curve { Curve, Step }
-import ./geometry { Pixels }
+import ./curve { Curve, Step, never_falls }
+import ./geometry { Pixels, share }
 
 // A short stretch would look like a jump if the follower went more than this many times as fast as
 // the leader there.
@@ -72,4 +72,55 @@ internal fn Route.aligned(self, leader: Pixels) -> Pixels {
 
   progress = @progress.at(leader)
   @steady.at(progress) + @ramps.at(progress)
+}
+
+proof fn aligned_never_falls(route: Route, a: Pixels, b: Pixels) {
+  require a <= b <= route.end.leader
+
+  claim route.aligned(a) <= route.aligned(b)
+
+  never_falls(route.progress, a, b)
+  never_falls(route.steady, route.progress.at(a), route.progress.at(b))
+  never_falls(route.ramps, route.progress.at(a), route.progress.at(b))
+}
+
+// Where a follower is. The two panes' routes differ around an unmatched section, so a change of
+// lead can leave it out of step. If it's catching up, `spent` is the progress that it has had for
+// that.
+internal data Follower { offset: Pixels, spent: Pixels = 0 }
+
+// Moves a follower as its leader scrolls from one offset to another. One that's ahead holds still
+// until the route reaches it, and one that's behind catches up evenly within a glide.
+internal fn Route.follow(self, follower: Follower, from: Pixels, to: Pixels) -> Follower {
+  require from != to and max(from, to) <= @end.leader
+  require follower.offset <= @end.follower and follower.spent < @glide
+
+  claim result.offset <= @end.follower and result.spent < @glide
+  claim if to > from { result.offset >= follower.offset } else { result.offset <= follower.offset }
+  claim if to == 0 { result.offset == 0 }
+  claim if to == @end.leader { result.offset == @end.follower }
+
+  // It never gets further out of step.
+  claim (result.offset - @aligned(to)).abs() <= (follower.offset - @aligned(from)).abs()
+
+  proof aligned_never_falls(self, min(from, to), max(from, to))
+  is_down = to > from
+  ahead = follower.offset - @aligned(from)
+  lag = max(if is_down { -ahead } else { ahead }, 0)
+  spent = min(follower.spent + (@progress.at(to) - @progress.at(from)).abs(), @glide)
+
+  // The leader may reach its end without that much progress, so the lag also runs out there.
+  end = if is_down { @end.leader } else { 0 }
+  lag_left = min(
+    share(lag, @glide - spent, @glide - follower.spent),
+    share(lag, min((end - to).abs(), @glide), min((end - from).abs(), @glide)),
+  )
+
+  offset = if is_down {
+    max(follower.offset, @aligned(to) - lag_left)
+  } else {
+    min(follower.offset, @aligned(to) + lag_left)
+  }
+
+  Follower { offset, spent: if lag_left > 0 { spent } else { 0 } }
 }

@@ -1,0 +1,54 @@
+// Tells a pane's echoes from its user's scrolling.
+//
+// There's no clock, so an echo may be late by any time. This only relies on each pane making its
+// reports in order, though it may skip some.
+import ./geometry { Pixels }
+
+internal type Echoes {
+  internal readonly tolerance: Pixels,
+  internal readonly last_report: Int,
+  internal readonly awaited: List<Pixels>,  // The oldest is first.
+}
+
+internal fn Echoes.new(tolerance: Pixels) -> Echoes {
+  Echoes { tolerance, last_report: 0, awaited: [] }
+}
+
+// Notes that the pane is being told to scroll.
+internal fn Echoes.command(edit self, offset: Pixels) { @awaited.push(offset) }
+
+// Notes a report, and returns whether it's an echo or a repeat, and so isn't the user's doing.
+internal fn Echoes.recognize(edit self, report: Int) -> Bool {
+  claim result == (report == old @last_report or (old self).awaits(report))
+  claim @last_report == report and @tolerance == old @tolerance
+  claim @keeps_later_commands(old self, report)
+
+  // A repeat doesn't show that the pane has acted on anything, so every command is still awaited.
+  if report == @last_report { return true }
+  @last_report = report
+
+  // Of several matches this takes the oldest, since the others' echoes may be still to come.
+  at = @awaited.find_where(offset => is_within(@tolerance, offset, report)) else return false
+  @awaited.remove_range(0, at + 1)
+  true
+}
+
+fn is_within(tolerance: Pixels, offset: Pixels, report: Int) -> Bool {
+  offset - tolerance <= report <= offset + tolerance
+}
+
+internal spec fn Echoes.awaits(self, report: Int) -> Bool {
+  any offset in @awaited { (report - offset).abs() <= @tolerance }
+}
+
+// Whether a report left every command awaited that may not have been echoed yet. Those are the ones
+// after any command that it could be the echo of, or all of them if it's no echo.
+internal spec fn Echoes.keeps_later_commands(self, before: Echoes, report: Int) -> Bool {
+  dropped = before.awaited.size - @awaited.size
+  dropped >= 0
+    and @awaited == before.awaited[dropped..]
+    and (dropped == 0 or before.awaits(report))
+    and every i, offset in before.awaited {
+      if (report - offset).abs() <= before.tolerance { dropped <= i + 1 }
+    }
+}

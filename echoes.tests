@@ -1,0 +1,32 @@
+// Returns the reports that were taken for the user's.
+fn users_reports(commands: [Pixels], reports: [Int], tolerance: Pixels = 0) -> List<Int> {
+  var echoes = Echoes(tolerance), users = List<Int>()
+  for offset in commands { echoes.command(offset) }
+  for report in reports {
+    if not echoes.recognize(report) { users.push(report) }
+  }
+
+  users
+}
+
+test "each command is echoed once" { expect users_reports([10, 20], [10, 20, 10]) == [10] }
+
+test "an echo settles the commands that the pane skipped" {
+  expect users_reports([10, 20, 30], [30, 20]) == [20]
+}
+
+test "an offset that's commanded twice is echoed twice" {
+  expect users_reports([10, 20, 10], [10, 20, 10]).is_empty()
+}
+
+test "a command is still awaited after the user has scrolled" {
+  expect users_reports([10], [55, 10]) == [55]
+}
+
+test "a repeated report settles nothing" {
+  expect users_reports([10, 20, 10], [10, 10, 20, 10, 10]).is_empty()
+}
+
+test "a pane may round an offset by the tolerance, and no more" {
+  expect users_reports([10, 20], [8, 12, 9, 21], tolerance: 1) == [8, 12]
+}
