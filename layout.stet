@@ -13,6 +13,8 @@ pub type Layout {
   left_leading: Route,
   right_leading: Route,
 }
+  claim @left_leading.end == Stop { leader: @left.max_offset(), follower: @right.max_offset() }
+  claim @right_leading.end == Stop { leader: @right.max_offset(), follower: @left.max_offset() }
 
 // A region is upside down or outside its document. That usually means that the pairs and the panes
 // were measured at different times, and following such pairs would show the wrong places.

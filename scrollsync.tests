@@ -1,0 +1,81 @@
+import ./helpers { pair, with_left_section }
+
+test "the follower is only commanded when it has to move" {
+  var sync = Sync(with_left_section())
+  expect sync.scrolled(:left, 800) == Command { side: :right, offset: 800 }
+  expect sync.scrolled(:left, 1200) is none and sync.scrolled(:left, 1600) is none
+  expect sync.scrolled(:left, 1700) == Command { side: :right, offset: 900 }
+}
+
+test "late echoes don't take the lead, and the user does" {
+  var sync = Sync(with_left_section())
+  for offset in [100, 200, 300] { _ = sync.scrolled(:left, offset) }
+  for echo in [99, 300, 300] {
+    expect sync.scrolled(:right, echo) is none and sync.leader == :left
+  }
+
+  expect sync.scrolled(:right, 301) == Command { side: :left, offset: 301 }
+  expect sync.leader == :right
+}
+
+test "switching panes in the middle of an unmatched section is no jump" {
+  var sync = Sync(with_left_section())
+  start = each(810, 1200, 1590)
+  step = each(-1, 1)
+  _ = sync.scrolled(:left, start)
+  _ = sync.scrolled(:right, 800)
+  _ = sync.scrolled(:right, 800 + step)
+  expect 0 <= (sync.offset(:left) - start) * step <= 7
+
+  _ = sync.scrolled(:right, 800 + 200 * step)
+  expect sync.offset(:left) == if step > 0 { 1800 } else { 600 }
+}
+
+test "a command that lands after its pane took the lead is followed" {
+  var sync = Sync(with_left_section())
+  _ = sync.scrolled(:left, 500)
+  for offset in [50, 0] { _ = sync.scrolled(:right, offset) }
+  expect sync.scrolled(:right, 500) == Command { side: :left, offset: 500 }
+}
+
+test "a command that outlasts two changes of lead is overruled, and still an echo" {
+  var sync = Sync(with_left_section())
+  _ = sync.scrolled(:left, 500)
+  _ = sync.scrolled(:right, 800)
+  _ = sync.scrolled(:left, 1200)
+  expect sync.scrolled(:left, 1250) == Command { side: :right, offset: 800 }
+  for echo in [500, 800] {
+    expect sync.scrolled(:right, echo) is none and sync.leader == :left
+  }
+}
+
+test "bouncing beyond an end counts as resting there" {
+  var sync = Sync(with_left_section())
+  expect sync.scrolled(:right, -30) is none and sync.leader == :left
+  expect sync.scrolled(:left, Int.max_value()) == Command { side: :right, offset: 2600 }
+  expect sync.scrolled(:left, 3400) is none
+  expect sync.scrolled(:left, Int.min_value()) == Command { side: :right, offset: 0 }
+}
+
+test "a pane that can't scroll is never commanded, and never takes the lead" {
+  short = Pane { content: each(0, 50, 100), viewport: 100 }
+  var sync = Sync(Layout(Pane { content: 900, viewport: 100 }, short, []))
+  expect sync.scrolled(:left, 400) is none and sync.scrolled(:right, 20) is none
+  expect sync.leader == :left and sync.offset(:left) == 400
+}
+
+test "the bands move with both panes" {
+  var sync = Sync(with_left_section())
+  _ = sync.scrolled(:left, 2000)
+  expect sync.bands().map(band => (band.pair_index, band.left.top, band.right.top))
+    == [(1, -200, -200)]
+}
+
+test "the tallest documents don't overflow" {
+  tall = 1 << 56
+  pane = Pane { content: tall, viewport: each(0, 600, tall / 4, tall - 9) }
+  var sync = Sync(Layout(pane, pane, [pair(tall / 2, tall / 2, tall / 4, tall / 4 * 3)]))
+  _ = sync.scrolled(:right, pane.max_offset() / 3)
+  for offset in [1, tall / 2, tall] { _ = sync.scrolled(:left, offset) }
+  expect sync.offset(:right) == pane.max_offset()
+}
