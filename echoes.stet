@@ -4,10 +4,14 @@
 // reports in order, though it may skip some.
 import ./geometry { Pixels }
 
+// An offset that a pane may yet report. A clamp is where the command before it, or else the pane
+// itself, was cut short by a document that had shrunk.
+internal data Awaited { offset: Pixels, is_clamp: Bool = false }
+
 internal type Echoes {
   internal readonly tolerance: Pixels,
   internal readonly last_report: Int,
-  internal readonly awaited: List<Pixels>,  // The oldest is first.
+  internal readonly awaited: List<Awaited>,  // The oldest is first.
 }
 
 internal fn Echoes.new(tolerance: Pixels) -> Echoes {
@@ -15,7 +19,26 @@ internal fn Echoes.new(tolerance: Pixels) -> Echoes {
 }
 
 // Notes that the pane is being told to scroll.
-internal fn Echoes.command(edit self, offset: Pixels) { @awaited.push(offset) }
+internal fn Echoes.command(edit self, offset: Pixels) { @awaited.push(Awaited { offset }) }
+
+// Notes that the pane now ends at `limit`. If it's beyond that, or is sent beyond it by an earlier
+// command, it will report the limit though its user did nothing.
+internal fn Echoes.set_limit(edit self, limit: Pixels) {
+  claim every entry in old @awaited { @awaited.has(entry) }
+
+  var awaited = List<Awaited>(), previous = @last_report
+  clamp = Awaited { offset: limit, is_clamp: true }
+  for entry in @awaited {
+    // A command's clamps are kept in falling order, so that it gains at most one here.
+    goes_later = entry.is_clamp and entry.offset >= limit
+    if previous > limit and not goes_later { awaited.push(clamp) }
+    awaited.push(entry)
+    previous = entry.offset
+  }
+
+  if previous > limit { awaited.push(clamp) }
+  @awaited = awaited
+}
 
 // Notes a report, and returns whether it's an echo or a repeat, and so isn't the user's doing.
 internal fn Echoes.recognize(edit self, report: Int) -> Bool {
@@ -28,7 +51,7 @@ internal fn Echoes.recognize(edit self, report: Int) -> Bool {
   @last_report = report
 
   // Of several matches this takes the oldest, since the others' echoes may be still to come.
-  at = @awaited.find_where(offset => is_within(@tolerance, offset, report)) else return false
+  at = @awaited.find_where(entry => is_within(@tolerance, entry.offset, report)) else return false
   @awaited.remove_range(0, at + 1)
   true
 }
@@ -38,7 +61,7 @@ fn is_within(tolerance: Pixels, offset: Pixels, report: Int) -> Bool {
 }
 
 internal spec fn Echoes.awaits(self, report: Int) -> Bool {
-  any offset in @awaited { (report - offset).abs() <= @tolerance }
+  any entry in @awaited { (report - entry.offset).abs() <= @tolerance }
 }
 
 // Whether a report left every command awaited that may not have been echoed yet. Those are the ones
@@ -48,7 +71,7 @@ internal spec fn Echoes.keeps_later_commands(self, before: Echoes, report: Int) 
   dropped >= 0
     and @awaited == before.awaited[dropped..]
     and (dropped == 0 or before.awaits(report))
-    and every i, offset in before.awaited {
-      if (report - offset).abs() <= before.tolerance { dropped <= i + 1 }
+    and every i, entry in before.awaited {
+      if (report - entry.offset).abs() <= before.tolerance { dropped <= i + 1 }
     }
 }

@@ -30,3 +30,20 @@ test "a repeated report settles nothing" {
 test "a pane may round an offset by the tolerance, and no more" {
   expect users_reports([10, 20], [8, 12, 9, 21], tolerance: 1) == [8, 12]
 }
+
+test "any command may be cut short while the document is shorter" {
+  var echoes = Echoes(0)
+  for offset in [900, 700] { echoes.command(offset) }
+  for limit in [500, 1000] { echoes.set_limit(limit) }
+  for report in [each(900, 500), each(700, 500)] { expect echoes.recognize(report) }
+}
+
+test "dragging a window's edge to and fro awaits each limit once" {
+  var echoes = Echoes(0)
+  echoes.command(900)
+  for _ in 0..10 {
+    for limit in [800, 600, 700, 1000] { echoes.set_limit(limit) }
+  }
+
+  expect echoes.awaited.map(entry => entry.offset) == [900, 800, 700, 600]
+}

@@ -5,7 +5,7 @@
 
 pub module
 
-import ./echoes { Echoes }
+import ./echoes { Awaited, Echoes }
 import ./geometry
 import ./layout as layouts
 import ./route { Follower }
@@ -92,7 +92,7 @@ pub fn Sync.scrolled(edit self, side: Side, offset: Int) -> Command? {
   // No echo that may still come is forgotten.
   claim @echoes(side).keeps_later_commands((old self).echoes(side), offset)
   claim @echoes(side.other()).awaited == match result {
-    some(command) => (old self).echoes(side.other()).awaited + [command.offset]
+    some(command) => (old self).echoes(side.other()).awaited + [Awaited { offset: command.offset }]
     none => (old self).echoes(side.other()).awaited
   }
 
@@ -118,6 +118,35 @@ pub fn Sync.scrolled(edit self, side: Side, offset: Int) -> Command? {
   command_move(edit @echoes(side.other()), side.other(), before, @follower.offset)
 }
 
+// Takes new measurements after an edit or a resize. The leader keeps its offset if it still can,
+// and the follower is put in step with it. Call this before passing on any report that the change
+// causes.
+pub fn Sync.set_layout(edit self, take layout: Layout) -> Command? {
+  claim @leader == old @leader and identical(@layout, old layout)
+  claim @leader_offset == min(old @leader_offset, @layout.pane(@leader).max_offset())
+  claim match result {
+    some(command) => command == Command { side: @leader.other(), offset: @follower.offset }
+    none => @follower.offset == old @follower.offset
+  }
+
+  side = @leader.other()
+  before = @follower.offset
+
+  // A leader that can't scroll has no place to match, so its follower stays where it was.
+  offset = if layout.pane(@leader).max_offset() == 0 {
+    layout.pane(side).nearest_offset(before)
+  } else {
+    layout.follower_offset(@leader, @leader_offset)
+  }
+
+  @left_echoes.set_limit(layout.pane(:left).max_offset())
+  @right_echoes.set_limit(layout.pane(:right).max_offset())
+  @leader_offset = layout.pane(@leader).nearest_offset(@leader_offset)
+  @follower = Follower { offset }
+  @layout = layout
+  command_move(edit @echoes(side), side, before, offset)
+}
+
 // Returns where a pane is, or will be once it has carried out its commands.
 pub fn Sync.offset(self, side: Side) -> Pixels {
   if side == @leader { @leader_offset } else { @follower.offset }
@@ -135,7 +164,8 @@ fn Sync.echoes(self, side: Side) -> edit Echoes {
 
 // A pane that's already in place needs no command, unless an earlier one would take it away.
 fn command_move(edit echoes: Echoes, side: Side, from: Pixels, to: Pixels) -> Command? {
-  if from == to and (echoes.awaited.last() else from) == to { return none }
+  may_stray = echoes.awaited.last() is some(last) and last != Awaited { offset: to }
+  if from == to and not may_stray { return none }
   echoes.command(to)
   Command { side, offset: to }
 }

@@ -79,3 +79,38 @@ test "the tallest documents don't overflow" {
   for offset in [1, tall / 2, tall] { _ = sync.scrolled(:left, offset) }
   expect sync.offset(:right) == pane.max_offset()
 }
+
+fn unpaired(left: Pixels, right: Pixels) -> Layout {
+  Layout(Pane { content: left, viewport: 100 }, Pane { content: right, viewport: 100 }, [])
+}
+
+test "a new layout moves the follower, and not the leader" {
+  var sync = Sync(unpaired(1100, 1100))
+  _ = sync.scrolled(:right, 500)
+  expect sync.set_layout(unpaired(1100, 1100)) is none
+  expect sync.set_layout(unpaired(2100, 1100)) == Command { side: :left, offset: 1000 }
+  expect sync.leader == :right and sync.offset(:right) == 500
+}
+
+test "a follower that's pulled up as its document shrinks doesn't take the lead" {
+  var sync = Sync(unpaired(1100, 2100))
+  _ = sync.scrolled(:left, 900)
+  _ = sync.scrolled(:right, 1800)
+  expect sync.set_layout(unpaired(1100, 600)) == Command { side: :right, offset: 450 }
+  for report in [500, 450] {
+    expect sync.scrolled(:right, report) is none and sync.leader == :left
+  }
+}
+
+test "a leader that shrinks to its end takes the follower to the end" {
+  var sync = Sync(unpaired(1100, 2100))
+  _ = sync.scrolled(:left, 900)
+  expect sync.set_layout(unpaired(600, 2100)) == Command { side: :right, offset: 2000 }
+  expect sync.scrolled(:left, 500) is none
+}
+
+test "a leader that no longer scrolls leaves the follower alone" {
+  var sync = Sync(unpaired(1100, 2100))
+  _ = sync.scrolled(:left, 900)
+  expect sync.set_layout(unpaired(80, 2100)) is none and sync.offset(:right) == 1800
+}
