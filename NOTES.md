@@ -1,6 +1,10 @@
 # Notes
 
 ## Open questions
+- **What if the user scrolls to the very offset of a command that's still unanswered?** Reports carry
+  only offsets, so that looks just like its echo, and is taken for it. The pane takes the lead at its
+  next move instead, which may be a real echo of that command or an earlier one. It's the one gap in
+  rule 3, and needs the user to have scrolled that pane.
 - **Which rule gives way when waiting would miss an end?** Waiting does. A follower that a change of
   lead has left behind moves during the leader's last half viewport, even in a section that it
   lacks. If it lacks all of the leader's document, the two scroll in proportion.
@@ -21,3 +25,8 @@
 5. The follower doesn't jump, either over a section that only it has or when I switch panes.
 6. Away from those sections, matching places are shown together.
 7. Bands never cross, and no more pairs are discarded than have to be.
+
+## Other rules
+- Among equally large sets of pairs that don't cross, no particular one is promised.
+- A command that lands after its pane has taken the lead really moves it, so the follower follows.
+- A report that repeats its pane's last one is no move, even if the user undid a command in between.

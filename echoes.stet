@@ -40,7 +40,7 @@ internal fn Echoes.set_limit(edit self, limit: Pixels) {
   @awaited = awaited
 }
 
-// Notes a report, and returns whether it's an echo or a repeat, and so isn't the user's doing.
+// Notes a follower's report, and returns whether it's an echo or a repeat, and so not the user's.
 internal fn Echoes.recognize(edit self, report: Int) -> Bool {
   claim result == (report == old @last_report or (old self).awaits(report))
   claim @last_report == report and @tolerance == old @tolerance
@@ -54,6 +54,19 @@ internal fn Echoes.recognize(edit self, report: Int) -> Bool {
   at = @awaited.find_where(entry => is_within(@tolerance, entry.offset, report)) else return false
   @awaited.remove_range(0, at + 1)
   true
+}
+
+// Notes a leader's report. That's most likely the user's, so it can't show that commands were
+// skipped. If they were forgotten, their echoes could take the lead and start a feedback loop.
+internal fn Echoes.note_leading(edit self, report: Int) {
+  claim @last_report == report and @tolerance == old @tolerance
+  claim @keeps_later_commands(old self, report)
+
+  if report == @last_report { return }
+  @last_report = report
+  if @awaited.first() is some(oldest) and is_within(@tolerance, oldest.offset, report) {
+    @awaited.remove_range(0, 1)
+  }
 }
 
 fn is_within(tolerance: Pixels, offset: Pixels, report: Int) -> Bool {

@@ -102,7 +102,7 @@ pub fn Sync.scrolled(edit self, side: Side, offset: Int) -> Command? {
   var from = @leader_offset
   if side == @leader {
     // A command from before this pane took the lead really moves it, so even an echo is followed.
-    _ = @echoes(side).recognize(offset)
+    @echoes(side).note_leading(offset)
     if to == from { return none }
   } else {
     // The user scrolled from what the pane showed, which may not be where it was last sent.

@@ -49,6 +49,21 @@ test "a command that outlasts two changes of lead is overruled, and still an ech
   }
 }
 
+test "a user who lands on an unanswered command leads from that pane's next move" {
+  var sync = Sync(with_left_section())
+  for offset in [1, 0, 8] { _ = sync.scrolled(:left, offset) }
+  expect sync.scrolled(:right, 8) is none and sync.leader == :left
+  expect sync.scrolled(:right, 1) == Command { side: :left, offset: 1 }
+}
+
+test "a pane that repeats its offset from before a command doesn't take the lead" {
+  var sync = Sync(with_left_section())
+  _ = sync.scrolled(:right, 50)
+  for report in [0, 50] {
+    expect sync.scrolled(:left, report) is none and sync.leader == :right
+  }
+}
+
 test "bouncing beyond an end counts as resting there" {
   var sync = Sync(with_left_section())
   expect sync.scrolled(:right, -30) is none and sync.leader == :left
