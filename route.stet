@@ -26,7 +26,16 @@ internal type Route {
 
 // The stops must be in order on both sides, from the two tops to the two bottoms.
 internal fn Route.new(stops: [Stop], glide: Pixels) -> Route {
-  require stops.size > 0 and glide > 0
+  require stops.first() == Stop { leader: 0, follower: 0 } and glide > 0
+
+  claim result.end == stops.last() and result.glide == glide
+  claim if any i in 1..stops.size { both_move(stops[i - 1], stops[i]) } {
+    every i in 1..stops.size {
+      if stops[i - 1].follower == stops[i].follower {
+        result.waits(stops[i - 1].leader, stops[i].leader)
+      }
+    }
+  }
 
   end = stops[stops.size - 1]
   var progress = Curve(), steady = Curve(), steps = List<Step>()
@@ -39,6 +48,14 @@ internal fn Route.new(stops: [Stop], glide: Pixels) -> Route {
   }
 
   for i in 1..stops.size {
+    invariant progress.points.size == i
+    invariant every k in 0..i { progress.points[k].x == stops[k].leader }
+    invariant every k in 1..i {
+      if stops[k - 1].follower == stops[k].follower {
+        progress.points[k - 1].y == progress.points[k].y
+      }
+    }
+
     run = stops[i].leader - stops[i - 1].leader
     rise = stops[i].follower - stops[i - 1].follower
     gain = if rise == 0 { 0 } else { run }
@@ -60,6 +77,30 @@ fn ever_move_together(stops: [Stop]) -> Bool {
   }
 
   false
+}
+
+spec fn both_move(a: Stop, b: Stop) -> Bool { b.leader > a.leader and b.follower > a.follower }
+
+// Whether the follower lacks everything between two of the leader's offsets.
+internal spec fn Route.waits(self, a: Pixels, b: Pixels) -> Bool {
+  max(a, b) <= @end.leader and @progress.at(a) == @progress.at(b)
+}
+
+// A wait between two stops covers every move between them.
+internal proof fn waits_throughout(
+  route: Route,
+  top: Pixels,
+  bottom: Pixels,
+  from: Pixels,
+  to: Pixels,
+) {
+  require route.waits(top, bottom) and top <= from <= bottom and top <= to <= bottom
+
+  claim route.waits(from, to)
+
+  never_falls(route.progress, top, min(from, to))
+  never_falls(route.progress, min(from, to), max(from, to))
+  never_falls(route.progress, max(from, to), bottom)
 }
 
 // Returns the offset of a follower that's in step.
@@ -100,6 +141,8 @@ internal fn Route.follow(self, follower: Follower, from: Pixels, to: Pixels) -> 
   claim if to == 0 { result.offset == 0 }
   claim if to == @end.leader { result.offset == @end.follower }
 
+  claim if @must_wait(follower.offset, from, to) { result.offset == follower.offset }
+
   // It never gets further out of step.
   claim (result.offset - @aligned(to)).abs() <= (follower.offset - @aligned(from)).abs()
 
@@ -123,4 +166,10 @@ internal fn Route.follow(self, follower: Follower, from: Pixels, to: Pixels) -> 
   }
 
   Follower { offset, spent: if lag_left > 0 { spent } else { 0 } }
+}
+
+// Only a follower that's out of step near an end may move in a section that it lacks.
+internal spec fn Route.must_wait(self, follower: Pixels, from: Pixels, to: Pixels) -> Bool {
+  room = if to > from { @end.leader - to } else { to }
+  @waits(from, to) and (follower == @aligned(from) or room >= @glide)
 }

@@ -83,6 +83,10 @@ pub fn Sync.scrolled(edit self, side: Side, offset: Int) -> Command? {
     result is none and @offset(side) == (old self).offset(side)
   }
 
+  claim if @leader == side and @layout.route(side).must_wait(other_was_at, was_at, @offset(side)) {
+    @offset(side.other()) == other_was_at
+  }
+
   // The caller is told of every move.
   claim match result {
     some(command) => command.side == side.other() and command.offset == @offset(side.other())
