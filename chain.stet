@@ -10,15 +10,34 @@ type Tail { index: Size, depth: Size, pair: Pair }
 // This is patience sorting, in O(n log n) time. It sweeps down the left document, and a chain can
 // only be extended once the sweep has passed its last pair.
 internal fn longest_chain(pairs: [Pair]) -> List<Size> {
+  claim every index in result { index < pairs.size }
+  claim every i in 1..result.size { pairs[result[i - 1]].precedes(pairs[result[i]]) }
+
   var previous = List<Size?>.filled(pairs.size, none)
   var unpassed = Heap<Tail>()
 
   // For each depth, this has the chain that ends highest in the right document.
   var tails = List<Tail>()
 
-  for index in sweep_order(pairs) {
+  order = sweep_order(pairs)
+  for at, index in order {
+    invariant previous.size == pairs.size
+    invariant every i, link in previous {
+      if link is some(j) { j < pairs.size and pairs[j].precedes(pairs[i]) }
+    }
+
+    invariant every tail in unpassed.items() { tail.is_from(pairs) }
+    invariant every tail in tails {
+      at > 0 and tail.is_from(pairs) and tail.pair.left.bottom <= pairs[order[at - 1]].left.top
+    }
+
     pair = pairs[index]
     while unpassed.peek() is some(next) and next.pair.left.bottom <= pair.left.top {
+      invariant every tail in unpassed.items() { tail.is_from(pairs) }
+      invariant every tail in tails {
+        tail.is_from(pairs) and tail.pair.left.bottom <= pair.left.top
+      }
+
       offer(edit tails, next)
       unpassed.pop(ends_sooner)
     }
@@ -32,6 +51,10 @@ internal fn longest_chain(pairs: [Pair]) -> List<Size> {
 
   var chain = List<Size>(), link = tails.last()?.index
   while link is some(index) {
+    invariant every kept in chain { kept < pairs.size }
+    invariant every i in 1..chain.size { pairs[chain[i]].precedes(pairs[chain[i - 1]]) }
+    invariant if chain.last() is some(last) { link == previous[last] }
+
     chain.push(index)
     link = previous[index]
   }
@@ -41,6 +64,9 @@ internal fn longest_chain(pairs: [Pair]) -> List<Size> {
 
 // Every edge is in the key, so that pairs with empty regions come in an order that can be chained.
 fn sweep_order(pairs: [Pair]) -> List<Size> {
+  claim every index in result { index < pairs.size }
+  claim every i in 1..result.size { pairs[result[i - 1]].left.top <= pairs[result[i]].left.top }
+
   List<Size>.filled_by(pairs.size, index => index).sorted_by(index => {
     pair = pairs[index]
     (pair.left.top, pair.left.bottom, pair.right.top, pair.right.bottom)
@@ -56,3 +82,5 @@ fn offer(edit tails: List<Tail>, tail: Tail) {
     tails[tail.depth] = tail
   }
 }
+
+spec fn Tail.is_from(self, pairs: [Pair]) -> Bool { @index < pairs.size and pairs[@index] == @pair }

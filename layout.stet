@@ -13,6 +13,7 @@ pub type Layout {
   left_leading: Route,
   right_leading: Route,
 }
+  claim every i in 1..@landmarks.size { @landmarks[i - 1].pair.precedes(@landmarks[i].pair) }
   claim @left_leading.end == Stop { leader: @left.max_offset(), follower: @right.max_offset() }
   claim @right_leading.end == Stop { leader: @right.max_offset(), follower: @left.max_offset() }
 
