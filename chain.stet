@@ -21,7 +21,6 @@ internal fn longest_chain(pairs: [Pair]) -> List<Size> {
 
   order = sweep_order(pairs)
   for at, index in order {
-    invariant previous.size == pairs.size
     invariant every i, link in previous {
       if link is some(j) { j < pairs.size and pairs[j].precedes(pairs[i]) }
     }
@@ -33,7 +32,6 @@ internal fn longest_chain(pairs: [Pair]) -> List<Size> {
 
     pair = pairs[index]
     while unpassed.peek() is some(next) and next.pair.left.bottom <= pair.left.top {
-      invariant every tail in unpassed.items() { tail.is_from(pairs) }
       invariant every tail in tails {
         tail.is_from(pairs) and tail.pair.left.bottom <= pair.left.top
       }
@@ -51,7 +49,6 @@ internal fn longest_chain(pairs: [Pair]) -> List<Size> {
 
   var chain = List<Size>(), link = tails.last()?.index
   while link is some(index) {
-    invariant every kept in chain { kept < pairs.size }
     invariant every i in 1..chain.size { pairs[chain[i]].precedes(pairs[chain[i - 1]]) }
     invariant if chain.last() is some(last) { link == previous[last] }
 

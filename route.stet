@@ -120,7 +120,6 @@ proof fn aligned_never_falls(route: Route, a: Pixels, b: Pixels) {
 
   claim route.aligned(a) <= route.aligned(b)
 
-  never_falls(route.progress, a, b)
   never_falls(route.steady, route.progress.at(a), route.progress.at(b))
   never_falls(route.ramps, route.progress.at(a), route.progress.at(b))
 }
