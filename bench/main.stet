@@ -1,0 +1,40 @@
+// Times a layout of a million shuffled pairs, and a million scrolls through it with their echoes.
+import random
+import scrollsync { Layout, Pair, Pane, Region, Sync }
+
+const count = 1_000_000
+
+fn main() {
+  var rng = random.new(1), pairs = List<Pair>(), left = 0, right = 0
+  for _ in 0..count {
+    (left_height, right_height) = (20 * rng.below(4), 24 * rng.below(4))
+
+    // One pair in twenty has moved, and crosses others.
+    top = if rng.below(20) == 0 { rng.below(right + 1) } else { right }
+    pairs.push(Pair {
+      left: Region { top: left, bottom: left + left_height },
+      right: Region { top, bottom: top + right_height },
+    })
+
+    left += left_height
+    right += right_height
+  }
+
+  rng.shuffle(edit pairs)
+  start = Clock.monotonic()
+  layout =
+    Layout(Pane { content: left, viewport: 800 }, Pane { content: right, viewport: 800 }, pairs)
+  Console.print("kept {layout.kept().size} of {count} pairs in {Clock.monotonic() - start}")
+
+  var sync = Sync(layout), bands = 0
+  ready = Clock.monotonic()
+  for step in 0..count {
+    if sync.scrolled(:left, step * left / count) is some(command) {
+      _ = sync.scrolled(command.side, command.offset)
+    }
+
+    bands += sync.bands().size
+  }
+
+  Console.print("followed {count} scrolls and found {bands} bands in {Clock.monotonic() - ready}")
+}
