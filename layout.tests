@@ -112,3 +112,42 @@ test "an aligned follower goes from end to end, never back, and waits" (
     }
   }
 }
+
+type Height = u8 where 30 <= it <= 90
+
+test "with no sudden stretch, every landmark is in the middle of both viewports at once" (
+  heights: List<(Height, Height)>,
+  side: Side,
+) {
+  margin: List<Section> = [:unpaired(250, 250)]
+  documents = stack(margin + heights.map(((a, b)) => Section.matched(a, b)) + margin, 200, 120)
+  layout = Layout(documents.left, documents.right, documents.pairs)
+  (own_middle, other_middle) = if side is :left { (100, 60) } else { (60, 100) }
+  for given in documents.pairs {
+    (own, other) = (given.on(side), given.on(side.other()))
+    expect layout.follower_offset(side, own.top - own_middle) == other.top - other_middle
+    expect layout.follower_offset(side, own.bottom - own_middle) == other.bottom - other_middle
+  }
+}
+
+type Small = Int where 0 <= it <= 24
+
+fn fitted(pane: Pane, a: Small, b: Small) -> Region {
+  Region { top: min(min(a, b), pane.content), bottom: min(max(a, b), pane.content) }
+}
+
+test "any tangle of pairs in any small panes leads from end to end" (
+  sizes: [Small; 4],
+  edges: List<[Small; 4]>,
+  side: Side,
+) {
+  left = Pane { content: sizes[0], viewport: sizes[1] }
+  right = Pane { content: sizes[2], viewport: sizes[3] }
+  pairs = edges.map(e => Pair { left: fitted(left, e[0], e[1]), right: fitted(right, e[2], e[3]) })
+  layout = Layout(left, right, pairs)
+  offsets = List.filled_by(25, offset => layout.follower_offset(side, offset))
+  expect offsets.is_sorted() and offsets[0] == 0
+  if layout.pane(side).max_offset() > 0 {
+    expect offsets.last() == layout.pane(side.other()).max_offset()
+  }
+}
