@@ -50,7 +50,7 @@ demo/main.stet draws two panes and their gutter in a terminal.
   wasn't commanded looks like the user's.
 - Call `set_layout` before you pass on the reports that the change causes.
 - Measure in whole units: pixels, rows, or fractions of a pixel. Round each edge and not each
-  height, or neighbors may overlap.
+  height, or neighbors may overlap. A pane at its bottom has to report `content - viewport` or more.
 
 ## How it scrolls
 Matching places meet on a *reading line*. That's the middle of each viewport, and it slides out to
@@ -79,8 +79,8 @@ These hold for every call that returns.
 - A report that matches an unanswered command never takes the lead, and a move that matches nothing
   awaited always does. A follower's echo commands nothing. A command is only forgotten once a report
   matches it or something awaited after it.
-- The follower waits between two landmarks that give it the same offset, with the two exceptions
-  above. Turning regions into those offsets is only tested.
+- The follower waits between two landmarks that give it the same offset, unless it's catching up
+  near an end or lacks the whole document. Turning regions into those offsets is only tested.
 - The pairs that are kept never cross or overlap, and a layout is refused only for a bad region.
 
 That the mapping adds up to the follower's whole height is checked each time a layout is made, and

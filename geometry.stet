@@ -43,7 +43,11 @@ pub fn Pane.max_offset(self) -> Pixels {
 }
 
 // An elastic pane reports offsets beyond its ends, and those count as the ends.
-internal fn Pane.nearest_offset(self, offset: Int) -> Pixels { offset.clamp(0, @max_offset()) }
+internal fn Pane.nearest_offset(self, offset: Int) -> Pixels {
+  claim result == max(0, min(offset, @content - @viewport))
+
+  offset.clamp(0, @max_offset())
+}
 
 internal fn Pane.contains(self, region: Region) -> Bool {
   0 <= region.top <= region.bottom <= @content

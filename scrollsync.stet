@@ -67,12 +67,9 @@ pub fn Sync.scrolled(edit self, side: Side, offset: Int) -> Command? {
   spec other_was_at = (old self).offset(side.other())
 
   // A pane takes the lead just when it has moved and its report is no echo.
-  claim @leader
-    == if pane.nearest_offset(offset) != was_at and not (old self).echoes(side).awaits(offset) {
-      side
-    } else {
-      old @leader
-    }
+  spec has_moved = pane.nearest_offset(offset) != was_at
+  spec is_echo = (old self).echoes(side).awaits(offset)
+  claim @leader == if has_moved and not is_echo { side } else { old @leader }
 
   // The follower goes the leader's way or not at all, and its own reports move nothing.
   claim if @leader == side {
@@ -100,6 +97,8 @@ pub fn Sync.scrolled(edit self, side: Side, offset: Int) -> Command? {
     none => (old self).echoes(side.other()).awaited
   }
 
+  claim @echoes(side).last_report == offset
+  claim @echoes(side.other()).last_report == (old self).echoes(side.other()).last_report
   claim identical(@layout, old @layout)
 
   to = @layout.pane(side).nearest_offset(offset)
@@ -131,6 +130,14 @@ pub fn Sync.set_layout(edit self, take layout: Layout) -> Command? {
   claim match result {
     some(command) => command == Command { side: @leader.other(), offset: @follower.offset }
     none => @follower.offset == old @follower.offset
+  }
+
+  claim every either: Side {
+    every entry in (old self).echoes(either).awaited { @echoes(either).awaited.has(entry) }
+  }
+
+  claim if result is some(command) {
+    @echoes(command.side).awaited.last() == Awaited { offset: command.offset }
   }
 
   side = @leader.other()
