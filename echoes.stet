@@ -8,6 +8,12 @@ import ./geometry { Pixels }
 // itself, was cut short by a document that had shrunk.
 internal data Awaited { offset: Pixels, is_clamp: Bool = false }
 
+// A pane may overshoot a command, and then be cut short by a limit that the command itself is
+// within.
+fn Awaited.furthest(self, tolerance: Pixels) -> Int {
+  if @is_clamp { @offset } else { @offset + tolerance }
+}
+
 internal type Echoes {
   internal readonly tolerance: Pixels,
   internal readonly last_report: Int,
@@ -33,7 +39,7 @@ internal fn Echoes.set_limit(edit self, limit: Pixels) {
     goes_later = entry.is_clamp and entry.offset >= limit
     if previous > limit and not goes_later { awaited.push(clamp) }
     awaited.push(entry)
-    previous = entry.offset
+    previous = entry.furthest(@tolerance)
   }
 
   if previous > limit { awaited.push(clamp) }

@@ -117,6 +117,15 @@ test "a follower that's pulled up as its document shrinks doesn't take the lead"
   }
 }
 
+test "nor does one that overshot its command, and is pulled back to it" {
+  var sync = Sync(unpaired(1100, 1100))
+  _ = sync.scrolled(:left, 500)
+  for right in [600, 1100] { _ = sync.set_layout(unpaired(1100, right)) }
+  for report in [501, 500, 250, 500] {
+    expect sync.scrolled(:right, report) is none and sync.leader == :left
+  }
+}
+
 test "a leader that shrinks to its end takes the follower to the end" {
   var sync = Sync(unpaired(1100, 2100))
   _ = sync.scrolled(:left, 900)

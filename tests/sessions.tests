@@ -1,5 +1,5 @@
 // Whole sessions, with panes that are slow to act and slow to report, and a user in each of them.
-import scrollsync { Command, Layout, Side, Sync }
+import scrollsync { BadRegion, Command, Layout, Pane, Side, Sync }
 
 import ../helpers { Section, stack }
 
@@ -13,17 +13,22 @@ type FakePane {
   commands: List<Scroll> = [],  // Those that it hasn't carried out yet.
   reports: List<Scroll> = [],   // Those that haven't arrived yet.
   last_arrived: Int = 0,
-  ever_sent_to: Set<Int> = Set(),
+  ever_sent_to: Set<Int> = Set(),  // Every offset that's within the tolerance of one.
 }
+
+type Tolerance = Int where 0 <= it <= 3
 
 type Session {
   layout: Layout,
+  tolerance: Tolerance,
   sync: Sync,
   panes: List<FakePane> = [FakePane {}, FakePane {}],
   was_user_missed: Bool = false,  // Whether a user has been taken for an echo or a repeat.
 }
 
-fn Session.new(layout: Layout) -> Session { Session { layout, sync: Sync(layout, tolerance: 0) } }
+fn Session.new(layout: Layout, tolerance: Tolerance = 0) -> Session {
+  Session { layout, tolerance, sync: Sync(layout, tolerance) }
+}
 
 // Like a browser, a pane stays within its document, and only reports a change.
 fn Session.move(edit self, side: Side, wanted: Int, cause: Cause) {
@@ -36,13 +41,25 @@ fn Session.move(edit self, side: Side, wanted: Int, cause: Cause) {
 fn Session.send(edit self, given: Command?) {
   command = given else return
   @panes[Int(command.side)].commands.push(Scroll { offset: command.offset, cause: :program })
-  @panes[Int(command.side)].ever_sent_to.add(command.offset)
+  @note_sent_to(command.side, command.offset)
 }
 
-fn Session.obey(edit self, side: Side) {
+fn Session.note_sent_to(edit self, side: Side, offset: Int) {
+  for miss in -@tolerance..=@tolerance { @panes[Int(side)].ever_sent_to.add(offset + miss) }
+}
+
+// A pane may miss the offset that it was sent to, by as much as the tolerance.
+fn Session.obey(edit self, side: Side, miss: Int = 0) {
   if @panes[Int(side)].commands.is_empty() { return }
   command = @panes[Int(side)].commands.remove(0)
-  @move(side, command.offset, command.cause)
+  @move(side, command.offset + miss.clamp(-@tolerance, @tolerance), command.cause)
+}
+
+// Reports where a pane is, though it hasn't moved.
+fn Session.repeat(edit self, side: Side) {
+  edit pane = @panes[Int(side)]
+  cause = pane.reports.last()?.cause else :program
+  pane.reports.push(Scroll { offset: pane.offset, cause })
 }
 
 // Merges a pane's two oldest reports into one.
@@ -88,7 +105,7 @@ fn Session.resize(edit self, layout: Layout) {
   command = @sync.set_layout(layout)
   @send(command)
   for side in Side.all {
-    @panes[Int(side)].ever_sent_to.add(layout.pane(side).max_offset())
+    @note_sent_to(side, layout.pane(side).max_offset())
 
     // Cutting short a scroll that nobody has heard of yet counts as part of that scroll.
     cause = @panes[Int(side)].reports.last()?.cause else :program
@@ -118,36 +135,95 @@ fn layout_of(sections: [Section], viewport: u8) -> Layout {
   Layout(documents.left, documents.right, documents.pairs)
 }
 
-type Event =
+type Miss = Int where -3 <= it <= 3
+
+type Event<Shape> =
   | drag(Side, u16)
   | wheel(Side, i8)
-  | obey(Side)
+  | obey(Side, Miss)
   | merge(Side)
+  | repeat(Side)
   | deliver(Side)
-  | resize(u8)
+  | resize(Shape)
+
+fn Session.play<Shape>(
+  edit self,
+  events: [Event<Shape>],
+  lay_out: fn(Shape) -> Layout fails BadRegion,
+) {
+  for event in events {
+    match event {
+      :drag(side, offset) => @move(side, offset, :user)
+      :wheel(side, step) => @move(side, @panes[Int(side)].offset + step, :user)
+      :obey(side, miss) => @obey(side, miss)
+      :merge(side) => @merge(side)
+      :repeat(side) => @repeat(side)
+      :deliver(side) => @deliver(side)
+      :resize(shape) => @resize(lay_out(shape))
+    }
+  }
+
+  @settle()
+  for side in Side.all {
+    miss = @panes[Int(side)].offset - @sync.offset(side)
+    if side == @sync.leader {
+      expect miss == 0
+    } else if not @was_user_missed {
+      expect miss.abs() <= @tolerance
+    }
+  }
+}
 
 test "however reports race, no echo leads, and the panes come to rest in place" (
   sections: List<Section>,
-  events: [Event; 60],
+  events: [Event<u8>; 60],
 ) {
-  var session = Session(layout_of(sections, 200))
-  for event in events {
-    match event {
-      :drag(side, offset) => session.move(side, offset, :user)
-      :wheel(side, step) => session.move(side, session.panes[Int(side)].offset + step, :user)
-      :obey(side) => session.obey(side)
-      :merge(side) => session.merge(side)
-      :deliver(side) => session.deliver(side)
-      :resize(viewport) => session.resize(layout_of(sections, viewport))
-    }
-  }
+  var session = Session(layout_of(sections, 200), each(0, 1))
+  session.play(events, viewport => layout_of(sections, viewport))
+}
 
-  session.settle()
-  for side in Side.all {
-    if side == session.sync.leader or not session.was_user_missed {
-      expect session.panes[Int(side)].offset == session.sync.offset(side)
-    }
-  }
+data Edited { sections: List<Section>, viewports: (u8, u8) }
+
+fn Edited.layout(self) -> Layout {
+  documents = stack(@sections, @viewports.0, @viewports.1)
+  Layout(documents.left, documents.right, documents.pairs)
+}
+
+test "nor does an echo lead while edits change the documents and their pairs" (
+  first: Edited,
+  tolerance: Tolerance,
+  events: [Event<Edited>; 60],
+) {
+  var session = Session(first.layout(), tolerance)
+  session.play(events, edited => edited.layout())
+}
+
+// In documents this short, commands and ends are often within the tolerance of each other.
+type Rows = Int where 0 <= it <= 8
+
+fn unpaired(heights: (Rows, Rows)) -> Layout {
+  Layout(Pane { content: heights.0, viewport: 1 }, Pane { content: heights.1, viewport: 1 }, [])
+}
+
+test "nor does one lead in short documents that keep shrinking and growing" (
+  tolerance: Tolerance,
+  events: [Event<(Rows, Rows)>; 60],
+) {
+  var session = Session(unpaired((8, 8)), tolerance)
+  session.play(events, unpaired)
+}
+
+// With nobody in the right pane, none of its reports can be unclear.
+test "a pane that nobody touches never leads" (
+  tolerance: Tolerance,
+  events: [Event<(Rows, Rows)>; 100],
+) {
+  var session = Session(unpaired((8, 8)), tolerance)
+  session.play(
+    events.filter(event => event is not (:drag(:right, _) | :wheel(:right, _))),
+    unpaired,
+  )
+  expect session.sync.leader == :left
 }
 
 type Edit = same(u8) | removed(u8) | added(u8)
