@@ -30,11 +30,19 @@ internal fn Echoes.command(edit self, offset: Pixels) { @awaited.push(Awaited { 
 // Notes that the pane now ends at `limit`. If it's beyond that, or is sent beyond it by an earlier
 // command, it will report the limit though its user did nothing.
 internal fn Echoes.set_limit(edit self, limit: Pixels) {
-  claim every entry in old @awaited { @awaited.has(entry) }
+  claim @last_report == old @last_report and @tolerance == old @tolerance
+  claim only_adds_clamps(old @awaited, @awaited, limit)
+  claim awaits_every_clamp(@last_report, @awaited, @tolerance, limit)
 
   var awaited = List<Awaited>(), previous = @last_report
   clamp = Awaited { offset: limit, is_clamp: true }
-  for entry in @awaited {
+  for at, entry in @awaited {
+    invariant only_adds_clamps(@awaited[..at], awaited, limit)
+    invariant previous == furthest_before(@last_report, awaited, @tolerance, awaited.size)
+    invariant every i, next in awaited {
+      furthest_before(@last_report, awaited, @tolerance, i) <= limit or next.is_clamp_from(limit)
+    }
+
     // A command's clamps are kept in falling order, so that it gains at most one here.
     goes_later = entry.is_clamp and entry.offset >= limit
     if previous > limit and not goes_later { awaited.push(clamp) }
@@ -94,3 +102,33 @@ internal spec fn Echoes.keeps_later_commands(self, before: Echoes, report: Int) 
       if (report - entry.offset).abs() <= before.tolerance { dropped <= i + 1 }
     }
 }
+
+// Whether `now` has all of `before` in the same order, and nothing else but clamps at `limit`.
+internal spec fn only_adds_clamps(before: [Awaited], now: [Awaited], limit: Int) -> Bool {
+  last = now.last() else return before.size == 0
+  rest = now[..now.size - 1]
+  (before.last() == last and only_adds_clamps(before[..before.size - 1], rest, limit))
+    or (last.is_clamp and last.offset == limit and only_adds_clamps(before, rest, limit))
+}
+
+// Whether each place beyond `limit` that the pane may get to is followed by clamps that bring it
+// back there.
+internal spec fn awaits_every_clamp(
+  last_report: Int,
+  awaited: [Awaited],
+  tolerance: Int,
+  limit: Int,
+) -> Bool {
+  every i in 0..=awaited.size {
+    if furthest_before(last_report, awaited, tolerance, i) > limit {
+      i < awaited.size and awaited[i].is_clamp_from(limit)
+    }
+  }
+}
+
+spec fn furthest_before(last_report: Int, awaited: [Awaited], tolerance: Int, at: Int) -> Int {
+  previous = awaited.get(at - 1) else return last_report
+  previous.offset + if previous.is_clamp { 0 } else { tolerance }
+}
+
+spec fn Awaited.is_clamp_from(self, limit: Int) -> Bool { @is_clamp and @offset >= limit }

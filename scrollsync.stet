@@ -5,7 +5,7 @@
 
 pub module
 
-import ./echoes { Awaited, Echoes }
+import ./echoes { Awaited, Echoes, awaits_every_clamp, only_adds_clamps }
 import ./geometry
 import ./layout as layouts
 import ./route { Follower }
@@ -44,6 +44,15 @@ pub type Sync {
 // Both panes start at the top, with the left one leading. `tolerance` is how far from a commanded
 // offset a pane may land, as a zoomed browser does when it rounds to the screen's pixels.
 pub fn Sync.new(take layout: Layout, tolerance: Pixels = 1) -> Sync {
+  claim identical(result.layout, old layout) and result.leader == :left
+  claim every side: Side {
+    echoes = result.echoes(side)
+    result.offset(side) == 0
+      and echoes.last_report == 0
+      and echoes.awaited.is_empty()
+      and echoes.tolerance == tolerance
+  }
+
   Sync {
     layout,
     leader: :left,
@@ -97,6 +106,10 @@ pub fn Sync.scrolled(edit self, side: Side, offset: Int) -> Command? {
     none => (old self).echoes(side.other()).awaited
   }
 
+  claim every either: Side {
+    @echoes(either).tolerance == (old self).echoes(either).tolerance
+  }
+
   claim @echoes(side).last_report == offset
   claim @echoes(side.other()).last_report == (old self).echoes(side.other()).last_report
   claim identical(@layout, old @layout)
@@ -132,8 +145,17 @@ pub fn Sync.set_layout(edit self, take layout: Layout) -> Command? {
     none => @follower.offset == old @follower.offset
   }
 
+  // Whatever was awaited still is, in the same order, and so is each report that a shorter document
+  // may cause.
   claim every either: Side {
-    every entry in (old self).echoes(either).awaited { @echoes(either).awaited.has(entry) }
+    (before, now) = ((old self).echoes(either), @echoes(either))
+    limit = @layout.pane(either).max_offset()
+    is_commanded = result is some(command) and command.side == either
+    earlier = now.awaited[..now.awaited.size - if is_commanded { 1 } else { 0 }]
+    now.last_report == before.last_report
+      and now.tolerance == before.tolerance
+      and only_adds_clamps(before.awaited, earlier, limit)
+      and awaits_every_clamp(before.last_report, earlier, before.tolerance, limit)
   }
 
   claim if result is some(command) {
