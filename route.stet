@@ -142,8 +142,7 @@ internal fn Route.follow(self, follower: Follower, from: Pixels, to: Pixels) -> 
 
   claim if @must_wait(follower.offset, from, to) { result.offset == follower.offset }
 
-  // It never gets further out of step.
-  claim (result.offset - @aligned(to)).abs() <= (follower.offset - @aligned(from)).abs()
+  claim @comes_into_step(follower, result, from, to)
 
   proof aligned_never_falls(self, min(from, to), max(from, to))
   is_down = to > from
@@ -165,6 +164,24 @@ internal fn Route.follow(self, follower: Follower, from: Pixels, to: Pixels) -> 
   }
 
   Follower { offset, spent: if lag_left > 0 { spent } else { 0 } }
+}
+
+// A follower never gets further out of step. One that's left ahead has held still, and one that's
+// left behind has spent all the progress of this move, which it can do for less than a glide.
+internal spec fn Route.comes_into_step(
+  self,
+  before: Follower,
+  after: Follower,
+  from: Pixels,
+  to: Pixels,
+) -> Bool {
+  require max(from, to) <= @end.leader
+
+  lag = if to > from { @aligned(to) - after.offset } else { after.offset - @aligned(to) }
+  progress = (@progress.at(to) - @progress.at(from)).abs()
+  lag.abs() <= (before.offset - @aligned(from)).abs()
+    and (lag >= 0 or after.offset == before.offset)
+    and (lag <= 0 or before.spent + progress == after.spent < @glide)
 }
 
 // Only a follower that's out of step near an end may move in a section that it lacks.

@@ -93,6 +93,20 @@ pub fn Sync.scrolled(edit self, side: Side, offset: Int) -> Command? {
     @offset(side.other()) == other_was_at
   }
 
+  // A follower that's in step stays so, and any other is coming into step. Nothing else delays
+  // that.
+  claim if @leader == side and other_was_at == @layout.follower_offset(side, was_at) {
+    @offset(side.other()) == @layout.follower_offset(side, offset)
+  }
+
+  claim if @leader == side and has_moved {
+    spent = if side == old @leader { old @follower.spent } else { 0 }
+    follower_was = Follower { offset: other_was_at, spent }
+    @layout.route(side).comes_into_step(follower_was, @follower, was_at, @offset(side))
+  } else {
+    @follower == old @follower and result is none
+  }
+
   // The caller is told of every move.
   claim match result {
     some(command) => command.side == side.other() and command.offset == @offset(side.other())
@@ -140,6 +154,16 @@ pub fn Sync.scrolled(edit self, side: Side, offset: Int) -> Command? {
 pub fn Sync.set_layout(edit self, take layout: Layout) -> Command? {
   claim @leader == old @leader and identical(@layout, old layout)
   claim @leader_offset == min(old @leader_offset, @layout.pane(@leader).max_offset())
+
+  // The follower is put in step, unless the leader can't scroll.
+  claim @follower.offset
+    == if @layout.pane(@leader).max_offset() > 0 {
+      @layout.follower_offset(@leader, @leader_offset)
+    } else {
+      min(old @follower.offset, @layout.pane(@leader.other()).max_offset())
+    }
+
+  claim @follower.spent == 0
   claim match result {
     some(command) => command == Command { side: @leader.other(), offset: @follower.offset }
     none => @follower.offset == old @follower.offset
