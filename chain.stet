@@ -1,4 +1,6 @@
 // Chooses which pairs to keep when some of them cross.
+part proofs/chain
+
 import ./geometry { Pair }
 
 // The last pair of a chain, and the number of pairs that come before it there.
@@ -10,8 +12,16 @@ type Tail { index: Size, depth: Size, pair: Pair }
 // This is patience sorting, in O(n log n) time. It sweeps down the left document, and a chain can
 // only be extended once the sweep has passed its last pair.
 internal fn longest_chain(pairs: [Pair]) -> List<Size> {
-  claim every index in result { index < pairs.size }
-  claim every i in 1..result.size { pairs[result[i - 1]].precedes(pairs[result[i]]) }
+  proved require every pair in pairs { pair.is_upright() }
+  claim terminates
+  claim can_all_be_kept(pairs, result)
+  claim every j in 0..result.size {
+    every i in 0..j { pairs[result[i]].precedes(pairs[result[j]]) }
+  }
+
+  claim every other: List<Size> {
+    if can_all_be_kept(pairs, other) { other.size <= result.size }
+  }
 
   var previous = List<Size?>.filled(pairs.size, none)
   var unpassed = Heap<Tail>()
@@ -19,38 +29,91 @@ internal fn longest_chain(pairs: [Pair]) -> List<Size> {
   // For each depth, this has the chain that ends highest in the right document.
   var tails = List<Tail>()
 
+  // Each pair's depth, or -1 until the sweep gets to it.
+  spec var depths = range_list(0, pairs.size).map(_ => -1)
+
   order = sweep_order(pairs)
   for at, index in order {
-    invariant every i, link in previous {
-      if link is some(j) { j < pairs.size and pairs[j].precedes(pairs[i]) }
-    }
-
-    invariant every tail in unpassed.items() { tail.is_from(pairs) }
+    invariant depths.size == pairs.size and previous.size == pairs.size
+    invariant every k, i in order { (depths[i] >= 0) == (k < at) }
+    invariant links_go_up(pairs, depths, previous)
+    invariant equal_depths_cross(pairs, depths)
+    invariant is_heap(unpassed.items(), ends_sooner)
+    invariant accounts_for(pairs, depths, unpassed.items(), tails)
     invariant every tail in tails {
-      at > 0 and tail.is_from(pairs) and tail.pair.left.bottom <= pairs[order[at - 1]].left.top
+      at > 0 and tail.pair.left.bottom <= pairs[order[at - 1]].left.top
     }
 
     pair = pairs[index]
     while unpassed.peek() is some(next) and next.pair.left.bottom <= pair.left.top {
-      invariant every tail in tails {
-        tail.is_from(pairs) and tail.pair.left.bottom <= pair.left.top
-      }
+      invariant is_heap(unpassed.items(), ends_sooner)
+      invariant accounts_for(pairs, depths, unpassed.items(), tails)
+      invariant every tail in tails { tail.pair.left.bottom <= pair.left.top }
 
+      spec (unpassed_was, tails_was) = (unpassed.items(), tails)
       offer(edit tails, next)
       unpassed.pop(ends_sooner)
+      proof offer_accounts(pairs, depths, unpassed_was, tails_was, unpassed.items(), tails)
     }
 
     depth = tails.partition_point(tail => tail.pair.right.bottom <= pair.right.top)
+    proof {
+      all_passed(unpassed.items(), pair.left.top)
+      prove every i, other in pairs {
+        if depths[i] >= 0 { sweep_key_le(other, pair) }
+      }
+
+      deeper_than_all_before(pairs, depths, unpassed.items(), tails, index, depth)
+    }
+
+    spec unpassed_was = unpassed.items()
     if depth > 0 { previous[index] = tails[depth - 1].index }
     unpassed.push(Tail { index, depth, pair }, ends_sooner)
+    proof push_accounts(
+      pairs,
+      depths,
+      unpassed_was,
+      tails,
+      Tail { index, depth, pair },
+      unpassed.items(),
+    )
+    spec depths = depths.with_item_at(index, depth)
   }
 
-  while unpassed.pop(ends_sooner) is some(next) { offer(edit tails, next) }
+  while unpassed.peek() is some(next) {
+    invariant accounts_for(pairs, depths, unpassed.items(), tails)
+
+    spec (unpassed_was, tails_was) = (unpassed.items(), tails)
+    offer(edit tails, next)
+    unpassed.pop(ends_sooner)
+    proof offer_accounts(pairs, depths, unpassed_was, tails_was, unpassed.items(), tails)
+  }
+
+  prove every depth in depths { 0 <= depth < tails.size }
+  prove every other: List<Size> {
+    if can_all_be_kept(pairs, other) { other.size <= tails.size }
+  } by {
+    one_of_each_depth(pairs, depths, tails.size, other)
+  }
 
   var chain = List<Size>(), link = tails.last()?.index
   while link is some(index) {
-    invariant every i in 1..chain.size { pairs[chain[i]].precedes(pairs[chain[i - 1]]) }
-    invariant if chain.last() is some(last) { link == previous[last] }
+    invariant if link is some(i) {
+      i < pairs.size and depths[i] == tails.size - 1 - chain.size
+    } else {
+      chain.size == tails.size
+    }
+
+    invariant every k, i in chain { i < pairs.size and depths[i] == tails.size - 1 - k }
+    invariant every j in 0..chain.size {
+      every i in 0..j { pairs[chain[j]].precedes(pairs[chain[i]]) }
+    }
+
+    invariant if link is some(i) {
+      every later in chain { pairs[i].precedes(pairs[later]) }
+    }
+
+    decreases tails.size - chain.size
 
     chain.push(index)
     link = previous[index]
@@ -59,10 +122,29 @@ internal fn longest_chain(pairs: [Pair]) -> List<Size> {
   chain.reversed()
 }
 
+// Whether these are different pairs, of which no two cross or overlap. They may be in any order.
+internal spec fn can_all_be_kept(pairs: [Pair], indexes: [Size]) -> Bool {
+  (every index in indexes { index < pairs.size }) and every j in 0..indexes.size {
+    every i in 0..j {
+      (a, b) = (pairs[indexes[i]], pairs[indexes[j]])
+      indexes[i] != indexes[j] and (a.precedes(b) or b.precedes(a))
+    }
+  }
+}
+
 // Every edge is in the key, so that pairs with empty regions come in an order that can be chained.
 fn sweep_order(pairs: [Pair]) -> List<Size> {
   claim every index in result { index < pairs.size }
-  claim every i in 1..result.size { pairs[result[i - 1]].left.top <= pairs[result[i]].left.top }
+  claim result.size == pairs.size
+  claim every index in 0..pairs.size {
+    any i in 0..result.size { result[i] == index }
+  }
+
+  claim every j in 0..result.size {
+    every i in 0..j {
+      result[i] != result[j] and sweep_key_le(pairs[result[i]], pairs[result[j]])
+    }
+  }
 
   List<Size>.filled_by(pairs.size, index => index).sorted_by(index => {
     pair = pairs[index]
@@ -73,11 +155,12 @@ fn sweep_order(pairs: [Pair]) -> List<Size> {
 fn ends_sooner(a: Tail, b: Tail) -> Bool { a.pair.left.bottom < b.pair.left.bottom }
 
 fn offer(edit tails: List<Tail>, tail: Tail) {
+  require tail.depth <= tails.size
+  claim is_offered(old tails, tail, tails)
+
   if tail.depth == tails.size {
     tails.push(tail)
   } else if tail.pair.right.bottom < tails[tail.depth].pair.right.bottom {
     tails[tail.depth] = tail
   }
 }
-
-spec fn Tail.is_from(self, pairs: [Pair]) -> Bool { @index < pairs.size and pairs[@index] == @pair }

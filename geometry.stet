@@ -32,6 +32,10 @@ internal fn Pair.precedes(self, other: Pair) -> Bool {
   @left.bottom <= other.left.top and @right.bottom <= other.right.top
 }
 
+internal spec fn Pair.is_upright(self) -> Bool {
+  @left.top <= @left.bottom and @right.top <= @right.bottom
+}
+
 // The heights of a document and of the window onto it.
 pub data Pane { content: Pixels, viewport: Pixels }
 

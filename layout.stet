@@ -1,5 +1,5 @@
 // One set of measurements, and everything that follows from it.
-import ./chain { longest_chain }
+import ./chain { can_all_be_kept, longest_chain }
 import ./geometry { Pair, Pane, Pixels, Region, Side }
 import ./route { Route, Stop }
 
@@ -13,9 +13,18 @@ pub type Layout {
   left_leading: Route,
   right_leading: Route,
 }
-  claim every i in 1..@landmarks.size { @landmarks[i - 1].pair.precedes(@landmarks[i].pair) }
+  claim are_in_order(@landmarks, @left, @right)
   claim @left_leading.end == Stop { leader: @left.max_offset(), follower: @right.max_offset() }
   claim @right_leading.end == Stop { leader: @right.max_offset(), follower: @left.max_offset() }
+
+// Whether the landmarks are within their documents, and each precedes all the later ones.
+spec fn are_in_order(landmarks: [Landmark], left: Pane, right: Pane) -> Bool {
+  every j, landmark in landmarks {
+    left.contains(landmark.pair.left)
+      and right.contains(landmark.pair.right)
+      and every i in 0..j { landmarks[i].pair.precedes(landmark.pair) }
+  }
+}
 
 // A region is upside down or outside its document. That usually means that the pairs and the panes
 // were measured at different times, and following such pairs would show the wrong places.
@@ -35,6 +44,14 @@ pub data Band { pair_index: Size, left: Region, right: Region }
 pub fn Layout.new(left: Pane, right: Pane, pairs: [Pair]) -> Layout fails BadRegion {
   claim succeeds == pairs.all(pair => left.contains(pair.left) and right.contains(pair.right))
   claim if succeeds { result.pane(:left) == left and result.pane(:right) == right }
+  claim if succeeds { result.is_made_from(pairs) }
+
+  // Any other choice of pairs that don't cross would discard at least as many.
+  claim if succeeds {
+    every other: List<Size> {
+      if can_all_be_kept(pairs, other) { other.size <= result.landmarks.size }
+    }
+  }
 
   for pair_index, pair in pairs {
     if not left.contains(pair.left) { fail BadRegion { pair_index, side: :left } }
@@ -45,6 +62,14 @@ pub fn Layout.new(left: Pane, right: Pane, pairs: [Pair]) -> Layout fails BadReg
   left_leading = plan_route(:left, left, right, landmarks)
   right_leading = plan_route(:right, right, left, landmarks)
   Layout { left, right, landmarks, left_leading, right_leading }
+}
+
+// Whether each landmark is the caller's pair of that index, and none is there twice.
+spec fn Layout.is_made_from(self, pairs: [Pair]) -> Bool {
+  every j, landmark in @landmarks {
+    pairs.get(landmark.index) == landmark.pair
+      and every i in 0..j { @landmarks[i].index != landmark.index }
+  }
 }
 
 // The route has a stop wherever an edge of a pair is on both reading lines.
@@ -87,7 +112,12 @@ pub fn Layout.follower_offset(self, leader: Side, offset: Int) -> Pixels {
 }
 
 // Returns the indexes of the pairs that weren't discarded, from top to bottom.
-pub fn Layout.kept(self) -> List<Size> { @landmarks.map(landmark => landmark.index) }
+pub fn Layout.kept(self) -> List<Size> {
+  claim result.size == @landmarks.size
+  claim every i, index in result { index == @landmarks[i].index }
+
+  @landmarks.map(landmark => landmark.index)
+}
 
 // Returns the bands that touch the gutter at these offsets, from top to bottom. That includes one
 // which passes from above one viewport to below the other.
