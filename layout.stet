@@ -122,12 +122,21 @@ pub fn Layout.kept(self) -> List<Size> {
 // Returns the bands that touch the gutter at these offsets, from top to bottom. That includes one
 // which passes from above one viewport to below the other.
 pub fn Layout.bands(self, left_offset: Pixels, right_offset: Pixels) -> List<Band> {
+  claim never_cross(result)
+  claim @are_bands_at(result, left_offset, right_offset)
+
   first = @landmarks.partition_point(landmark => {
     landmark.pair.left.bottom < left_offset and landmark.pair.right.bottom < right_offset
   })
 
   var bands = List<Band>()
-  for landmark in @landmarks[first..] {
+  for at, landmark in @landmarks[first..] {
+    invariant bands.size == at
+    invariant every i, band in bands {
+      band.shows(@landmarks[first + i], left_offset, right_offset)
+        and @touches_gutter(@landmarks[first + i].pair, left_offset, right_offset)
+    }
+
     left = seen_from(landmark.pair.left, left_offset)
     right = seen_from(landmark.pair.right, right_offset)
     if left.top > @left.viewport and right.top > @right.viewport { break }
@@ -139,4 +148,32 @@ pub fn Layout.bands(self, left_offset: Pixels, right_offset: Pixels) -> List<Ban
 
 fn seen_from(region: Region, offset: Pixels) -> Region {
   Region { top: region.top - offset, bottom: region.bottom - offset }
+}
+
+internal spec fn never_cross(bands: [Band]) -> Bool {
+  every j, band in bands {
+    band.left.top <= band.left.bottom and band.right.top <= band.right.bottom and every i in 0..j {
+      bands[i].left.bottom <= band.left.top and bands[i].right.bottom <= band.right.top
+    }
+  }
+}
+
+// Whether there's one band for each landmark that touches the gutter, and no other.
+internal spec fn Layout.are_bands_at(self, bands: [Band], left: Int, right: Int) -> Bool {
+  touching = @landmarks.filter(landmark => @touches_gutter(landmark.pair, left, right))
+  bands.size == touching.size and every i, band in bands { band.shows(touching[i], left, right) }
+}
+
+// A pair misses the gutter if it's above both viewports, or below both.
+spec fn Layout.touches_gutter(self, pair: Pair, left: Int, right: Int) -> Bool {
+  max(pair.left.bottom - left, pair.right.bottom - right) >= 0
+    and (pair.left.top <= left + @left.viewport or pair.right.top <= right + @right.viewport)
+}
+
+spec fn Band.shows(self, landmark: Landmark, left: Int, right: Int) -> Bool {
+  @pair_index == landmark.index
+    and left + @left.top == landmark.pair.left.top
+    and left + @left.bottom == landmark.pair.left.bottom
+    and right + @right.top == landmark.pair.right.top
+    and right + @right.bottom == landmark.pair.right.bottom
 }

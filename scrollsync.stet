@@ -210,7 +210,12 @@ pub fn Sync.offset(self, side: Side) -> Pixels {
 }
 
 // Returns the bands to draw across the gutter at those offsets, from top to bottom.
-pub fn Sync.bands(self) -> List<Band> { @layout.bands(@offset(:left), @offset(:right)) }
+pub fn Sync.bands(self) -> List<Band> {
+  claim layouts.never_cross(result)
+  claim @layout.are_bands_at(result, @offset(:left), @offset(:right))
+
+  @layout.bands(@offset(:left), @offset(:right))
+}
 
 fn Sync.echoes(self, side: Side) -> edit Echoes {
   match side {
