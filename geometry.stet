@@ -66,6 +66,9 @@ internal fn Pane.offset_reading(self, place: Pixels) -> Pixels {
 
   claim result <= @max_offset()
   claim result <= place <= result + @viewport
+  claim if place == 0 { result == 0 }
+  claim if place == @content { result == @max_offset() }
+  claim if @viewport < place < @content - @viewport { place == result + @viewport / 2 }
 
   if @content <= @viewport { return 0 }
 
@@ -76,6 +79,14 @@ internal fn Pane.offset_reading(self, place: Pixels) -> Pixels {
   if place <= @viewport { return place / 2 }
   if below <= @viewport { return @max_offset() - below / 2 }
   place - @viewport / 2
+}
+
+// Places reach the reading line in order, and take no more scrolling than their distance, give
+// or take the rounding of half a viewport.
+internal proof fn reads_in_order(pane: Pane, upper: Pixels, lower: Pixels) {
+  require upper <= lower <= pane.content
+
+  claim 0 <= pane.offset_reading(lower) - pane.offset_reading(upper) <= lower - upper + 1
 }
 
 // Returns `amount * part / whole`, rounded down.

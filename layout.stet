@@ -1,7 +1,9 @@
 // One set of measurements, and everything that follows from it.
+part layout_rules, proofs/layout
+
 import ./chain { can_all_be_kept, longest_chain }
-import ./geometry { Pair, Pane, Pixels, Region, Side }
-import ./route { Route, Stop }
+import ./geometry { Pair, Pane, Pixels, Region, Side, reads_in_order }
+import ./route { Route, Stop, are_in_order, share_anything, waits_between }
 
 // A pair that was kept, and its index among those that the caller gave.
 type Landmark { index: Size, pair: Pair }
@@ -13,18 +15,11 @@ pub type Layout {
   left_leading: Route,
   right_leading: Route,
 }
-  claim are_in_order(@landmarks, @left, @right)
+  claim fit(@landmarks, :left, @left) and fit(@landmarks, :right, @right)
   claim @left_leading.end == Stop { leader: @left.max_offset(), follower: @right.max_offset() }
   claim @right_leading.end == Stop { leader: @right.max_offset(), follower: @left.max_offset() }
-
-// Whether the landmarks are within their documents, and each precedes all the later ones.
-spec fn are_in_order(landmarks: [Landmark], left: Pane, right: Pane) -> Bool {
-  every j, landmark in landmarks {
-    left.contains(landmark.pair.left)
-      and right.contains(landmark.pair.right)
-      and every i in 0..j { landmarks[i].pair.precedes(landmark.pair) }
-  }
-}
+  claim stops_at_edges(@left_leading, :left, @left, @right, @landmarks)
+  claim stops_at_edges(@right_leading, :right, @right, @left, @landmarks)
 
 // A region is upside down or outside its document. That usually means that the pairs and the panes
 // were measured at different times, and following such pairs would show the wrong places.
@@ -64,18 +59,17 @@ pub fn Layout.new(left: Pane, right: Pane, pairs: [Pair]) -> Layout fails BadReg
   Layout { left, right, landmarks, left_leading, right_leading }
 }
 
-// Whether each landmark is the caller's pair of that index, and none is there twice.
-spec fn Layout.is_made_from(self, pairs: [Pair]) -> Bool {
-  every j, landmark in @landmarks {
-    pairs.get(landmark.index) == landmark.pair
-      and every i in 0..j { @landmarks[i].index != landmark.index }
-  }
-}
-
 // The route has a stop wherever an edge of a pair is on both reading lines.
 fn plan_route(side: Side, leader: Pane, follower: Pane, landmarks: [Landmark]) -> Route {
+  proved require fit(landmarks, side, leader) and fit(landmarks, side.other(), follower)
+  claim stops_at_edges(result, side, leader, follower, landmarks)
+  claim result.end == Stop { leader: leader.max_offset(), follower: follower.max_offset() }
+
   var stops: List<Stop> = [Stop { leader: 0, follower: 0 }]
-  for landmark in landmarks {
+  for at, landmark in landmarks {
+    invariant stops.size == 2 * at + 1
+    invariant every i, stop in stops { stop == stop_at(landmarks, side, leader, follower, i) }
+
     (own, other) = (landmark.pair.on(side), landmark.pair.on(side.other()))
     stops.push(Stop {
       leader: leader.offset_reading(own.top),
@@ -89,6 +83,8 @@ fn plan_route(side: Side, leader: Pane, follower: Pane, landmarks: [Landmark]) -
   }
 
   stops.push(Stop { leader: leader.max_offset(), follower: follower.max_offset() })
+  prove every i, stop in stops { stop == stop_at(landmarks, side, leader, follower, i) }
+  proof stops_are_in_order(stops, landmarks, side, leader, follower)
   Route(stops, glide: max(leader.viewport / 2, 1))
 }
 
@@ -148,32 +144,4 @@ pub fn Layout.bands(self, left_offset: Pixels, right_offset: Pixels) -> List<Ban
 
 fn seen_from(region: Region, offset: Pixels) -> Region {
   Region { top: region.top - offset, bottom: region.bottom - offset }
-}
-
-internal spec fn never_cross(bands: [Band]) -> Bool {
-  every j, band in bands {
-    band.left.top <= band.left.bottom and band.right.top <= band.right.bottom and every i in 0..j {
-      bands[i].left.bottom <= band.left.top and bands[i].right.bottom <= band.right.top
-    }
-  }
-}
-
-// Whether there's one band for each landmark that touches the gutter, and no other.
-internal spec fn Layout.are_bands_at(self, bands: [Band], left: Int, right: Int) -> Bool {
-  touching = @landmarks.filter(landmark => @touches_gutter(landmark.pair, left, right))
-  bands.size == touching.size and every i, band in bands { band.shows(touching[i], left, right) }
-}
-
-// A pair misses the gutter if it's above both viewports, or below both.
-spec fn Layout.touches_gutter(self, pair: Pair, left: Int, right: Int) -> Bool {
-  max(pair.left.bottom - left, pair.right.bottom - right) >= 0
-    and (pair.left.top <= left + @left.viewport or pair.right.top <= right + @right.viewport)
-}
-
-spec fn Band.shows(self, landmark: Landmark, left: Int, right: Int) -> Bool {
-  @pair_index == landmark.index
-    and left + @left.top == landmark.pair.left.top
-    and left + @left.bottom == landmark.pair.left.bottom
-    and right + @right.top == landmark.pair.right.top
-    and right + @right.bottom == landmark.pair.right.bottom
 }

@@ -113,6 +113,27 @@ test "an aligned follower goes from end to end, never back, and waits" (
   }
 }
 
+// This goes by the middle of the viewport, and not by the code's own reading line.
+test "the follower waits just while the leader's middle is in a section that it lacks" (
+  before: List<Section>,
+  height: u8,
+  is_paired: Bool,
+  after: List<Section>,
+  viewports: (u8, u8),
+) {
+  margin = Section.matched(255, 255)
+  section: Section = if is_paired { :left_only(height) } else { :unpaired(height, 0) }
+  above = before + [margin, margin]
+  documents = stack(above + [section, margin, margin] + after, viewports.0, viewports.1)
+  layout = Layout(documents.left, documents.right, documents.pairs)
+
+  (top, place) = (stack(above, 0, 0).left.content, stack(above, 0, 0).right.content)
+  first = top - viewports.0 / 2
+  waiting = place - viewports.1 / 2
+  for offset in first..=first + height { expect layout.follower_offset(:left, offset) == waiting }
+  expect followed(layout, :left, [first - 1, first + height + 1]) == [waiting - 1, waiting + 1]
+}
+
 type Height = u8 where 30 <= it <= 90
 
 test "with no sudden stretch, every landmark is in the middle of both viewports at once" (

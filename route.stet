@@ -12,6 +12,7 @@ internal data Stop { leader: Pixels, follower: Pixels }
 // The follower's offset depends only on the leader's *progress*, which is its offset less the
 // sections that the follower lacks. So no ramp can reach into a section where the follower waits.
 internal type Route {
+  internal readonly stops: ProofOnly<List<Stop>>,
   internal readonly end: Stop,
   internal readonly glide: Pixels,  // How much of the leader's scrolling a jump is spread over.
   progress: Curve,  // From the leader's offset to its progress.
@@ -23,19 +24,37 @@ internal type Route {
     and steady.end().x == progress.end().y
     and ramps.end().x == progress.end().y
     and steady.end().y + ramps.end().y == if end.leader > 0 { end.follower } else { 0 }
-
-// The stops must be in order on both sides, from the two tops to the two bottoms.
-internal fn Route.new(stops: [Stop], glide: Pixels) -> Route {
-  require stops.first() == Stop { leader: 0, follower: 0 } and glide > 0
-
-  claim result.end == stops.last() and result.glide == glide
-  claim if any i in 1..stops.size { both_move(stops[i - 1], stops[i]) } {
-    every i in 1..stops.size {
-      if stops[i - 1].follower == stops[i].follower {
-        result.waits(stops[i - 1].leader, stops[i].leader)
-      }
+  claim are_in_order(@stops) and @stops.last() == @end
+  claim if share_anything(@stops) {
+    @progress.points.size == @stops.size and every i, point in @progress.points {
+      point.x == @stops[i].leader and point.y == progress_to(@stops, i)
     }
   }
+
+// Whether the stops start at the two tops, and never go back on either side.
+internal spec fn are_in_order(stops: [Stop]) -> Bool {
+  stops.first() == Stop { leader: 0, follower: 0 } and every j, stop in stops {
+    every i in 0..j {
+      stops[i].leader <= stop.leader and stops[i].follower <= stop.follower
+    }
+  }
+}
+
+// The leader's progress at a stop.
+spec fn progress_to(stops: [Stop], i: Int) -> Int {
+  require 0 <= i < stops.size
+
+  if i == 0 { return 0 }
+  is_lacking = stops[i].follower == stops[i - 1].follower
+  progress_to(stops, i - 1) + if is_lacking { 0 } else { stops[i].leader - stops[i - 1].leader }
+}
+
+// The last stop is at the two bottoms.
+internal fn Route.new(stops: [Stop], glide: Pixels) -> Route {
+  require stops.size > 0 and glide > 0
+
+  proved require are_in_order(stops)
+  claim result.stops == stops and result.glide == glide
 
   end = stops[stops.size - 1]
   var progress = Curve(), steady = Curve(), steps = List<Step>()
@@ -44,16 +63,14 @@ internal fn Route.new(stops: [Stop], glide: Pixels) -> Route {
   if not ever_move_together(stops) {
     progress.extend(end.leader, end.leader)
     if end.leader > 0 { steady.extend(end.leader, end.follower) }
-    return Route { end, glide, progress, steady, ramps: Curve.of_ramps([], glide, end.leader) }
+    ramps = Curve.of_ramps([], glide, end.leader)
+    return Route { stops: proof_only(stops), end, glide, progress, steady, ramps }
   }
 
   for i in 1..stops.size {
     invariant progress.points.size == i
-    invariant every k in 0..i { progress.points[k].x == stops[k].leader }
-    invariant every k in 1..i {
-      if stops[k - 1].follower == stops[k].follower {
-        progress.points[k - 1].y == progress.points[k].y
-      }
+    invariant every k, point in progress.points {
+      point.x == stops[k].leader and point.y == progress_to(stops, k)
     }
 
     run = stops[i].leader - stops[i - 1].leader
@@ -66,10 +83,12 @@ internal fn Route.new(stops: [Stop], glide: Pixels) -> Route {
   }
 
   ramps = Curve.of_ramps(steps, glide, progress.end().y)
-  Route { end, glide, progress, steady, ramps }
+  Route { stops: proof_only(stops), end, glide, progress, steady, ramps }
 }
 
 fn ever_move_together(stops: [Stop]) -> Bool {
+  claim result == share_anything(stops)
+
   for i in 1..stops.size {
     if stops[i - 1].leader < stops[i].leader and stops[i - 1].follower < stops[i].follower {
       return true
@@ -79,28 +98,37 @@ fn ever_move_together(stops: [Stop]) -> Bool {
   false
 }
 
-spec fn both_move(a: Stop, b: Stop) -> Bool { b.leader > a.leader and b.follower > a.follower }
+// Whether both panes scroll between some stop and the next.
+internal spec fn share_anything(stops: [Stop]) -> Bool {
+  any i in 1..stops.size {
+    stops[i].leader > stops[i - 1].leader and stops[i].follower > stops[i - 1].follower
+  }
+}
 
 // Whether the follower lacks everything between two of the leader's offsets.
 internal spec fn Route.waits(self, a: Pixels, b: Pixels) -> Bool {
   max(a, b) <= @end.leader and @progress.at(a) == @progress.at(b)
 }
 
-// A wait between two stops covers every move between them.
-internal proof fn waits_throughout(
-  route: Route,
-  top: Pixels,
-  bottom: Pixels,
-  from: Pixels,
-  to: Pixels,
-) {
-  require route.waits(top, bottom) and top <= from <= bottom and top <= to <= bottom
+// The follower waits for every move between two stops that give it the same offset.
+internal proof fn waits_between(route: Route, upper: Int, lower: Int, from: Pixels, to: Pixels) {
+  require share_anything(route.stops) and 0 <= upper <= lower < route.stops.size
+  require route.stops[upper].follower == route.stops[lower].follower
+  require route.stops[upper].leader <= min(from, to) and max(from, to) <= route.stops[lower].leader
 
   claim route.waits(from, to)
 
-  never_falls(route.progress, top, min(from, to))
-  never_falls(route.progress, min(from, to), max(from, to))
-  never_falls(route.progress, max(from, to), bottom)
+  makes_no_progress(route.stops, upper, lower)
+  prove route.progress.points[upper].y == route.progress.points[lower].y
+}
+
+proof fn makes_no_progress(stops: [Stop], upper: Int, lower: Int) {
+  require are_in_order(stops) and 0 <= upper <= lower < stops.size
+  require stops[upper].follower == stops[lower].follower
+
+  claim progress_to(stops, upper) == progress_to(stops, lower)
+
+  if upper < lower { makes_no_progress(stops, upper, lower - 1) }
 }
 
 // Returns the offset of a follower that's in step.
@@ -140,7 +168,9 @@ internal fn Route.follow(self, follower: Follower, from: Pixels, to: Pixels) -> 
   claim if to == 0 { result.offset == 0 }
   claim if to == @end.leader { result.offset == @end.follower }
 
-  claim if @must_wait(follower.offset, from, to) { result.offset == follower.offset }
+  claim if @waits(from, to) and @can_wait(follower.offset, from, to) {
+    result.offset == follower.offset
+  }
 
   claim @comes_into_step(follower, result, from, to)
 
@@ -185,7 +215,9 @@ internal spec fn Route.comes_into_step(
 }
 
 // Only a follower that's out of step near an end may move in a section that it lacks.
-internal spec fn Route.must_wait(self, follower: Pixels, from: Pixels, to: Pixels) -> Bool {
+internal spec fn Route.can_wait(self, follower: Pixels, from: Pixels, to: Pixels) -> Bool {
+  require from <= @end.leader
+
   room = if to > from { @end.leader - to } else { to }
-  @waits(from, to) and (follower == @aligned(from) or room >= @glide)
+  follower == @aligned(from) or room >= @glide
 }
