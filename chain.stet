@@ -23,7 +23,8 @@ internal fn longest_chain(pairs: [Pair]) -> List<Size> {
     if can_all_be_kept(pairs, other) { other.size <= result.size }
   }
 
-  var previous = List<Size?>.filled(pairs.size, none)
+  // For each pair but the first of a chain, this has the one before it.
+  var previous = List<Size>.filled(pairs.size, 0)
   var unpassed = Heap<Tail>()
 
   // For each depth, this has the chain that ends highest in the right document.
@@ -96,30 +97,19 @@ internal fn longest_chain(pairs: [Pair]) -> List<Size> {
     one_of_each_depth(pairs, depths, tails.size, other)
   }
 
-  var chain = List<Size>(), link = tails.last()?.index
-  while link is some(index) {
-    invariant if link is some(i) {
-      i < pairs.size and depths[i] == tails.size - 1 - chain.size
-    } else {
-      chain.size == tails.size
+  // The deepest tail ends the chain, and the rest is found by walking back from it.
+  var chain = tails.map(tail => tail.index)
+  for depth in reverse 1..tails.size {
+    invariant chain.size == tails.size
+    invariant every k, index in chain { index < pairs.size and depths[index] == k }
+    invariant every j in depth..chain.size {
+      every i in depth - 1..j { pairs[chain[i]].precedes(pairs[chain[j]]) }
     }
 
-    invariant every k, i in chain { i < pairs.size and depths[i] == tails.size - 1 - k }
-    invariant every j in 0..chain.size {
-      every i in 0..j { pairs[chain[j]].precedes(pairs[chain[i]]) }
-    }
-
-    invariant if link is some(i) {
-      every later in chain { pairs[i].precedes(pairs[later]) }
-    }
-
-    decreases tails.size - chain.size
-
-    chain.push(index)
-    link = previous[index]
+    chain[depth - 1] = previous[chain[depth]]
   }
 
-  chain.reversed()
+  chain
 }
 
 // Whether these are different pairs, of which no two cross or overlap. They may be in any order.

@@ -1,4 +1,6 @@
 // A function made of straight lines, which starts at (0, 0), never falls and has no vertical step.
+part proofs/curve
+
 import ./geometry { Pixels, share }
 
 internal data Point { x: Pixels, y: Pixels }
@@ -18,6 +20,8 @@ internal fn Curve.end(self) -> Point { @points[@points.size - 1] }
 // Adds a line at the end.
 internal fn Curve.extend(edit self, run: Pixels, rise: Pixels) {
   require run > 0 or rise == 0
+
+  proved require max(@end().x + run, @end().y + rise) <= 1 << 56
 
   end = @end()
   @points.push(Point { x: end.x + run, y: end.y + rise })
@@ -55,28 +59,76 @@ internal data Step { x: Pixels, rise: Pixels }
 internal fn Curve.of_ramps(steps: [Step], max_width: Pixels, length: Pixels) -> Curve {
   require max_width > 0 and (length > 0 or steps.is_empty())
 
+  proved require steps.sum(step => step.rise) <= 1 << 56
+  claim result.end().x == length and result.end().y == steps.sum(step => step.rise)
+  claim length == 0 or result.climbs(steps, min(max_width, length), length)
+
   if length == 0 { return Curve() }
 
   width = min(max_width, length)
   var slope_changes = List<(Pixels, Int)>()
-  for step in steps {
+  for at, step in steps {
+    invariant are_ramp_ends(slope_changes, steps[..at], width, length)
+
     start = (step.x - width / 2).clamp(0, length - width)
     slope_changes.push((start, step.rise))
     slope_changes.push((start + width, -step.rise))
   }
 
+  spec unsorted = slope_changes
   slope_changes.sort_by_int(((x, _)) => x)
+  proof sorted_changes(steps, width, length, unsorted, slope_changes)
 
   // The slope and the height are kept multiplied by the width, so that they're exact. If each ramp
   // were rounded by itself, many small ones would all gain their pixel at once.
   var curve = Curve(), slope: i128 = 0, height: i128 = 0
-  for (x, change) in slope_changes {
+  for at, (x, change) in slope_changes {
+    invariant curve.points.size == at + 1 and curve.end().x <= length
+    invariant every i in 0..at { curve.points[i + 1].x == slope_changes[i].0 }
+    invariant every point in curve.points {
+      point.y == climbed(steps, width, length, point.x) / width
+    }
+
+    invariant slope == slope_changes[..at].sum(c => c.1)
+    invariant height == climbed(steps, width, length, curve.end().x)
+
+    proof next_change(steps, width, length, slope_changes, at, curve.end().x)
     run = x - curve.end().x
     height += slope * run
     curve.extend(run, Int(height / width) - curve.end().y)
     slope += change
   }
 
+  proof straight_between_changes(steps, width, length, slope_changes, curve.points)
+  proof climbed_all(steps, width, length, curve.end().x)
+  proof climbed_all(steps, width, length, length)
   curve.extend(length - curve.end().x, 0)
   curve
+}
+
+// Whether each point is at the ramps' exact height, rounded down, and none begins or ends between
+// two points.
+internal spec fn Curve.climbs(self, steps: [Step], width: Int, length: Int) -> Bool {
+  require width > 0
+
+  (every point in @points { point.y == climbed(steps, width, length, point.x) / width })
+    and every i in 1..@points.size {
+      is_straight(steps, width, length, @points[i - 1].x, @points[i].x)
+    }
+}
+
+spec fn is_straight(steps: [Step], width: Int, length: Int, from: Int, to: Int) -> Bool {
+  every step in steps {
+    start = step.start(width, length)
+    not (from < start < to) and not (from < start + width < to)
+  }
+}
+
+// The height of all the ramps at `x`, multiplied by their width.
+spec fn climbed(steps: [Step], width: Int, length: Int, x: Int) -> Int {
+  steps.sum(step => step.rise * max(0, min(x - step.start(width, length), width)))
+}
+
+spec fn Step.start(self, width: Int, length: Int) -> Int {
+  max(0, min(@x - width / 2, length - width))
 }

@@ -37,7 +37,8 @@ pub data Band { pair_index: Size, left: Region, right: Region }
 
 // The pairs may be in any order. Where they cross or overlap, as few as possible are discarded.
 pub fn Layout.new(left: Pane, right: Pane, pairs: [Pair]) -> Layout fails BadRegion {
-  claim succeeds == pairs.all(pair => left.contains(pair.left) and right.contains(pair.right))
+  claim terminates
+  claim succeeds == pairs.all(pair => lies_in(pair.left, left) and lies_in(pair.right, right))
   claim if succeeds { result.pane(:left) == left and result.pane(:right) == right }
   claim if succeeds { result.is_made_from(pairs) }
 
@@ -118,6 +119,7 @@ pub fn Layout.kept(self) -> List<Size> {
 // Returns the bands that touch the gutter at these offsets, from top to bottom. That includes one
 // which passes from above one viewport to below the other.
 pub fn Layout.bands(self, left_offset: Pixels, right_offset: Pixels) -> List<Band> {
+  claim terminates
   claim never_cross(result)
   claim @are_bands_at(result, left_offset, right_offset)
 
@@ -143,5 +145,7 @@ pub fn Layout.bands(self, left_offset: Pixels, right_offset: Pixels) -> List<Ban
 }
 
 fn seen_from(region: Region, offset: Pixels) -> Region {
+  proved require 0 <= region.top <= region.bottom
+
   Region { top: region.top - offset, bottom: region.bottom - offset }
 }

@@ -9,12 +9,15 @@ spec fn Layout.is_made_from(self, pairs: [Pair]) -> Bool {
   }
 }
 
+spec fn lies_in(region: Region, pane: Pane) -> Bool {
+  0 <= region.top <= region.bottom <= pane.content
+}
+
 // Whether the landmarks are within one document, and each ends there before the later ones begin.
 spec fn fit(landmarks: [Landmark], side: Side, pane: Pane) -> Bool {
   every j, landmark in landmarks {
     region = landmark.pair.on(side)
-    0 <= region.top <= region.bottom <= pane.content
-      and every i in 0..j { landmarks[i].pair.on(side).bottom <= region.top }
+    lies_in(region, pane) and every i in 0..j { landmarks[i].pair.on(side).bottom <= region.top }
   }
 }
 

@@ -73,6 +73,14 @@ internal fn Route.new(stops: [Stop], glide: Pixels) -> Route {
       point.x == stops[k].leader and point.y == progress_to(stops, k)
     }
 
+    invariant steady.points.size == i and steady.end().x == progress.end().y <= progress.end().x
+    invariant steady.end().y + steps.sum(step => step.rise) == stops[i - 1].follower
+    invariant every k in 1..i {
+      if stops[k].leader > stops[k - 1].leader and stops[k].follower > stops[k - 1].follower {
+        progress.end().y > 0
+      }
+    }
+
     run = stops[i].leader - stops[i - 1].leader
     rise = stops[i].follower - stops[i - 1].follower
     gain = if rise == 0 { 0 } else { run }

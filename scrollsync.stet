@@ -5,6 +5,8 @@
 
 pub module
 
+must not panic
+
 import ./echoes { Awaited, Echoes, awaits_every_clamp, only_adds_clamps }
 import ./geometry
 import ./layout as layouts
@@ -133,6 +135,7 @@ pub fn Sync.scrolled(edit self, side: Side, offset: Int) -> Command? {
   claim @echoes(side).last_report == offset
   claim @echoes(side.other()).last_report == (old self).echoes(side.other()).last_report
   claim identical(@layout, old @layout)
+  claim terminates
 
   to = @layout.pane(side).nearest_offset(offset)
   var from = @leader_offset
@@ -158,6 +161,7 @@ pub fn Sync.scrolled(edit self, side: Side, offset: Int) -> Command? {
 // and the follower is put in step with it. Call this before passing on any report that the change
 // causes.
 pub fn Sync.set_layout(edit self, take layout: Layout) -> Command? {
+  claim terminates
   claim @leader == old @leader and identical(@layout, old layout)
   claim @leader_offset == min(old @leader_offset, @layout.pane(@leader).max_offset())
 

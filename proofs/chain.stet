@@ -9,15 +9,13 @@ spec fn sweep_key_le(a: Pair, b: Pair) -> Bool {
     <= (b.left.top, b.left.bottom, b.right.top, b.right.bottom)
 }
 
-// Each pair is linked to one that precedes it and is one less deep.
-spec fn links_go_up(pairs: [Pair], depths: [Int], previous: [Size?]) -> Bool {
+// Each pair below the top is linked to one that precedes it and is one less deep.
+spec fn links_go_up(pairs: [Pair], depths: [Int], previous: [Size]) -> Bool {
   require depths.size == pairs.size and previous.size == pairs.size
 
-  every i, link in previous {
-    if link is some(j) {
-      j < pairs.size and pairs[j].precedes(pairs[i]) and 0 <= depths[j] == depths[i] - 1
-    } else {
-      depths[i] <= 0
+  every i, j in previous {
+    if depths[i] > 0 {
+      j < pairs.size and pairs[j].precedes(pairs[i]) and depths[j] == depths[i] - 1
     }
   }
 }
