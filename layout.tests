@@ -121,10 +121,11 @@ test "the follower waits just while the leader's middle is in a section that it 
   after: List<Section>,
   viewports: (u8, u8),
 ) {
-  margin = Section.matched(255, 255)
+  // The panes only keep pace beyond the first and last viewport, where the reading line slides.
+  margin = List.filled(3, Section.matched(255, 255))
   section: Section = if is_paired { :left_only(height) } else { :unpaired(height, 0) }
-  above = before + [margin, margin]
-  documents = stack(above + [section, margin, margin] + after, viewports.0, viewports.1)
+  above = before + margin
+  documents = stack(above + [section] + margin + after, viewports.0, viewports.1)
   layout = Layout(documents.left, documents.right, documents.pairs)
 
   (top, place) = (stack(above, 0, 0).left.content, stack(above, 0, 0).right.content)
