@@ -16,8 +16,8 @@ pub type Layout {
   right_leading: Route,
 }
   claim fit(@landmarks, :left, @left) and fit(@landmarks, :right, @right)
-  claim @left_leading.end == Stop { leader: @left.max_offset(), follower: @right.max_offset() }
-  claim @right_leading.end == Stop { leader: @right.max_offset(), follower: @left.max_offset() }
+  claim @left_leading.end == last_stop(@left, @right)
+  claim @right_leading.end == last_stop(@right, @left)
   claim stops_at_edges(@left_leading, :left, @left, @right, @landmarks)
   claim stops_at_edges(@right_leading, :right, @right, @left, @landmarks)
 
@@ -64,9 +64,9 @@ pub fn Layout.new(left: Pane, right: Pane, pairs: [Pair]) -> Layout fails BadReg
 fn plan_route(side: Side, leader: Pane, follower: Pane, landmarks: [Landmark]) -> Route {
   proved require fit(landmarks, side, leader) and fit(landmarks, side.other(), follower)
   claim stops_at_edges(result, side, leader, follower, landmarks)
-  claim result.end == Stop { leader: leader.max_offset(), follower: follower.max_offset() }
+  claim result.end == last_stop(leader, follower)
 
-  var stops: List<Stop> = [Stop { leader: 0, follower: 0 }]
+  var stops: List<Stop> = [Stop { leader: 0, follower: 0, place: 0 }]
   for at, landmark in landmarks {
     invariant stops.size == 2 * at + 1
     invariant every i, stop in stops { stop == stop_at(landmarks, side, leader, follower, i) }
@@ -75,18 +75,24 @@ fn plan_route(side: Side, leader: Pane, follower: Pane, landmarks: [Landmark]) -
     stops.push(Stop {
       leader: leader.offset_reading(own.top),
       follower: follower.offset_reading(other.top),
+      place: other.top,
     })
 
     stops.push(Stop {
       leader: leader.offset_reading(own.bottom),
       follower: follower.offset_reading(other.bottom),
+      place: other.bottom,
     })
   }
 
-  stops.push(Stop { leader: leader.max_offset(), follower: follower.max_offset() })
+  stops.push(last_stop(leader, follower))
   prove every i, stop in stops { stop == stop_at(landmarks, side, leader, follower, i) }
   proof stops_are_in_order(stops, landmarks, side, leader, follower)
   Route(stops, glide: max(leader.viewport / 2, 1))
+}
+
+fn last_stop(leader: Pane, follower: Pane) -> Stop {
+  Stop { leader: leader.max_offset(), follower: follower.max_offset(), place: follower.content }
 }
 
 pub fn Layout.pane(self, side: Side) -> Pane {

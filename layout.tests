@@ -87,6 +87,27 @@ test "a glide doesn't reach into the wait beside it" {
     == [325, 450, 450, 450, 575]
 }
 
+// Near an end, one row may round to no scrolling, and not on the same rows in both panes.
+test "a row that rounds to no scrolling isn't one that the follower lacks" {
+  for rows in 41..=120 {
+    sections = [Section.right_only(1)] + List.filled(rows, Section.matched(1, 1))
+    documents = stack(sections, 40, 40)
+    layout = Layout(documents.left, documents.right, documents.pairs)
+    for side in Side.all {
+      offsets = List.filled_by(
+        layout.pane(side).max_offset() + 1,
+        offset => layout.follower_offset(side, offset),
+      )
+      for offset in 1..offsets.size {
+        expect offsets[offset] - offsets[offset - 1] <= 3
+
+        // A row that only the follower scrolls for is spread a quarter of a viewport each way.
+        expect (offsets[offset] - offset).abs() <= 10
+      }
+    }
+  }
+}
+
 test "documents with nothing in common scroll in proportion" {
   layout = Layout(page, page, [pair(0, 1000, 0, 0)])
   expect followed(layout, each(Side.all), [0, 1, 899, 900]) == [0, 1, 899, 900]

@@ -50,9 +50,11 @@ spec fn stop_at(
   follower: Pane,
   edge: Int,
 ) -> Stop {
+  place = edge_of(landmarks, side.other(), follower, edge)
   Stop {
     leader: leader.offset_reading(edge_of(landmarks, side, leader, edge)),
-    follower: follower.offset_reading(edge_of(landmarks, side.other(), follower, edge)),
+    follower: follower.offset_reading(place),
+    place,
   }
 }
 
@@ -67,11 +69,11 @@ internal spec fn Layout.edge_offset(self, side: Side, number: Int) -> Pixels {
 
 internal spec fn Layout.edge_count(self) -> Int { 2 * @landmarks.size + 2 }
 
-// Whether both panes scroll between some edge and the next.
-internal spec fn Layout.shares_anything(self) -> Bool {
+// Whether the leader scrolls between some edge and the next, where the follower has any height.
+internal spec fn Layout.shares_anything(self, leader: Side) -> Bool {
   any edge in 1..@edge_count() {
-    @edge_offset(:left, edge - 1) < @edge_offset(:left, edge)
-      and @edge_offset(:right, edge - 1) < @edge_offset(:right, edge)
+    @edge_offset(leader, edge - 1) < @edge_offset(leader, edge)
+      and @edge(leader.other(), edge - 1) < @edge(leader.other(), edge)
   }
 }
 
@@ -89,14 +91,14 @@ internal spec fn Layout.passes_unmatched(self, leader: Side, from: Int, to: Int)
 
 // The follower waits while a section that it lacks goes by, unless it lacks them all.
 internal proof fn waits_for_unmatched(layout: Layout, leader: Side, from: Pixels, to: Pixels) {
-  claim if layout.shares_anything() and layout.passes_unmatched(leader, from, to) {
+  claim if layout.shares_anything(leader) and layout.passes_unmatched(leader, from, to) {
     layout.route(leader).waits(from, to)
       and layout.follower_offset(leader, from) == layout.follower_offset(leader, to)
   }
 
   route = layout.route(leader)
   stops_are_edges(layout, leader)
-  if layout.shares_anything() {
+  if layout.shares_anything(leader) {
     prove every lower in 0..layout.edge_count() {
       every upper in 0..=lower {
         if layout.edge(leader.other(), upper) == layout.edge(leader.other(), lower)
@@ -120,7 +122,7 @@ pub proof fn waits_while_only_unmatched_shows(
   from: Pixels,
   to: Pixels,
 ) {
-  require layout.shares_anything() and at < layout.landmarks.size
+  require layout.shares_anything(leader) and at < layout.landmarks.size
 
   spec own = layout.landmarks[at].pair.on(leader)
   spec other = layout.landmarks[at].pair.on(leader.other())

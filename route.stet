@@ -1,4 +1,4 @@
-// Where the follower goes as one pane leads. Everything here is a scroll offset.
+// Where the follower goes as one pane leads.
 import ./curve { Curve, Step, never_falls }
 import ./geometry { Pixels, share }
 
@@ -6,8 +6,9 @@ import ./geometry { Pixels, share }
 // the leader there.
 const steady_speed = 4
 
-// Two offsets that correspond.
-internal data Stop { leader: Pixels, follower: Pixels }
+// Two offsets that correspond, and the place in the follower's document that they're for. Only that
+// place shows whether the follower lacks a stretch, since a short one may round to no scrolling.
+internal data Stop { leader: Pixels, follower: Pixels, place: Pixels }
 
 // The follower's offset depends only on the leader's *progress*, which is its offset less the
 // sections that the follower lacks. So no ramp can reach into a section where the follower waits.
@@ -33,9 +34,12 @@ internal type Route {
 
 // Whether the stops start at the two tops, and never go back on either side.
 internal spec fn are_in_order(stops: [Stop]) -> Bool {
-  stops.first() == Stop { leader: 0, follower: 0 } and every j, stop in stops {
+  stops.first() == Stop { leader: 0, follower: 0, place: 0 } and every j, stop in stops {
     every i in 0..j {
-      stops[i].leader <= stop.leader and stops[i].follower <= stop.follower
+      stops[i].leader <= stop.leader
+        and stops[i].follower <= stop.follower
+        and stops[i].place <= stop.place
+        and (stops[i].place < stop.place or stops[i].follower == stop.follower)
     }
   }
 }
@@ -45,7 +49,7 @@ spec fn progress_to(stops: [Stop], i: Int) -> Int {
   require 0 <= i < stops.size
 
   if i == 0 { return 0 }
-  is_lacking = stops[i].follower == stops[i - 1].follower
+  is_lacking = stops[i].place == stops[i - 1].place
   progress_to(stops, i - 1) + if is_lacking { 0 } else { stops[i].leader - stops[i - 1].leader }
 }
 
@@ -76,14 +80,14 @@ internal fn Route.new(stops: [Stop], glide: Pixels) -> Route {
     invariant steady.points.size == i and steady.end().x == progress.end().y <= progress.end().x
     invariant steady.end().y + steps.sum(step => step.rise) == stops[i - 1].follower
     invariant every k in 1..i {
-      if stops[k].leader > stops[k - 1].leader and stops[k].follower > stops[k - 1].follower {
+      if stops[k].leader > stops[k - 1].leader and stops[k].place > stops[k - 1].place {
         progress.end().y > 0
       }
     }
 
     run = stops[i].leader - stops[i - 1].leader
     rise = stops[i].follower - stops[i - 1].follower
-    gain = if rise == 0 { 0 } else { run }
+    gain = if stops[i].place == stops[i - 1].place { 0 } else { run }
     is_sudden = run < glide and rise > steady_speed * run
     if is_sudden { steps.push(Step { x: progress.end().y + run / 2, rise }) }
     progress.extend(run, gain)
@@ -98,18 +102,16 @@ fn ever_move_together(stops: [Stop]) -> Bool {
   claim result == share_anything(stops)
 
   for i in 1..stops.size {
-    if stops[i - 1].leader < stops[i].leader and stops[i - 1].follower < stops[i].follower {
-      return true
-    }
+    if stops[i - 1].leader < stops[i].leader and stops[i - 1].place < stops[i].place { return true }
   }
 
   false
 }
 
-// Whether both panes scroll between some stop and the next.
+// Whether the leader scrolls through any stretch that the follower has too.
 internal spec fn share_anything(stops: [Stop]) -> Bool {
   any i in 1..stops.size {
-    stops[i].leader > stops[i - 1].leader and stops[i].follower > stops[i - 1].follower
+    stops[i].leader > stops[i - 1].leader and stops[i].place > stops[i - 1].place
   }
 }
 
@@ -118,10 +120,10 @@ internal spec fn Route.waits(self, a: Pixels, b: Pixels) -> Bool {
   max(a, b) <= @end.leader and @progress.at(a) == @progress.at(b)
 }
 
-// The follower waits for every move between two stops that give it the same offset.
+// The follower waits for every move between two stops that are at the same place in it.
 internal proof fn waits_between(route: Route, upper: Int, lower: Int, from: Pixels, to: Pixels) {
   require share_anything(route.stops) and 0 <= upper <= lower < route.stops.size
-  require route.stops[upper].follower == route.stops[lower].follower
+  require route.stops[upper].place == route.stops[lower].place
   require route.stops[upper].leader <= min(from, to) and max(from, to) <= route.stops[lower].leader
 
   claim route.waits(from, to)
@@ -132,7 +134,7 @@ internal proof fn waits_between(route: Route, upper: Int, lower: Int, from: Pixe
 
 proof fn makes_no_progress(stops: [Stop], upper: Int, lower: Int) {
   require are_in_order(stops) and 0 <= upper <= lower < stops.size
-  require stops[upper].follower == stops[lower].follower
+  require stops[upper].place == stops[lower].place
 
   claim progress_to(stops, upper) == progress_to(stops, lower)
 

@@ -93,7 +93,8 @@ pub fn Sync.scrolled(edit self, side: Side, offset: Int) -> Command? {
 
   // It waits while a section that it lacks goes by, unless it's catching up near an end.
   claim if @leader == side and @layout.route(side).can_wait(other_was_at, was_at, @offset(side)) {
-    is_lacking = @layout.shares_anything() and @layout.passes_unmatched(side, was_at, @offset(side))
+    is_lacking =
+      @layout.shares_anything(side) and @layout.passes_unmatched(side, was_at, @offset(side))
     if is_lacking or @layout.route(side).waits(was_at, @offset(side)) {
       @offset(side.other()) == other_was_at
     }

@@ -6,9 +6,10 @@ proof fn stops_are_edges(layout: Layout, leader: Side) {
   claim stops.size == layout.edge_count() and every i, stop in stops {
     stop.leader == layout.edge_offset(leader, i)
       and stop.follower == layout.edge_offset(leader.other(), i)
+      and stop.place == layout.edge(leader.other(), i)
   }
 
-  claim share_anything(stops) == layout.shares_anything()
+  claim share_anything(stops) == layout.shares_anything(leader)
 }
 
 proof fn stops_are_in_order(
@@ -26,7 +27,9 @@ proof fn stops_are_in_order(
 
   prove every j in 0..stops.size {
     every i in 0..j {
-      stops[i].leader <= stops[j].leader and stops[i].follower <= stops[j].follower
+      stops[i].leader <= stops[j].leader
+        and stops[i].follower <= stops[j].follower
+        and stops[i].place <= stops[j].place
     }
   } by {
     edges_are_in_order(landmarks, side, leader, i, j)
@@ -38,7 +41,7 @@ proof fn edges_are_in_order(landmarks: [Landmark], side: Side, pane: Pane, i: In
   require fit(landmarks, side, pane) and i <= j
 
   spec (upper, lower) = (edge_of(landmarks, side, pane, i), edge_of(landmarks, side, pane, j))
-  claim pane.offset_reading(upper) <= pane.offset_reading(lower)
+  claim upper <= lower and pane.offset_reading(upper) <= pane.offset_reading(lower)
 
   reads_in_order(pane, upper, lower)
 }
