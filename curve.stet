@@ -106,6 +106,26 @@ internal fn Curve.of_ramps(steps: [Step], max_width: Pixels, length: Pixels) -> 
   curve
 }
 
+// Away from its steps, a curve of ramps has climbed just those that are behind.
+internal proof fn level_away_from_steps(curve: Curve, steps: [Step], width: Int, x: Pixels) {
+  spec length = curve.end().x
+
+  require 0 < width <= length and x <= length and curve.climbs(steps, width, length)
+  require curve.end().y == steps.sum(step => step.rise)
+  require every step in steps { step.x <= length and (step.x - x).abs() > width }
+
+  claim curve.at(x) == steps.sum(step => if step.x < x { step.rise } else { 0 })
+
+  climbed_away(steps, width, length, x)
+  if x < length {
+    i = line_after(curve.points, x)
+    (from, to) = (curve.points[i - 1], curve.points[i])
+    climbed_is_straight(steps, width, length, from.x, x, x)
+    climbed_is_straight(steps, width, length, from.x, to.x, x)
+    prove from.y == to.y
+  }
+}
+
 // Whether each point is at the ramps' exact height, rounded down, and none begins or ends between
 // two points.
 internal spec fn Curve.climbs(self, steps: [Step], width: Int, length: Int) -> Bool {

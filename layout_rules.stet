@@ -138,6 +138,18 @@ pub proof fn waits_while_only_unmatched_shows(
   waits_for_unmatched(layout, leader, from, to)
 }
 
+// Unless a sudden stretch is near, matching edges are on both reading lines at once.
+pub proof fn edges_line_up(layout: Layout, leader: Side, edge: Int) {
+  require layout.shares_anything(leader) and 0 <= edge < layout.edge_count()
+  require not layout.route(leader).is_gliding_at(edge)
+
+  claim layout.follower_offset(leader, layout.edge_offset(leader, edge))
+    == layout.edge_offset(leader.other(), edge)
+
+  stops_are_edges(layout, leader)
+  meets_stop(layout.route(leader), edge)
+}
+
 internal spec fn never_cross(bands: [Band]) -> Bool {
   every j, band in bands {
     band.left.top <= band.left.bottom and band.right.top <= band.right.bottom and every i in 0..j {

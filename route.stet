@@ -1,5 +1,7 @@
 // Where the follower goes as one pane leads.
-import ./curve { Curve, Step, never_falls }
+part route_rules, proofs/route
+
+import ./curve { Curve, Step, level_away_from_steps, never_falls }
 import ./geometry { Pixels, share }
 
 // A short stretch would look like a jump if the follower went more than this many times as fast as
@@ -27,31 +29,15 @@ internal type Route {
     and steady.end().y + ramps.end().y == if end.leader > 0 { end.follower } else { 0 }
   claim are_in_order(@stops) and @stops.last() == @end
   claim if share_anything(@stops) {
-    @progress.points.size == @stops.size and every i, point in @progress.points {
-      point.x == @stops[i].leader and point.y == progress_to(@stops, i)
-    }
+    passes_stops(@progress, @steady, @stops, @glide)
+      and @progress.points.size == @stops.size
+      and @ramps.end().x > 0
+      and @ramps.climbs(
+        steps_to(@stops, @glide, @stops.size - 1),
+        min(@glide, @ramps.end().x),
+        @ramps.end().x,
+      )
   }
-
-// Whether the stops start at the two tops, and never go back on either side.
-internal spec fn are_in_order(stops: [Stop]) -> Bool {
-  stops.first() == Stop { leader: 0, follower: 0, place: 0 } and every j, stop in stops {
-    every i in 0..j {
-      stops[i].leader <= stop.leader
-        and stops[i].follower <= stop.follower
-        and stops[i].place <= stop.place
-        and (stops[i].place < stop.place or stops[i].follower == stop.follower)
-    }
-  }
-}
-
-// The leader's progress at a stop.
-spec fn progress_to(stops: [Stop], i: Int) -> Int {
-  require 0 <= i < stops.size
-
-  if i == 0 { return 0 }
-  is_lacking = stops[i].place == stops[i - 1].place
-  progress_to(stops, i - 1) + if is_lacking { 0 } else { stops[i].leader - stops[i - 1].leader }
-}
 
 // The last stop is at the two bottoms.
 internal fn Route.new(stops: [Stop], glide: Pixels) -> Route {
@@ -72,12 +58,8 @@ internal fn Route.new(stops: [Stop], glide: Pixels) -> Route {
   }
 
   for i in 1..stops.size {
-    invariant progress.points.size == i
-    invariant every k, point in progress.points {
-      point.x == stops[k].leader and point.y == progress_to(stops, k)
-    }
-
-    invariant steady.points.size == i and steady.end().x == progress.end().y <= progress.end().x
+    invariant progress.points.size == i and passes_stops(progress, steady, stops, glide)
+    invariant steps == steps_to(stops, glide, i - 1) and progress.end().y <= progress.end().x
     invariant steady.end().y + steps.sum(step => step.rise) == stops[i - 1].follower
     invariant every k in 1..i {
       if stops[k].leader > stops[k - 1].leader and stops[k].place > stops[k - 1].place {
@@ -108,39 +90,6 @@ fn ever_move_together(stops: [Stop]) -> Bool {
   false
 }
 
-// Whether the leader scrolls through any stretch that the follower has too.
-internal spec fn share_anything(stops: [Stop]) -> Bool {
-  any i in 1..stops.size {
-    stops[i].leader > stops[i - 1].leader and stops[i].place > stops[i - 1].place
-  }
-}
-
-// Whether the follower lacks everything between two of the leader's offsets.
-internal spec fn Route.waits(self, a: Pixels, b: Pixels) -> Bool {
-  max(a, b) <= @end.leader and @progress.at(a) == @progress.at(b)
-}
-
-// The follower waits for every move between two stops that are at the same place in it.
-internal proof fn waits_between(route: Route, upper: Int, lower: Int, from: Pixels, to: Pixels) {
-  require share_anything(route.stops) and 0 <= upper <= lower < route.stops.size
-  require route.stops[upper].place == route.stops[lower].place
-  require route.stops[upper].leader <= min(from, to) and max(from, to) <= route.stops[lower].leader
-
-  claim route.waits(from, to)
-
-  makes_no_progress(route.stops, upper, lower)
-  prove route.progress.points[upper].y == route.progress.points[lower].y
-}
-
-proof fn makes_no_progress(stops: [Stop], upper: Int, lower: Int) {
-  require are_in_order(stops) and 0 <= upper <= lower < stops.size
-  require stops[upper].place == stops[lower].place
-
-  claim progress_to(stops, upper) == progress_to(stops, lower)
-
-  if upper < lower { makes_no_progress(stops, upper, lower - 1) }
-}
-
 // Returns the offset of a follower that's in step.
 internal fn Route.aligned(self, leader: Pixels) -> Pixels {
   require leader <= @end.leader
@@ -151,15 +100,6 @@ internal fn Route.aligned(self, leader: Pixels) -> Pixels {
 
   progress = @progress.at(leader)
   @steady.at(progress) + @ramps.at(progress)
-}
-
-proof fn aligned_never_falls(route: Route, a: Pixels, b: Pixels) {
-  require a <= b <= route.end.leader
-
-  claim route.aligned(a) <= route.aligned(b)
-
-  never_falls(route.steady, route.progress.at(a), route.progress.at(b))
-  never_falls(route.ramps, route.progress.at(a), route.progress.at(b))
 }
 
 // Where a follower is. The two panes' routes differ around an unmatched section, so a change of
@@ -204,30 +144,4 @@ internal fn Route.follow(self, follower: Follower, from: Pixels, to: Pixels) -> 
   }
 
   Follower { offset, spent: if lag_left > 0 { spent } else { 0 } }
-}
-
-// A follower never gets further out of step. One that's left ahead has held still, and one that's
-// left behind has spent all the progress of this move, which it can do for less than a glide.
-internal spec fn Route.comes_into_step(
-  self,
-  before: Follower,
-  after: Follower,
-  from: Pixels,
-  to: Pixels,
-) -> Bool {
-  require max(from, to) <= @end.leader
-
-  lag = if to > from { @aligned(to) - after.offset } else { after.offset - @aligned(to) }
-  progress = (@progress.at(to) - @progress.at(from)).abs()
-  lag.abs() <= (before.offset - @aligned(from)).abs()
-    and (lag >= 0 or after.offset == before.offset)
-    and (lag <= 0 or before.spent + progress == after.spent < @glide)
-}
-
-// Only a follower that's out of step near an end may move in a section that it lacks.
-internal spec fn Route.can_wait(self, follower: Pixels, from: Pixels, to: Pixels) -> Bool {
-  require from <= @end.leader
-
-  room = if to > from { @end.leader - to } else { to }
-  follower == @aligned(from) or room >= @glide
 }

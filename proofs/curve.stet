@@ -152,3 +152,46 @@ proof fn climbed_all(steps: [Step], width: Int, length: Int, x: Int) {
 
   if steps.size > 0 { climbed_all(steps[..steps.size - 1], width, length, x) }
 }
+
+// The index of the point that ends the line from `x` to `x + 1`.
+spec fn line_after(points: [Point], x: Int) -> Int {
+  require points.size > 0 and points[0].x <= x < points[points.size - 1].x
+
+  claim 0 < result < points.size and points[result - 1].x <= x < points[result].x
+
+  if points[points.size - 2].x <= x {
+    points.size - 1
+  } else {
+    line_after(points[..points.size - 1], x)
+  }
+}
+
+// The slope from `x` to `x + 1`, multiplied by the width.
+spec fn slope_at(steps: [Step], width: Int, length: Int, x: Int) -> Int {
+  steps.sum(step => if 0 <= x - step.start(width, length) < width { step.rise } else { 0 })
+}
+
+proof fn climbed_is_straight(steps: [Step], width: Int, length: Int, from: Int, to: Int, x: Int) {
+  require width > 0 and from <= x <= to and is_straight(steps, width, length, from, max(to, x + 1))
+
+  claim climbed(steps, width, length, to)
+    == climbed(steps, width, length, from) + slope_at(steps, width, length, x) * (to - from)
+
+  if steps.size > 0 {
+    climbed_is_straight(steps[..steps.size - 1], width, length, from, to, x)
+    start = steps[steps.size - 1].start(width, length)
+    prove max(0, min(to - start, width))
+      == max(0, min(from - start, width)) + if 0 <= x - start < width { to - from } else { 0 }
+  }
+}
+
+proof fn climbed_away(steps: [Step], width: Int, length: Int, x: Int) {
+  require 0 < width <= length and 0 <= x <= length
+  require every step in steps { step.x <= length and (step.x - x).abs() > width }
+
+  claim slope_at(steps, width, length, x) == 0
+  claim climbed(steps, width, length, x)
+    == width * steps.sum(step => if step.x < x { step.rise } else { 0 })
+
+  if steps.size > 0 { climbed_away(steps[..steps.size - 1], width, length, x) }
+}

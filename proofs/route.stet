@@ -1,0 +1,91 @@
+// How a route's curves follow from its stops.
+part of route
+
+// The follower's distance in the sudden stretches up to a stop.
+spec fn sudden_to(stops: [Stop], glide: Int, i: Int) -> Int {
+  require 0 <= i < stops.size
+
+  if i == 0 { return 0 }
+  rise = stops[i].follower - stops[i - 1].follower
+  sudden_to(stops, glide, i - 1) + if is_sudden(stops, glide, i) { rise } else { 0 }
+}
+
+// The steps that those stretches become.
+spec fn steps_to(stops: [Stop], glide: Int, i: Int) -> [Step] {
+  require are_in_order(stops) and 0 <= i < stops.size
+
+  if i == 0 { return [] }
+  before = steps_to(stops, glide, i - 1)
+  if not is_sudden(stops, glide, i) { return before }
+  x = progress_to(stops, i - 1) + (stops[i].leader - stops[i - 1].leader) / 2
+  before + [Step { x, rise: stops[i].follower - stops[i - 1].follower }]
+}
+
+// Whether the two curves have a point for each of the first stops.
+spec fn passes_stops(progress: Curve, steady: Curve, stops: [Stop], glide: Int) -> Bool {
+  progress.points.size == steady.points.size <= stops.size and every i, point in progress.points {
+    point.x == stops[i].leader
+      and point.y == progress_to(stops, i)
+      and steady.points[i].x == point.y
+      and steady.points[i].y == stops[i].follower - sudden_to(stops, glide, i)
+  }
+}
+
+proof fn steps_add_up(stops: [Stop], glide: Int, last: Int) {
+  require are_in_order(stops) and 0 <= last < stops.size
+
+  claim steps_to(stops, glide, last).sum(step => step.rise) == sudden_to(stops, glide, last)
+  claim every step in steps_to(stops, glide, last) { step.x <= progress_to(stops, last) }
+
+  if last > 0 { steps_add_up(stops, glide, last - 1) }
+}
+
+proof fn progress_rises(stops: [Stop], upper: Int, lower: Int) {
+  require are_in_order(stops) and 0 <= upper <= lower < stops.size
+
+  claim progress_to(stops, upper) <= progress_to(stops, lower)
+
+  if upper < lower { progress_rises(stops, upper, lower - 1) }
+}
+
+proof fn steps_around(stops: [Stop], glide: Int, stop: Int, last: Int) {
+  require are_in_order(stops) and glide > 0 and 0 <= stop < stops.size and 0 <= last < stops.size
+
+  spec progress = progress_to(stops, stop)
+
+  require every i in 1..stops.size {
+    not (is_sudden(stops, glide, i) and is_near(stops, glide, i, progress))
+  }
+
+  spec steps = steps_to(stops, glide, last)
+  claim every step in steps { (step.x - progress).abs() > glide }
+  claim steps.sum(step => if step.x < progress { step.rise } else { 0 })
+    == sudden_to(stops, glide, min(stop, last))
+
+  if last > 0 {
+    steps_around(stops, glide, stop, last - 1)
+    if last <= stop {
+      progress_rises(stops, last, stop)
+    } else {
+      progress_rises(stops, stop, last - 1)
+    }
+  }
+}
+
+proof fn makes_no_progress(stops: [Stop], upper: Int, lower: Int) {
+  require are_in_order(stops) and 0 <= upper <= lower < stops.size
+  require stops[upper].place == stops[lower].place
+
+  claim progress_to(stops, upper) == progress_to(stops, lower)
+
+  if upper < lower { makes_no_progress(stops, upper, lower - 1) }
+}
+
+proof fn aligned_never_falls(route: Route, a: Pixels, b: Pixels) {
+  require a <= b <= route.end.leader
+
+  claim route.aligned(a) <= route.aligned(b)
+
+  never_falls(route.steady, route.progress.at(a), route.progress.at(b))
+  never_falls(route.ramps, route.progress.at(a), route.progress.at(b))
+}

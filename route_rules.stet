@@ -1,0 +1,121 @@
+// The terms that a Route's claims use, and the rules about more than one of its answers.
+part of route
+
+// Whether the stops start at the two tops, and never go back on either side.
+internal spec fn are_in_order(stops: [Stop]) -> Bool {
+  stops.first() == Stop { leader: 0, follower: 0, place: 0 } and every j, stop in stops {
+    every i in 0..j {
+      stops[i].leader <= stop.leader
+        and stops[i].follower <= stop.follower
+        and stops[i].place <= stop.place
+        and (stops[i].place < stop.place or stops[i].follower == stop.follower)
+    }
+  }
+}
+
+// The leader's progress at a stop.
+spec fn progress_to(stops: [Stop], i: Int) -> Int {
+  require 0 <= i < stops.size
+
+  claim if are_in_order(stops) { 0 <= result <= stops[i].leader }
+
+  if i == 0 { return 0 }
+  is_lacking = stops[i].place == stops[i - 1].place
+  progress_to(stops, i - 1) + if is_lacking { 0 } else { stops[i].leader - stops[i - 1].leader }
+}
+
+// Whether the follower would go too fast, for less than a glide, on the way to a stop.
+spec fn is_sudden(stops: [Stop], glide: Int, i: Int) -> Bool {
+  require 0 < i < stops.size
+
+  run = stops[i].leader - stops[i - 1].leader
+  run < glide and stops[i].follower - stops[i - 1].follower > 4 * run
+}
+
+// Whether a stretch has any part within a glide of some progress.
+spec fn is_near(stops: [Stop], glide: Int, i: Int, progress: Int) -> Bool {
+  require 0 < i < stops.size
+
+  progress_to(stops, i - 1) - glide <= progress <= progress_to(stops, i) + glide
+}
+
+// Whether any sudden stretch is within a glide of a stop, not counting waits.
+internal spec fn Route.is_gliding_at(self, stop: Int) -> Bool {
+  require 0 <= stop < @stops.size
+
+  any i in 1..@stops.size {
+    is_sudden(@stops, @glide, i) and is_near(@stops, @glide, i, progress_to(@stops, stop))
+  }
+}
+
+// Away from sudden stretches, a follower that's in step is exactly at each stop.
+internal proof fn meets_stop(route: Route, stop: Int) {
+  require share_anything(route.stops)
+    and 0 <= stop < route.stops.size
+    and not route.is_gliding_at(stop)
+
+  claim route.aligned(route.stops[stop].leader) == route.stops[stop].follower
+
+  (stops, last) = (route.stops, route.stops.size - 1)
+  progress = route.progress.points[stop].y
+  prove route.progress.at(stops[stop].leader) == progress
+  prove route.steady.at(progress) == route.steady.points[stop].y
+  steps_around(stops, route.glide, stop, last)
+  steps_add_up(stops, route.glide, last)
+  level_away_from_steps(
+    route.ramps,
+    steps_to(stops, route.glide, last),
+    min(route.glide, route.ramps.end().x),
+    progress,
+  )
+}
+
+// Whether the leader scrolls through any stretch that the follower has too.
+internal spec fn share_anything(stops: [Stop]) -> Bool {
+  any i in 1..stops.size {
+    stops[i].leader > stops[i - 1].leader and stops[i].place > stops[i - 1].place
+  }
+}
+
+// Whether the follower lacks everything between two of the leader's offsets.
+internal spec fn Route.waits(self, a: Pixels, b: Pixels) -> Bool {
+  max(a, b) <= @end.leader and @progress.at(a) == @progress.at(b)
+}
+
+// The follower waits for every move between two stops that are at the same place in it.
+internal proof fn waits_between(route: Route, upper: Int, lower: Int, from: Pixels, to: Pixels) {
+  require share_anything(route.stops) and 0 <= upper <= lower < route.stops.size
+  require route.stops[upper].place == route.stops[lower].place
+  require route.stops[upper].leader <= min(from, to) and max(from, to) <= route.stops[lower].leader
+
+  claim route.waits(from, to)
+
+  makes_no_progress(route.stops, upper, lower)
+  prove route.progress.points[upper].y == route.progress.points[lower].y
+}
+
+// A follower never gets further out of step. One that's left ahead has held still, and one that's
+// left behind has spent all the progress of this move, which it can do for less than a glide.
+internal spec fn Route.comes_into_step(
+  self,
+  before: Follower,
+  after: Follower,
+  from: Pixels,
+  to: Pixels,
+) -> Bool {
+  require max(from, to) <= @end.leader
+
+  lag = if to > from { @aligned(to) - after.offset } else { after.offset - @aligned(to) }
+  progress = (@progress.at(to) - @progress.at(from)).abs()
+  lag.abs() <= (before.offset - @aligned(from)).abs()
+    and (lag >= 0 or after.offset == before.offset)
+    and (lag <= 0 or before.spent + progress == after.spent < @glide)
+}
+
+// Only a follower that's out of step near an end may move in a section that it lacks.
+internal spec fn Route.can_wait(self, follower: Pixels, from: Pixels, to: Pixels) -> Bool {
+  require from <= @end.leader
+
+  room = if to > from { @end.leader - to } else { to }
+  follower == @aligned(from) or room >= @glide
+}
