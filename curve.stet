@@ -51,6 +51,18 @@ internal proof fn never_falls(curve: Curve, a: Pixels, b: Pixels) {
   claim curve.at(a) <= curve.at(b)
 }
 
+// One step along a line climbs no more than its slope, rounded up, and no less than rounded down.
+internal proof fn climbs_by_slope(curve: Curve, i: Int, x: Pixels) {
+  require 0 < i < curve.points.size and curve.points[i - 1].x <= x < curve.points[i].x
+
+  spec (from, to) = (curve.points[i - 1], curve.points[i])
+  spec step = curve.at(x + 1) - curve.at(x)
+  claim (step - 1) * (to.x - from.x) < to.y - from.y < (step + 1) * (to.x - from.x)
+
+  is_on_line(curve, i, x)
+  is_on_line(curve, i, x + 1)
+}
+
 // A rise that would be too sudden if it all happened at `x`.
 internal data Step { x: Pixels, rise: Pixels }
 
@@ -124,6 +136,30 @@ internal proof fn level_away_from_steps(curve: Curve, steps: [Step], width: Int,
     climbed_is_straight(steps, width, length, from.x, to.x, x)
     prove from.y == to.y
   }
+}
+
+// One step along a curve of ramps climbs only a width's share of the steps that are near.
+internal proof fn climbs_gently(curve: Curve, steps: [Step], width: Int, x: Pixels) {
+  spec length = curve.end().x
+
+  require 0 < width <= length and x < length and curve.climbs(steps, width, length)
+  require every step in steps { step.x <= length }
+
+  claim (curve.at(x + 1) - curve.at(x) - 1) * width
+    < steps.sum(step => if (step.x - x).abs() <= width { step.rise } else { 0 })
+
+  i = line_after(curve.points, x)
+  (from, to) = (curve.points[i - 1], curve.points[i])
+  climbs_by_slope(curve, i, x)
+  climbed_is_straight(steps, width, length, from.x, to.x, x)
+  slope_is_of_near_steps(steps, width, length, x)
+  rounded_slope(
+    climbed(steps, width, length, from.x),
+    slope_at(steps, width, length, x),
+    to.x - from.x,
+    width,
+    curve.at(x + 1) - curve.at(x),
+  )
 }
 
 // Whether each point is at the ramps' exact height, rounded down, and none begins or ends between

@@ -3,7 +3,10 @@ part layout_rules, proofs/layout
 
 import ./chain { can_all_be_kept, longest_chain }
 import ./geometry { Pair, Pane, Pixels, Region, Side, reads_in_order }
-import ./route { Route, Stop, are_in_order, meets_stop, share_anything, waits_between }
+import ./route {
+  Route, Stop, are_in_order, keeps_in_proportion, keeps_to_top_speed, meets_stop, share_anything,
+  waits_between,
+}
 
 // A pair that was kept, and its index among those that the caller gave.
 type Landmark { index: Size, pair: Pair }

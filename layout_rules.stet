@@ -150,6 +150,30 @@ pub proof fn edges_line_up(layout: Layout, leader: Side, edge: Int) {
   meets_stop(layout.route(leader), edge)
 }
 
+// A follower that's in step doesn't jump. Each offset but the last is between some two edges.
+pub proof fn never_jumps(layout: Layout, leader: Side, edge: Int, offset: Pixels) {
+  require layout.shares_anything(leader) and 0 < edge < layout.edge_count()
+  require layout.edge_offset(leader, edge - 1) <= offset < layout.edge_offset(leader, edge)
+
+  spec step = layout.follower_offset(leader, offset + 1) - layout.follower_offset(leader, offset)
+  claim 0 <= step <= layout.route(leader).top_speed(edge, offset)
+
+  stops_are_edges(layout, leader)
+  keeps_to_top_speed(layout.route(leader), edge, offset)
+}
+
+// Nor does one that lacks the leader's whole document.
+pub proof fn otherwise_in_proportion(layout: Layout, leader: Side, offset: Pixels) {
+  spec (own, other) = (layout.pane(leader).max_offset(), layout.pane(leader.other()).max_offset())
+
+  require not layout.shares_anything(leader) and 0 < own and offset <= own
+
+  claim layout.follower_offset(leader, offset) == offset * other / own
+
+  stops_are_edges(layout, leader)
+  keeps_in_proportion(layout.route(leader), offset)
+}
+
 internal spec fn never_cross(bands: [Band]) -> Bool {
   every j, band in bands {
     band.left.top <= band.left.bottom and band.right.top <= band.right.bottom and every i in 0..j {

@@ -1,7 +1,7 @@
 // Where the follower goes as one pane leads.
 part route_rules, proofs/route
 
-import ./curve { Curve, Step, level_away_from_steps, never_falls }
+import ./curve { Curve, Step, climbs_by_slope, climbs_gently, level_away_from_steps, never_falls }
 import ./geometry { Pixels, share }
 
 // A short stretch would look like a jump if the follower went more than this many times as fast as
@@ -37,6 +37,11 @@ internal type Route {
         min(@glide, @ramps.end().x),
         @ramps.end().x,
       )
+  } else {
+    @progress.points.size == 2
+      and @progress.end().y == @end.leader
+      and @ramps.end().y == 0
+      and (@end.leader == 0 or @steady.points.size == 2)
   }
 
 // The last stop is at the two bottoms.

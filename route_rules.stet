@@ -70,6 +70,68 @@ internal proof fn meets_stop(route: Route, stop: Int) {
   )
 }
 
+// The most that a follower that's in step may move for one unit of its leader's, from `offset`.
+// That's the pace of the stretch up to `stop`, and a glide's share of the sudden stretches that are
+// near. If the two share less than a glide in all, that's all there is to spread those over.
+internal spec fn Route.top_speed(self, stop: Int, offset: Pixels) -> Int {
+  require share_anything(@stops) and 0 < stop < @stops.size and offset <= @end.leader
+
+  (run, rise) = (
+    @stops[stop].leader - @stops[stop - 1].leader,
+    @stops[stop].follower - @stops[stop - 1].follower,
+  )
+  pace = if run >= @glide { (rise + run - 1) / run } else { 4 }
+  width = min(@glide, progress_to(@stops, @stops.size - 1))
+  pace + (sudden_near(@stops, @glide, @progress.at(offset), @stops.size - 1) + width - 1) / width
+}
+
+// The follower's distance in those sudden stretches, up to a stop, that are near some progress.
+spec fn sudden_near(stops: [Stop], glide: Int, progress: Int, i: Int) -> Int {
+  require 0 <= i < stops.size
+
+  claim if are_in_order(stops) { result >= 0 }
+
+  if i == 0 { return 0 }
+  counts = is_sudden(stops, glide, i) and is_near(stops, glide, i, progress)
+  sudden_near(stops, glide, progress, i - 1)
+    + if counts { stops[i].follower - stops[i - 1].follower } else { 0 }
+}
+
+internal proof fn keeps_to_top_speed(route: Route, stop: Int, offset: Pixels) {
+  require share_anything(route.stops) and 0 < stop < route.stops.size
+  require route.stops[stop - 1].leader <= offset < route.stops[stop].leader
+
+  claim 0 <= route.aligned(offset + 1) - route.aligned(offset) <= route.top_speed(stop, offset)
+
+  (stops, glide, last) = (route.stops, route.glide, route.stops.size - 1)
+  (run, rise) =
+    (stops[stop].leader - stops[stop - 1].leader, stops[stop].follower - stops[stop - 1].follower)
+  progress = route.progress.at(offset)
+  width = min(glide, route.ramps.end().x)
+  near = sudden_near(stops, glide, progress, last)
+  prove width == min(glide, progress_to(stops, last))
+  aligned_never_falls(route, offset, offset + 1)
+  progress_steps(route, stop, offset)
+  if route.progress.at(offset + 1) > progress {
+    climbs_by_slope(route.steady, stop, progress)
+    steady = route.steady.at(progress + 1) - route.steady.at(progress)
+    prove (steady - 1) * run < if is_sudden(stops, glide, stop) { 0 } else { rise }
+    prove steady <= if run >= glide { (rise + run - 1) / run } else { 4 }
+    steps_add_up(stops, glide, last)
+    climbs_gently(route.ramps, steps_to(stops, glide, last), width, progress)
+    near_steps(stops, glide, width, progress, last)
+    prove route.ramps.at(progress + 1) - route.ramps.at(progress) <= (near + width - 1) / width
+  }
+}
+
+internal proof fn keeps_in_proportion(route: Route, offset: Pixels) {
+  require not share_anything(route.stops) and 0 < route.end.leader and offset <= route.end.leader
+
+  claim route.aligned(offset) == offset * route.end.follower / route.end.leader
+
+  prove route.progress.at(offset) == offset
+}
+
 // Whether the leader scrolls through any stretch that the follower has too.
 internal spec fn share_anything(stops: [Stop]) -> Bool {
   any i in 1..stops.size {

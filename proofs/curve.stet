@@ -195,3 +195,36 @@ proof fn climbed_away(steps: [Step], width: Int, length: Int, x: Int) {
 
   if steps.size > 0 { climbed_away(steps[..steps.size - 1], width, length, x) }
 }
+
+proof fn is_on_line(curve: Curve, i: Int, x: Pixels) {
+  require 0 < i < curve.points.size
+
+  spec (from, to) = (curve.points[i - 1], curve.points[i])
+
+  require from.x <= x <= to.x and from.x < to.x
+
+  spec rise = curve.at(x) - from.y
+  claim rise * (to.x - from.x) <= (to.y - from.y) * (x - from.x) < (rise + 1) * (to.x - from.x)
+}
+
+proof fn slope_is_of_near_steps(steps: [Step], width: Int, length: Int, x: Int) {
+  require 0 < width <= length and every step in steps { step.x <= length }
+
+  claim slope_at(steps, width, length, x)
+    <= steps.sum(step => if (step.x - x).abs() <= width { step.rise } else { 0 })
+
+  if steps.size > 0 {
+    slope_is_of_near_steps(steps[..steps.size - 1], width, length, x)
+  }
+}
+
+// Rounding both ends of a line down doesn't make it steeper than its slope, rounded up.
+proof fn rounded_slope(height: Int, slope: Int, run: Int, width: Int, step: Int) {
+  require height >= 0 and slope >= 0 and run > 0 and width > 0
+  require (step - 1) * run < (height + slope * run) / width - height / width
+
+  claim (step - 1) * width < slope
+
+  prove ((step - 1) * run + 1 + height / width) * width <= height + slope * run
+  prove (step - 1) * width * run < slope * run
+}

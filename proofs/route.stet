@@ -72,6 +72,28 @@ proof fn steps_around(stops: [Stop], glide: Int, stop: Int, last: Int) {
   }
 }
 
+proof fn near_steps(stops: [Stop], glide: Int, width: Int, progress: Int, last: Int) {
+  require are_in_order(stops) and width <= glide and 0 <= last < stops.size
+
+  claim steps_to(stops, glide, last)
+      .sum(step => if (step.x - progress).abs() <= width { step.rise } else { 0 })
+    <= sudden_near(stops, glide, progress, last)
+
+  if last > 0 { near_steps(stops, glide, width, progress, last - 1) }
+}
+
+proof fn progress_steps(route: Route, stop: Int, offset: Pixels) {
+  require share_anything(route.stops) and 0 < stop < route.stops.size
+  require route.stops[stop - 1].leader <= offset < route.stops[stop].leader
+
+  spec is_lacking = route.stops[stop].place == route.stops[stop - 1].place
+  claim route.progress.at(offset + 1) - route.progress.at(offset) == if is_lacking { 0 } else { 1 }
+  claim progress_to(route.stops, stop - 1) <= route.progress.at(offset)
+  claim route.progress.at(offset + 1) <= progress_to(route.stops, stop)
+
+  climbs_by_slope(route.progress, stop, offset)
+}
+
 proof fn makes_no_progress(stops: [Stop], upper: Int, lower: Int) {
   require are_in_order(stops) and 0 <= upper <= lower < stops.size
   require stops[upper].place == stops[lower].place
