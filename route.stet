@@ -1,7 +1,9 @@
 // Where the follower goes as one pane leads.
 part route_rules, proofs/route
 
-import ./curve { Curve, Step, climbs_by_slope, climbs_gently, level_away_from_steps, never_falls }
+import ./curve {
+  Curve, Step, climbs_by_slope, climbs_gently, level_away_from_steps, line_after, never_falls,
+}
 import ./geometry { Pixels, share }
 
 // A short stretch would look like a jump if the follower went more than this many times as fast as
@@ -128,6 +130,7 @@ internal fn Route.follow(self, follower: Follower, from: Pixels, to: Pixels) -> 
   }
 
   claim @comes_into_step(follower, result, from, to)
+  claim @catches_up_evenly(follower, result, from, to)
 
   proof aligned_never_falls(self, min(from, to), max(from, to))
   is_down = to > from
@@ -148,5 +151,7 @@ internal fn Route.follow(self, follower: Follower, from: Pixels, to: Pixels) -> 
     min(follower.offset, @aligned(to) + lag_left)
   }
 
-  Follower { offset, spent: if lag_left > 0 { spent } else { 0 } }
+  moved = Follower { offset, spent: if lag_left > 0 { spent } else { 0 } }
+  proof lag_shrinks_evenly(self, follower, moved, from, to, lag, lag_left, spent)
+  moved
 }

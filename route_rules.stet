@@ -156,6 +156,13 @@ internal proof fn waits_between(route: Route, upper: Int, lower: Int, from: Pixe
   prove route.progress.points[upper].y == route.progress.points[lower].y
 }
 
+// How far a follower is behind its route. It's negative if the follower is ahead.
+spec fn Route.lag(self, follower: Follower, leader: Pixels, is_down: Bool) -> Int {
+  require leader <= @end.leader
+
+  if is_down { @aligned(leader) - follower.offset } else { follower.offset - @aligned(leader) }
+}
+
 // A follower never gets further out of step. One that's left ahead has held still, and one that's
 // left behind has spent all the progress of this move, which it can do for less than a glide.
 internal spec fn Route.comes_into_step(
@@ -167,11 +174,33 @@ internal spec fn Route.comes_into_step(
 ) -> Bool {
   require max(from, to) <= @end.leader
 
-  lag = if to > from { @aligned(to) - after.offset } else { after.offset - @aligned(to) }
+  lag = @lag(after, to, to > from)
   progress = (@progress.at(to) - @progress.at(from)).abs()
   lag.abs() <= (before.offset - @aligned(from)).abs()
     and (lag >= 0 or after.offset == before.offset)
     and (lag <= 0 or before.spent + progress == after.spent < @glide)
+}
+
+// A follower that's behind makes up only this move's share of its lag, out of the rest of its glide
+// or the way to the end, whichever is shorter. It leaves no more than their share to later moves.
+internal spec fn Route.catches_up_evenly(
+  self,
+  before: Follower,
+  after: Follower,
+  from: Pixels,
+  to: Pixels,
+) -> Bool {
+  require max(from, to) <= @end.leader
+
+  room = if to > from { @end.leader - from } else { from }
+  (lag, lag_left) = (@lag(before, from, to > from), @lag(after, to, to > from))
+  if lag > 0 {
+    lag_left >= 0
+      and (lag - lag_left - 1) * min(@glide - before.spent, room) < lag * (to - from).abs()
+      and lag_left * (@glide - before.spent) <= lag * (@glide - after.spent)
+  } else {
+    lag_left <= 0
+  }
 }
 
 // Only a follower that's out of step near an end may move in a section that it lacks.

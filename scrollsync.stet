@@ -111,7 +111,9 @@ pub fn Sync.scrolled(edit self, side: Side, offset: Int) -> Command? {
   claim if @leader == side and has_moved {
     spent = if side == old @leader { old @follower.spent } else { 0 }
     follower_was = Follower { offset: other_was_at, spent }
-    @layout.route(side).comes_into_step(follower_was, @follower, was_at, @offset(side))
+    route = @layout.route(side)
+    route.comes_into_step(follower_was, @follower, was_at, @offset(side))
+      and route.catches_up_evenly(follower_was, @follower, was_at, @offset(side))
   } else {
     @follower == old @follower and result is none
   }

@@ -154,7 +154,7 @@ proof fn climbed_all(steps: [Step], width: Int, length: Int, x: Int) {
 }
 
 // The index of the point that ends the line from `x` to `x + 1`.
-spec fn line_after(points: [Point], x: Int) -> Int {
+internal spec fn line_after(points: [Point], x: Int) -> Int {
   require points.size > 0 and points[0].x <= x < points[points.size - 1].x
 
   claim 0 < result < points.size and points[result - 1].x <= x < points[result].x

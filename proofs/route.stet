@@ -94,6 +94,69 @@ proof fn progress_steps(route: Route, stop: Int, offset: Pixels) {
   climbs_by_slope(route.progress, stop, offset)
 }
 
+proof fn progress_is_no_faster(route: Route, from: Pixels, to: Pixels) {
+  require from <= to <= route.end.leader
+
+  claim 0 <= route.progress.at(to) - route.progress.at(from) <= to - from
+  decreases to
+
+  if from < to {
+    progress_is_no_faster(route, from, to - 1)
+    if share_anything(route.stops) {
+      progress_steps(route, line_after(route.progress.points, to - 1), to - 1)
+    } else {
+      climbs_by_slope(route.progress, 1, to - 1)
+    }
+  }
+}
+
+proof fn shrinks_evenly(lag: Pixels, part: Pixels, whole: Pixels, time: Int, distance: Int) {
+  require part <= whole and 0 < time <= whole and whole - part <= distance and distance > 0
+
+  claim lag == 0 or (lag - share(lag, part, whole) - 1) * time < lag * distance
+
+  gain = lag - share(lag, part, whole) - 1
+  prove gain * whole < lag * (whole - part) <= lag * distance
+  prove gain <= 0 or gain * time <= gain * whole
+}
+
+proof fn lag_shrinks_evenly(
+  route: Route,
+  before: Follower,
+  after: Follower,
+  from: Pixels,
+  to: Pixels,
+  lag: Pixels,
+  lag_left: Pixels,
+  spent: Pixels,
+) {
+  require from != to and max(from, to) <= route.end.leader and before.spent < route.glide
+
+  spec glide = route.glide
+  spec end = if to > from { route.end.leader } else { 0 }
+  spec gap = route.lag(before, from, to > from)
+  spec gap_left = route.lag(after, to, to > from)
+
+  require if gap > 0 { lag == gap and lag_left == gap_left } else { gap_left <= 0 }
+  require spent
+    == min(before.spent + (route.progress.at(to) - route.progress.at(from)).abs(), glide)
+  require after.spent == if lag_left > 0 { spent } else { 0 }
+  require lag_left == min(
+    share(lag, glide - spent, glide - before.spent),
+    share(lag, min((end - to).abs(), glide), min((end - from).abs(), glide)),
+  )
+
+  claim route.catches_up_evenly(before, after, from, to)
+
+  (time, distance) = (min(glide - before.spent, (end - from).abs()), (to - from).abs())
+  progress_is_no_faster(route, min(from, to), max(from, to))
+  shrinks_evenly(lag, glide - spent, glide - before.spent, time, distance)
+  shrinks_evenly(lag, min((end - to).abs(), glide), min((end - from).abs(), glide), time, distance)
+  prove lag == 0 or (lag - lag_left - 1) * time < lag * distance
+  prove lag_left * (glide - before.spent) <= lag * (glide - after.spent)
+  cases to > from
+}
+
 proof fn makes_no_progress(stops: [Stop], upper: Int, lower: Int) {
   require are_in_order(stops) and 0 <= upper <= lower < stops.size
   require stops[upper].place == stops[lower].place
