@@ -11,17 +11,20 @@ pub fn pair(left_top: Int, left_bottom: Int, right_top: Int, right_bottom: Int) 
 // A piece of two generated documents, with its height in each. An unpaired one leaves a gap.
 pub type Section = matched(u8, u8) | unpaired(u8, u8) | left_only(u8) | right_only(u8)
 
+pub fn Section.heights(self) -> (Int, Int) {
+  match self {
+    :matched(a, b) | :unpaired(a, b) => (Int(a), Int(b))
+    :left_only(height) => (Int(height), 0)
+    :right_only(height) => (0, Int(height))
+  }
+}
+
 pub data Documents { left: Pane, right: Pane, pairs: List<Pair> }
 
 pub fn stack(sections: [Section], left_viewport: u8, right_viewport: u8) -> Documents {
   var pairs = List<Pair>(), left = 0, right = 0
   for section in sections {
-    (left_height, right_height) = match section {
-      :matched(a, b) | :unpaired(a, b) => (Int(a), Int(b))
-      :left_only(height) => (Int(height), 0)
-      :right_only(height) => (0, Int(height))
-    }
-
+    (left_height, right_height) = section.heights()
     if section is not :unpaired(_, _) {
       pairs.push(pair(left, left + left_height, right, right + right_height))
     }

@@ -108,6 +108,13 @@ test "a row that rounds to no scrolling isn't one that the follower lacks" {
   }
 }
 
+// The follower has to wait on either side of the shared part, and to reach both ends.
+test "documents that share less than half a viewport have only that much to glide over" {
+  pairs = [pair(0, 500, 0, 0), pair(500, 504, 0, 1000), pair(504, 1000, 1000, 1000)]
+  expect followed(Layout(page, page, pairs), :left, [450, 451, 452, 453, 454])
+    == [0, 225, 450, 675, 900]
+}
+
 test "documents with nothing in common scroll in proportion" {
   layout = Layout(page, page, [pair(0, 1000, 0, 0)])
   expect followed(layout, each(Side.all), [0, 1, 899, 900]) == [0, 1, 899, 900]

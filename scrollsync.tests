@@ -31,6 +31,14 @@ test "switching panes in the middle of an unmatched section is no jump" {
   expect sync.offset(:left) == if step > 0 { 1800 } else { 600 }
 }
 
+test "a follower that's out of step beside an end has only the way there to catch up" {
+  page = Pane { content: 1000, viewport: 100 }
+  var sync = Sync(Layout(page, page, [pair(0, 500, 0, 0)]))
+  expect sync.scrolled(:left, 400) is none and sync.scrolled(:right, 2) is none
+  expect sync.scrolled(:right, 1) == Command { side: :left, offset: 199 }
+  expect sync.scrolled(:right, 0) == Command { side: :left, offset: 0 }
+}
+
 test "a command that lands after its pane took the lead is followed" {
   var sync = Sync(with_left_section())
   _ = sync.scrolled(:left, 500)

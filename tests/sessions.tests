@@ -267,6 +267,83 @@ test "scrolling a diff pixel by pixel, in either pane by turns, never jumps or r
   }
 }
 
+// The offset at which a place is on the reading line, as the README describes that line.
+fn offset_for(pane: Pane, place: Int) -> Int {
+  (bottom, below) = (max(pane.content - pane.viewport, 0), pane.content - place)
+  if pane.content <= 2 * pane.viewport { return bottom * place / max(pane.content, 1) }
+  if below <= pane.viewport { return bottom - below / 2 }
+  if place <= pane.viewport { place / 2 } else { place - pane.viewport / 2 }
+}
+
+// How far a pane scrolls through the sections that the other one has too.
+fn shared_scrolling(sections: [Section], side: Side, pane: Pane) -> Int {
+  var total = 0, top = 0
+  for section in sections {
+    (left, right) = section.heights()
+    (own, other) = if side is :left { (left, right) } else { (right, left) }
+    if other > 0 { total += offset_for(pane, top + own) - offset_for(pane, top) }
+    top += own
+  }
+
+  total
+}
+
+// Scrolls each pane by turns, one unit at a time.
+fn expect_no_jumps(edited: Edited, turns: [(Side, i8)]) {
+  var session = Session(edited.layout()), lag = 0
+  for (side, distance) in turns {
+    (own, other) = (session.layout.pane(side), session.layout.pane(side.other()))
+    start = session.panes[Int(side)].offset
+    if side != session.sync.leader {
+      in_step = session.layout.follower_offset(side, start)
+      lag = max(lag, (in_step - session.panes[Int(side.other())].offset).abs())
+    }
+
+    // It has half a viewport for any section and for its lag, unless waiting or an end leaves less.
+    glide = own.viewport / 2
+    for_sections = min(glide, shared_scrolling(edited.sections, side, own))
+    for_lag = min(glide, if distance > 0 { own.max_offset() - start } else { start })
+    fastest = 4 + other.max_offset().ceil_div(max(for_sections, 1)) + lag.ceil_div(max(for_lag, 1))
+
+    step = Int(distance).sign()
+    for _ in 0..Int(distance).abs() {
+      before = session.panes[Int(side.other())].offset
+      session.move(side, session.panes[Int(side)].offset + step, :user)
+      session.settle()
+      expect 0 <= (session.panes[Int(side.other())].offset - before) * step <= fastest
+    }
+  }
+}
+
+type Viewport = u8 where 60 <= it <= 200
+
+test "nor does scrolling a source and its preview, which share no heights and no margins" (
+  sections: [Section; 8],
+  viewports: (Viewport, Viewport),
+  turns: List<(Side, i8)>,
+) {
+  sweep: List<(Side, i8)> = List.filled(8, (each(Side.all), 127))
+  expect_no_jumps(
+    Edited { sections: sections.map(section => section), viewports },
+    turns + sweep + turns,
+  )
+}
+
+type Lines = u8 where 20 <= it <= 120
+type Screen = u8 where 20 <= it <= 50
+
+test "nor does scrolling a terminal that has a pair for each line" (
+  lines: Lines,
+  changes: List<(u8, Rows, Rows)>,
+  viewports: (Screen, Screen),
+  turns: List<(Side, i8)>,
+) {
+  var sections = List.filled(lines, Section.matched(1, 1))
+  for (at, left, right) in changes { sections[at % lines] = :matched(u8(left), u8(right)) }
+  sweep: List<(Side, i8)> = [(each(Side.all), 127)]
+  expect_no_jumps(Edited { sections, viewports }, sweep + turns)
+}
+
 // If a leader's report could settle the commands before its match, each round here would turn fresh
 // echoes into a user's moves, and the panes would never rest.
 test "reports that are mistaken for echoes don't start a feedback loop" {
