@@ -57,6 +57,7 @@ internal fn Echoes.set_limit(edit self, limit: Pixels) {
 // Notes a follower's report, and returns whether it's an echo or a repeat, and so not the user's.
 internal fn Echoes.recognize(edit self, report: Int) -> Bool {
   claim result == (report == old @last_report or (old self).awaits(report))
+  claim if result and report != old @last_report { @awaited.size < old @awaited.size }
   claim @last_report == report and @tolerance == old @tolerance
   claim @keeps_later_commands(old self, report)
 

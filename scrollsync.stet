@@ -124,6 +124,11 @@ pub fn Sync.scrolled(edit self, side: Side, offset: Int) -> Command? {
     none => @offset(side.other()) == other_was_at
   }
 
+  // A follower's echo answers its command, which can't then hide a later move of the user's.
+  claim if side != old @leader and is_echo and offset != (old self).echoes(side).last_report {
+    @echoes(side).awaited.size < (old self).echoes(side).awaited.size
+  }
+
   // No echo that may still come is forgotten.
   claim @echoes(side).keeps_later_commands((old self).echoes(side), offset)
   claim @echoes(side.other()).awaited == match result {
