@@ -48,49 +48,28 @@ internal fn longest_chain(pairs: [Pair]) -> List<Size> {
     pair = pairs[index]
     while unpassed.peek() is some(next) and next.pair.left.bottom <= pair.left.top {
       invariant is_heap(unpassed.items(), ends_sooner)
-      invariant accounts_for(pairs, depths, unpassed.items(), tails)
       invariant every tail in tails { tail.pair.left.bottom <= pair.left.top }
 
-      spec (unpassed_was, tails_was) = (unpassed.items(), tails)
       offer(edit tails, next)
       unpassed.pop(ends_sooner)
-      proof offer_accounts(pairs, depths, unpassed_was, tails_was, unpassed.items(), tails)
     }
 
     depth = tails.partition_point(tail => tail.pair.right.bottom <= pair.right.top)
-    proof {
-      all_passed(unpassed.items(), pair.left.top)
-      prove every i, other in pairs {
-        if depths[i] >= 0 { sweep_key_le(other, pair) }
-      }
-
-      deeper_than_all_before(pairs, depths, unpassed.items(), tails, index, depth)
-    }
-
+    proof deeper_than_all_before(pairs, depths, unpassed.items(), tails, index, depth)
     spec unpassed_was = unpassed.items()
     if depth > 0 { previous[index] = tails[depth - 1].index }
-    unpassed.push(Tail { index, depth, pair }, ends_sooner)
-    proof push_accounts(
-      pairs,
-      depths,
-      unpassed_was,
-      tails,
-      Tail { index, depth, pair },
-      unpassed.items(),
-    )
+    newest = Tail { index, depth, pair }
+    unpassed.push(newest, ends_sooner)
+    proof push_accounts(pairs, depths, unpassed_was, tails, newest, unpassed.items())
     spec depths = depths.with_item_at(index, depth)
   }
 
-  while unpassed.peek() is some(next) {
+  while unpassed.pop(ends_sooner) is some(next) {
     invariant accounts_for(pairs, depths, unpassed.items(), tails)
 
-    spec (unpassed_was, tails_was) = (unpassed.items(), tails)
     offer(edit tails, next)
-    unpassed.pop(ends_sooner)
-    proof offer_accounts(pairs, depths, unpassed_was, tails_was, unpassed.items(), tails)
   }
 
-  prove every depth in depths { 0 <= depth < tails.size }
   prove every other: List<Size> {
     if can_all_be_kept(pairs, other) { other.size <= tails.size }
   } by {
@@ -100,7 +79,6 @@ internal fn longest_chain(pairs: [Pair]) -> List<Size> {
   // The deepest tail ends the chain, and the rest is found by walking back from it.
   var chain = tails.map(tail => tail.index)
   for depth in reverse 1..tails.size {
-    invariant chain.size == tails.size
     invariant every k, index in chain { index < pairs.size and depths[index] == k }
     invariant every j in depth..chain.size {
       every i in depth - 1..j { pairs[chain[i]].precedes(pairs[chain[j]]) }

@@ -79,9 +79,7 @@ internal fn Curve.of_ramps(steps: [Step], max_width: Pixels, length: Pixels) -> 
 
   width = min(max_width, length)
   var slope_changes = List<(Pixels, Int)>()
-  for at, step in steps {
-    invariant are_ramp_ends(slope_changes, steps[..at], width, length)
-
+  for step in steps {
     start = (step.x - width / 2).clamp(0, length - width)
     slope_changes.push((start, step.rise))
     slope_changes.push((start + width, -step.rise))

@@ -36,13 +36,7 @@ internal fn Echoes.set_limit(edit self, limit: Pixels) {
 
   var awaited = List<Awaited>(), previous = @last_report
   clamp = Awaited { offset: limit, is_clamp: true }
-  for at, entry in @awaited {
-    invariant only_adds_clamps(@awaited[..at], awaited, limit)
-    invariant previous == furthest_before(@last_report, awaited, @tolerance, awaited.size)
-    invariant every i, next in awaited {
-      furthest_before(@last_report, awaited, @tolerance, i) <= limit or next.is_clamp_from(limit)
-    }
-
+  for entry in @awaited {
     // A command's clamps are kept in falling order, so that it gains at most one here.
     goes_later = entry.is_clamp and entry.offset >= limit
     if previous > limit and not goes_later { awaited.push(clamp) }

@@ -89,7 +89,6 @@ fn plan_route(side: Side, leader: Pane, follower: Pane, landmarks: [Landmark]) -
   }
 
   stops.push(last_stop(leader, follower))
-  prove every i, stop in stops { stop == stop_at(landmarks, side, leader, follower, i) }
   proof stops_are_in_order(stops, landmarks, side, leader, follower)
   Route(stops, glide: max(leader.viewport / 2, 1))
 }
@@ -139,10 +138,6 @@ pub fn Layout.bands(self, left_offset: Pixels, right_offset: Pixels) -> List<Ban
   var bands = List<Band>()
   for at, landmark in @landmarks[first..] {
     invariant bands.size == at
-    invariant every i, band in bands {
-      band.shows(@landmarks[first + i], left_offset, right_offset)
-        and @touches_gutter(@landmarks[first + i].pair, left_offset, right_offset)
-    }
 
     left = seen_from(landmark.pair.left, left_offset)
     right = seen_from(landmark.pair.right, right_offset)

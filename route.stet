@@ -68,11 +68,6 @@ internal fn Route.new(stops: [Stop], glide: Pixels) -> Route {
     invariant progress.points.size == i and passes_stops(progress, steady, stops, glide)
     invariant steps == steps_to(stops, glide, i - 1) and progress.end().y <= progress.end().x
     invariant steady.end().y + steps.sum(step => step.rise) == stops[i - 1].follower
-    invariant every k in 1..i {
-      if stops[k].leader > stops[k - 1].leader and stops[k].place > stops[k - 1].place {
-        progress.end().y > 0
-      }
-    }
 
     run = stops[i].leader - stops[i - 1].leader
     rise = stops[i].follower - stops[i - 1].follower

@@ -58,8 +58,6 @@ internal proof fn meets_stop(route: Route, stop: Int) {
 
   (stops, last) = (route.stops, route.stops.size - 1)
   progress = route.progress.points[stop].y
-  prove route.progress.at(stops[stop].leader) == progress
-  prove route.steady.at(progress) == route.steady.points[stop].y
   steps_around(stops, route.glide, stop, last)
   steps_add_up(stops, route.glide, last)
   level_away_from_steps(
@@ -109,7 +107,6 @@ internal proof fn keeps_to_top_speed(route: Route, stop: Int, offset: Pixels) {
   progress = route.progress.at(offset)
   width = min(glide, route.ramps.end().x)
   near = sudden_near(stops, glide, progress, last)
-  prove width == min(glide, progress_to(stops, last))
   aligned_never_falls(route, offset, offset + 1)
   progress_steps(route, stop, offset)
   if route.progress.at(offset + 1) > progress {
@@ -153,7 +150,6 @@ internal proof fn waits_between(route: Route, upper: Int, lower: Int, from: Pixe
   claim route.waits(from, to)
 
   makes_no_progress(route.stops, upper, lower)
-  prove route.progress.points[upper].y == route.progress.points[lower].y
 }
 
 // How far a follower is behind its route. It's negative if the follower is ahead.

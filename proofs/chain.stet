@@ -69,23 +69,6 @@ spec fn is_offered(before: [Tail], tail: Tail, after: [Tail]) -> Bool {
   }
 }
 
-proof fn offer_accounts(
-  pairs: [Pair],
-  depths: [Int],
-  unpassed: [Tail],
-  tails: [Tail],
-  rest: [Tail],
-  offered: [Tail],
-) {
-  require depths.size == pairs.size and accounts_for(pairs, depths, unpassed, tails)
-  require unpassed.size > 0 and is_permutation(rest + [unpassed[0]], unpassed)
-  require is_offered(tails, unpassed[0], offered)
-
-  claim accounts_for(pairs, depths, rest, offered)
-
-  permutation_has_same_items(rest + [unpassed[0]], unpassed)
-}
-
 proof fn push_accounts(
   pairs: [Pair],
   depths: [Int],
@@ -100,20 +83,6 @@ proof fn push_accounts(
   require is_permutation(pushed, unpassed + [tail])
 
   claim accounts_for(pairs, depths.with_item_at(tail.index, tail.depth), pushed, tails)
-
-  permutation_has_same_items(pushed, unpassed + [tail])
-}
-
-proof fn all_passed(unpassed: [Tail], place: Int) {
-  require is_heap(unpassed, ends_sooner)
-  require unpassed.size == 0 or unpassed[0].pair.left.bottom > place
-
-  claim every tail in unpassed { tail.pair.left.bottom > place }
-
-  if unpassed.size > 1 {
-    all_passed(unpassed[..unpassed.size - 1], place)
-    prove unpassed[(unpassed.size - 2) / 2].pair.left.bottom > place
-  }
 }
 
 proof fn deeper_than_all_before(
@@ -135,10 +104,6 @@ proof fn deeper_than_all_before(
   require not ends_by(tails, depth, pairs[index].right.top)
 
   claim equal_depths_cross(pairs, depths.with_item_at(index, depth))
-
-  prove every i, other in pairs {
-    if depths[i] == depth { not other.precedes(pairs[index]) }
-  }
 }
 
 proof fn one_of_each_depth(pairs: [Pair], depths: [Int], count: Int, other: [Size]) {

@@ -43,11 +43,6 @@ proof fn changes_make_ramps(
     prove up.0 == start and up.1 == step.rise and down.0 == start + width and down.1 == -step.rise
     prove up.1 * max(x - up.0, 0) + down.1 * max(x - down.0, 0)
       == step.rise * max(0, min(x - start, width))
-    prove bent(changes[..changes.size - 1], x) == bent(rest, x) + up.1 * max(x - up.0, 0)
-    prove bent(changes, x) == bent(changes[..changes.size - 1], x) + down.1 * max(x - down.0, 0)
-    prove climbed(steps, width, length, x)
-      == climbed(steps[..steps.size - 1], width, length, x)
-        + step.rise * max(0, min(x - start, width))
   }
 }
 
@@ -64,11 +59,9 @@ proof fn sorted_changes(
   claim every c in changes { c.0 <= length and c.1.abs() <= 1 << 56 }
   claim has_ramp_ends(changes, steps, width, length)
   claim every x in 0..=length { bent(changes, x) == climbed(steps, width, length, x) } by {
-    permutation_sum(changes, unsorted, c => c.1 * max(x - c.0, 0))
     changes_make_ramps(unsorted, steps, width, length, x)
   }
 
-  permutation_has_same_items(changes, unsorted)
   prove every i, step in steps {
     unsorted[2 * i].0 == step.start(width, length)
       and unsorted[2 * i + 1].0 == step.start(width, length) + width
@@ -224,7 +217,4 @@ proof fn rounded_slope(height: Int, slope: Int, run: Int, width: Int, step: Int)
   require (step - 1) * run < (height + slope * run) / width - height / width
 
   claim (step - 1) * width < slope
-
-  prove ((step - 1) * run + 1 + height / width) * width <= height + slope * run
-  prove (step - 1) * width * run < slope * run
 }

@@ -104,8 +104,6 @@ proof fn progress_is_no_faster(route: Route, from: Pixels, to: Pixels) {
     progress_is_no_faster(route, from, to - 1)
     if share_anything(route.stops) {
       progress_steps(route, line_after(route.progress.points, to - 1), to - 1)
-    } else {
-      climbs_by_slope(route.progress, 1, to - 1)
     }
   }
 }
@@ -114,10 +112,6 @@ proof fn shrinks_evenly(lag: Pixels, part: Pixels, whole: Pixels, time: Int, dis
   require part <= whole and 0 < time <= whole and whole - part <= distance and distance > 0
 
   claim lag == 0 or (lag - share(lag, part, whole) - 1) * time < lag * distance
-
-  gain = lag - share(lag, part, whole) - 1
-  prove gain * whole < lag * (whole - part) <= lag * distance
-  prove gain <= 0 or gain * time <= gain * whole
 }
 
 proof fn lag_shrinks_evenly(
@@ -152,9 +146,7 @@ proof fn lag_shrinks_evenly(
   progress_is_no_faster(route, min(from, to), max(from, to))
   shrinks_evenly(lag, glide - spent, glide - before.spent, time, distance)
   shrinks_evenly(lag, min((end - to).abs(), glide), min((end - from).abs(), glide), time, distance)
-  prove lag == 0 or (lag - lag_left - 1) * time < lag * distance
   prove lag_left * (glide - before.spent) <= lag * (glide - after.spent)
-  cases to > from
 }
 
 proof fn makes_no_progress(stops: [Stop], upper: Int, lower: Int) {
