@@ -1,10 +1,16 @@
 # Notes
 
 ## Open questions
-- **What if the user scrolls to the very offset of a command that's still unanswered?** Reports carry
-  only offsets, so that looks just like its echo, and is taken for it. The pane takes the lead at its
-  next move instead, which may be a real echo of that command or an earlier one. It's the one gap in
-  rule 3, and needs the user to have scrolled that pane.
+- **Which rule gives way when there's no room to glide?** Rule 5 does, to rules 2 and 4, in two cases.
+  Documents that share less than half a viewport pass all of the follower's own sections in what they
+  do share, which may be one row. And a follower that's out of step when the user switches panes
+  just beside an end has only the way to that end to catch up. The first could be smoothed by not
+  waiting, as when they share nothing, but the brief asks for the wait.
+- **What if the user scrolls to within the tolerance of a command that's still unanswered?** Reports
+  carry only offsets, so that looks just like its echo, and is taken for it. The pane takes the lead
+  at its next move instead, which may be a real echo of that command or an earlier one. It's the one
+  gap in rule 3, and needs the user to have scrolled that pane. If that move was to an end, the other
+  pane doesn't come along. The end of a document that has shrunk is awaited as a command is.
 - **Which rule gives way when waiting would miss an end?** Waiting does. A follower that a change of
   lead has left behind moves during the leader's last half viewport, even in a section that it
   lacks. If it lacks all of the leader's document, the two scroll in proportion.
@@ -28,5 +34,7 @@
 
 ## Other rules
 - Among equally large sets of pairs that don't cross, no particular one is promised.
+- A row that rounds to no scrolling in the leader, but not in the follower, is a sudden stretch. So
+  with a pair for each row, the panes may be a few rows apart within a viewport of an end.
 - A command that lands after its pane has taken the lead really moves it, so the follower follows.
 - A report that repeats its pane's last one is no move, even if the user undid a command in between.

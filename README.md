@@ -60,32 +60,61 @@ the edge as a pane nears its top or bottom. Between landmarks the panes move in 
   the gap between two pairs that touch. The follower waits while it passes the reading line. If it
   lacks the leader's whole document, the two scroll in proportion instead.
 - **A section that the leader lacks** goes by over half a viewport of the leader's scrolling. So
-  does any shorter stretch where the follower would go more than four times as fast.
+  does any shorter stretch where the follower would go more than four times as fast. Those are the
+  *sudden* stretches. Waiting doesn't count toward the half viewport, so documents that share less
+  than that have only what they share, and there the follower can jump.
 - **When the user switches panes** near such a section, the new follower may be out of step. If it's
   ahead, it holds still, and if it's behind, it catches up over half a viewport. Within that distance
-  of an end it catches up even where it would otherwise wait.
+  of an end it catches up even where it would otherwise wait, and in whatever distance is left, so a
+  switch just beside an end can jump too.
 
-A user who lands on the offset of an unanswered command can't be told from its echo. That pane then
-takes the lead at its next move, which may be a real echo.
+A user who lands within the tolerance of an unanswered command can't be told from its echo. That pane
+then takes the lead at its next move, which may be a real echo. If your panes land exactly, as a
+terminal's do, pass `tolerance: 0`.
 
 A layout of n pairs takes O(n log n) time, and following a scroll takes O(log n). In bench/main.stet,
 a million pairs took 0.9 s, and a scroll with its echo and its bands took 0.6 µs.
 
 ## What's proved
-These hold for every call that returns.
-- Scrolling the leader down never moves the follower up, nor the reverse, even as the lead changes.
-- While a leader that can scroll is at an end, the follower's offset is exactly that end. Every
-  change to the follower's offset is returned as a command.
-- A report that matches an unanswered command never takes the lead, and a move that matches nothing
-  awaited always does. A follower's echo commands nothing. A command is only forgotten once a report
-  matches it or something awaited after it.
-- The follower waits between two landmarks that give it the same offset, unless it's catching up
-  near an end or lacks the whole document. Turning regions into those offsets is only tested.
-- The pairs that are kept never cross or overlap, and a layout is refused only for a bad region.
+A follower is *in step* when it's at `layout.follower_offset`. The offsets here are the package's
+own, and the panes are only there if they carry out its commands.
 
-That the mapping adds up to the follower's whole height is checked each time a layout is made, and
-some indexes and sums are checked as they run.
+- **Direction.** Scrolling the leader down never moves the follower up, nor the reverse, even as the
+  lead changes. Every change to the follower's offset is returned as a command.
+- **Ends.** While a leader that can scroll is at an end, the follower's offset is exactly that end.
+- **Echoes.** A report that matches an unanswered command never takes the lead, and a move that
+  matches nothing awaited always does. A follower's echo commands nothing. A command is only
+  forgotten once a report matches it or something awaited after it. A new layout keeps all that's
+  awaited in order, and also awaits the new end wherever the pane may be cut short. Each of those is
+  about one call. That they add up to no echo leading in a whole session is only tested.
+- **Waiting.** The follower stays still while the leader's reading line is in a stretch that has no
+  height in the follower, going by the regions of the pairs that were kept. The exceptions are a
+  follower that's out of step near an end, and one that lacks all that the leader scrolls through,
+  which is in exact proportion when in step. The reading line reaches each place in order and while
+  it's in view, and is the viewport's middle except within a viewport of an end.
+- **Matching places.** A follower that's in step stays so, and `set_layout` puts it in step if the
+  leader can scroll. One that's ahead holds still until it's in step. One that's behind is so for
+  less than half a viewport of scrolling in one direction, not counting waits. In step, each edge of a
+  kept pair is on both reading lines at once, unless a sudden stretch is within that distance or the
+  panes scroll in proportion.
+- **Speed of the follower.** For each unit of the leader's, one that's in step moves at most four, or
+  the ratio of a stretch that takes half a viewport or more, plus an even share of the sudden
+  stretches nearby. One that's behind adds an even share of its lag. Each is rounded up. These limits
+  allow the two jumps described above, and don't apply to `set_layout`.
+- **Pairs.** Those that are kept never cross or overlap, and no larger set would do. A layout is
+  refused just when it has a bad region.
+- **Bands.** They never cross. There's one for each kept pair that touches the gutter and no other,
+  at that pair's regions.
+- **No panics.** No call can panic, though it may run out of memory. Making a layout, `scrolled`,
+  `set_layout` and `bands` always end.
 
-The rest is only tested: that nothing panics, that as few pairs as possible are discarded (against a
-full search), the bands (against a full scan), that landmarks line up, that nothing jumps, that a
-shrinking document doesn't take the lead, and that two slow panes with a user in each come to rest.
+The proofs rely on the claims of Stet's standard library. No rule depends on a check at run time.
+
+## What's only tested
+- Whole sessions, with two slow panes and a user in each, reports that are merged or repeated, panes
+  that miss by the tolerance, and edits that change the heights and the pairs. No echo leads, apart
+  from the gap above, and the panes come to rest where the package says that they are.
+- That the panes move in proportion between two landmarks, and just where a glide begins and ends.
+- Which pair and side a `BadRegion` names.
+
+The times above are only measured.
