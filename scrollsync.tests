@@ -146,3 +146,16 @@ test "a leader that no longer scrolls leaves the follower alone" {
   _ = sync.scrolled(:left, 900)
   expect sync.set_layout(unpaired(80, 2100)) is none and sync.offset(:right) == 1800
 }
+
+test "the user still leads after a window is stretched at the bottom, and put back" {
+  var sync = Sync(unpaired(1100, 1100), tolerance: each(0, 1))
+  for side in Side.all { _ = sync.scrolled(side, 1000) }
+  for bottom in reverse 700..1000 {
+    _ = sync.set_layout(unpaired(bottom + 100, bottom + 100))
+    for side in Side.all { _ = sync.scrolled(side, bottom) }
+  }
+
+  expect sync.set_layout(unpaired(1100, 1100)) is none
+  offset = each(720, 900, 1000)
+  expect sync.scrolled(:right, offset) == Command { side: :left, offset }
+}
