@@ -124,6 +124,8 @@ pub fn Sync.scrolled(edit self, side: Side, offset: Int) -> Command? {
     none => @offset(side.other()) == other_was_at
   }
 
+  claim if result is some(command) { @will_be_echoed(command, old self) }
+
   // A follower's echo answers its command, which can't then hide a later move of the user's.
   claim if side != old @leader and is_echo and offset != (old self).echoes(side).last_report {
     @echoes(side).awaited.size < (old self).echoes(side).awaited.size
@@ -204,6 +206,8 @@ pub fn Sync.set_layout(edit self, take layout: Layout) -> Command? {
     @echoes(command.side).awaited.last() == Awaited { offset: command.offset }
   }
 
+  claim if result is some(command) { @will_be_echoed(command, old self) }
+
   side = @leader.other()
   before = @follower.offset
 
@@ -239,6 +243,15 @@ fn Sync.echoes(self, side: Side) -> edit Echoes {
   match side {
     :left => @left_echoes
     :right => @right_echoes
+  }
+}
+
+// Whether a command moves its pane, if that had come to rest in its place. One that didn't would
+// have no echo, and would be left to hide a move of the user's.
+spec fn Sync.will_be_echoed(self, command: Command, before: Sync) -> Bool {
+  echoes = before.echoes(command.side)
+  if echoes.awaited.is_empty() and echoes.last_report == before.offset(command.side) {
+    command.offset != @layout.pane(command.side).nearest_offset(echoes.last_report)
   }
 }
 

@@ -226,6 +226,36 @@ test "a pane that nobody touches never leads" (
   expect session.sync.leader == :left
 }
 
+type Turn = drag(Side, Rows) | resize(Rows, Rows)
+
+// The sessions above excuse a user who lands where the pane was ever sent. Here each pane lands
+// exactly and has reported before the next turn, so there's no echo to mistake the user for.
+test "once the panes have answered, every move of the user's leads" (
+  tolerance: Tolerance,
+  turns: [Turn; 30],
+) {
+  var session = Session(unpaired((8, 8)), tolerance)
+  measurements = each(1, 2)  // Each pane may have its own handler for a resize.
+  for turn in turns {
+    match turn {
+      :drag(side, offset) => {
+        before = session.panes[Int(side)].offset
+        session.move(side, offset, :user)
+        session.deliver(side)
+        if session.panes[Int(side)].offset != before { expect session.sync.leader == side }
+      }
+      :resize(left, right) => {
+        for _ in 0..measurements { session.resize(unpaired((left, right))) }
+      }
+    }
+
+    session.settle()
+    for side in Side.all {
+      expect session.panes[Int(side)].offset == session.sync.offset(side)
+    }
+  }
+}
+
 type Edit = same(u8) | removed(u8) | added(u8)
 
 test "scrolling a diff pixel by pixel, in either pane by turns, never jumps or reverses" (
