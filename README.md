@@ -49,6 +49,8 @@ demo/main.stet draws two panes and their gutter in a terminal.
 - Carry out commands with no animation, and turn off a browser's scroll anchoring. Any move that
   wasn't commanded looks like the user's.
 - Call `set_layout` before you pass on the reports that the change causes.
+- If that leaves either pane beyond its new end, move it there and report that. A browser does both
+  by itself, and no command is returned for it.
 - Measure in whole units: pixels, rows, or fractions of a pixel. Round each edge and not each
   height, or neighbors may overlap. A pane at its bottom has to report `content - viewport` or more.
 
@@ -80,7 +82,8 @@ A follower is *in step* when it's at `layout.follower_offset`. The offsets here 
 own, and the panes are only there if they carry out its commands.
 
 - **Direction.** Scrolling the leader down never moves the follower up, nor the reverse, even as the
-  lead changes. Every change to the follower's offset is returned as a command.
+  lead changes. Every change to the follower's offset is returned as a command, unless its document
+  has shrunk and it only stops at the new end.
 - **Ends.** While a leader that can scroll is at an end, the follower's offset is exactly that end.
 - **Echoes.** A report that matches an unanswered command never takes the lead, and a move that
   matches nothing awaited always does. A follower's echo commands nothing. A command is only

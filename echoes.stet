@@ -27,12 +27,25 @@ internal fn Echoes.new(tolerance: Pixels) -> Echoes {
 // Notes that the pane is being told to scroll.
 internal fn Echoes.command(edit self, offset: Pixels) { @awaited.push(Awaited { offset }) }
 
+// Whether what's awaited may leave a pane that ends at `limit` anywhere but at `offset`. The last
+// command decides that, whether it lands in full or is cut short.
+internal fn Echoes.may_stray(self, offset: Pixels, limit: Pixels) -> Bool {
+  last = @awaited.last() else return false
+  uncut = @awaited.last_where(entry => not entry.is_clamp) else last
+  min(last.offset, limit) != offset or min(uncut.offset, limit) != offset
+}
+
 // Notes that the pane now ends at `limit`. If it's beyond that, or is sent beyond it by an earlier
 // command, it will report the limit though its user did nothing.
 internal fn Echoes.set_limit(edit self, limit: Pixels) {
   claim @last_report == old @last_report and @tolerance == old @tolerance
   claim only_adds_clamps(old @awaited, @awaited, limit)
   claim awaits_every_clamp(@last_report, @awaited, @tolerance, limit)
+
+  // A pane with nothing to answer is only cut short if it's beyond the limit.
+  claim if (old @awaited).is_empty() {
+    every entry in @awaited { @last_report > limit and entry.offset == limit }
+  }
 
   var awaited = List<Awaited>(), previous = @last_report
   clamp = Awaited { offset: limit, is_clamp: true }

@@ -164,33 +164,34 @@ pub fn Sync.scrolled(edit self, side: Side, offset: Int) -> Command? {
   before = @follower.offset
   @leader_offset = to
   @follower = @layout.route(side).follow(@follower, from, to)
-  command_move(edit @echoes(side.other()), side.other(), before, @follower.offset)
+  @command_follower(before)
 }
 
 // Takes new measurements after an edit or a resize. The leader keeps its offset if it still can,
 // and the follower is put in step with it. Call this before passing on any report that the change
-// causes.
+// causes. A pane that's left beyond its new end has to go to that end, and report it, by itself.
 pub fn Sync.set_layout(edit self, take layout: Layout) -> Command? {
   claim terminates
   claim @leader == old @leader and identical(@layout, old layout)
   claim @leader_offset == min(old @leader_offset, @layout.pane(@leader).max_offset())
 
   // The follower is put in step, unless the leader can't scroll.
+  spec unmoved = min(old @follower.offset, (old layout).pane((old @leader).other()).max_offset())
   claim @follower.offset
     == if @layout.pane(@leader).max_offset() > 0 {
       @layout.follower_offset(@leader, @leader_offset)
     } else {
-      min(old @follower.offset, @layout.pane(@leader.other()).max_offset())
+      unmoved
     }
 
   claim @follower.spent == 0
   claim match result {
     some(command) => command == Command { side: @leader.other(), offset: @follower.offset }
-    none => @follower.offset == old @follower.offset
+    none => @follower.offset == unmoved
   }
 
   // Whatever was awaited still is, in the same order, and so is each report that a shorter document
-  // may cause.
+  // may cause. An end that hasn't moved causes none.
   claim every either: Side {
     (before, now) = ((old self).echoes(either), @echoes(either))
     limit = @layout.pane(either).max_offset()
@@ -198,8 +199,12 @@ pub fn Sync.set_layout(edit self, take layout: Layout) -> Command? {
     earlier = now.awaited[..now.awaited.size - if is_commanded { 1 } else { 0 }]
     now.last_report == before.last_report
       and now.tolerance == before.tolerance
-      and only_adds_clamps(before.awaited, earlier, limit)
-      and awaits_every_clamp(before.last_report, earlier, before.tolerance, limit)
+      and if limit == (old @layout).pane(either).max_offset() {
+        earlier == before.awaited
+      } else {
+        only_adds_clamps(before.awaited, earlier, limit)
+          and awaits_every_clamp(before.last_report, earlier, before.tolerance, limit)
+      }
   }
 
   claim if result is some(command) {
@@ -208,22 +213,23 @@ pub fn Sync.set_layout(edit self, take layout: Layout) -> Command? {
 
   claim if result is some(command) { @will_be_echoed(command, old self) }
 
-  side = @leader.other()
-  before = @follower.offset
+  // A pane stops at its new end by itself, so a command to go there would never be echoed.
+  before = layout.pane(@leader.other()).nearest_offset(@follower.offset)
 
   // A leader that can't scroll has no place to match, so its follower stays where it was.
   offset = if layout.pane(@leader).max_offset() == 0 {
-    layout.pane(side).nearest_offset(before)
+    before
   } else {
     layout.follower_offset(@leader, @leader_offset)
   }
 
-  @left_echoes.set_limit(layout.pane(:left).max_offset())
-  @right_echoes.set_limit(layout.pane(:right).max_offset())
+  (left_end, right_end) = (layout.pane(:left).max_offset(), layout.pane(:right).max_offset())
+  if left_end != @layout.pane(:left).max_offset() { @left_echoes.set_limit(left_end) }
+  if right_end != @layout.pane(:right).max_offset() { @right_echoes.set_limit(right_end) }
   @leader_offset = layout.pane(@leader).nearest_offset(@leader_offset)
   @follower = Follower { offset }
   @layout = layout
-  command_move(edit @echoes(side), side, before, offset)
+  @command_follower(before)
 }
 
 // Returns where a pane is, or will be once it has carried out its commands.
@@ -256,9 +262,9 @@ spec fn Sync.will_be_echoed(self, command: Command, before: Sync) -> Bool {
 }
 
 // A pane that's already in place needs no command, unless an earlier one would take it away.
-fn command_move(edit echoes: Echoes, side: Side, from: Pixels, to: Pixels) -> Command? {
-  may_stray = echoes.awaited.last() is some(last) and last != Awaited { offset: to }
-  if from == to and not may_stray { return none }
-  echoes.command(to)
+fn Sync.command_follower(edit self, from: Pixels) -> Command? {
+  (side, to) = (@leader.other(), @follower.offset)
+  if from == to and not @echoes(side).may_stray(to, @layout.pane(side).max_offset()) { return none }
+  @echoes(side).command(to)
   Command { side, offset: to }
 }

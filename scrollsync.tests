@@ -159,3 +159,13 @@ test "the user still leads after a window is stretched at the bottom, and put ba
   offset = each(720, 900, 1000)
   expect sync.scrolled(:right, offset) == Command { side: :left, offset }
 }
+
+test "a command that a shorter document would cut short is overruled once that grows back" {
+  var sync = Sync(unpaired(1100, 1100))
+  _ = sync.scrolled(:left, 900)
+  expect sync.set_layout(unpaired(600, 600)) is none and sync.offset(:right) == 500
+  expect sync.set_layout(unpaired(1100, 1100)) == Command { side: :right, offset: 500 }
+  for echo in [900, 500] {
+    expect sync.scrolled(:right, echo) is none and sync.leader == :left
+  }
+}
