@@ -169,3 +169,35 @@ test "a command that a shorter document would cut short is overruled once that g
     expect sync.scrolled(:right, echo) is none and sync.leader == :left
   }
 }
+
+// The follower waits one pixel above its bottom while the leader's long section goes by.
+fn waiting_above(bottom: Pixels) -> Layout {
+  Layout(Pane { content: 3000, viewport: 100 }, Pane { content: bottom + 100, viewport: 100 }, [
+    pair(1000, 2000, bottom + 98, bottom + 98),
+  ])
+}
+
+test "the user still leads after a follower merges each new end with its command" {
+  var sync = Sync(waiting_above(1000))
+  _ = sync.scrolled(:left, 1500)
+  _ = sync.scrolled(:right, 999)
+  for step in 1..=30 {
+    bottom = 1000 - 10 * step
+    expect sync.set_layout(waiting_above(bottom)) == Command { side: :right, offset: bottom - 1 }
+    _ = sync.scrolled(:right, bottom - 1)
+  }
+
+  _ = sync.set_layout(waiting_above(950))
+  for report in [949, 900] { _ = sync.scrolled(:right, report) }
+  expect sync.leader == :right
+}
+
+test "the user still leads after a leader merges the reports of its new ends" {
+  var sync = Sync(unpaired(1100, 1100))
+  for side in Side.all { _ = sync.scrolled(side, 1000) }
+  for height in [1000, 900, 800] { _ = sync.set_layout(unpaired(height, height)) }
+  for side in Side.all { _ = sync.scrolled(side, 700) }
+  _ = sync.set_layout(unpaired(1100, 1100))
+  for side in [Side.right, Side.left] { _ = sync.scrolled(side, 900) }
+  expect sync.scrolled(:left, 800) == Command { side: :right, offset: 800 }
+}
