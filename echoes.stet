@@ -99,6 +99,14 @@ internal spec fn Echoes.awaits(self, report: Int) -> Bool {
   any entry in @awaited { (report - entry.offset).abs() <= @tolerance }
 }
 
+// Whether a new report is just the last thing awaited, and the rest are ends on the way up to it.
+internal spec fn Echoes.is_all_answered_by(self, report: Int) -> Bool {
+  last = @awaited.last() else return false
+  report == last.offset
+    and report != @last_report
+    and every i in 0..@awaited.size - 1 { @awaited[i].is_clamp_from(report + 1) }
+}
+
 // Whether a report left every command awaited that may not have been echoed yet. Those are the ones
 // after any command that it could be the echo of, or all of them if it's no echo.
 internal spec fn Echoes.keeps_later_commands(self, before: Echoes, report: Int) -> Bool {

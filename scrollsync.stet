@@ -131,6 +131,9 @@ pub fn Sync.scrolled(edit self, side: Side, offset: Int) -> Command? {
     @echoes(side).awaited.size < (old self).echoes(side).awaited.size
   }
 
+  // Nor can an end that a pane has been pulled up past, whether it leads or follows.
+  claim if (old self).echoes(side).is_all_answered_by(offset) { @echoes(side).awaited.is_empty() }
+
   // No echo that may still come is forgotten.
   claim @echoes(side).keeps_later_commands((old self).echoes(side), offset)
   claim @echoes(side.other()).awaited == match result {

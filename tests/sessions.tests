@@ -226,7 +226,7 @@ test "a pane that nobody touches never leads" (
   expect session.sync.leader == :left
 }
 
-type Turn = drag(Side, Rows) | resize(Rows, Rows)
+type Turn = drag(Side, Rows) | resize(Rows, Rows) | resize_and_merge(Rows, Rows)
 
 // The sessions above excuse a user who lands where the pane was ever sent. Here each pane lands
 // exactly and has reported before the next turn, so there's no echo to mistake the user for.
@@ -246,6 +246,11 @@ test "once the panes have answered, every move of the user's leads" (
       }
       :resize(left, right) => {
         for _ in 0..measurements { session.resize(unpaired((left, right))) }
+      }
+      :resize_and_merge(left, right) => {
+        session.resize(unpaired((left, right)))
+        session.obey(session.sync.leader.other())
+        session.merge(session.sync.leader.other())
       }
     }
 
