@@ -71,9 +71,7 @@ internal fn Echoes.recognize(edit self, report: Int) -> Bool {
   // A repeat doesn't show that the pane has acted on anything, so every command is still awaited.
   if report == @last_report { return true }
   @last_report = report
-
-  // Of several matches this takes the oldest, since the others' echoes may be still to come.
-  at = @awaited.find_where(entry => is_within(@tolerance, entry.offset, report)) else return false
+  at = @find_cause(report) else return false
   @awaited.remove_range(0, at + 1)
   true
 }
@@ -86,9 +84,16 @@ internal fn Echoes.note_leading(edit self, report: Int) {
 
   if report == @last_report { return }
   @last_report = report
-  if @awaited.first() is some(oldest) and is_within(@tolerance, oldest.offset, report) {
-    @awaited.remove_range(0, 1)
-  }
+  at = @find_cause(report) else return
+  if @awaited[..at].all(entry => entry.is_clamp) { @awaited.remove_range(0, at + 1) }
+}
+
+// Of several matches this takes the oldest, since the others' echoes may be still to come. But a
+// pane at its end should report no less, so an end that the report is short of is a last resort.
+fn Echoes.find_cause(self, report: Int) -> Size? {
+  @awaited.find_where(entry => {
+    is_within(@tolerance, entry.offset, report) and not (entry.is_clamp and report < entry.offset)
+  }) else @awaited.find_where(entry => is_within(@tolerance, entry.offset, report))
 }
 
 fn is_within(tolerance: Pixels, offset: Pixels, report: Int) -> Bool {
@@ -113,9 +118,11 @@ internal spec fn Echoes.keeps_later_commands(self, before: Echoes, report: Int) 
   dropped = before.awaited.size - @awaited.size
   dropped >= 0
     and @awaited == before.awaited[dropped..]
-    and (dropped == 0 or before.awaits(report))
+    and (dropped == 0 or (report - before.awaited[dropped - 1].offset).abs() <= before.tolerance)
     and every i, entry in before.awaited {
-      if (report - entry.offset).abs() <= before.tolerance { dropped <= i + 1 }
+      if (report - entry.offset).abs() <= before.tolerance and not entry.is_clamp_from(report + 1) {
+        dropped <= i + 1
+      }
     }
 }
 

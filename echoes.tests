@@ -47,3 +47,10 @@ test "dragging a window's edge to and fro awaits each limit once" {
 
   expect echoes.awaited.map(entry => entry.offset) == [900, 800, 700, 600]
 }
+
+test "a pane that stops just short of its new end is still making an echo" {
+  var echoes = Echoes(1)
+  echoes.command(900)
+  echoes.set_limit(500)
+  expect echoes.recognize(499) and echoes.awaited.is_empty()
+}
