@@ -80,6 +80,22 @@ test "bouncing beyond an end counts as resting there" {
   expect sync.scrolled(:left, Int.min_value()) == Command { side: :right, offset: 0 }
 }
 
+test "an echo that's reported beyond the end doesn't take the lead" {
+  (long, short) = (Pane { content: 3000, viewport: 400 }, Pane { content: 1000, viewport: 400 })
+  var sync = Sync(Layout(long, short, [pair(0, 1000, 0, 1000)]))
+  expect sync.scrolled(:left, 900) == Command { side: :right, offset: 600 }
+  expect sync.scrolled(:right, each(602, 1000, Int.max_value())) is none and sync.leader == :left
+}
+
+test "a follower that comes to rest after a bounce hasn't answered its commands" {
+  var sync = Sync(with_left_section())
+  _ = sync.scrolled(:right, -30)
+  for offset in [100, 0] { _ = sync.scrolled(:left, offset) }
+  for report in [0, 100, 0] {
+    expect sync.scrolled(:right, report) is none and sync.leader == :left
+  }
+}
+
 test "a pane that can't scroll is never commanded, and never takes the lead" {
   short = Pane { content: each(0, 50, 100), viewport: 100 }
   var sync = Sync(Layout(Pane { content: 900, viewport: 100 }, short, []))
