@@ -69,17 +69,18 @@ pub fn Sync.new(take layout: Layout, tolerance: Pixels = 1) -> Sync {
 // every report, including echoes, in the order that its pane made them.
 pub fn Sync.scrolled(edit self, side: Side, offset: Int) -> Command? {
   spec pane = (old @layout).pane(side)
+  spec echoes_were = (old self).echoes(side)
   spec was_at = if side == old @leader {
     old @leader_offset
   } else {
-    pane.nearest_offset((old self).echoes(side).last_report)
+    pane.nearest_offset(echoes_were.last_report)
   }
 
   spec other_was_at = (old self).offset(side.other())
 
   // A pane takes the lead just when it has moved and its report is no echo.
   spec has_moved = pane.nearest_offset(offset) != was_at
-  spec is_echo = (old self).echoes(side).awaits(offset)
+  spec is_echo = echoes_were.awaits(offset) or echoes_were.awaits(pane.nearest_offset(offset))
   claim @leader == if has_moved and not is_echo { side } else { old @leader }
 
   // The follower goes the leader's way or not at all, and its own reports move nothing.
@@ -127,15 +128,15 @@ pub fn Sync.scrolled(edit self, side: Side, offset: Int) -> Command? {
   claim if result is some(command) { @will_be_echoed(command, old self) }
 
   // A follower's echo answers its command, which can't then hide a later move of the user's.
-  claim if side != old @leader and is_echo and offset != (old self).echoes(side).last_report {
-    @echoes(side).awaited.size < (old self).echoes(side).awaited.size
+  claim if side != old @leader and is_echo and offset != echoes_were.last_report {
+    @echoes(side).awaited.size < echoes_were.awaited.size
   }
 
   // Nor can an end that a pane has been pulled up past, whether it leads or follows.
-  claim if (old self).echoes(side).is_all_answered_by(offset) { @echoes(side).awaited.is_empty() }
+  claim if echoes_were.is_all_answered_by(offset) { @echoes(side).awaited.is_empty() }
 
   // No echo that may still come is forgotten.
-  claim @echoes(side).keeps_later_commands((old self).echoes(side), offset)
+  claim @echoes(side).keeps_later_commands(echoes_were, offset)
   claim @echoes(side.other()).awaited == match result {
     some(command) => (old self).echoes(side.other()).awaited + [Awaited { offset: command.offset }]
     none => (old self).echoes(side.other()).awaited

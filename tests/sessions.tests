@@ -24,6 +24,7 @@ type Session {
   sync: Sync,
   panes: List<FakePane> = [FakePane {}, FakePane {}],
   was_user_missed: Bool = false,  // Whether a user has been taken for an echo or a repeat.
+  excess: Int = 0,                // What a pane adds to a report of its bottom.
 }
 
 fn Session.new(layout: Layout, tolerance: Tolerance = 0) -> Session {
@@ -80,7 +81,7 @@ fn Session.deliver(edit self, side: Side) {
   pane.last_arrived = report.offset
 
   leader = @sync.leader
-  command = @sync.scrolled(side, report.offset)
+  command = @sync.scrolled(side, report.offset + if report.offset == limit { @excess } else { 0 })
   match report.cause {
     :program => expect @sync.leader == leader
     :user | :unclear if pane.ever_sent_to.has(report.offset) => {
@@ -235,6 +236,7 @@ test "once the panes have answered, every move of the user's leads" (
   turns: [Turn; 30],
 ) {
   var session = Session(unpaired((8, 8)), tolerance)
+  session.excess = each(0, 100)
   measurements = each(1, 2)  // Each pane may have its own handler for a resize.
   for turn in turns {
     match turn {
@@ -258,6 +260,16 @@ test "once the panes have answered, every move of the user's leads" (
     for side in Side.all {
       expect session.panes[Int(side)].offset == session.sync.offset(side)
     }
+  }
+}
+
+type Elastic = Int where -3 <= it <= 10
+
+test "a report beyond an end has just the effect of that end" (reports: [(Side, Elastic); 30]) {
+  var elastic = Sync(unpaired((8, 8)), tolerance: 0), rigid = Sync(unpaired((8, 8)), tolerance: 0)
+  for (side, offset) in reports {
+    expect elastic.scrolled(side, offset) == rigid.scrolled(side, offset.clamp(0, 7))
+    expect elastic.leader == rigid.leader
   }
 }
 
