@@ -16,12 +16,13 @@ fn Awaited.furthest(self, tolerance: Pixels) -> Int {
 
 internal type Echoes {
   internal readonly tolerance: Pixels,
-  internal readonly last_report: Int,
+  internal readonly last_given: Int,
+  internal readonly last_report: Int,        // What that offset counted as.
   internal readonly awaited: List<Awaited>,  // The oldest is first.
 }
 
 internal fn Echoes.new(tolerance: Pixels) -> Echoes {
-  Echoes { tolerance, last_report: 0, awaited: [] }
+  Echoes { tolerance, last_given: 0, last_report: 0, awaited: [] }
 }
 
 // Notes that the pane is being told to scroll.
@@ -38,7 +39,7 @@ internal fn Echoes.may_stray(self, offset: Pixels, limit: Pixels) -> Bool {
 // Notes that the pane now ends at `limit`. If it's beyond that, or is sent beyond it by an earlier
 // command, it will report the limit though its user did nothing.
 internal fn Echoes.set_limit(edit self, limit: Pixels) {
-  claim @last_report == old @last_report and @tolerance == old @tolerance
+  claim identical(self, Echoes { ..old self, awaited: @awaited })
   claim only_adds_clamps(old @awaited, @awaited, limit)
   claim awaits_every_clamp(@last_report, @awaited, @tolerance, limit)
 
@@ -59,6 +60,17 @@ internal fn Echoes.set_limit(edit self, limit: Pixels) {
 
   if previous > limit { awaited.push(clamp) }
   @awaited = awaited
+}
+
+// Returns the report that an offset counts as. That's the nearest one within the pane's ends,
+// unless it's the last report or an echo, which may be from when the ends were elsewhere.
+internal fn Echoes.interpret(edit self, given: Int, nearest: Pixels) -> Int {
+  report = if given == @last_report or @find_cause(given) is not none { given } else { nearest }
+
+  // The same offset again is no move, even if it now counts as another.
+  if given == @last_given { @last_report = report }
+  @last_given = given
+  report
 }
 
 // Notes a follower's report, and returns whether it's an echo or a repeat, and so not the user's.

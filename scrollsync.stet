@@ -51,6 +51,7 @@ pub fn Sync.new(take layout: Layout, tolerance: Pixels = 1) -> Sync {
     echoes = result.echoes(side)
     result.offset(side) == 0
       and echoes.last_report == 0
+      and echoes.last_given == 0
       and echoes.awaited.is_empty()
       and echoes.tolerance == tolerance
   }
@@ -79,7 +80,8 @@ pub fn Sync.scrolled(edit self, side: Side, offset: Int) -> Command? {
   spec other_was_at = (old self).offset(side.other())
 
   // A pane takes the lead just when it has moved and its report is no echo.
-  spec has_moved = pane.nearest_offset(offset) != was_at
+  spec is_repeat = side != old @leader and offset == echoes_were.last_given
+  spec has_moved = pane.nearest_offset(offset) != was_at and not is_repeat
   spec is_echo = echoes_were.awaits(offset) or echoes_were.awaits(pane.nearest_offset(offset))
   claim @leader == if has_moved and not is_echo { side } else { old @leader }
 
@@ -127,16 +129,25 @@ pub fn Sync.scrolled(edit self, side: Side, offset: Int) -> Command? {
 
   claim if result is some(command) { @will_be_echoed(command, old self) }
 
+  // The rest go by the offset that the report counts as.
+  spec is_as_given = offset == echoes_were.last_report or echoes_were.awaits(offset)
+  spec counted = if is_as_given { offset } else { pane.nearest_offset(offset) }
+
   // A follower's echo answers its command, which can't then hide a later move of the user's.
-  claim if side != old @leader and is_echo and offset != echoes_were.last_report {
+  claim if side != old @leader
+      and is_echo
+      and not is_repeat
+      and counted != echoes_were.last_report {
     @echoes(side).awaited.size < echoes_were.awaited.size
   }
 
   // Nor can an end that a pane has been pulled up past, whether it leads or follows.
-  claim if echoes_were.is_all_answered_by(offset) { @echoes(side).awaited.is_empty() }
+  claim if offset != echoes_were.last_given and echoes_were.is_all_answered_by(counted) {
+    @echoes(side).awaited.is_empty()
+  }
 
   // No echo that may still come is forgotten.
-  claim @echoes(side).keeps_later_commands(echoes_were, offset)
+  claim @echoes(side).keeps_later_commands(echoes_were, counted)
   claim @echoes(side.other()).awaited == match result {
     some(command) => (old self).echoes(side.other()).awaited + [Awaited { offset: command.offset }]
     none => (old self).echoes(side.other()).awaited
@@ -146,21 +157,23 @@ pub fn Sync.scrolled(edit self, side: Side, offset: Int) -> Command? {
     @echoes(either).tolerance == (old self).echoes(either).tolerance
   }
 
-  claim @echoes(side).last_report == offset
+  claim @echoes(side).last_report == counted and @echoes(side).last_given == offset
   claim @echoes(side.other()).last_report == (old self).echoes(side.other()).last_report
+  claim @echoes(side.other()).last_given == (old self).echoes(side.other()).last_given
   claim identical(@layout, old @layout)
   claim terminates
 
   to = @layout.pane(side).nearest_offset(offset)
+  report = @echoes(side).interpret(offset, to)
   var from = @leader_offset
   if side == @leader {
     // A command from before this pane took the lead really moves it, so even an echo is followed.
-    @echoes(side).note_leading(offset)
+    @echoes(side).note_leading(report)
     if to == from { return none }
   } else {
     // The user scrolled from what the pane showed, which may not be where it was last sent.
     from = @layout.pane(side).nearest_offset(@echoes(side).last_report)
-    if @echoes(side).recognize(offset) or to == from { return none }
+    if @echoes(side).recognize(report) or to == from { return none }
     @leader = side
     @follower = Follower { offset: @leader_offset }
   }
@@ -202,6 +215,7 @@ pub fn Sync.set_layout(edit self, take layout: Layout) -> Command? {
     is_commanded = result is some(command) and command.side == either
     earlier = now.awaited[..now.awaited.size - if is_commanded { 1 } else { 0 }]
     now.last_report == before.last_report
+      and now.last_given == before.last_given
       and now.tolerance == before.tolerance
       and if limit == (old @layout).pane(either).max_offset() {
         earlier == before.awaited

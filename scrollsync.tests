@@ -217,3 +217,19 @@ test "the user still leads after a leader merges the reports of its new ends" {
   for side in [Side.right, Side.left] { _ = sync.scrolled(side, 900) }
   expect sync.scrolled(:left, 800) == Command { side: :right, offset: 800 }
 }
+
+test "a report from beyond the end that's repeated once the document has grown is no move" {
+  var sync = Sync(unpaired(600, 600))
+  for side in Side.all { _ = sync.scrolled(side, 520) }
+  _ = sync.set_layout(unpaired(1100, 1100))
+  expect sync.scrolled(:right, 520) is none and sync.leader == :left
+}
+
+test "but it shows where the pane is, so being pulled up from there is an echo" {
+  var sync = Sync(unpaired(600, 600))
+  for side in Side.all { _ = sync.scrolled(side, 520) }
+  _ = sync.set_layout(unpaired(1100, 1100))
+  _ = sync.scrolled(:right, 520)
+  _ = sync.set_layout(unpaired(610, 610))
+  expect sync.scrolled(:right, 510) is none and sync.leader == :left
+}

@@ -75,6 +75,8 @@ fn Session.deliver(edit self, side: Side) {
   report = pane.reports.remove(0)
   limit = @layout.pane(side).max_offset()
   has_moved = min(report.offset, limit) != min(pane.last_arrived, limit)
+  looks_commanded =
+    pane.ever_sent_to.has(report.offset) or pane.ever_sent_to.has(min(report.offset, limit))
 
   // A user who undoes a command before it's reported can't be told from a repeated report.
   if report.cause is :user and report.offset == pane.last_arrived { @was_user_missed = true }
@@ -84,7 +86,7 @@ fn Session.deliver(edit self, side: Side) {
   command = @sync.scrolled(side, report.offset + if report.offset == limit { @excess } else { 0 })
   match report.cause {
     :program => expect @sync.leader == leader
-    :user | :unclear if pane.ever_sent_to.has(report.offset) => {
+    :user | :unclear if looks_commanded => {
       if @sync.leader != side { @was_user_missed = true }
       mark_unclear(edit pane.commands)
       mark_unclear(edit pane.reports)
