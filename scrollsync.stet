@@ -132,19 +132,15 @@ pub fn Sync.scrolled(edit self, side: Side, offset: Int) -> Command? {
   // The rest go by the offset that the report counts as.
   spec is_as_given = offset == echoes_were.last_report or echoes_were.awaits(offset)
   spec counted = if is_as_given { offset } else { pane.nearest_offset(offset) }
+  spec is_new = offset != echoes_were.last_given and counted != echoes_were.last_report
 
   // A follower's echo answers its command, which can't then hide a later move of the user's.
-  claim if side != old @leader
-      and is_echo
-      and not is_repeat
-      and counted != echoes_were.last_report {
+  claim if side != old @leader and is_echo and is_new {
     @echoes(side).awaited.size < echoes_were.awaited.size
   }
 
   // Nor can an end that a pane has been pulled up past, whether it leads or follows.
-  claim if offset != echoes_were.last_given and echoes_were.is_all_answered_by(counted) {
-    @echoes(side).awaited.is_empty()
-  }
+  claim if is_new and echoes_were.is_all_answered_by(counted) { @echoes(side).awaited.is_empty() }
 
   // No echo that may still come is forgotten.
   claim @echoes(side).keeps_later_commands(echoes_were, counted)
