@@ -5,12 +5,23 @@
   Documents that share less than half a viewport pass all of the follower's own sections in what they
   do share, which may be one row. And a follower that's out of step when the user switches panes
   just beside an end has only the way to that end to catch up. The first could be smoothed by not
-  waiting, as when they share nothing, but the brief asks for the wait.
-- **What if the user scrolls to within the tolerance of a command that's still unanswered?** Reports
-  carry only offsets, so that looks just like its echo, and is taken for it. The pane takes the lead
-  at its next move instead, which may be a real echo of that command or an earlier one. It's the one
-  gap in rule 3, and needs the user to have scrolled that pane. If that move was to an end, the other
-  pane doesn't come along. The end of a document that has shrunk is awaited as a command is.
+  waiting, as when they share nothing, but the brief asks for the wait. The second needs only some
+  front matter: with 2,000 pixels of it, the source can move 200 for each pixel of the preview's.
+- **Should a caller be able to say that a report is the user's, or that a pane is idle?** Today
+  reports carry only offsets, so a move to within the tolerance of an unanswered command is taken for
+  its echo. The other pane doesn't come along, even to an end, which is a gap in rule 2. The pane leads
+  from its next move that matches nothing, which may be a real echo, and that's a gap in rule 3.
+  Merged reports can leave a command unanswered for any time, and each shorter end is then awaited
+  too. So after a merged echo at the bottom and a 300-pixel resize and back, the user's scrolling over
+  those 300 pixels can be ignored. Forgetting commands sooner would let a late echo lead.
+- **Should rows line up more closely near an end?** A row that rounds to no scrolling in the leader,
+  but not in the follower, is a sudden stretch. So with a pair for each row, the panes can be an eighth
+  of a viewport apart there, against rule 6. One pair for each run of equal rows avoids it.
+- **Should places inside a tall pair line up?** Only its edges do. If one edge is where the reading
+  line slides, places far from that end can be almost half a viewport apart. More stops would line
+  them up, but the panes would no longer move in proportion between two landmarks.
+- **May `set_layout` make the follower jump?** It does. Just after a switch of panes beside an
+  unmatched section, even an unchanged layout can move it by about half of that section.
 - **Which rule gives way when waiting would miss an end?** Waiting does. A follower that a change of
   lead has left behind moves during the leader's last half viewport, even in a section that it
   lacks. If it lacks all of the leader's document, the two scroll in proportion.
@@ -34,7 +45,8 @@
 
 ## Other rules
 - Among equally large sets of pairs that don't cross, no particular one is promised.
-- A row that rounds to no scrolling in the leader, but not in the follower, is a sudden stretch. So
-  with a pair for each row, the panes may be a few rows apart within a viewport of an end.
+- Pairs are counted and not measured, so two short ones are kept over a tall one that crosses them.
+- "Beyond an end" goes by the layout when a report arrives. So an echo that overstates the bottom by
+  more than the tolerance, and arrives after its document has grown, looks like the user's move.
 - A command that lands after its pane has taken the lead really moves it, so the follower follows.
 - A report that repeats its pane's last one is no move, even if the user undid a command in between.

@@ -53,10 +53,12 @@ demo/main.stet draws two panes and their gutter in a terminal.
   by itself, and no command is returned for it.
 - Measure in whole units: pixels, rows, or fractions of a pixel. Round each edge and not each
   height, or neighbors may overlap. A pane at its bottom has to report `content - viewport` or more.
+- If a pane can rest below its last line, as an editor's can, count that room in its `content`.
 
 ## How it scrolls
 Matching places meet on a *reading line*. That's the middle of each viewport, and it slides out to
-the edge as a pane nears its top or bottom. Between landmarks the panes move in proportion.
+the edge as a pane nears its top or bottom. Between landmarks the panes move in proportion, so only
+a pair's edges line up. Split a pair that's many viewports tall into shorter ones.
 
 - **A section that the follower lacks** is one with no height there: a pair with an empty region, or
   the gap between two pairs that touch. The follower waits while it passes the reading line. If it
@@ -70,12 +72,14 @@ the edge as a pane nears its top or bottom. Between landmarks the panes move in 
   of an end it catches up even where it would otherwise wait, and in whatever distance is left, so a
   switch just beside an end can jump too.
 
-A user who lands within the tolerance of an unanswered command can't be told from its echo. That pane
-then takes the lead at its next move, which may be a real echo. If your panes land exactly, as a
-terminal's do, pass `tolerance: 0`.
+A user who lands within the tolerance of an unanswered command can't be told from its echo, so the
+other pane doesn't follow, even to an end. That pane takes the lead at its next move that matches
+nothing, which may be a real echo. If your panes land exactly, as a terminal's do, pass
+`tolerance: 0`.
 
-A layout of n pairs takes O(n log n) time, and following a scroll takes O(log n). In bench/main.stet,
-a million pairs took 0.9 s, and a scroll with its echo and its bands took 0.6 µs.
+A layout of n pairs takes O(n log n) time. Following a scroll takes O(log n), plus a look through that
+pane's unanswered commands. In bench/main.stet, a million pairs took 0.9 s, and a scroll with its echo
+and its bands took under 1 µs.
 
 ## What's proved
 A follower is *in step* when it's at `layout.follower_offset`. The offsets here are the package's
@@ -86,10 +90,12 @@ own, and the panes are only there if they carry out its commands.
   has shrunk and it only stops at the new end.
 - **Ends.** While a leader that can scroll is at an end, the follower's offset is exactly that end.
 - **Echoes.** A report that matches an unanswered command never takes the lead, and a move that
-  matches nothing awaited always does. A follower's echo commands nothing. A command is only
-  forgotten once a report matches it or something awaited after it. A new layout keeps all that's
-  awaited in order, and also awaits the new end wherever the pane may be cut short. Each of those is
-  about one call. That they add up to no echo leading in a whole session is only tested.
+  matches nothing awaited always does. An offset beyond an end also matches that end. A follower's
+  echo commands nothing. A command is only forgotten once a report matches it or something awaited
+  after it. A new layout keeps all that's awaited in order, and if an end has moved, awaits that
+  wherever the pane may be cut short. A pane that has answered everything and landed exactly is never
+  commanded to where it already is. Each of those is about one call. That they add up to the right
+  pane leading in a whole session is only tested.
 - **Waiting.** The follower stays still while the leader's reading line is in a stretch that has no
   height in the follower, going by the regions of the pairs that were kept. The exceptions are a
   follower that's out of step near an end, and one that lacks all that the leader scrolls through,
@@ -117,6 +123,9 @@ The proofs rely on the claims of Stet's standard library. No rule depends on a c
 - Whole sessions, with two slow panes and a user in each, reports that are merged or repeated, panes
   that miss by the tolerance, and edits that change the heights and the pairs. No echo leads, apart
   from the gap above, and the panes come to rest where the package says that they are.
+- That every move of the user's leads, if the panes land exactly and answer before the next move or
+  resize.
+- That a command is overruled if it would take the follower from where it should now be.
 - That the panes move in proportion between two landmarks, and just where a glide begins and ends.
 - Which pair and side a `BadRegion` names.
 
