@@ -246,6 +246,11 @@ pub fn Sync.set_layout(edit self, take layout: Layout) -> Command? {
   @command_follower(before)
 }
 
+// Says that a pane has carried out every command so far, and that all its reports have been passed
+// on. Nothing from before can then be mistaken for its user's next move. If this is called too
+// early, an echo that's still to come may take the lead.
+pub fn Sync.idle(edit self, _side: Side) {}
+
 // Returns where a pane is, or will be once it has carried out its commands.
 pub fn Sync.offset(self, side: Side) -> Pixels {
   if side == @leader { @leader_offset } else { @follower.offset }

@@ -233,3 +233,58 @@ test "but it shows where the pane is, so being pulled up from there is an echo" 
   _ = sync.set_layout(unpaired(610, 610))
   expect sync.scrolled(:right, 510) is none and sync.leader == :left
 }
+
+fn unpaired_in(viewport: Pixels, left: Pixels, right: Pixels) -> Layout {
+  Layout(Pane { content: left, viewport }, Pane { content: right, viewport }, [])
+}
+
+test "once a pane is idle, an echo that it merged can't hide the user's move to the bottom" {
+  var sync = Sync(unpaired_in(400, 5000, 5000))
+  for offset in [4599, 4600] {
+    expect sync.scrolled(:left, offset) == Command { side: :right, offset }
+  }
+
+  expect sync.scrolled(:right, 4600) is none
+  sync.idle(:right)
+  expect sync.set_layout(unpaired_in(700, 5000, 5000)) is none
+  for side in Side.all { expect sync.scrolled(side, 4300) is none }
+  expect sync.set_layout(unpaired_in(400, 5000, 5000)) is none
+  expect sync.scrolled(:right, 4600) == Command { side: :left, offset: 4600 }
+  expect sync.leader == :right
+}
+
+// The right pane is sent to its bottom and back, and reports only where it ends up.
+fn after_merged_round_trip() -> Sync {
+  var sync = Sync(unpaired_in(400, 2000, 5000))
+  expect sync.scrolled(:left, 800) == Command { side: :right, offset: 2300 }
+  expect sync.scrolled(:right, 2300) is none
+  expect sync.scrolled(:left, 1600) == Command { side: :right, offset: 4600 }
+  expect sync.scrolled(:left, 800) == Command { side: :right, offset: 2300 }
+  expect sync.scrolled(:right, 2300) is none
+  sync
+}
+
+test "an idle pane's repeated report is no move, and its skipped command is no echo" {
+  var sync = after_merged_round_trip()
+  for _ in 0..2 { sync.idle(:right) }
+  expect sync.scrolled(:right, 2300) is none and sync.leader == :left
+  expect sync.scrolled(:right, 4600) == Command { side: :left, offset: 1600 }
+  expect sync.leader == :right
+}
+
+test "a skipped command is still awaited from a pane that isn't said to be idle" {
+  var sync = after_merged_round_trip()
+  for report in [2300, 4600] {
+    expect sync.scrolled(:right, report) is none and sync.leader == :left
+  }
+}
+
+test "the other pane's commands, and later ones, are still awaited after a pane is idle" {
+  var sync = Sync(unpaired_in(400, 2000, 5000))
+  expect sync.scrolled(:left, 800) == Command { side: :right, offset: 2300 }
+  sync.idle(:left)
+  expect sync.scrolled(:right, 2300) is none and sync.leader == :left
+  sync.idle(:right)
+  expect sync.scrolled(:left, 1600) == Command { side: :right, offset: 4600 }
+  expect sync.scrolled(:right, 4600) is none and sync.leader == :left
+}
