@@ -249,7 +249,18 @@ pub fn Sync.set_layout(edit self, take layout: Layout) -> Command? {
 // Says that a pane has carried out every command so far, and that all its reports have been passed
 // on. Nothing from before can then be mistaken for its user's next move. If this is called too
 // early, an echo that's still to come may take the lead.
-pub fn Sync.idle(edit self, _side: Side) {}
+pub fn Sync.idle(edit self, side: Side) {
+  // With nothing awaited, `scrolled` gives the lead to any move, and still knows a repeat.
+  spec echoes_were = (old self).echoes(side)
+  claim @echoes(side).awaited.is_empty()
+  claim @echoes(side).last_report == echoes_were.last_report
+    and @echoes(side).last_given == echoes_were.last_given
+    and @echoes(side).tolerance == echoes_were.tolerance
+
+  // Nothing else changes.
+  claim identical(@echoes(side.other()), (old self).echoes(side.other()))
+  claim identical(self, Sync { ..old self, left_echoes: @left_echoes, right_echoes: @right_echoes })
+}
 
 // Returns where a pane is, or will be once it has carried out its commands.
 pub fn Sync.offset(self, side: Side) -> Pixels {

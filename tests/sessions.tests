@@ -116,14 +116,22 @@ fn Session.resize(edit self, layout: Layout) {
   }
 }
 
+fn Session.finish(edit self, side: Side) {
+  while not @panes[Int(side)].commands.is_empty() { @obey(side) }
+  while not @panes[Int(side)].reports.is_empty() { @deliver(side) }
+}
+
+// Once a pane is said to be idle, its earlier commands no longer excuse missing its user.
+fn Session.idle(edit self, side: Side) {
+  @finish(side)
+  @sync.idle(side)
+  @panes[Int(side)].ever_sent_to = Set()
+}
+
 // Each pane finishes what it has, which may command the other. With no feedback, all is then quiet
 // once the first has answered the second's commands.
 fn Session.settle(edit self) {
-  for side in [Side.left, Side.right, Side.left] {
-    while not @panes[Int(side)].commands.is_empty() { @obey(side) }
-    while not @panes[Int(side)].reports.is_empty() { @deliver(side) }
-  }
-
+  for side in [Side.left, Side.right, Side.left] { @finish(side) }
   expect @is_quiet()
 }
 
@@ -149,7 +157,7 @@ type Event<Shape> =
   | deliver(Side)
   | resize(Shape)
 
-fn Session.play<Shape>(
+fn Session.race<Shape>(
   edit self,
   events: [Event<Shape>],
   lay_out: fn(Shape) -> Layout fails BadRegion,
@@ -165,7 +173,14 @@ fn Session.play<Shape>(
       :resize(shape) => @resize(lay_out(shape))
     }
   }
+}
 
+fn Session.play<Shape>(
+  edit self,
+  events: [Event<Shape>],
+  lay_out: fn(Shape) -> Layout fails BadRegion,
+) {
+  @race(events, lay_out)
   @settle()
   for side in Side.all {
     miss = @panes[Int(side)].offset - @sync.offset(side)
@@ -227,6 +242,25 @@ test "a pane that nobody touches never leads" (
     unpaired,
   )
   expect session.sync.leader == :left
+}
+
+// The other pane may still be busy, and each round's echoes are later than the last round's `idle`.
+test "whatever came before, an idle pane's user leads, and still no echo does" (
+  tolerance: Tolerance,
+  rounds: [([Event<(Rows, Rows)>; 12], Side, Rows?); 8],
+) {
+  var session = Session(unpaired((8, 8)), tolerance)
+  for (events, side, drag) in rounds {
+    session.race(events, unpaired)
+    session.idle(side)
+    offset = drag else continue
+    before = session.panes[Int(side)].offset
+    session.move(side, offset, :user)
+    session.deliver(side)
+    if session.panes[Int(side)].offset != before { expect session.sync.leader == side }
+  }
+
+  session.play([], unpaired)
 }
 
 type Turn = drag(Side, Rows) | resize(Rows, Rows) | resize_and_merge(Rows, Rows)
