@@ -7,13 +7,6 @@
   just beside an end has only the way to that end to catch up. The first could be smoothed by not
   waiting, as when they share nothing, but the brief asks for the wait. The second needs only some
   front matter: with 2,000 pixels of it, the source can move 200 for each pixel of the preview's.
-- **Should a caller be able to say that a report is the user's, or that a pane is idle?** Today
-  reports carry only offsets, so a move to within the tolerance of an unanswered command is taken for
-  its echo. The other pane doesn't come along, even to an end, which is a gap in rule 2. The pane leads
-  from its next move that matches nothing, which may be a real echo, and that's a gap in rule 3.
-  Merged reports can leave a command unanswered for any time, and each shorter end is then awaited
-  too. So after a merged echo at the bottom and a 300-pixel resize and back, the user's scrolling over
-  those 300 pixels can be ignored. Forgetting commands sooner would let a late echo lead.
 - **Should rows line up more closely near an end?** A row that rounds to no scrolling in the leader,
   but not in the follower, is a sudden stretch. So with a pair for each row, the panes can be an eighth
   of a viewport apart there, against rule 6. One pair for each run of equal rows avoids it.
@@ -42,6 +35,8 @@
 5. The follower doesn't jump, either over a section that only it has or when I switch panes.
 6. Away from those sections, matching places are shown together.
 7. Bands never cross, and no more pairs are discarded than have to be.
+8. Once I've said that a pane is idle, nothing from before can hide its user's next move, and the echo
+   of a later command still never leads.
 
 ## Other rules
 - Among equally large sets of pairs that don't cross, no particular one is promised.

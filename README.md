@@ -37,6 +37,7 @@ demo/main.stet draws two panes and their gutter in a terminal.
 | `Sync(layout, tolerance: 1)` | Starts with both panes at the top and the left one leading. A pane may land `tolerance` away from where it was sent. To start elsewhere, report that offset. |
 | `sync.scrolled(side, offset)` | Takes a report, and returns a `Command` if the other pane has to move. An offset beyond an end counts as that end. |
 | `sync.set_layout(layout)` | After an edit or a resize, puts the follower in step at once, and returns its `Command` if it needs one. A leader that no longer scrolls leaves it alone. |
+| `sync.idle(side)` | Says that a pane has carried out every command so far, and that all its reports have been passed on. Nothing from before is then awaited from it. It moves nothing. |
 | `sync.bands()` | Returns the bands that touch the gutter, measured from each viewport's top and not clipped. |
 | `sync.leader`, `sync.offset(side)` | Say which pane leads, and where a pane is or is about to be. |
 | `layout.kept()` | Returns the indexes of the pairs that weren't discarded. |
@@ -55,6 +56,24 @@ demo/main.stet draws two panes and their gutter in a terminal.
   height, or neighbors may overlap. A pane at its bottom has to report `content - viewport` or more.
 - If a pane can rest below its last line, as an editor's can, count that room in its `content`.
 
+## Saying that a pane is idle
+A user who lands within the tolerance of an unanswered command can't be told from its echo. A pane
+that merges its reports can leave a command unanswered for any time, and `sync.idle(side)` clears
+that up. Call it for either pane, as often as you like.
+
+- **It's safe** once the pane has carried out every command that you were given, has stopped at any
+  new end, and has no report on its way. If a pane scrolls and reports at once, that's as soon as
+  you've passed the report on. If it reports once a frame, as a browser does, wait until a whole frame
+  has gone by with no command, report or new layout. If it's in another process, ask it, and make sure
+  that you've had no command or new layout since you asked. A timer alone can't tell you.
+- **If you call it too early,** an echo that's still to come looks like the user's move. It can take the
+  lead, and pull the pane that the user is scrolling back to an old place.
+- **Without it,** or until you call it, a move onto an unanswered command is ignored, so the other pane
+  doesn't follow, even to an end. If the window has been stretched and put back since, so is a move
+  onto each end that the pane had in between. The pane takes the lead at its next move that matches
+  nothing, which may be a real echo. If your panes land exactly, as a terminal's do, `tolerance: 0`
+  makes this rarer.
+
 ## How it scrolls
 Matching places meet on a *reading line*. That's the middle of each viewport, and it slides out to
 the edge as a pane nears its top or bottom. Between landmarks the panes move in proportion, so only
@@ -72,11 +91,6 @@ a pair's edges line up. Split a pair that's many viewports tall into shorter one
   of an end it catches up even where it would otherwise wait, and in whatever distance is left, so a
   switch just beside an end can jump too.
 
-A user who lands within the tolerance of an unanswered command can't be told from its echo, so the
-other pane doesn't follow, even to an end. That pane takes the lead at its next move that matches
-nothing, which may be a real echo. If your panes land exactly, as a terminal's do, pass
-`tolerance: 0`.
-
 A layout of n pairs takes O(n log n) time. Following a scroll takes O(log n), plus a look through that
 pane's unanswered commands. In bench/main.stet, a million pairs took 0.9 s, and a scroll with its echo
 and its bands took under 1 µs.
@@ -92,7 +106,8 @@ own, and the panes are only there if they carry out its commands.
 - **Echoes.** A report that matches an unanswered command never takes the lead, and a move that
   matches nothing awaited always does. An offset beyond an end also matches that end. A follower's
   echo commands nothing. A command is only forgotten once a report matches it or something awaited
-  after it. A new layout keeps all that's awaited in order, and if an end has moved, awaits that
+  after it, or by `idle`, which leaves nothing awaited from its pane and changes nothing else.
+  A new layout keeps all that's awaited in order, and if an end has moved, awaits that
   wherever the pane may be cut short. A pane that has answered everything and landed exactly is never
   commanded to where it already is. Each of those is about one call. That they add up to the right
   pane leading in a whole session is only tested.
@@ -121,10 +136,10 @@ The proofs rely on the claims of Stet's standard library. No rule depends on a c
 
 ## What's only tested
 - Whole sessions, with two slow panes and a user in each, reports that are merged or repeated, panes
-  that miss by the tolerance, and edits that change the heights and the pairs. No echo leads, apart
-  from the gap above, and the panes come to rest where the package says that they are.
+  that miss by the tolerance, and edits that change the heights and the pairs. No echo leads, unless
+  a user has landed on an unanswered command, and the panes come to rest where the package says that they are.
 - That every move of the user's leads, if the panes land exactly and answer before the next move or
-  resize.
+  resize, or if that pane has just been said to be idle.
 - That a command is overruled if it would take the follower from where it should now be.
 - That the panes move in proportion between two landmarks, and just where a glide begins and ends.
 - Which pair and side a `BadRegion` names.

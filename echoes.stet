@@ -28,6 +28,9 @@ internal fn Echoes.new(tolerance: Pixels) -> Echoes {
 // Notes that the pane is being told to scroll.
 internal fn Echoes.command(edit self, offset: Pixels) { @awaited.push(Awaited { offset }) }
 
+// Notes that the pane has nothing left to report.
+internal fn Echoes.forget_awaited(edit self) { @awaited.clear() }
+
 // Whether what's awaited may leave a pane that ends at `limit` anywhere but at `offset`. The last
 // command decides that, whether it lands in full or is cut short.
 internal fn Echoes.may_stray(self, offset: Pixels, limit: Pixels) -> Bool {

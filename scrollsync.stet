@@ -260,6 +260,8 @@ pub fn Sync.idle(edit self, side: Side) {
   // Nothing else changes.
   claim identical(@echoes(side.other()), (old self).echoes(side.other()))
   claim identical(self, Sync { ..old self, left_echoes: @left_echoes, right_echoes: @right_echoes })
+
+  @echoes(side).forget_awaited()
 }
 
 // Returns where a pane is, or will be once it has carried out its commands.
