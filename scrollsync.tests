@@ -288,3 +288,41 @@ test "the other pane's commands, and later ones, are still awaited after a pane 
   expect sync.scrolled(:left, 1600) == Command { side: :right, offset: 4600 }
   expect sync.scrolled(:right, 4600) is none and sync.leader == :left
 }
+
+// Only the right document has its section from 2000 to 4000.
+const around_section: List<Pair> = [pair(0, 2000, 0, 2000), pair(2000, 4000, 4000, 6000)]
+
+fn measured(pairs: [Pair]) -> Layout {
+  Layout(Pane { content: 4000, viewport: 800 }, Pane { content: 6000, viewport: 800 }, pairs)
+}
+
+// The user has just switched to the left pane, and the right one is far behind.
+fn catching_up(layout: Layout) -> Sync {
+  var sync = Sync(layout)
+  expect sync.scrolled(:right, 1700) == Command { side: :left, offset: 1600 }
+  expect sync.scrolled(:left, 1600) is none
+  expect sync.scrolled(:left, 1601) == Command { side: :right, offset: 1709 }
+  expect sync.scrolled(:right, 1709) is none and sync.leader == :left
+  sync
+}
+
+test "measuring again just after a switch of panes moves nothing" {
+  var sync = catching_up(measured(around_section))
+  expect sync.set_layout(measured(around_section)) is none
+  expect sync.scrolled(:left, 1602) == Command { side: :right, offset: 1718 }
+}
+
+test "nor do the same pairs in another order, though the bands take their new indexes" {
+  var sync = catching_up(measured(around_section))
+  expect sync.set_layout(measured(around_section.reversed())) is none
+  expect sync.bands().map(band => band.pair_index) == [1, 0]
+  expect sync.scrolled(:left, 1602) == Command { side: :right, offset: 1718 }
+}
+
+test "any other pairs put the follower in step, even if the same ones are kept" {
+  crossing = pair(0, 4000, 100, 200)
+  var sync = catching_up(measured(around_section + [crossing]))
+  layout = measured(around_section + List.filled(each(0, 1), pair(0, 4000, 100, 201)))
+  expect layout.kept() == [0, 1]
+  expect sync.set_layout(layout) == Command { side: :right, offset: 2606 }
+}
