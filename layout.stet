@@ -14,6 +14,7 @@ type Landmark { index: Size, pair: Pair }
 pub type Layout {
   left: Pane,
   right: Pane,
+  pairs: List<Pair>,  // As they were given, with those that were discarded.
   landmarks: List<Landmark>,
   left_leading: Route,
   right_leading: Route,
@@ -60,7 +61,7 @@ pub fn Layout.new(left: Pane, right: Pane, pairs: [Pair]) -> Layout fails BadReg
   landmarks = longest_chain(pairs).map(index => Landmark { index, pair: pairs[index] })
   left_leading = plan_route(:left, left, right, landmarks)
   right_leading = plan_route(:right, right, left, landmarks)
-  Layout { left, right, landmarks, left_leading, right_leading }
+  Layout { left, right, pairs, landmarks, left_leading, right_leading }
 }
 
 // The route has a stop wherever an edge of a pair is on both reading lines.

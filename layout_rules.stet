@@ -1,12 +1,18 @@
 // The terms that a Layout's claims use, and the rules about more than one of its answers.
 part of layout
 
-// Whether each landmark is the caller's pair of that index, and none is there twice.
+// Whether it has the caller's pairs, each landmark is the one of that index, and none is there
+// twice.
 spec fn Layout.is_made_from(self, pairs: [Pair]) -> Bool {
-  every j, landmark in @landmarks {
+  @pairs == pairs and every j, landmark in @landmarks {
     pairs.get(landmark.index) == landmark.pair
       and every i in 0..j { @landmarks[i].index != landmark.index }
   }
+}
+
+// Whether two layouts were made from the same panes and the same pairs, in any order.
+internal spec fn Layout.is_made_like(self, other: Layout) -> Bool {
+  @left == other.left and @right == other.right and is_permutation(@pairs, other.pairs)
 }
 
 spec fn lies_in(region: Region, pane: Pane) -> Bool {

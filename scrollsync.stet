@@ -188,16 +188,24 @@ pub fn Sync.set_layout(edit self, take layout: Layout) -> Command? {
   claim @leader == old @leader and identical(@layout, old layout)
   claim @leader_offset == min(old @leader_offset, @layout.pane(@leader).max_offset())
 
-  // The follower is put in step, unless the leader can't scroll.
-  spec unmoved = min(old @follower.offset, (old layout).pane((old @leader).other()).max_offset())
-  claim @follower.offset
-    == if @layout.pane(@leader).max_offset() > 0 {
-      @layout.follower_offset(@leader, @leader_offset)
-    } else {
-      unmoved
-    }
+  // Measuring again, with nothing changed, moves nothing.
+  spec is_unchanged = (old layout).is_made_like(old @layout)
+  claim if is_unchanged {
+    result is none and identical(self, Sync { ..old self, layout: @layout })
+  }
 
-  claim @follower.spent == 0
+  // Any other layout puts the follower in step, unless the leader can't scroll.
+  spec unmoved = min(old @follower.offset, (old layout).pane((old @leader).other()).max_offset())
+  claim if not is_unchanged {
+    @follower.spent == 0
+      and @follower.offset
+        == if @layout.pane(@leader).max_offset() > 0 {
+          @layout.follower_offset(@leader, @leader_offset)
+        } else {
+          unmoved
+        }
+  }
+
   claim match result {
     some(command) => command == Command { side: @leader.other(), offset: @follower.offset }
     none => @follower.offset == unmoved
