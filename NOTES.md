@@ -13,8 +13,6 @@
 - **Should places inside a tall pair line up?** Only its edges do. If one edge is where the reading
   line slides, places far from that end can be almost half a viewport apart. More stops would line
   them up, but the panes would no longer move in proportion between two landmarks.
-- **May `set_layout` make the follower jump?** It does. Just after a switch of panes beside an
-  unmatched section, even an unchanged layout can move it by about half of that section.
 - **Which rule gives way when waiting would miss an end?** Waiting does. A follower that a change of
   lead has left behind moves during the leader's last half viewport, even in a section that it
   lacks. If it lacks all of the leader's document, the two scroll in proportion.
@@ -37,10 +35,13 @@
 7. Bands never cross, and no more pairs are discarded than have to be.
 8. Once I've said that a pane is idle, nothing from before can hide its user's next move, and the echo
    of a later command still never leads.
+9. Measuring again, with nothing changed, moves nothing.
 
 ## Other rules
 - Among equally large sets of pairs that don't cross, no particular one is promised.
 - Pairs are counted and not measured, so two short ones are kept over a tall one that crosses them.
+- The same pairs in another order are an unchanged layout, though bands then give their new indexes.
+  A change to a discarded pair makes it another layout.
 - "Beyond an end" goes by the layout when a report arrives. So an echo that overstates the bottom by
   more than the tolerance, and arrives after its document has grown, looks like the user's move.
 - A command that lands after its pane has taken the lead really moves it, so the follower follows.

@@ -36,7 +36,7 @@ demo/main.stet draws two panes and their gutter in a terminal.
 | `Layout(left, right, pairs)` | Takes pairs in any order, and discards as few as it can so that none cross or overlap. It fails with `BadRegion` if a region is upside down or outside its document. |
 | `Sync(layout, tolerance: 1)` | Starts with both panes at the top and the left one leading. A pane may land `tolerance` away from where it was sent. To start elsewhere, report that offset. |
 | `sync.scrolled(side, offset)` | Takes a report, and returns a `Command` if the other pane has to move. An offset beyond an end counts as that end. |
-| `sync.set_layout(layout)` | After an edit or a resize, puts the follower in step at once, and returns its `Command` if it needs one. A leader that no longer scrolls leaves it alone. |
+| `sync.set_layout(layout)` | After an edit or a resize, puts the follower in step at once, and returns its `Command` if it needs one. A leader that no longer scrolls leaves it alone. A layout of the same panes and pairs as the present one moves nothing, so call this whenever you measure. |
 | `sync.idle(side)` | Says that a pane has carried out every command so far, and that all its reports have been passed on. Nothing from before is then awaited from it. It moves nothing. |
 | `sync.bands()` | Returns the bands that touch the gutter, measured from each viewport's top and not clipped. |
 | `sync.leader`, `sync.offset(side)` | Say which pane leads, and where a pane is or is about to be. |
@@ -91,9 +91,10 @@ a pair's edges line up. Split a pair that's many viewports tall into shorter one
   of an end it catches up even where it would otherwise wait, and in whatever distance is left, so a
   switch just beside an end can jump too.
 
-A layout of n pairs takes O(n log n) time. Following a scroll takes O(log n), plus a look through that
-pane's unanswered commands. In bench/main.stet, a million pairs took 0.9 s, and a scroll with its echo
-and its bands took under 1 µs.
+A layout of n pairs takes O(n log n) time, and `set_layout` may take as long to compare two whose
+panes are the same. Following a scroll takes O(log n), plus a look through that pane's unanswered
+commands. In bench/main.stet, a million pairs took 0.9 s, and a scroll with its echo and its bands
+took under 1 µs.
 
 ## What's proved
 A follower is *in step* when it's at `layout.follower_offset`. The offsets here are the package's
@@ -116,8 +117,8 @@ own, and the panes are only there if they carry out its commands.
   follower that's out of step near an end, and one that lacks all that the leader scrolls through,
   which is in exact proportion when in step. The reading line reaches each place in order and while
   it's in view, and is the viewport's middle except within a viewport of an end.
-- **Matching places.** A follower that's in step stays so, and `set_layout` puts it in step if the
-  leader can scroll. One that's ahead holds still until it's in step. One that's behind is so for
+- **Matching places.** A follower that's in step stays so, and a changed layout puts it in step if
+  the leader can scroll. One that's ahead holds still until it's in step. One that's behind is so for
   less than half a viewport of scrolling in one direction, not counting waits. In step, each edge of a
   kept pair is on both reading lines at once, unless a sudden stretch is within that distance or the
   panes scroll in proportion.
@@ -125,6 +126,9 @@ own, and the panes are only there if they carry out its commands.
   the ratio of a stretch that takes half a viewport or more, plus an even share of the sudden
   stretches nearby. One that's behind adds an even share of its lag. Each is rounded up. These limits
   allow the two jumps described above, and don't apply to `set_layout`.
+- **Measuring again.** Given the same panes and the same pairs, in any order, `set_layout` returns no
+  command and changes nothing but which layout is held. That the two layouts then give the same
+  answers is only tested.
 - **Pairs.** Those that are kept never cross or overlap, and no larger set would do. A layout is
   refused just when it has a bad region.
 - **Bands.** They never cross. There's one for each kept pair that touches the gutter and no other,

@@ -114,10 +114,7 @@ fn sweep_order(pairs: [Pair]) -> List<Size> {
     }
   }
 
-  List<Size>.filled_by(pairs.size, index => index).sorted_by(index => {
-    pair = pairs[index]
-    (pair.left.top, pair.left.bottom, pair.right.top, pair.right.bottom)
-  })
+  List<Size>.filled_by(pairs.size, index => index).sorted_by(index => pairs[index].edges())
 }
 
 fn ends_sooner(a: Tail, b: Tail) -> Bool { a.pair.left.bottom < b.pair.left.bottom }

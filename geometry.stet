@@ -27,6 +27,11 @@ pub fn Pair.on(self, side: Side) -> Region {
   }
 }
 
+// A key that sorts pairs from top to bottom, and only ties for equal ones.
+internal fn Pair.edges(self) -> (Int, Int, Int, Int) {
+  (@left.top, @left.bottom, @right.top, @right.bottom)
+}
+
 // Whether this pair ends before the other begins, in both documents.
 internal fn Pair.precedes(self, other: Pair) -> Bool {
   @left.bottom <= other.left.top and @right.bottom <= other.right.top

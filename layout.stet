@@ -105,6 +105,18 @@ pub fn Layout.pane(self, side: Side) -> Pane {
   }
 }
 
+// Whether the two were made from the same panes and pairs. The order of the pairs only decides
+// their indexes.
+internal fn Layout.has_same_measurements(self, other: Layout) -> Bool {
+  claim result == @is_made_like(other)
+
+  if @left != other.left or @right != other.right or @pairs.size != other.pairs.size {
+    return false
+  }
+
+  @pairs == other.pairs or @pairs.sorted_by(Pair.edges) == other.pairs.sorted_by(Pair.edges)
+}
+
 internal fn Layout.route(self, leader: Side) -> read Route {
   match leader {
     :left => @left_leading

@@ -183,6 +183,7 @@ pub fn Sync.scrolled(edit self, side: Side, offset: Int) -> Command? {
 // Takes new measurements after an edit or a resize. The leader keeps its offset if it still can,
 // and the follower is put in step with it. Call this before passing on any report that the change
 // causes. A pane that's left beyond its new end has to go to that end, and report it, by itself.
+// A layout of the same panes and pairs as the present one moves nothing.
 pub fn Sync.set_layout(edit self, take layout: Layout) -> Command? {
   claim terminates
   claim @leader == old @leader and identical(@layout, old layout)
@@ -234,6 +235,11 @@ pub fn Sync.set_layout(edit self, take layout: Layout) -> Command? {
   }
 
   claim if result is some(command) { @will_be_echoed(command, old self) }
+
+  if layout.has_same_measurements(@layout) {
+    @layout = layout  // Its pairs may be in another order, and the bands give their indexes.
+    return none
+  }
 
   // A pane stops at its new end by itself, so a command to go there would never be echoed.
   before = layout.pane(@leader.other()).nearest_offset(@follower.offset)
