@@ -40,6 +40,16 @@ pub fn stack(sections: [Section], left_viewport: u8, right_viewport: u8) -> Docu
   }
 }
 
+// Each row has a pair, and the right document has one more row at `added`.
+pub fn with_added_row(rows: Size, added: Size, viewport: Size) -> Layout {
+  pairs = List.filled_by(rows, row => {
+    matching = if row < added { row } else { row + 1 }
+    pair(row, row + 1, matching, matching + 1)
+  })
+
+  Layout(Pane { content: rows, viewport }, Pane { content: rows + 1, viewport }, pairs)
+}
+
 // The documents are the same, except that only the left one has its section from 1000 to 1800.
 pub fn with_left_section() -> Layout {
   Layout(Pane { content: 3800, viewport: 400 }, Pane { content: 3000, viewport: 400 }, [

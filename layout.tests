@@ -108,6 +108,14 @@ test "a row that rounds to no scrolling isn't one that the follower lacks" {
   }
 }
 
+// Near the leader's top, a line takes 10 or 11 pixels of its scrolling, and 42 of the follower's.
+test "lines that are only too fast once they're rounded aren't glided over" {
+  pairs = List.filled_by(100, i => pair(21 * i, 21 * i + 21, 42 * i, 42 * i + 42))
+  layout =
+    Layout(Pane { content: 2100, viewport: 840 }, Pane { content: 4200, viewport: 840 }, pairs)
+  expect followed(layout, :left, [210, 315, 420]) == [420, 840, 1260]
+}
+
 // The follower has to wait on either side of the shared part, and to reach both ends.
 test "documents that share less than half a viewport have only that much to glide over" {
   pairs = [pair(0, 500, 0, 0), pair(500, 504, 0, 1000), pair(504, 1000, 1000, 1000)]

@@ -1,4 +1,4 @@
-import ./helpers { pair, with_left_section }
+import ./helpers { pair, with_added_row, with_left_section }
 
 test "the follower is only commanded when it has to move" {
   var sync = Sync(with_left_section())
@@ -325,4 +325,20 @@ test "any other pairs put the follower in step, even if the same ones are kept" 
   layout = measured(around_section + List.filled(each(0, 1), pair(0, 4000, 100, 201)))
   expect layout.kept() == [0, 1]
   expect sync.set_layout(layout) == Command { side: :right, offset: 2606 }
+}
+
+// The user scrolls a pane, and the other answers at once.
+fn Sync.scroll_diff(edit self, side: Side, offset: Int) {
+  if @scrolled(side, offset) is some(command) { _ = @scrolled(command.side, command.offset) }
+  expect @offset(side) == offset and (@offset(:left) - @offset(:right)).abs() <= 2
+}
+
+test "a diff with a pair for each row stays within two rows, from end to end and back" {
+  (rows, added, bottoms) = each((60, 30, [20, 21]), (200, 5, [160, 161]))
+  side = each(Side.all)
+  var sync = Sync(with_added_row(rows, added, 40), tolerance: 0)
+  for offset in 0..=bottoms[Int(side)] { sync.scroll_diff(side, offset) }
+  expect [sync.offset(:left), sync.offset(:right)] == bottoms
+  for offset in reverse 0..bottoms[Int(side)] { sync.scroll_diff(side, offset) }
+  expect sync.offset(:left) == 0 and sync.offset(:right) == 0
 }
