@@ -86,12 +86,11 @@ internal fn Pane.offset_reading(self, place: Pixels) -> Pixels {
   place - @viewport / 2
 }
 
-// Places reach the reading line in order, and take no more scrolling than their distance, give
-// or take the rounding of half a viewport.
+// Places reach the reading line in order, and take no more scrolling than their distance.
 internal proof fn reads_in_order(pane: Pane, upper: Pixels, lower: Pixels) {
   require upper <= lower <= pane.content
 
-  claim 0 <= pane.offset_reading(lower) - pane.offset_reading(upper) <= lower - upper + 1
+  claim 0 <= pane.offset_reading(lower) - pane.offset_reading(upper) <= lower - upper
 }
 
 // Returns `amount * part / whole`, rounded down.

@@ -1,4 +1,4 @@
-import ./helpers { Section, pair, stack, with_left_section }
+import ./helpers { Section, pair, stack, with_added_row, with_left_section }
 
 const page = Pane { content: 1000, viewport: 100 }
 
@@ -105,6 +105,55 @@ test "a row that rounds to no scrolling isn't one that the follower lacks" {
         expect (offsets[offset] - offset).abs() <= 10
       }
     }
+  }
+}
+
+test "one added row never puts a follower more than two rows away" {
+  viewport = each(0, 1, 2, 3, 4, 5, 12, 13, 25, 40)
+  for rows in 0..=3 * viewport + 3 {
+    for added in 0..=rows {
+      layout = with_added_row(rows, added, viewport)
+      for side in Side.all {
+        for offset in 0..=layout.pane(side).max_offset() {
+          expect (layout.follower_offset(side, offset) - offset).abs() <= 2
+        }
+      }
+    }
+  }
+}
+
+// The offset at which a place is on the reading line, as the README describes it, with no rounding.
+fn unrounded_offset(pane: Pane, place: Int) -> F64 {
+  (content, viewport, at) = (F64(pane.content), F64(pane.viewport), F64(place))
+  if content <= 2.0 * viewport { return max(content - viewport, 0.0) * at / content }
+  at - min(at, viewport) / 2.0 - max(at + viewport - content, 0.0) / 2.0
+}
+
+type Line = Int where 1 <= it <= 24
+type Lines = Int where 1 <= it <= 200
+
+// The leader's own rounding can't be helped, and one unit of that is at most four of the
+// follower's.
+test "lines that the follower can keep up with stay together, however they round" (
+  heights: (Line, Line),
+  lines: Lines,
+  viewports: (Lines, Lines),
+) {
+  (a, b) = (heights.0, heights.1 * each(1, 2))
+  left = Pane { content: lines * a, viewport: viewports.0 * a / 2 }
+  right = Pane { content: lines * b, viewport: viewports.1 * a / 2 }
+  pairs = List.filled_by(lines, i => pair(i * a, i * a + a, i * b, i * b + b))
+  is_sudden = pairs.any(line => {
+    run = unrounded_offset(left, line.left.bottom) - unrounded_offset(left, line.left.top)
+    rise = unrounded_offset(right, line.right.bottom) - unrounded_offset(right, line.right.top)
+    rise > 4.0 * run
+  })
+
+  if is_sudden { return }
+  layout = Layout(left, right, pairs)
+  for line in pairs {
+    offset = layout.follower_offset(:left, left.offset_reading(line.left.top))
+    expect (offset - right.offset_reading(line.right.top)).abs() <= 4
   }
 }
 

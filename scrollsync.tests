@@ -342,3 +342,24 @@ test "a diff with a pair for each row stays within two rows, from end to end and
   for offset in reverse 0..bottoms[Int(side)] { sync.scroll_diff(side, offset) }
   expect sync.offset(:left) == 0 and sync.offset(:right) == 0
 }
+
+// Tries every move of either pane, from every state that a user can get to.
+fn explore_diff(layout: Layout) {
+  var unexplored: List<Sync> = [Sync(layout, tolerance: 0)], seen = Set<(Side, Int, Follower)>()
+  while unexplored.pop() is some(start) {
+    for side in Side.all {
+      for offset in 0..=layout.pane(side).max_offset() {
+        var sync = copy start
+        sync.scroll_diff(side, offset)
+        state = (sync.leader, sync.leader_offset, sync.follower)
+        if not seen.has(state) { unexplored.push(sync) }
+        seen.add(state)
+      }
+    }
+  }
+}
+
+test "nor can any switching of panes take it further apart, wherever the row was added" {
+  (rows, viewport) = each((12, 7), (14, 7), (24, 7), (26, 8), (36, 20), (36, 17), (60, 40))
+  for added in 0..=rows { explore_diff(with_added_row(rows, added, viewport)) }
+}
