@@ -86,6 +86,11 @@ internal fn Pane.offset_reading(self, place: Pixels) -> Pixels {
   place - @viewport / 2
 }
 
+// Whether a place reaches the reading line while that slides, so that its offset may be rounded.
+internal fn Pane.rounds(self, place: Pixels) -> Bool {
+  0 < min(place, @content - place) <= @viewport
+}
+
 // Places reach the reading line in order, and take no more scrolling than their distance.
 internal proof fn reads_in_order(pane: Pane, upper: Pixels, lower: Pixels) {
   require upper <= lower <= pane.content

@@ -76,17 +76,8 @@ fn plan_route(side: Side, leader: Pane, follower: Pane, landmarks: [Landmark]) -
     invariant every i, stop in stops { stop == stop_at(landmarks, side, leader, follower, i) }
 
     (own, other) = (landmark.pair.on(side), landmark.pair.on(side.other()))
-    stops.push(Stop {
-      leader: leader.offset_reading(own.top),
-      follower: follower.offset_reading(other.top),
-      place: other.top,
-    })
-
-    stops.push(Stop {
-      leader: leader.offset_reading(own.bottom),
-      follower: follower.offset_reading(other.bottom),
-      place: other.bottom,
-    })
+    stops.push(stop_for(leader, own.top, follower, other.top))
+    stops.push(stop_for(leader, own.bottom, follower, other.bottom))
   }
 
   stops.push(last_stop(leader, follower))
@@ -94,8 +85,20 @@ fn plan_route(side: Side, leader: Pane, follower: Pane, landmarks: [Landmark]) -
   Route(stops, glide: max(leader.viewport / 2, 1))
 }
 
+fn stop_for(leader: Pane, leader_place: Pixels, follower: Pane, place: Pixels) -> Stop {
+  require leader_place <= leader.content and place <= follower.content
+
+  Stop {
+    leader: leader.offset_reading(leader_place),
+    follower: follower.offset_reading(place),
+    place,
+    leader_place,
+    is_rounded: leader.rounds(leader_place),
+  }
+}
+
 fn last_stop(leader: Pane, follower: Pane) -> Stop {
-  Stop { leader: leader.max_offset(), follower: follower.max_offset(), place: follower.content }
+  stop_for(leader, leader.content, follower, follower.content)
 }
 
 pub fn Layout.pane(self, side: Side) -> Pane {

@@ -56,11 +56,14 @@ spec fn stop_at(
   follower: Pane,
   edge: Int,
 ) -> Stop {
+  leader_place = edge_of(landmarks, side, leader, edge)
   place = edge_of(landmarks, side.other(), follower, edge)
   Stop {
-    leader: leader.offset_reading(edge_of(landmarks, side, leader, edge)),
+    leader: leader.offset_reading(leader_place),
     follower: follower.offset_reading(place),
     place,
+    leader_place,
+    is_rounded: leader.rounds(leader_place),
   }
 }
 
@@ -144,13 +147,18 @@ pub proof fn waits_while_only_unmatched_shows(
   waits_for_unmatched(layout, leader, from, to)
 }
 
-// Unless a sudden stretch is near, matching edges are on both reading lines at once.
+// Unless the follower glides nearby, matching edges are on both reading lines at once. Within a
+// viewport of the leader's ends, that's to within one unit of the leader's, or four of the
+// follower's.
 pub proof fn edges_line_up(layout: Layout, leader: Side, edge: Int) {
   require layout.shares_anything(leader) and 0 <= edge < layout.edge_count()
   require not layout.route(leader).is_gliding_at(edge)
 
-  claim layout.follower_offset(leader, layout.edge_offset(leader, edge))
-    == layout.edge_offset(leader.other(), edge)
+  spec (pane, place) = (layout.pane(leader), layout.edge(leader, edge))
+  spec miss = layout.edge_offset(leader.other(), edge)
+    - layout.follower_offset(leader, layout.edge_offset(leader, edge))
+  claim miss == layout.route(leader).owed_at(edge) and 0 <= miss <= 4
+  claim if pane.viewport < place < pane.content - pane.viewport { miss == 0 }
 
   stops_are_edges(layout, leader)
   meets_stop(layout.route(leader), edge)

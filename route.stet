@@ -10,9 +10,18 @@ import ./geometry { Pixels, share }
 // the leader there.
 const steady_speed = 4
 
-// Two offsets that correspond, and the place in the follower's document that they're for. Only that
-// place shows whether the follower lacks a stretch, since a short one may round to no scrolling.
-internal data Stop { leader: Pixels, follower: Pixels, place: Pixels }
+// Rounding moves the leader's offsets by up to one unit, which is this far for the follower.
+const max_rounding = steady_speed
+
+// Two offsets that correspond, and the places in the documents that they're for. Only those places
+// show whether a pane lacks a stretch, since a short one may round to no scrolling.
+internal data Stop {
+  leader: Pixels,
+  follower: Pixels,
+  place: Pixels,  // In the follower's document.
+  leader_place: Pixels = 0,
+  is_rounded: Bool = false,  // Whether the leader's offset may be.
+}
 
 // The follower's offset depends only on the leader's *progress*, which is its offset less the
 // sections that the follower lacks. So no ramp can reach into a section where the follower waits.
@@ -50,7 +59,7 @@ internal type Route {
 internal fn Route.new(stops: [Stop], glide: Pixels) -> Route {
   require stops.size > 0 and glide > 0
 
-  proved require are_in_order(stops)
+  proved require are_in_order(stops) and not stops[stops.size - 1].is_rounded
   claim result.stops == stops and result.glide == glide
 
   end = stops[stops.size - 1]
@@ -64,18 +73,33 @@ internal fn Route.new(stops: [Stop], glide: Pixels) -> Route {
     return Route { stops: proof_only(stops), end, glide, progress, steady, ramps }
   }
 
+  // Rounding can bunch up the stops of stretches that the follower could keep up with. It makes up
+  // for that in the next ones, since a glide would reach far beyond the rounding.
+  var owed = 0
   for i in 1..stops.size {
     invariant progress.points.size == i and passes_stops(progress, steady, stops, glide)
     invariant steps == steps_to(stops, glide, i - 1) and progress.end().y <= progress.end().x
-    invariant steady.end().y + steps.sum(step => step.rise) == stops[i - 1].follower
+    invariant owed == owed_after(stops, glide, i - 1)
+    invariant steady.end().y + steps.sum(step => step.rise) + owed == stops[i - 1].follower
 
     run = stops[i].leader - stops[i - 1].leader
     rise = stops[i].follower - stops[i - 1].follower
     gain = if stops[i].place == stops[i - 1].place { 0 } else { run }
-    is_sudden = run < glide and rise > steady_speed * run
-    if is_sudden { steps.push(Step { x: progress.end().y + run / 2, rise }) }
+    height = stops[i].leader_place - stops[i - 1].leader_place
+    is_sudden = run < glide
+      and rise > steady_speed * run + if run < height { max_rounding } else { 0 }
+
+    due = owed + if is_sudden { 0 } else { rise }
+    paced = if gain < glide { min(due, steady_speed * gain) } else { due }
+    still_owed = if stops[i].is_rounded { min(due - paced, max_rounding) } else { 0 }
+    glided = owed + rise - paced - still_owed
+    if glided > 0 {
+      steps.push(Step { x: progress.end().y + gain / 2, rise: glided })
+    }
+
     progress.extend(run, gain)
-    steady.extend(gain, if is_sudden { 0 } else { rise })
+    steady.extend(gain, paced)
+    owed = still_owed
   }
 
   ramps = Curve.of_ramps(steps, glide, progress.end().y)

@@ -24,12 +24,49 @@ spec fn progress_to(stops: [Stop], i: Int) -> Int {
   progress_to(stops, i - 1) + if is_lacking { 0 } else { stops[i].leader - stops[i - 1].leader }
 }
 
-// Whether the follower would go too fast, for less than a glide, on the way to a stop.
+// Whether the follower would go too fast, for less than a glide, on the way to a stop. If the
+// leader scrolls less than the stretch's height, one more unit may have been rounded away.
 spec fn is_sudden(stops: [Stop], glide: Int, i: Int) -> Bool {
   require 0 < i < stops.size
 
   run = stops[i].leader - stops[i - 1].leader
-  run < glide and stops[i].follower - stops[i - 1].follower > 4 * run
+  unrounded = if run < stops[i].leader_place - stops[i - 1].leader_place { run + 1 } else { run }
+  run < glide and stops[i].follower - stops[i - 1].follower > 4 * unrounded
+}
+
+// How far short of a stop the follower falls at four times the leader's pace, if it began the
+// stretch owing some distance. A sudden stretch adds nothing to that, and a long one has no top
+// speed.
+spec fn shortfall(stops: [Stop], glide: Int, i: Int, owed: Int) -> Int {
+  require 0 < i < stops.size
+
+  gain = progress_to(stops, i) - progress_to(stops, i - 1)
+  rise = if is_sudden(stops, glide, i) { 0 } else { stops[i].follower - stops[i - 1].follower }
+  if gain >= glide { 0 } else { max(owed + rise - 4 * gain, 0) }
+}
+
+// As much of that as rounding can account for is left to the next stretch.
+spec fn owed_after(stops: [Stop], glide: Int, i: Int) -> Int {
+  require 0 <= i < stops.size
+
+  claim 0 <= result <= 4
+
+  if i == 0 or not stops[i].is_rounded { return 0 }
+  min(shortfall(stops, glide, i, owed_after(stops, glide, i - 1)), 4)
+}
+
+internal spec fn Route.owed_at(self, stop: Int) -> Int {
+  require 0 <= stop < @stops.size
+
+  owed_after(@stops, @glide, stop)
+}
+
+// The follower glides over the rest of it, and over all of a sudden stretch.
+spec fn glided(stops: [Stop], glide: Int, i: Int) -> Int {
+  require 0 < i < stops.size
+
+  rest = shortfall(stops, glide, i, owed_after(stops, glide, i - 1)) - owed_after(stops, glide, i)
+  rest + if is_sudden(stops, glide, i) { stops[i].follower - stops[i - 1].follower } else { 0 }
 }
 
 // Whether a stretch has any part within a glide of some progress.
@@ -39,22 +76,22 @@ spec fn is_near(stops: [Stop], glide: Int, i: Int, progress: Int) -> Bool {
   progress_to(stops, i - 1) - glide <= progress <= progress_to(stops, i) + glide
 }
 
-// Whether any sudden stretch is within a glide of a stop, not counting waits.
+// Whether the follower glides over anything within a glide of a stop, not counting waits.
 internal spec fn Route.is_gliding_at(self, stop: Int) -> Bool {
   require 0 <= stop < @stops.size
 
   any i in 1..@stops.size {
-    is_sudden(@stops, @glide, i) and is_near(@stops, @glide, i, progress_to(@stops, stop))
+    glided(@stops, @glide, i) > 0 and is_near(@stops, @glide, i, progress_to(@stops, stop))
   }
 }
 
-// Away from sudden stretches, a follower that's in step is exactly at each stop.
+// Away from its glides, a follower that's in step is at each stop, but for what it owes.
 internal proof fn meets_stop(route: Route, stop: Int) {
   require share_anything(route.stops)
     and 0 <= stop < route.stops.size
     and not route.is_gliding_at(stop)
 
-  claim route.aligned(route.stops[stop].leader) == route.stops[stop].follower
+  claim route.aligned(route.stops[stop].leader) == route.stops[stop].follower - route.owed_at(stop)
 
   (stops, last) = (route.stops, route.stops.size - 1)
   progress = route.progress.points[stop].y
@@ -69,8 +106,8 @@ internal proof fn meets_stop(route: Route, stop: Int) {
 }
 
 // The most that a follower that's in step may move for one unit of its leader's, from `offset`.
-// That's the pace of the stretch up to `stop`, and a glide's share of the sudden stretches that are
-// near. If the two share less than a glide in all, that's all there is to spread those over.
+// That's the pace of the stretch up to `stop`, and a glide's share of what it glides over
+// nearby. If the two share less than a glide in all, that's all there is to spread those over.
 internal spec fn Route.top_speed(self, stop: Int, offset: Pixels) -> Int {
   require share_anything(@stops) and 0 < stop < @stops.size and offset <= @end.leader
 
@@ -78,21 +115,20 @@ internal spec fn Route.top_speed(self, stop: Int, offset: Pixels) -> Int {
     @stops[stop].leader - @stops[stop - 1].leader,
     @stops[stop].follower - @stops[stop - 1].follower,
   )
-  pace = if run >= @glide { (rise + run - 1) / run } else { 4 }
+  pace = if run >= @glide { (@owed_at(stop - 1) + rise + run - 1) / run } else { 4 }
   width = min(@glide, progress_to(@stops, @stops.size - 1))
-  pace + (sudden_near(@stops, @glide, @progress.at(offset), @stops.size - 1) + width - 1) / width
+  pace + (glided_near(@stops, @glide, @progress.at(offset), @stops.size - 1) + width - 1) / width
 }
 
-// The follower's distance in those sudden stretches, up to a stop, that are near some progress.
-spec fn sudden_near(stops: [Stop], glide: Int, progress: Int, i: Int) -> Int {
+// What the follower glides over in those stretches, up to a stop, that are near some progress.
+spec fn glided_near(stops: [Stop], glide: Int, progress: Int, i: Int) -> Int {
   require 0 <= i < stops.size
 
   claim if are_in_order(stops) { result >= 0 }
 
   if i == 0 { return 0 }
-  counts = is_sudden(stops, glide, i) and is_near(stops, glide, i, progress)
-  sudden_near(stops, glide, progress, i - 1)
-    + if counts { stops[i].follower - stops[i - 1].follower } else { 0 }
+  glided_near(stops, glide, progress, i - 1)
+    + if is_near(stops, glide, i, progress) { glided(stops, glide, i) } else { 0 }
 }
 
 internal proof fn keeps_to_top_speed(route: Route, stop: Int, offset: Pixels) {
@@ -106,14 +142,17 @@ internal proof fn keeps_to_top_speed(route: Route, stop: Int, offset: Pixels) {
     (stops[stop].leader - stops[stop - 1].leader, stops[stop].follower - stops[stop - 1].follower)
   progress = route.progress.at(offset)
   width = min(glide, route.ramps.end().x)
-  near = sudden_near(stops, glide, progress, last)
+  near = glided_near(stops, glide, progress, last)
   aligned_never_falls(route, offset, offset + 1)
   progress_steps(route, stop, offset)
   if route.progress.at(offset + 1) > progress {
     climbs_by_slope(route.steady, stop, progress)
     steady = route.steady.at(progress + 1) - route.steady.at(progress)
-    prove (steady - 1) * run < if is_sudden(stops, glide, stop) { 0 } else { rise }
-    prove steady <= if run >= glide { (rise + run - 1) / run } else { 4 }
+    due = route.owed_at(stop - 1) + rise
+    paced = route.steady.points[stop].y - route.steady.points[stop - 1].y
+    prove paced <= if run >= glide { due } else { 4 * run }
+    prove (steady - 1) * run < paced
+    prove steady <= if run >= glide { (due + run - 1) / run } else { 4 }
     steps_add_up(stops, glide, last)
     climbs_gently(route.ramps, steps_to(stops, glide, last), width, progress)
     near_steps(stops, glide, width, progress, last)

@@ -1,24 +1,23 @@
 // How a route's curves follow from its stops.
 part of route
 
-// The follower's distance in the sudden stretches up to a stop.
-spec fn sudden_to(stops: [Stop], glide: Int, i: Int) -> Int {
+// What the follower glides over, up to a stop.
+spec fn glided_to(stops: [Stop], glide: Int, i: Int) -> Int {
   require 0 <= i < stops.size
 
   if i == 0 { return 0 }
-  rise = stops[i].follower - stops[i - 1].follower
-  sudden_to(stops, glide, i - 1) + if is_sudden(stops, glide, i) { rise } else { 0 }
+  glided_to(stops, glide, i - 1) + glided(stops, glide, i)
 }
 
-// The steps that those stretches become.
+// The steps that it becomes.
 spec fn steps_to(stops: [Stop], glide: Int, i: Int) -> [Step] {
   require are_in_order(stops) and 0 <= i < stops.size
 
   if i == 0 { return [] }
   before = steps_to(stops, glide, i - 1)
-  if not is_sudden(stops, glide, i) { return before }
-  x = progress_to(stops, i - 1) + (stops[i].leader - stops[i - 1].leader) / 2
-  before + [Step { x, rise: stops[i].follower - stops[i - 1].follower }]
+  if glided(stops, glide, i) <= 0 { return before }
+  x = (progress_to(stops, i - 1) + progress_to(stops, i)) / 2
+  before + [Step { x, rise: glided(stops, glide, i) }]
 }
 
 // Whether the two curves have a point for each of the first stops.
@@ -27,14 +26,15 @@ spec fn passes_stops(progress: Curve, steady: Curve, stops: [Stop], glide: Int) 
     point.x == stops[i].leader
       and point.y == progress_to(stops, i)
       and steady.points[i].x == point.y
-      and steady.points[i].y == stops[i].follower - sudden_to(stops, glide, i)
+      and steady.points[i].y
+        == stops[i].follower - glided_to(stops, glide, i) - owed_after(stops, glide, i)
   }
 }
 
 proof fn steps_add_up(stops: [Stop], glide: Int, last: Int) {
   require are_in_order(stops) and 0 <= last < stops.size
 
-  claim steps_to(stops, glide, last).sum(step => step.rise) == sudden_to(stops, glide, last)
+  claim steps_to(stops, glide, last).sum(step => step.rise) == glided_to(stops, glide, last)
   claim every step in steps_to(stops, glide, last) { step.x <= progress_to(stops, last) }
 
   if last > 0 { steps_add_up(stops, glide, last - 1) }
@@ -54,13 +54,13 @@ proof fn steps_around(stops: [Stop], glide: Int, stop: Int, last: Int) {
   spec progress = progress_to(stops, stop)
 
   require every i in 1..stops.size {
-    not (is_sudden(stops, glide, i) and is_near(stops, glide, i, progress))
+    not (glided(stops, glide, i) > 0 and is_near(stops, glide, i, progress))
   }
 
   spec steps = steps_to(stops, glide, last)
   claim every step in steps { (step.x - progress).abs() > glide }
   claim steps.sum(step => if step.x < progress { step.rise } else { 0 })
-    == sudden_to(stops, glide, min(stop, last))
+    == glided_to(stops, glide, min(stop, last))
 
   if last > 0 {
     steps_around(stops, glide, stop, last - 1)
@@ -77,7 +77,7 @@ proof fn near_steps(stops: [Stop], glide: Int, width: Int, progress: Int, last: 
 
   claim steps_to(stops, glide, last)
       .sum(step => if (step.x - progress).abs() <= width { step.rise } else { 0 })
-    <= sudden_near(stops, glide, progress, last)
+    <= glided_near(stops, glide, progress, last)
 
   if last > 0 { near_steps(stops, glide, width, progress, last - 1) }
 }
