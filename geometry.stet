@@ -81,7 +81,7 @@ internal fn Pane.offset_reading(self, place: Pixels) -> Pixels {
   if @content <= 2 * @viewport { return share(@max_offset(), place, @content) }
 
   below = @content - place
-  if place <= @viewport { return place / 2 }
+  if place < @viewport { return place / 2 }
   if below <= @viewport { return @max_offset() - below / 2 }
   place - @viewport / 2
 }

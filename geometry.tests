@@ -14,3 +14,8 @@ test "every small pane reads its document in order, from end to end" {
     }
   }
 }
+
+test "no row takes two rows of scrolling where the line comes to rest in an odd viewport" {
+  pane = Pane { content: 30, viewport: 7 }
+  expect [5, 6, 7, 8].map(place => pane.offset_reading(place)) == [2, 3, 4, 5]
+}
