@@ -155,14 +155,24 @@ internal fn Route.follow(self, follower: Follower, from: Pixels, to: Pixels) -> 
   is_down = to > from
   ahead = follower.offset - @aligned(from)
   lag = max(if is_down { -ahead } else { ahead }, 0)
-  spent = min(follower.spent + (@progress.at(to) - @progress.at(from)).abs(), @glide)
+  progress = (@progress.at(to) - @progress.at(from)).abs()
+  spent = min(follower.spent + progress, @glide)
 
   // The leader may reach its end without that much progress, so the lag also runs out there.
   end = if is_down { @end.leader } else { 0 }
-  lag_left = min(
+  evenly_left = min(
     share(lag, @glide - spent, @glide - follower.spent),
     share(lag, min((end - to).abs(), @glide), min((end - from).abs(), @glide)),
   )
+
+  // A lag this small may only be how the two routes round. If it lasted, it would add to the
+  // rounding at `to`, so it shrinks by one for each unit of progress, as it does in moves of one
+  // unit.
+  lag_left = if lag <= max_rounding {
+    min(evenly_left, max(lag - progress, 0))
+  } else {
+    evenly_left
+  }
 
   offset = if is_down {
     max(follower.offset, @aligned(to) - lag_left)
@@ -171,6 +181,6 @@ internal fn Route.follow(self, follower: Follower, from: Pixels, to: Pixels) -> 
   }
 
   moved = Follower { offset, spent: if lag_left > 0 { spent } else { 0 } }
-  proof lag_shrinks_evenly(self, follower, moved, from, to, lag, lag_left, spent)
+  proof lag_shrinks_evenly(self, follower, moved, from, to, lag, evenly_left, spent)
   moved
 }

@@ -26,6 +26,12 @@ test "a follower that's behind catches up evenly" {
   expect trail(280, [400, 375, 350, 325, 300, 275]) == [235, 190, 145, 100, 75]
 }
 
+test "a lag that rounding could explain is gone in as many units, even in one move" {
+  expect trail(96, [300, 301, 302, 303, 304]) == [98, 100, 102, 104]
+  expect trail(96, [300, 303, 304]) == [102, 104]
+  expect trail(95, [300, 305]) == [101]
+}
+
 test "turning back while it catches up is no jump" {
   expect trail(20, [300, 375, 374, 350, 351]) == [155, 155, 150, 151]
 }

@@ -218,6 +218,7 @@ internal spec fn Route.comes_into_step(
 
 // A follower that's behind makes up only this move's share of its lag, out of the rest of its glide
 // or the way to the end, whichever is shorter. It leaves no more than their share to later moves.
+// For a lag of up to four, each unit's share may be rounded up.
 internal spec fn Route.catches_up_evenly(
   self,
   before: Follower,
@@ -231,7 +232,8 @@ internal spec fn Route.catches_up_evenly(
   (lag, lag_left) = (@lag(before, from, to > from), @lag(after, to, to > from))
   if lag > 0 {
     lag_left >= 0
-      and (lag - lag_left - 1) * min(@glide - before.spent, room) < lag * (to - from).abs()
+      and ((lag - lag_left - 1) * min(@glide - before.spent, room) < lag * (to - from).abs()
+        or (lag <= 4 and lag - lag_left <= (to - from).abs()))
       and lag_left * (@glide - before.spent) <= lag * (@glide - after.spent)
   } else {
     lag_left <= 0

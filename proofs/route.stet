@@ -121,7 +121,7 @@ proof fn lag_shrinks_evenly(
   from: Pixels,
   to: Pixels,
   lag: Pixels,
-  lag_left: Pixels,
+  evenly_left: Pixels,
   spent: Pixels,
 ) {
   require from != to and max(from, to) <= route.end.leader and before.spent < route.glide
@@ -130,12 +130,13 @@ proof fn lag_shrinks_evenly(
   spec end = if to > from { route.end.leader } else { 0 }
   spec gap = route.lag(before, from, to > from)
   spec gap_left = route.lag(after, to, to > from)
+  spec progress = (route.progress.at(to) - route.progress.at(from)).abs()
+  spec lag_left = if lag <= 4 { min(evenly_left, max(lag - progress, 0)) } else { evenly_left }
 
   require if gap > 0 { lag == gap and lag_left == gap_left } else { gap_left <= 0 }
-  require spent
-    == min(before.spent + (route.progress.at(to) - route.progress.at(from)).abs(), glide)
+  require spent == min(before.spent + progress, glide)
   require after.spent == if lag_left > 0 { spent } else { 0 }
-  require lag_left == min(
+  require evenly_left == min(
     share(lag, glide - spent, glide - before.spent),
     share(lag, min((end - to).abs(), glide), min((end - from).abs(), glide)),
   )
