@@ -38,7 +38,7 @@ internal type Route {
     and steady.end().x == progress.end().y
     and ramps.end().x == progress.end().y
     and steady.end().y + ramps.end().y == if end.leader > 0 { end.follower } else { 0 }
-  claim are_in_order(@stops) and @stops.last() == @end
+  claim are_in_order(@stops) and @stops.last() == @end and not @end.is_rounded
   claim if share_anything(@stops) {
     passes_stops(@progress, @steady, @stops, @glide)
       and @progress.points.size == @stops.size

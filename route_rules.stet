@@ -50,6 +50,7 @@ spec fn owed_after(stops: [Stop], glide: Int, i: Int) -> Int {
   require 0 <= i < stops.size
 
   claim 0 <= result <= 4
+  claim if are_in_order(stops) { result <= stops[i].follower }
 
   if i == 0 or not stops[i].is_rounded { return 0 }
   min(shortfall(stops, glide, i, owed_after(stops, glide, i - 1)), 4)
@@ -64,6 +65,8 @@ internal spec fn Route.owed_at(self, stop: Int) -> Int {
 // The follower glides over the rest of it, and over all of a sudden stretch.
 spec fn glided(stops: [Stop], glide: Int, i: Int) -> Int {
   require 0 < i < stops.size
+
+  claim if are_in_order(stops) { 0 <= result <= stops[i].follower }
 
   rest = shortfall(stops, glide, i, owed_after(stops, glide, i - 1)) - owed_after(stops, glide, i)
   rest + if is_sudden(stops, glide, i) { stops[i].follower - stops[i - 1].follower } else { 0 }
