@@ -40,7 +40,11 @@ internal fn longest_chain(pairs: [Pair]) -> List<Size> {
     invariant links_go_up(pairs, depths, previous)
     invariant equal_depths_cross(pairs, depths)
     invariant is_heap(unpassed.items(), ends_sooner)
+
+    // The heap and the tails between them account for every pair so far.
     invariant accounts_for(pairs, depths, unpassed.items(), tails)
+
+    // The sweep has passed each tail.
     invariant every tail in tails {
       at > 0 and tail.pair.left.bottom <= pairs[order[at - 1]].left.top
     }

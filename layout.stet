@@ -153,6 +153,7 @@ pub fn Layout.bands(self, left_offset: Pixels, right_offset: Pixels) -> List<Ban
 
   var bands = List<Band>()
   for at, landmark in @landmarks[first..] {
+    // No landmark is skipped.
     invariant bands.size == at
 
     left = seen_from(landmark.pair.left, left_offset)

@@ -64,11 +64,7 @@ proof fn steps_around(stops: [Stop], glide: Int, stop: Int, last: Int) {
 
   if last > 0 {
     steps_around(stops, glide, stop, last - 1)
-    if last <= stop {
-      progress_rises(stops, last, stop)
-    } else {
-      progress_rises(stops, stop, last - 1)
-    }
+    if last <= stop { progress_rises(stops, last, stop) }
   }
 }
 
@@ -147,7 +143,6 @@ proof fn lag_shrinks_evenly(
   progress_is_no_faster(route, min(from, to), max(from, to))
   shrinks_evenly(lag, glide - spent, glide - before.spent, time, distance)
   shrinks_evenly(lag, min((end - to).abs(), glide), min((end - from).abs(), glide), time, distance)
-  prove lag_left * (glide - before.spent) <= lag * (glide - after.spent)
 }
 
 proof fn makes_no_progress(stops: [Stop], upper: Int, lower: Int) {
