@@ -100,9 +100,7 @@ test "a row that rounds to no scrolling isn't one that the follower lacks" {
       )
       for offset in 1..offsets.size {
         expect offsets[offset] - offsets[offset - 1] <= 3
-
-        // A row that only the follower scrolls for is spread a quarter of a viewport each way.
-        expect (offsets[offset] - offset).abs() <= 10
+        expect (offsets[offset] - offset).abs() <= 2
       }
     }
   }
@@ -163,6 +161,14 @@ test "lines that are only too fast once they're rounded aren't glided over" {
   layout =
     Layout(Pane { content: 2100, viewport: 840 }, Pane { content: 4200, viewport: 840 }, pairs)
   expect followed(layout, :left, [210, 315, 420]) == [420, 840, 1260]
+}
+
+test "rows that the leader really lacks are still glided over, even a few near an end" {
+  rows = List.filled(10, Section.matched(1, 1))
+  added = List.filled(4, Section.right_only(1))
+  documents = stack(rows + added + List.filled(200, Section.matched(1, 1)), 40, 40)
+  layout = Layout(documents.left, documents.right, documents.pairs)
+  expect followed(layout, :left, [4, 5, 6, 7, 10, 30]) == [4, 5, 6, 7, 11, 34]
 }
 
 // The follower has to wait on either side of the shared part, and to reach both ends.
