@@ -86,6 +86,11 @@ a pair's edges line up. Split a pair that's many viewports tall into shorter one
   does any shorter stretch where the follower would go more than four times as fast. Those are the
   *sudden* stretches. Waiting doesn't count toward the half viewport, so documents that share less
   than that have only what they share, and there the follower can jump.
+- **Near the leader's ends** its offsets are rounded, and several edges may share one. So a stretch
+  that's rounded down may be too fast by four units without being sudden. The follower may fall up to
+  four short of an edge there, and makes that up in the next stretches. It glides over any more than
+  that, and over what it still owes when the rounding ends. With equal viewports, a pair for each row
+  and one row added, the panes stay within two rows.
 - **When the user switches panes** near such a section, the new follower may be out of step. If it's
   ahead, it holds still, and if it's behind, it catches up over half a viewport. Within that distance
   of an end it catches up even where it would otherwise wait, and in whatever distance is left, so a
@@ -107,11 +112,11 @@ own, and the panes are only there if they carry out its commands.
 - **Echoes.** A report that matches an unanswered command never takes the lead, and a move that
   matches nothing awaited always does. An offset beyond an end also matches that end. A follower's
   echo commands nothing. A command is only forgotten once a report matches it or something awaited
-  after it, or by `idle`, which leaves nothing awaited from its pane and changes nothing else.
-  A new layout keeps all that's awaited in order, and if an end has moved, awaits that
-  wherever the pane may be cut short. A pane that has answered everything and landed exactly is never
-  commanded to where it already is. Each of those is about one call. That they add up to the right
-  pane leading in a whole session is only tested.
+  after it, or by `idle`, which leaves nothing awaited from its pane and changes nothing else. A new
+  layout keeps all that's awaited in order, and if an end has moved, awaits that wherever the pane may
+  be cut short. A pane that has answered everything and landed exactly is never commanded to where it
+  already is. Each of those is about one call. That they add up to the right pane leading in a whole
+  session is only tested.
 - **Waiting.** The follower stays still while the leader's reading line is in a stretch that has no
   height in the follower, going by the regions of the pairs that were kept. The exceptions are a
   follower that's out of step near an end, and one that lacks all that the leader scrolls through,
@@ -120,12 +125,14 @@ own, and the panes are only there if they carry out its commands.
 - **Matching places.** A follower that's in step stays so, and a changed layout puts it in step if
   the leader can scroll. One that's ahead holds still until it's in step. One that's behind is so for
   less than half a viewport of scrolling in one direction, not counting waits. In step, each edge of a
-  kept pair is on both reading lines at once, unless a sudden stretch is within that distance or the
-  panes scroll in proportion.
+  kept pair is on both reading lines at once, unless the follower glides over something within that
+  distance or the panes scroll in proportion. Within a viewport of the leader's ends, the follower may
+  be up to four short.
 - **Speed of the follower.** For each unit of the leader's, one that's in step moves at most four, or
-  the ratio of a stretch that takes half a viewport or more, plus an even share of the sudden
-  stretches nearby. One that's behind adds an even share of its lag. Each is rounded up. These limits
-  allow the two jumps described above, and don't apply to `set_layout`.
+  the ratio of a stretch that takes half a viewport or more, counting the few units that it may owe
+  there. It adds an even share of what it glides over nearby, and one that's behind adds an even share
+  of its lag. Each is rounded up. These limits allow the two jumps described above, and don't apply to
+  `set_layout`.
 - **Measuring again.** Given the same panes and the same pairs, in any order, `set_layout` returns no
   command and changes nothing but which layout is held. That the two layouts then give the same
   answers is only tested.
@@ -141,9 +148,12 @@ The proofs rely on the claims of Stet's standard library. No rule depends on a c
 ## What's only tested
 - Whole sessions, with two slow panes and a user in each, reports that are merged or repeated, panes
   that miss by the tolerance, and edits that change the heights and the pairs. No echo leads, unless
-  a user has landed on an unanswered command, and the panes come to rest where the package says that they are.
+  a user has landed on an unanswered command, and the panes come to rest where the package says that
+  they are.
 - That every move of the user's leads, if the panes land exactly and answer before the next move or
   resize, or if that pane has just been said to be idle.
+- That a diff with one added row stays within two rows, however the user switches panes, and that
+  lines which aren't too fast before rounding stay within four units.
 - That a command is overruled if it would take the follower from where it should now be.
 - That the panes move in proportion between two landmarks, and just where a glide begins and ends.
 - Which pair and side a `BadRegion` names.
