@@ -1,5 +1,18 @@
 # Notes
 
+## Open questions
+- **Who was "in step" when I type in the pane that was following?** The two panes' routes differ around
+  a section that one lacks, so putting the old leader in step could jump it over that section, against
+  rule 5. It's put in step if it's on the named pane's route, or if the panes were in step and it's
+  within one unit's scrolling of that route. Otherwise it keeps its own place.
+- **Does naming a pane give it the lead if nothing has changed?** Here it doesn't, since the same
+  measurements "change nothing".
+- **Is an older command's echo my move, if the leader still owed it when `keep_place` was called?**
+  Here it isn't. The call overrules that command, and following it would break rules 12 and 13.
+- **Which pair is "at the leader's top" after several changes with no scrolling?** Here it's the one
+  where the place was taken. So if I delete the pair that I'm reading and undo that, I'm back inside it,
+  though the next pair had come to the top in between.
+
 ## Rules that must always hold
 1. Scrolling the leader down never moves the follower up, nor the reverse, even just after I switch
    panes.
@@ -13,8 +26,14 @@
    of a later command still never leads.
 9. Measuring again, with nothing changed, moves nothing.
 10. Rounding alone never pulls matching rows visibly apart.
+11. With `keep_place`, a change above the surviving pair at the leader's top never moves it on screen,
+    unless I name a pane or an end prevents it.
+12. If I resize by `keep_place`, however often, and go back without scrolling, both panes are exactly
+    where they were.
+13. No report that such a change causes takes the lead or loses my place, however late it comes.
 
-Where they clash, exact ends (2) outrank waiting (4), and both outrank the glide (5).
+Where they clash, exact ends (2) outrank waiting (4), and both outrank the glide (5). Exact ends
+also outrank a follower's own place.
 
 ## Other rules
 - Only a pair's edges line up, however tall it is. Places inside a tall one can be almost half a
@@ -25,12 +44,18 @@ Where they clash, exact ends (2) outrank waiting (4), and both outrank the glide
 - Pairs that overlap or nest count as crossing, since they give one place two matches.
 - A host stops a pane at its new end by itself.
 - There's no call to mark a report as the user's. So until its pane is said to be idle, a move onto an
-  unanswered command counts as its echo, which limits rules 2 and 3.
-- Among equally large sets of pairs that don't cross, no particular one is promised.
+  unanswered command counts as its echo, which limits rules 2, 3 and 13.
+- Among equally large sets of pairs that don't cross, no particular one is promised. Nor is one among
+  equally large sets of survivors that have kept their order.
+- Pairs that have no height in either pane, and are at the same place, have no order to change.
 - Pairs are counted and not measured, so two short ones are kept over a tall one that crosses them.
 - The same pairs in another order are an unchanged layout, though bands then give their new indexes.
-  A change to a discarded pair makes it another layout.
+  For `keep_place`, the list has to say where each one was. A change to a discarded pair makes it
+  another layout.
+- A resize that discards a pair removes it. A place at its edge is then taken afresh, which limits
+  rule 12.
 - "Beyond an end" goes by the layout when a report arrives. So an echo that overstates the bottom by
   more than the tolerance, and arrives after its document has grown, looks like the user's move.
-- A command that lands after its pane has taken the lead really moves it, so the follower follows.
+- A command that lands after I've scrolled its pane really moves it, so the follower follows, unless
+  `keep_place` has been given a change since.
 - A report that repeats its pane's last one is no move, even if the user undid a command in between.
