@@ -57,3 +57,20 @@ pub fn with_left_section() -> Layout {
     pair(1800, 3800, 1000, 3000),
   ])
 }
+
+// Touching pairs that fill both documents, by their heights on the left and the right.
+pub fn blocks(heights: [(Int, Int)], viewport: Size = 400) -> Layout {
+  var pairs = List<Pair>(), left = 0, right = 0
+  for (left_height, right_height) in heights {
+    pairs.push(pair(left, left + left_height, right, right + right_height))
+    left += left_height
+    right += right_height
+  }
+
+  Layout(Pane { content: left, viewport }, Pane { content: right, viewport }, pairs)
+}
+
+// Four blocks, each this tall on the left and 2000 tall on the right.
+pub fn wrapped(height: Size, viewport: Size = 400) -> Layout {
+  blocks(List<(Int, Int)>.filled(4, (height, 2000)), viewport)
+}

@@ -14,7 +14,7 @@ type Landmark { index: Size, pair: Pair }
 pub type Layout {
   left: Pane,
   right: Pane,
-  pairs: List<Pair>,  // As they were given, with those that were discarded.
+  internal readonly pairs: List<Pair>,  // As they were given, with those that were discarded.
   landmarks: List<Landmark>,
   left_leading: Route,
   right_leading: Route,
@@ -125,6 +125,17 @@ internal fn Layout.route(self, leader: Side) -> read Route {
     :left => @left_leading
     :right => @right_leading
   }
+}
+
+// Returns where an edge is in one document. The document's top is edge 0, then come the top and
+// bottom of each kept pair, and then the document's bottom.
+internal fn Layout.edge_at(self, side: Side, number: Int) -> Pixels {
+  claim result == @edge(side, number)
+
+  if number <= 0 { return 0 }
+  landmark = @landmarks.get((number - 1) / 2) else return @pane(side).content
+  region = landmark.pair.on(side)
+  if number % 2 == 1 { region.top } else { region.bottom }
 }
 
 // Returns the other pane's offset when it's in step with this one.

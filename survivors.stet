@@ -1,0 +1,97 @@
+// Works out which pairs survive from one layout to the next.
+import ./chain { longest_chain }
+import ./geometry { Pair, Region }
+import ./layout { Layout }
+
+// Why a list of old indexes was refused. A case holds the index of the new pair that's at fault.
+pub type BadIndexes = wrong_length | unknown(Size) | repeated(Size)
+
+pub BadIndexes is Shown {
+  fn text(self) -> Text {
+    match self {
+      :wrong_length => "the list of old indexes doesn't have one entry for each new pair"
+      :unknown(at) => "the old index of pair {at} isn't in the present layout"
+      :repeated(at) => "the old index of pair {at} is also given for an earlier pair"
+    }
+  }
+}
+
+// Returns each new pair's old index, or none if it's new. With no list, indexes are as they were.
+internal fn checked_indexes(given: [Int?]?, old_count: Size, new_count: Size) -> List<Size?>
+    fails BadIndexes {
+  indexes = given else return List<Size?>.filled_by(new_count, index => if index < old_count {
+    index
+  } else {
+    none
+  })
+
+  if indexes.size != new_count { fail :wrong_length }
+
+  var checked = List<Size?>.filled(new_count, none), is_used = List.filled(old_count, false)
+  for at, entry in indexes {
+    index = entry else continue
+    if not (0 <= index < old_count) { fail :unknown(at) }
+    if is_used[index] { fail :repeated(at) }
+    is_used[index] = true
+    checked[at] = index
+  }
+
+  checked
+}
+
+// Whether the measurements are the same, with each pair where it was.
+internal fn changes_nothing(before: Layout, after: Layout, old_indexes: [Size?]) -> Bool {
+  require old_indexes.size == after.pairs.size
+
+  for at, entry in old_indexes {
+    index = entry else return false
+    if before.pairs.get(index) != after.pairs[at] { return false }
+  }
+
+  before.pairs.size == after.pairs.size
+    and before.pane(:left) == after.pane(:left)
+    and before.pane(:right) == after.pane(:right)
+}
+
+// An edge that survives, by its number in each layout.
+internal data Edge { was: Int, now: Int }
+
+// Returns the documents' top, the top and bottom of each survivor in order, and the documents'
+// bottom.
+internal fn surviving_edges(before: Layout, after: Layout, old_indexes: [Size?]) -> List<Edge> {
+  proved require old_indexes.size == after.pairs.size
+  proved require every entry in old_indexes {
+    if entry is some(index) { index < before.pairs.size }
+  }
+
+  // A pair's rank is its position among those that its layout keeps.
+  (old_kept, new_kept) = (before.kept(), after.kept())
+  var old_ranks = List<Size?>.filled(before.pairs.size, none)
+  for rank, index in old_kept { old_ranks[index] = rank }
+
+  // With the old layout set beside the new one, pairs that have changed order cross.
+  var tops = List<Edge>(), moves = List<Pair>()
+  for rank, index in new_kept {
+    old_index = old_indexes[index] else continue
+    old_rank = old_ranks[old_index] else continue
+    tops.push(Edge { was: 2 * old_rank + 1, now: 2 * rank + 1 })
+    moves.push(Pair { left: span(before, old_rank), right: span(after, rank) })
+  }
+
+  var edges: List<Edge> = [Edge { was: 0, now: 0 }]
+  for at in longest_chain(moves) {
+    edges.push(tops[at])
+    edges.push(Edge { was: tops[at].was + 1, now: tops[at].now + 1 })
+  }
+
+  edges.push(Edge { was: 2 * old_kept.size + 1, now: 2 * new_kept.size + 1 })
+  edges
+}
+
+// Adds up a kept pair's two regions, since either alone may be empty and not show its order.
+fn span(layout: Layout, rank: Size) -> Region {
+  Region {
+    top: layout.edge_at(:left, 2 * rank + 1) + layout.edge_at(:right, 2 * rank + 1),
+    bottom: layout.edge_at(:left, 2 * rank + 2) + layout.edge_at(:right, 2 * rank + 2),
+  }
+}
