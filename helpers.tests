@@ -74,3 +74,7 @@ pub fn blocks(heights: [(Int, Int)], viewport: Size = 400) -> Layout {
 pub fn wrapped(height: Size, viewport: Size = 400) -> Layout {
   blocks(List<(Int, Int)>.filled(4, (height, 2000)), viewport)
 }
+
+pub fn with_pairs_reversed(layout: Layout) -> Layout {
+  Layout(layout.pane(:left), layout.pane(:right), layout.pairs.reversed())
+}

@@ -10,7 +10,9 @@ must not panic
 import ./echoes { Awaited, Echoes, awaits_every_clamp, only_adds_clamps }
 import ./geometry
 import ./layout as layouts
+import ./place { Place }
 import ./route { Follower }
+import ./survivors { Edge, changes_nothing, checked_indexes, surviving_edges }
 
 pub type Pixels = geometry.Pixels
 pub type Side = geometry.Side
@@ -20,10 +22,21 @@ pub type Pane = geometry.Pane
 pub type Layout = layouts.Layout
 pub type Band = layouts.Band
 pub type BadRegion = layouts.BadRegion
+pub type BadIndexes = survivors.BadIndexes
 
 // Scroll this pane to this offset, with no animation. If the pane doesn't report the scrolls that a
 // program makes, report this one yourself.
 pub data Command { side: Side, offset: Pixels }
+
+// What each new layout is worked out from, so that rounding and ends don't add up over many.
+data Places { left: Place, right: Place, is_in_step: Bool }
+
+fn Places.on(self, side: Side) -> Place {
+  match side {
+    :left => @left
+    :right => @right
+  }
+}
 
 pub type Sync {
   layout: Layout,
@@ -32,6 +45,7 @@ pub type Sync {
   follower: Follower,
   left_echoes: Echoes,
   right_echoes: Echoes,
+  places: Places? = none,  // With none, they're taken afresh when they're next needed.
 }
   claim @leader_offset <= @layout.pane(@leader).max_offset()
   claim @follower.offset <= @layout.pane(@leader.other()).max_offset()
@@ -175,9 +189,10 @@ pub fn Sync.scrolled(edit self, side: Side, offset: Int) -> Command? {
   }
 
   before = @follower.offset
+  @places = none
   @leader_offset = to
   @follower = @layout.route(side).follow(@follower, from, to)
-  @command_follower(before)
+  @command(@leader.other(), before)
 }
 
 // Takes new measurements after an edit or a resize. The leader keeps its offset if it still can,
@@ -251,13 +266,73 @@ pub fn Sync.set_layout(edit self, take layout: Layout) -> Command? {
     layout.follower_offset(@leader, @leader_offset)
   }
 
+  leader_offset = layout.pane(@leader).nearest_offset(@leader_offset)
+  @places = none
+  @move_into(layout, leader_offset, offset)
+  @command(@leader.other(), before)
+}
+
+// Takes new measurements as `set_layout` does, but keeps the user's place. It returns at most one
+// command for each pane, with the leader's first.
+//
+// `old_indexes` has each new pair's index in the present layout, or none if it's new. With no list,
+// indexes are as they were, and any further pairs are new.
+pub fn Sync.keep_place(edit self, take layout: Layout, old_indexes: [Int?]? = none) -> List<Command>
+    fails BadIndexes {
+  indexes = checked_indexes(old_indexes, @layout.pairs.size, layout.pairs.size)
+  if changes_nothing(@layout, layout, indexes) {
+    @layout = layout  // Its pairs may be in another order, and the bands give their indexes.
+    return []
+  }
+
+  edges = surviving_edges(@layout, layout, indexes)
+  places = Places {
+    left: @place_among(edges, :left),
+    right: @place_among(edges, :right),
+    is_in_step: @was_in_step(),
+  }
+
+  // Each pane stops at its new end by itself.
+  (leader, follower) = (@leader, @leader.other())
+  leader_from = layout.pane(leader).nearest_offset(@offset(leader))
+  follower_from = layout.pane(follower).nearest_offset(@offset(follower))
+
+  // A follower that's in step is exactly at an end when its leader is.
+  leader_to = places.on(leader).offset(layout, leader)
+  end = layout.pane(leader).max_offset()
+  follower_to = if end > 0 and (places.is_in_step or leader_to == 0 or leader_to == end) {
+    layout.follower_offset(leader, leader_to)
+  } else {
+    places.on(follower).offset(layout, follower)
+  }
+
+  @places = places
+  @move_into(layout, leader_to, follower_to)
+  var commands = List<Command>()
+  if @command(leader, leader_from) is some(command) { commands.push(command) }
+  if @command(follower, follower_from) is some(command) { commands.push(command) }
+  commands
+}
+
+// Returns a pane's place as it was first taken, or else takes it afresh.
+fn Sync.place_among(self, edges: [Edge], side: Side) -> Place {
+  if @places is some(places) and places.on(side).carried(edges) is some(kept) { return kept }
+  Place.taken(@layout, side, @offset(side), edges)
+}
+
+// Whether the follower was in step when the places were taken.
+fn Sync.was_in_step(self) -> Bool {
+  @places?.is_in_step else (@follower.offset == @layout.follower_offset(@leader, @leader_offset))
+}
+
+// Takes a changed layout, and the panes' offsets in it.
+fn Sync.move_into(edit self, take layout: Layout, leader_offset: Pixels, follower_offset: Pixels) {
   (left_end, right_end) = (layout.pane(:left).max_offset(), layout.pane(:right).max_offset())
   if left_end != @layout.pane(:left).max_offset() { @left_echoes.set_limit(left_end) }
   if right_end != @layout.pane(:right).max_offset() { @right_echoes.set_limit(right_end) }
-  @leader_offset = layout.pane(@leader).nearest_offset(@leader_offset)
-  @follower = Follower { offset }
+  @leader_offset = leader_offset
+  @follower = Follower { offset: follower_offset }
   @layout = layout
-  @command_follower(before)
 }
 
 // Says that a pane has carried out every command so far, and that all its reports have been passed
@@ -308,8 +383,8 @@ spec fn Sync.will_be_echoed(self, command: Command, before: Sync) -> Bool {
 }
 
 // A pane that's already in place needs no command, unless an earlier one would take it away.
-fn Sync.command_follower(edit self, from: Pixels) -> Command? {
-  (side, to) = (@leader.other(), @follower.offset)
+fn Sync.command(edit self, side: Side, from: Pixels) -> Command? {
+  to = @offset(side)
   if from == to and not @echoes(side).may_stray(to, @layout.pane(side).max_offset()) { return none }
   @echoes(side).command(to)
   Command { side, offset: to }

@@ -1,5 +1,5 @@
 import ./geometry { Pane }
-import ./helpers { blocks, pair, wrapped }
+import ./helpers { blocks, pair, with_pairs_reversed, wrapped }
 
 test "with no list, indexes are as they were, and further pairs are new" {
   expect checked_indexes(none, 2, 3) == [0, 1, none]
@@ -16,7 +16,7 @@ test "a list has one entry for each new pair, and no unknown or repeated index" 
 
 test "the same measurements are only unchanged with each pair where it was" {
   layout = wrapped(1000)
-  reversed = Layout(layout.pane(:left), layout.pane(:right), layout.pairs.reversed())
+  reversed = with_pairs_reversed(layout)
   fewer = Layout(layout.pane(:left), layout.pane(:right), layout.pairs[..3])
   expect changes_nothing(layout, layout, [0, 1, 2, 3])
   expect changes_nothing(layout, reversed, [3, 2, 1, 0])

@@ -1,0 +1,179 @@
+// Keeping the user's place through a resize or an edit, case by case.
+import scrollsync { Command, Layout, Pane, Side, Sync }
+
+import ../helpers { blocks, pair, with_pairs_reversed, wrapped }
+
+fn left(offset: Size) -> Command { Command { side: :left, offset } }
+fn right(offset: Size) -> Command { Command { side: :right, offset } }
+
+// The user scrolls a pane, and the other reports its command at once.
+fn scroll(edit sync: Sync, side: Side, offset: Int, expected: Command) {
+  expect sync.scrolled(side, offset) == expected
+  expect_no_moves(edit sync, [expected])
+}
+
+fn expect_no_moves(edit sync: Sync, reports: [Command]) {
+  before = (sync.leader, sync.offset(:left), sync.offset(:right))
+  for report in reports {
+    expect sync.scrolled(report.side, report.offset) is none
+    expect (sync.leader, sync.offset(:left), sync.offset(:right)) == before
+  }
+}
+
+// Makes a change, whose commands are reported at once.
+fn change(edit sync: Sync, layout: Layout, expected: [Command], old_indexes: [Int?]? = none) {
+  leader = sync.leader
+  expect sync.keep_place(layout, old_indexes) == expected
+  expect sync.leader == leader
+  expect_no_moves(edit sync, expected)
+}
+
+// Starts on four pairs that are 1000 tall on the left, and 2000 on the right.
+fn scrolled_to(side: Side, offset: Int, expected: Command) -> Sync {
+  var sync = Sync(wrapped(1000))
+  scroll(edit sync, side, offset, expected)
+  sync
+}
+
+test "a rewrap keeps the leader's place, and puts the follower in step" {
+  var sync = scrolled_to(:left, 1500, right(3200))
+  change(edit sync, wrapped(2000), [left(3000), right(3000)])
+  scroll(edit sync, :left, 3010, right(3010))
+}
+
+test "a rewrap leaves panes at their bottom, or at their top" {
+  var sync = scrolled_to(:left, 3600, right(7600))
+  change(edit sync, wrapped(2000), [left(7600)])
+  sync = Sync(wrapped(1000))
+  change(edit sync, wrapped(2000), [])
+}
+
+test "a picture that loads above moves only its own pane" {
+  var sync = scrolled_to(:right, 3200, left(1500))
+  change(edit sync, blocks([(1000, 2600), (1000, 2000), (1000, 2000), (1000, 2000)]), [right(3800)])
+}
+
+test "a pair is added at the top" {
+  var sync = scrolled_to(:left, 1500, right(3200))
+  layout = blocks([(500, 700), (1000, 2000), (1000, 2000), (1000, 2000), (1000, 2000)])
+  change(edit sync, layout, [left(2000), right(3900)], [none, 0, 1, 2, 3])
+}
+
+test "the pair that's being read is removed" {
+  var sync = scrolled_to(:left, 1500, right(3200))
+  change(edit sync, blocks(List.filled(3, (1000, 2000))), [left(1000), right(2200)], [0, 2, 3])
+
+  // Undoing that goes back inside it.
+  change(edit sync, wrapped(1000), [left(1500), right(3200)], [0, none, 1, 2])
+}
+
+test "the last pair is moved to the top" {
+  var sync = scrolled_to(:left, 1500, right(3200))
+  change(edit sync, wrapped(1000), [left(2500), right(5200)], [3, 0, 1, 2])
+}
+
+test "rounding doesn't lose a place" {
+  var sync = scrolled_to(:left, 1501, right(3202))
+  change(edit sync, wrapped(500), [left(750), right(3600)])
+  change(edit sync, wrapped(1000), [left(1501), right(3202)])
+}
+
+test "nor does being cut short" {
+  var sync = scrolled_to(:left, 3500, right(7375))
+  change(edit sync, wrapped(1000, viewport: 1000), [])
+  expect_no_moves(edit sync, [left(3000), right(7000)])
+  change(edit sync, wrapped(1000), [left(3500), right(7375)])
+}
+
+test "nor does measuring again by either call, or saying that a pane is idle" {
+  var sync = scrolled_to(:left, 1501, right(3202))
+  wide = wrapped(500)
+  change(edit sync, wide, [left(750), right(3600)])
+  change(edit sync, wide, [])
+  expect sync.set_layout(with_pairs_reversed(wide)) is none
+  for side in Side.all { sync.idle(side) }
+  change(edit sync, wrapped(1000), [left(1501), right(3202)], [3, 2, 1, 0])
+}
+
+test "places are taken afresh once either pane is scrolled" {
+  var sync = scrolled_to(:left, 1501, right(3202))
+  change(edit sync, wrapped(500), [left(750), right(3600)])
+  if each(Side.all) is :left {
+    scroll(edit sync, :left, 760, right(3640))
+    change(edit sync, wrapped(1000), [left(1520), right(3240)])
+  } else {
+    scroll(edit sync, :right, 3640, left(760))
+    change(edit sync, wrapped(1000), [left(1720)])
+  }
+}
+
+test "or once the old call is given a changed layout" {
+  var sync = scrolled_to(:left, 1501, right(3202))
+  change(edit sync, wrapped(500), [left(750), right(3600)])
+  expect sync.set_layout(wrapped(2000)) == right(750)
+  expect_no_moves(edit sync, [right(750)])
+  change(edit sync, wrapped(1000), [left(375), right(843)])
+}
+
+test "or once one of their edges doesn't survive" {
+  var sync = scrolled_to(:left, 1501, right(3202))
+  change(edit sync, wrapped(500), [left(750), right(3600)])
+  change(edit sync, wrapped(1000), [left(1500), right(3200)], [0, none, 2, 3])
+}
+
+test "a follower keeps its own place while its leader can't scroll" {
+  var sync = scrolled_to(:left, 1500, right(3200))
+  change(edit sync, blocks(List.filled(4, (100, 1000))), [right(1600)])
+  expect_no_moves(edit sync, [left(0)])
+  change(edit sync, wrapped(2000), [left(3000), right(3000)])
+}
+
+// Only the right document has the 2000 between the two pairs.
+fn around_section(content: Size, margin: Size = 0, left_viewport: Size = 800) -> Layout {
+  Layout(Pane { content: 4000, viewport: left_viewport }, Pane { content, viewport: 800 }, [
+    pair(0, 2000, margin, margin + 2000),
+    pair(2000, 4000, margin + 4000, margin + 6000),
+  ])
+}
+
+fn out_of_step() -> Sync {
+  var sync = Sync(around_section(6000))
+  scroll(edit sync, :right, 1700, left(1600))
+  scroll(edit sync, :left, 1601, right(1709))
+  sync
+}
+
+test "a follower that's out of step stays put, and comes into step as the user scrolls on" {
+  var sync = out_of_step(), by_old_call = out_of_step()
+  expect by_old_call.set_layout(around_section(6100)) == right(2606)
+  change(edit sync, around_section(6100), [])
+  scroll(edit sync, :left, 1602, right(1718))
+}
+
+test "it goes with its own place" {
+  var sync = out_of_step()
+  change(edit sync, around_section(6100, margin: 100), [right(1809)])
+}
+
+test "exact ends outrank its place, but don't lose it" {
+  var sync = out_of_step()
+  change(edit sync, around_section(6000, left_viewport: 3000), [right(5200)])
+  expect_no_moves(edit sync, [left(1000)])
+  change(edit sync, around_section(6000), [left(1601), right(1709)])
+}
+
+test "the same measurements change nothing but the bands' indexes" {
+  var sync = out_of_step()
+  same = around_section(6000)
+  change(edit sync, with_pairs_reversed(same), [], [1, 0])
+  expect sync.bands().map(band => band.pair_index) == [1, 0]
+  scroll(edit sync, :left, 2000, right(4000))
+}
+
+test "a bad list is refused, and nothing changes" {
+  var sync = scrolled_to(:left, 1500, right(3200))
+  expect sync.keep_place(wrapped(2000), [0, 1, 2]) fails :wrong_length
+  expect sync.keep_place(wrapped(2000), [0, 1, 2, 4]) fails :unknown(3)
+  expect sync.keep_place(wrapped(2000), [0, 1, 1, 3]) fails :repeated(2)
+  scroll(edit sync, :left, 1510, right(3220))
+}
