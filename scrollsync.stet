@@ -46,6 +46,8 @@ pub type Sync {
   left_echoes: Echoes,
   right_echoes: Echoes,
   places: Places? = none,  // With none, they're taken afresh when they're next needed.
+  // Whether `keep_place` has said where the leader is, and the user hasn't scrolled since.
+  is_leader_placed: Bool = false,
 }
   claim @leader_offset <= @layout.pane(@leader).max_offset()
   claim @follower.offset <= @layout.pane(@leader.other()).max_offset()
@@ -176,8 +178,11 @@ pub fn Sync.scrolled(edit self, side: Side, offset: Int) -> Command? {
   to = @layout.pane(side).nearest_offset(offset)
   report = @echoes(side).interpret(offset, to)
   var from = @leader_offset
-  if side == @leader {
-    // A command from before this pane took the lead really moves it, so even an echo is followed.
+  if side == @leader and @is_leader_placed {
+    // It's on its way to where it was sent, so its echoes are no more moves than a follower's are.
+    if @echoes(side).recognize(report) or to == from { return none }
+  } else if side == @leader {
+    // A command from before the user's last move really moves it, so even an echo is followed.
     @echoes(side).note_leading(report)
     if to == from { return none }
   } else {
@@ -190,6 +195,7 @@ pub fn Sync.scrolled(edit self, side: Side, offset: Int) -> Command? {
 
   before = @follower.offset
   @places = none
+  @is_leader_placed = false
   @leader_offset = to
   @follower = @layout.route(side).follow(@follower, from, to)
   @command(@leader.other(), before)
@@ -307,6 +313,7 @@ pub fn Sync.keep_place(edit self, take layout: Layout, old_indexes: [Int?]? = no
   }
 
   @places = places
+  @is_leader_placed = true
   @move_into(layout, leader_to, follower_to)
   var commands = List<Command>()
   if @command(leader, leader_from) is some(command) { commands.push(command) }

@@ -177,3 +177,60 @@ test "a bad list is refused, and nothing changes" {
   expect sync.keep_place(wrapped(2000), [0, 1, 1, 3]) fails :repeated(2)
   scroll(edit sync, :left, 1510, right(3220))
 }
+
+// Neither pane has reported anything since the two changes.
+fn after_wide_and_narrow() -> Sync {
+  var sync = scrolled_to(:left, 3000, right(6250))
+  expect sync.keep_place(wrapped(500)) == [left(1500), right(7000)]
+  expect sync.keep_place(wrapped(2000)) == [left(6000), right(6000)]
+  expect sync.leader == :left and sync.offset(:left) == 6000 and sync.offset(:right) == 6000
+  sync
+}
+
+test "echoes and stops that are several layouts late are no moves, and lose no place" {
+  var sync = after_wide_and_narrow()
+  expect_no_moves(edit sync, [left(1600), left(1500), right(7000), left(6000), right(6000)])
+  change(edit sync, wrapped(1000), [left(3000), right(6250)])
+}
+
+test "nor are they moves once the old call has had a turn" {
+  var sync = after_wide_and_narrow()
+  _ = sync.set_layout(wrapped(2100))
+  expect_no_moves(edit sync, [left(1600), left(1500), left(6000)])
+}
+
+test "a leader that repeats itself, or misses by the tolerance, hasn't moved" {
+  var sync = after_wide_and_narrow()
+  expect_no_moves(edit sync, [left(3000), left(5999)])
+  sync.idle(:left)
+  expect_no_moves(edit sync, [left(5999)])
+}
+
+test "any other report is a move from where the leader was sent, and a later echo is followed" {
+  var sync = scrolled_to(:left, 1500, right(3200))
+  expect sync.keep_place(wrapped(2000)) == [left(3000), right(3000)]
+  expect sync.scrolled(:left, 1510) == right(1510)
+  expect sync.scrolled(:left, 3000) == right(3000)
+}
+
+test "the leader's echoes don't take back the lead from a user in the other pane" {
+  var sync = after_wide_and_narrow()
+  expect_no_moves(edit sync, [right(6000)])
+  expect sync.scrolled(:right, 6010) == left(6010)
+  expect_no_moves(edit sync, [left(1600), left(1500), left(6000), left(6010)])
+}
+
+test "commands that the leader merged into its last echo don't hide the user" {
+  var sync = after_wide_and_narrow()
+  expect_no_moves(edit sync, [left(6000)])
+  expect sync.scrolled(:left, 1500) == right(1500)
+}
+
+test "a move onto the leader's unanswered command is missed, unless that pane is idle" {
+  var sync = scrolled_to(:left, 1500, right(3200))
+  for height in [2000, 1000] { _ = sync.keep_place(wrapped(height)) }
+  var idle = copy sync
+  idle.idle(:left)
+  expect idle.scrolled(:left, 3000) == right(6250)
+  expect_no_moves(edit sync, [left(3000)])
+}
