@@ -28,10 +28,11 @@ pub type BadIndexes = survivors.BadIndexes
 // program makes, report this one yourself.
 pub data Command { side: Side, offset: Pixels }
 
-// What each new layout is worked out from, so that rounding and ends don't add up over many.
-data Places { left: Place, right: Place, is_in_step: Bool }
+// What each new layout is worked out from, so that rounding and ends don't add up over many. A part
+// that's none is taken afresh when it's next needed.
+data Places { left: Place? = none, right: Place? = none, is_in_step: Bool? = none }
 
-fn Places.on(self, side: Side) -> Place {
+fn Places.on(self, side: Side) -> Place? {
   match side {
     :left => @left
     :right => @right
@@ -45,7 +46,7 @@ pub type Sync {
   follower: Follower,
   left_echoes: Echoes,
   right_echoes: Echoes,
-  places: Places? = none,  // With none, they're taken afresh when they're next needed.
+  places: Places = Places {},
   // Whether `keep_place` has said where the leader is, and the user hasn't scrolled since.
   is_leader_placed: Bool = false,
 }
@@ -194,7 +195,7 @@ pub fn Sync.scrolled(edit self, side: Side, offset: Int) -> Command? {
   }
 
   before = @follower.offset
-  @places = none
+  @places = Places {}
   @is_leader_placed = false
   @leader_offset = to
   @follower = @layout.route(side).follow(@follower, from, to)
@@ -273,8 +274,8 @@ pub fn Sync.set_layout(edit self, take layout: Layout) -> Command? {
   }
 
   leader_offset = layout.pane(@leader).nearest_offset(@leader_offset)
-  @places = none
-  @move_into(layout, leader_offset, offset)
+  @places = Places {}
+  @move_into(layout, @leader, leader_offset, offset)
   @command(@leader.other(), before)
 }
 
@@ -283,8 +284,15 @@ pub fn Sync.set_layout(edit self, take layout: Layout) -> Command? {
 //
 // `old_indexes` has each new pair's index in the present layout, or none if it's new. With no list,
 // indexes are as they were, and any further pairs are new.
-pub fn Sync.keep_place(edit self, take layout: Layout, old_indexes: [Int?]? = none) -> List<Command>
-    fails BadIndexes {
+//
+// `typing_in` names the pane that the user is typing in. It then leads, keeps its offset as far as
+// it can, and gets no command.
+pub fn Sync.keep_place(
+  edit self,
+  take layout: Layout,
+  old_indexes: [Int?]? = none,
+  typing_in: Side? = none,
+) -> List<Command> fails BadIndexes {
   indexes = checked_indexes(old_indexes, @layout.pairs.size, layout.pairs.size)
   if changes_nothing(@layout, layout, indexes) {
     @layout = layout  // Its pairs may be in another order, and the bands give their indexes.
@@ -292,51 +300,71 @@ pub fn Sync.keep_place(edit self, take layout: Layout, old_indexes: [Int?]? = no
   }
 
   edges = surviving_edges(@layout, layout, indexes)
-  places = Places {
-    left: @place_among(edges, :left),
-    right: @place_among(edges, :right),
-    is_in_step: @was_in_step(),
-  }
+  leader = typing_in else @leader
+  follower = leader.other()
+  (leader_place, follower_place) = (@place_among(edges, leader), @place_among(edges, follower))
+  is_in_step = @was_in_step_with(leader)
 
   // Each pane stops at its new end by itself.
-  (leader, follower) = (@leader, @leader.other())
   leader_from = layout.pane(leader).nearest_offset(@offset(leader))
   follower_from = layout.pane(follower).nearest_offset(@offset(follower))
 
   // A follower that's in step is exactly at an end when its leader is.
-  leader_to = places.on(leader).offset(layout, leader)
+  leader_to = if typing_in is none { leader_place.offset(layout, leader) } else { leader_from }
   end = layout.pane(leader).max_offset()
-  follower_to = if end > 0 and (places.is_in_step or leader_to == 0 or leader_to == end) {
+  follower_to = if end > 0 and (is_in_step or leader_to == 0 or leader_to == end) {
     layout.follower_offset(leader, leader_to)
   } else {
-    places.on(follower).offset(layout, follower)
+    follower_place.offset(layout, follower)
   }
 
-  @places = places
+  kept: Place? = if typing_in is none { leader_place } else { none }
+  @places = match leader {
+    :left => Places { left: kept, right: follower_place, is_in_step }
+    :right => Places { left: follower_place, right: kept, is_in_step }
+  }
+
   @is_leader_placed = true
-  @move_into(layout, leader_to, follower_to)
+  @move_into(layout, leader, leader_to, follower_to)
   var commands = List<Command>()
-  if @command(leader, leader_from) is some(command) { commands.push(command) }
+  if typing_in is none and @command(leader, leader_from) is some(command) { commands.push(command) }
   if @command(follower, follower_from) is some(command) { commands.push(command) }
   commands
 }
 
 // Returns a pane's place as it was first taken, or else takes it afresh.
 fn Sync.place_among(self, edges: [Edge], side: Side) -> Place {
-  if @places is some(places) and places.on(side).carried(edges) is some(kept) { return kept }
+  if @places.on(side) is some(first) and first.carried(edges) is some(kept) { return kept }
   Place.taken(@layout, side, @offset(side), edges)
 }
 
-// Whether the follower was in step when the places were taken.
-fn Sync.was_in_step(self) -> Bool {
-  @places?.is_in_step else (@follower.offset == @layout.follower_offset(@leader, @leader_offset))
+// Whether the pane that's to follow `leader` was in step when the places were taken.
+fn Sync.was_in_step_with(self, leader: Side) -> Bool {
+  (at, other_at) = (@offset(leader), @offset(leader.other()))
+  is_in_step = other_at == @layout.follower_offset(leader, at)
+  was_in_step =
+    @places.is_in_step else (@follower.offset == @layout.follower_offset(@leader, @leader_offset))
+  if leader == @leader { return was_in_step }
+
+  // The two panes' routes differ by rounding, and by far more around an unmatched section. A change
+  // of lead mustn't make the new follower jump over that.
+  is_near =
+    @layout.follower_offset(leader, at - 1) <= other_at <= @layout.follower_offset(leader, at + 1)
+  is_in_step or (was_in_step and is_near)
 }
 
 // Takes a changed layout, and the panes' offsets in it.
-fn Sync.move_into(edit self, take layout: Layout, leader_offset: Pixels, follower_offset: Pixels) {
+fn Sync.move_into(
+  edit self,
+  take layout: Layout,
+  leader: Side,
+  leader_offset: Pixels,
+  follower_offset: Pixels,
+) {
   (left_end, right_end) = (layout.pane(:left).max_offset(), layout.pane(:right).max_offset())
   if left_end != @layout.pane(:left).max_offset() { @left_echoes.set_limit(left_end) }
   if right_end != @layout.pane(:right).max_offset() { @right_echoes.set_limit(right_end) }
+  @leader = leader
   @leader_offset = leader_offset
   @follower = Follower { offset: follower_offset }
   @layout = layout

@@ -234,3 +234,52 @@ test "a move onto the leader's unanswered command is missed, unless that pane is
   expect idle.scrolled(:left, 3000) == right(6250)
   expect_no_moves(edit sync, [left(3000)])
 }
+
+fn with_typed_line() -> Layout {
+  blocks([(1000, 2000), (1020, 2024), (1000, 2000), (1000, 2000)])
+}
+
+test "the pane that's typed in leads and stays put, however its offset was rounded" {
+  var sync = scrolled_to(:right, each(3200, 3201), left(1500))
+  expect sync.keep_place(with_typed_line(), typing_in: :left) == [right(3189)]
+  expect sync.leader == :left and sync.offset(:left) == 1500
+}
+
+test "with no pane named, the same edit keeps the leader's place" {
+  var sync = scrolled_to(:right, 3200, left(1500))
+  change(edit sync, with_typed_line(), [right(3214), left(1512)])
+}
+
+test "naming a pane changes nothing if the measurements are the same" {
+  var sync = scrolled_to(:right, 3201, left(1500))
+  expect sync.keep_place(wrapped(1000), typing_in: :left).is_empty() and sync.leader == :right
+}
+
+test "a named pane's place is taken afresh where it stays" {
+  var sync = scrolled_to(:left, 1501, right(3202))
+  change(edit sync, wrapped(500), [left(750), right(3600)])
+  expect sync.keep_place(wrapped(1000), typing_in: :left) == [right(1687)]
+  change(edit sync, wrapped(2000), [left(1500), right(1500)])
+}
+
+test "a named pane stops at its new end with no command, and takes the other to its end" {
+  var sync = scrolled_to(:right, 6250, left(3000))
+  expect sync.keep_place(wrapped(500), typing_in: :left) == [right(7600)]
+  expect sync.offset(:left) == 1600
+  expect_no_moves(edit sync, [left(1600), right(7600)])
+}
+
+test "what was awaited from a pane when it was named is no move" {
+  var sync = Sync(wrapped(1000))
+  for offset in [3000, 3200] { _ = sync.scrolled(:right, offset) }
+  expect sync.keep_place(with_typed_line(), typing_in: :left) == [right(3189)]
+  expect_no_moves(edit sync, [left(0), left(1400), left(1500), right(3189)])
+}
+
+test "typing doesn't make the other pane jump over a section that only it has" {
+  var sync = Sync(around_section(6000))
+  scroll(edit sync, :right, 1700, left(1600))
+  expect sync.keep_place(around_section(6100, margin: 100), typing_in: :left) == [right(1800)]
+  expect sync.keep_place(around_section(6000), typing_in: :left) == [right(1700)]
+  scroll(edit sync, :left, 1601, right(1709))
+}
