@@ -1,0 +1,193 @@
+// Compares `keep_place` with a plain model, which knows each block of text by an id. The panes here
+// answer at once.
+import scrollsync { Command, Layout, Side, Sync }
+
+import ../helpers { Documents, Section, stack }
+
+data Block { id: Int, section: Section }
+data Draft { blocks: List<Block>, viewports: (u8, u8) }
+
+fn Draft.documents(self) -> Documents {
+  stack(@blocks.map(block => block.section), @viewports.0, @viewports.1)
+}
+
+fn Draft.layout(self) -> Layout {
+  documents = @documents()
+  Layout(documents.left, documents.right, documents.pairs)
+}
+
+fn Draft.paired_ids(self) -> List<Int> {
+  @blocks.filter(block => block.section is not :unpaired(_, _)).map(block => block.id)
+}
+
+type Mark = start | top_of(Int) | bottom_of(Int) | end
+
+// Returns where each edge is, from top to bottom.
+fn Draft.marks(self, side: Side) -> Map<Mark, Int> {
+  var marks = Map<Mark, Int>(), top = 0
+  marks[:start] = 0
+  for block in @blocks {
+    (left, right) = block.section.heights()
+    height = if side is :left { left } else { right }
+    if block.section is not :unpaired(_, _) {
+      marks[:top_of(block.id)] = top
+      marks[:bottom_of(block.id)] = top + height
+    }
+
+    top += height
+  }
+
+  marks[:end] = top
+  marks
+}
+
+type Spot = top | bottom | between(Mark, Mark, Int, Int)
+
+type Model {
+  draft: Draft,
+  sync: Sync,
+  spots: List<Spot?> = [none, none],
+  was_in_step: Bool? = none,
+}
+
+fn Model.spot(self, side: Side, next: Draft) -> Spot {
+  survivors = next.marks(side)
+  match @spots[Int(side)] {
+    some(:between(upper, lower, _, _)) if not (survivors.has(upper) and survivors.has(lower)) => {}
+    some(spot) => return spot
+    none => {}
+  }
+
+  offset = @sync.offset(side)
+  if offset == 0 { return :top }
+  if offset == @draft.layout().pane(side).max_offset() { return :bottom }
+  marks = @draft.marks(side).entry_list().filter(mark => survivors.has(mark.key))
+  above = marks.count(mark => mark.value <= offset)
+  (upper, lower) = (marks[above - 1], marks[above])
+  :between(upper.key, lower.key, offset - upper.value, lower.value - upper.value)
+}
+
+fn Draft.offset_of(self, side: Side, spot: Spot) -> Int {
+  (marks, end) = (@marks(side), @layout().pane(side).max_offset())
+  match spot {
+    :top => 0
+    :bottom => end
+    :between(upper, lower, part, whole) => {
+      from = marks.get(upper) else panic("a spot's edges have survived")
+      to = marks.get(lower) else panic("a spot's edges have survived")
+      min(from + (to - from) * part / whole, end)
+    }
+  }
+}
+
+fn Model.is_in_step(self, leader: Side) -> Bool {
+  (layout, led) = (@draft.layout(), @sync.leader)
+  were_in_step =
+    @was_in_step else (@sync.offset(led.other()) == layout.follower_offset(led, @sync.offset(led)))
+  if leader == led { return were_in_step }
+  reach = if were_in_step { 1 } else { 0 }
+  lowest = layout.follower_offset(leader, @sync.offset(leader) - reach)
+  lowest <= @sync.offset(led) <= layout.follower_offset(leader, @sync.offset(leader) + reach)
+}
+
+fn Model.keep_place(edit self, next: Draft, named: Side?) {
+  if next.documents() == @draft.documents() and next.paired_ids() == @draft.paired_ids() {
+    expect @sync.keep_place(next.layout(), typing_in: named).is_empty()
+    return
+  }
+
+  (layout, leader) = (next.layout(), named else @sync.leader)
+  follower = leader.other()
+  (own, other) = (@spot(leader, next), @spot(follower, next))
+  is_in_step = @is_in_step(leader)
+  @spots[Int(leader)] = if named is none { own } else { none }
+  @spots[Int(follower)] = other
+  @was_in_step = is_in_step
+
+  (end, other_end) = (layout.pane(leader).max_offset(), layout.pane(follower).max_offset())
+  at = if named is none { next.offset_of(leader, own) } else { min(@sync.offset(leader), end) }
+  var other_at = next.offset_of(follower, other)
+  if end > 0 and is_in_step { other_at = layout.follower_offset(leader, at) }
+  if end > 0 and at == 0 { other_at = 0 }
+  if end > 0 and at == end { other_at = other_end }
+
+  needed = [
+    Command { side: leader, offset: at },
+    Command { side: follower, offset: other_at },
+  ].filter(to => to.offset != min(@sync.offset(to.side), layout.pane(to.side).max_offset()))
+  var old_indexes = List<Int?>()
+  for id in next.paired_ids() { old_indexes.push(@draft.paired_ids().find(id)) }
+
+  before = Side.all.map(side => @sync.offset(side))
+  expect @sync.keep_place(layout, old_indexes, named) == needed
+  @draft = next
+  @answer(before, needed)
+  expect (@sync.leader, @sync.offset(leader), @sync.offset(follower)) == (leader, at, other_at)
+}
+
+// Reports each stop at a new end, and then each command.
+fn Model.answer(edit self, before: [Size], commands: [Command]) {
+  for side in Side.all {
+    end = @draft.layout().pane(side).max_offset()
+    if before[Int(side)] > end { expect @sync.scrolled(side, end) is none }
+  }
+
+  for command in commands { expect @sync.scrolled(command.side, command.offset) is none }
+}
+
+fn Model.scroll(edit self, side: Side, distance: Int) {
+  offset = (@sync.offset(side) + distance).clamp(0, @draft.layout().pane(side).max_offset())
+  if offset != @sync.offset(side) { @forget_places() }
+  if @sync.scrolled(side, offset) is some(echo) { _ = @sync.scrolled(echo.side, echo.offset) }
+  expect @sync.offset(side) == offset
+}
+
+fn Model.set_layout(edit self, next: Draft) {
+  before = Side.all.map(side => @sync.offset(side))
+  command = @sync.set_layout(next.layout())
+  if next.documents() == @draft.documents() { return }
+  @draft = next
+  @forget_places()
+  @answer(before, [command].filter_map(given => given))
+}
+
+fn Model.forget_places(edit self) {
+  @spots = [none, none]
+  @was_in_step = none
+}
+
+type Change = resize(u8, u8) | rewrite(u8, Section) | insert(u8, Section) | remove(u8)
+
+fn Draft.changed(self, change: Change, new_id: Int) -> Draft {
+  var next = copy self
+  count = @blocks.size
+  match change {
+    :resize(left, right) => next.viewports = (left, right)
+    :insert(at, section) => next.blocks.insert(Int(at) % (count + 1), Block { id: new_id, section })
+    :rewrite(at, section) => if count > 0 { next.blocks[Int(at) % count].section = section }
+    :remove(at) => if count > 0 { _ = next.blocks.remove(Int(at) % count) }
+  }
+
+  next
+}
+
+type Step = wheel(Side, i8) | change(Change) | type_in(Side, Change) | set_layout(Change)
+
+test "every answer is the model's, through any edits, resizes and scrolling" (
+  sections: [Section; 8],
+  rounds: [(Step, Change, Change); 15],
+) {
+  blocks = List.filled_by(8, id => Block { id, section: sections[id] })
+  draft = Draft { blocks, viewports: (30, 40) }
+  var model = Model { draft, sync: Sync(draft.layout(), tolerance: 0) }
+  var steps: List<Step> = [:wheel(:left, 100)]
+  for (step, first, second) in rounds { steps += [step, :change(first), :change(second)] }
+  for number, step in steps {
+    match step {
+      :change(change) => model.keep_place(model.draft.changed(change, 8 + number), none)
+      :type_in(side, change) => model.keep_place(model.draft.changed(change, 8 + number), side)
+      :wheel(side, distance) => model.scroll(side, distance)
+      :set_layout(change) => model.set_layout(model.draft.changed(change, 8 + number))
+    }
+  }
+}
