@@ -283,3 +283,37 @@ test "typing doesn't make the other pane jump over a section that only it has" {
   expect sync.keep_place(around_section(6000), typing_in: :left) == [right(1700)]
   scroll(edit sync, :left, 1601, right(1709))
 }
+
+test "a named pane that obeys only after a shrink and a regrowth is found at its next move" {
+  var sync = Sync(wrapped(1000))
+  expect sync.scrolled(:right, 6250) == left(3000)
+  for height in [500, 1000] { _ = sync.keep_place(wrapped(height), typing_in: :left) }
+  expect sync.offset(:left) == 1600
+  expect_no_moves(edit sync, [left(3000)])
+  expect sync.scrolled(:left, 3004) is not none and sync.offset(:left) == 3004
+}
+
+test "a move onto an end that the leader may have stopped at is taken for that stop" {
+  var sync = scrolled_to(:left, 1500, right(3200))
+  for height in [2000, 500, 2000] { _ = sync.keep_place(wrapped(height)) }
+  expect_no_moves(edit sync, [left(3000), left(1600)])
+  expect sync.scrolled(:left, 1610) == right(1610)
+}
+
+test "a command that the user overtook is no move once its pane is named" {
+  var sync = Sync(wrapped(1000))
+  expect sync.scrolled(:right, 3200) == left(1500)
+  expect sync.scrolled(:left, 1000) is none and sync.leader == :left
+  _ = sync.keep_place(with_typed_line(), typing_in: :left)
+  expect_no_moves(edit sync, [left(1500)])
+  _ = sync.scrolled(:left, 1510)
+  expect sync.offset(:left) == 1510
+}
+
+test "with no pane named, it's overruled" {
+  var sync = Sync(wrapped(1000))
+  _ = sync.scrolled(:right, 3200)
+  _ = sync.scrolled(:left, 1000)
+  expect sync.keep_place(with_typed_line()) == [left(1000), right(3214)]
+  expect_no_moves(edit sync, [left(1500), left(1000)])
+}

@@ -1,7 +1,7 @@
 // Whole sessions, with panes that are slow to act and slow to report, and a user in each of them.
 import scrollsync { BadRegion, Command, Layout, Pane, Side, Sync }
 
-import ../helpers { Section, stack }
+import ../helpers { Section, stack, with_pairs_reversed }
 
 // If a user lands on a commanded offset, that can't be told from a merged echo, and the echoes that
 // are then on their way can't be told from the user's next moves. Those are `unclear`.
@@ -87,7 +87,8 @@ fn Session.deliver(edit self, side: Side) {
   match report.cause {
     :program => expect @sync.leader == leader
     :user | :unclear if looks_commanded => {
-      if @sync.leader != side { @was_user_missed = true }
+      is_followed = @sync.leader == side and @sync.offset(side) == min(report.offset, limit)
+      if not is_followed { @was_user_missed = true }
       mark_unclear(edit pane.commands)
       mark_unclear(edit pane.reports)
     }
@@ -107,8 +108,18 @@ fn Session.resize(edit self, layout: Layout) {
   @layout = layout
   command = @sync.set_layout(layout)
   @send(command)
+  @stop_at_ends()
+}
+
+fn Session.keep_place(edit self, layout: Layout, typing_in: Side? = none) {
+  @layout = layout
+  for command in @sync.keep_place(layout, typing_in: typing_in) { @send(command) }
+  @stop_at_ends()
+}
+
+fn Session.stop_at_ends(edit self) {
   for side in Side.all {
-    @note_sent_to(side, layout.pane(side).max_offset())
+    @note_sent_to(side, @layout.pane(side).max_offset())
 
     // Cutting short a scroll that nobody has heard of yet counts as part of that scroll.
     cause = @panes[Int(side)].reports.last()?.cause else :program
@@ -116,8 +127,12 @@ fn Session.resize(edit self, layout: Layout) {
   }
 }
 
-fn Session.finish(edit self, side: Side) {
+fn Session.obey_all(edit self, side: Side) {
   while not @panes[Int(side)].commands.is_empty() { @obey(side) }
+}
+
+fn Session.finish(edit self, side: Side) {
+  @obey_all(side)
   while not @panes[Int(side)].reports.is_empty() { @deliver(side) }
 }
 
@@ -462,4 +477,148 @@ test "reports that are mistaken for echoes don't start a feedback loop" {
   }
 
   expect session.is_quiet()
+}
+
+// Nobody scrolls here, so no report may have any effect.
+fn Session.resize_and_go_back<Shape: Copy>(
+  edit self,
+  drags: [(Side, u8)],
+  events: [Event<Shape>],
+  lay_out: fn(Shape) -> Layout fails BadRegion,
+) {
+  for (side, offset) in drags {
+    @move(side, Int(offset) % (@layout.pane(side).max_offset() + 1), :user)
+    @settle()
+  }
+
+  (first, start) = (copy @layout, @whereabouts())
+  for event in events {
+    match event {
+      :drag(_, _) | :wheel(_, _) => @keep_place(first)
+      :resize(shape) => @keep_place(lay_out(shape))
+      else => {
+        before = @whereabouts()
+        @race([event], lay_out)
+        expect @whereabouts() == before
+      }
+    }
+  }
+
+  @keep_place(first)
+  @settle()
+  expect @whereabouts() == start
+  for side in Side.all {
+    expect (@panes[Int(side)].offset - @sync.offset(side)).abs() <= @tolerance
+  }
+}
+
+fn Session.whereabouts(self) -> (Side, Int, Int) {
+  (@sync.leader, @sync.offset(:left), @sync.offset(:right))
+}
+
+// The same pairs at other heights. They're given from the bottom up, and any may be folded away.
+data Rewrapped { heights: [(Rows, Rows); 5], viewports: (Rows, Rows) }
+
+fn Rewrapped.layout(self) -> Layout {
+  sections = @heights.map(((left, right)) => Section.matched(u8(left), u8(right)))
+  with_pairs_reversed(Edited { sections, viewports: (u8(@viewports.0), u8(@viewports.1)) }.layout())
+}
+
+test "resizing and going back loses nothing, however late the panes are" (
+  first: Rewrapped,
+  tolerance: Tolerance,
+  drags: [(Side, u8); 3],
+  events: [Event<Rewrapped>; 60],
+) {
+  var session = Session(first.layout(), tolerance)
+  session.resize_and_go_back(drags, events, rewrapped => rewrapped.layout())
+}
+
+test "no echo leads while users race with both calls, and with typing" (
+  tolerance: Tolerance,
+  rounds: [((Rows, Rows), Side?, [Event<(Rows, Rows)>; 5]); 12],
+) {
+  var session = Session(unpaired((8, 8)), tolerance)
+  for (heights, typing_in, events) in rounds {
+    session.keep_place(unpaired(heights), typing_in)
+    session.race(events, unpaired)
+  }
+
+  session.settle()
+}
+
+// A leader's echo is no move, so one that's any later than this may rest elsewhere. Both ways for
+// that to happen are in keep_place.tests.
+test "the panes then come to rest in place, if they obey before a call that can't command one" (
+  tolerance: Tolerance,
+  rounds: [((Rows, Rows), Side?, [Event<(Rows, Rows)>; 5]); 12],
+) {
+  var session = Session(unpaired((8, 8)), tolerance)
+  for (heights, typing_in, events) in rounds {
+    if typing_in is some(side) {
+      if side == session.sync.leader { session.finish(side) } else { session.obey_all(side) }
+    }
+
+    session.keep_place(unpaired(heights), typing_in)
+    for event in events {
+      if event is :resize(_) { session.obey_all(session.sync.leader) }
+      session.race([event], unpaired)
+    }
+  }
+
+  session.settle()
+  for side in Side.all {
+    miss = session.panes[Int(side)].offset - session.sync.offset(side)
+    expect session.was_user_missed or miss.abs() <= tolerance
+  }
+}
+
+fn Session.expect_user_is_followed(edit self, side: Side, offset: Int) {
+  before = @panes[Int(side)].offset
+  @move(side, offset, :user)
+  @deliver(side)
+  now = @panes[Int(side)].offset
+  if now != before { expect @sync.leader == side and @sync.offset(side) == now }
+}
+
+test "once the panes have answered a change that keeps the place, the user is followed" (
+  tolerance: Tolerance,
+  turns: [(Turn, Side?); 30],
+) {
+  var session = Session(unpaired((8, 8)), tolerance)
+  session.excess = each(0, 100)
+  for (turn, typing_in) in turns {
+    match turn {
+      :drag(side, offset) => session.expect_user_is_followed(side, offset)
+      :resize(left, right) => session.keep_place(unpaired((left, right)), typing_in)
+      :resize_and_merge(left, right) => {
+        session.keep_place(unpaired((left, right)), typing_in)
+        for side in Side.all {
+          session.obey(side)
+          session.merge(side)
+        }
+      }
+    }
+
+    session.settle()
+    for side in Side.all {
+      expect session.panes[Int(side)].offset == session.sync.offset(side)
+    }
+  }
+}
+
+test "so is an idle pane's user, whatever changes came before" (
+  tolerance: Tolerance,
+  rounds: [([((Rows, Rows), Side?, [Event<(Rows, Rows)>; 3]); 3], Side, Rows); 6],
+) {
+  var session = Session(unpaired((8, 8)), tolerance)
+  for (changes, side, offset) in rounds {
+    for (heights, typing_in, events) in changes {
+      session.keep_place(unpaired(heights), typing_in)
+      session.race(events, unpaired)
+    }
+
+    session.idle(side)
+    session.expect_user_is_followed(side, offset)
+  }
 }
