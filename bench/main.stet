@@ -1,4 +1,5 @@
-// Times a layout of a million shuffled pairs, and a million scrolls through it with their echoes.
+// Times a layout of a million shuffled pairs, a million scrolls through it with their echoes, and
+// keeping the place through a resize and through an edit that reorders everything.
 import random
 import scrollsync { Layout, Pair, Pane, Region, Sync }
 
@@ -37,4 +38,18 @@ fn main() {
   }
 
   Console.print("followed {count} scrolls and found {bands} bands in {Clock.monotonic() - ready}")
+
+  _ = sync.scrolled(:left, left / 2)
+  var shuffled = List<Int?>.filled_by(count, index => index)
+  rng.shuffle(edit shuffled)
+  (source, preview) =
+    (Pane { content: left, viewport: 700 }, Pane { content: right, viewport: 700 })
+  time_change(edit sync, "a resize", Layout(source, preview, pairs), none)
+  time_change(edit sync, "a shuffle", Layout(source, preview, pairs), shuffled)
+}
+
+fn time_change(edit sync: Sync, change: Str, take layout: Layout, old_indexes: [Int?]?) {
+  start = Clock.monotonic()
+  _ = sync.keep_place(layout, old_indexes)
+  Console.print("kept the place through {change} in {Clock.monotonic() - start}")
 }
