@@ -20,6 +20,7 @@ pub type Layout {
   right_leading: Route,
 }
   claim fit(@landmarks, :left, @left) and fit(@landmarks, :right, @right)
+  claim every landmark in @landmarks { landmark.index < @pairs.size }
   claim @left_leading.end == last_stop(@left, @right)
   claim @right_leading.end == last_stop(@right, @left)
   claim stops_at_edges(@left_leading, :left, @left, @right, @landmarks)

@@ -1,7 +1,7 @@
 // Where a pane is in its document, in terms that outlast a change to the layout.
 import ./geometry { Pixels, Side, share }
 import ./layout { Layout }
-import ./survivors { Edge }
+import ./survivors { Edge, reach_both_ends }
 
 internal type Place = top | bottom | between(Between)
 
@@ -10,8 +10,7 @@ internal data Between { upper: Int, lower: Int, part: Pixels, whole: Pixels } wh
 
 // Returns the place of a pane that's at `offset` in the old layout, by the new layout's edges.
 internal fn Place.taken(before: Layout, side: Side, offset: Pixels, edges: [Edge]) -> Place {
-  proved require edges.size > 0 and before.edge(side, edges[0].was) == 0
-  proved require before.edge(side, edges[edges.size - 1].was) == before.pane(side).content
+  proved require reach_both_ends(edges, before)
 
   if offset == 0 { return :top }
   if offset >= before.pane(side).max_offset() { return :bottom }

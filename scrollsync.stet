@@ -12,7 +12,10 @@ import ./geometry
 import ./layout as layouts
 import ./place { Place }
 import ./route { Follower }
-import ./survivors { Edge, changes_nothing, checked_indexes, surviving_edges }
+import ./survivors {
+  Edge, changes_nothing, checked_indexes, is_bad_list, is_unchanged_by, reach_both_ends,
+  surviving_edges,
+}
 
 pub type Pixels = geometry.Pixels
 pub type Side = geometry.Side
@@ -64,6 +67,7 @@ pub type Sync {
 // offset a pane may land, as a zoomed browser does when it rounds to the screen's pixels.
 pub fn Sync.new(take layout: Layout, tolerance: Pixels = 1) -> Sync {
   claim identical(result.layout, old layout) and result.leader == :left
+  claim result.places == Places {} and not result.is_leader_placed
   claim every side: Side {
     echoes = result.echoes(side)
     result.offset(side) == 0
@@ -102,8 +106,20 @@ pub fn Sync.scrolled(edit self, side: Side, offset: Int) -> Command? {
   spec is_echo = echoes_were.awaits(offset) or echoes_were.awaits(pane.nearest_offset(offset))
   claim @leader == if has_moved and not is_echo { side } else { old @leader }
 
-  // The follower goes the leader's way or not at all, and its own reports move nothing.
-  claim if @leader == side {
+  // A leader that `keep_place` has placed isn't moved by an echo or a repeat, and loses no place.
+  spec is_as_given = offset == echoes_were.last_report or echoes_were.awaits(offset)
+  spec counted = if is_as_given { offset } else { pane.nearest_offset(offset) }
+  spec is_new = offset != echoes_were.last_given and counted != echoes_were.last_report
+  spec is_settling = side == old @leader and old @is_leader_placed and (is_echo or not is_new)
+  spec is_followed = if side == old @leader { not is_settling } else { has_moved and not is_echo }
+  claim if is_followed and has_moved {
+    @places == Places {} and not @is_leader_placed
+  } else {
+    @places == old @places and @is_leader_placed == old @is_leader_placed
+  }
+
+  // The follower goes the leader's way or not at all, and any other report moves nothing.
+  claim if is_followed {
     @offset(side) == pane.nearest_offset(offset)
       and (offset < was_at or @offset(side.other()) >= other_was_at)
       and (offset > was_at or @offset(side.other()) <= other_was_at)
@@ -124,11 +140,11 @@ pub fn Sync.scrolled(edit self, side: Side, offset: Int) -> Command? {
 
   // A follower that's in step stays so, and any other is coming into step. Nothing else delays
   // that.
-  claim if @leader == side and other_was_at == @layout.follower_offset(side, was_at) {
+  claim if is_followed and other_was_at == @layout.follower_offset(side, was_at) {
     @offset(side.other()) == @layout.follower_offset(side, offset)
   }
 
-  claim if @leader == side and has_moved {
+  claim if is_followed and has_moved {
     spent = if side == old @leader { old @follower.spent } else { 0 }
     follower_was = Follower { offset: other_was_at, spent }
     route = @layout.route(side)
@@ -146,13 +162,8 @@ pub fn Sync.scrolled(edit self, side: Side, offset: Int) -> Command? {
 
   claim if result is some(command) { @will_be_echoed(command, old self) }
 
-  // The rest go by the offset that the report counts as.
-  spec is_as_given = offset == echoes_were.last_report or echoes_were.awaits(offset)
-  spec counted = if is_as_given { offset } else { pane.nearest_offset(offset) }
-  spec is_new = offset != echoes_were.last_given and counted != echoes_were.last_report
-
-  // A follower's echo answers its command, which can't then hide a later move of the user's.
-  claim if side != old @leader and is_echo and is_new {
+  // An echo that's no move answers its command, which can't then hide a later move of the user's.
+  claim if (side != old @leader or is_settling) and is_echo and is_new {
     @echoes(side).awaited.size < echoes_were.awaited.size
   }
 
@@ -217,6 +228,8 @@ pub fn Sync.set_layout(edit self, take layout: Layout) -> Command? {
     result is none and identical(self, Sync { ..old self, layout: @layout })
   }
 
+  claim @is_leader_placed == old @is_leader_placed and (is_unchanged or @places == Places {})
+
   // Any other layout puts the follower in step, unless the leader can't scroll.
   spec unmoved = min(old @follower.offset, (old layout).pane((old @leader).other()).max_offset())
   claim if not is_unchanged {
@@ -234,22 +247,8 @@ pub fn Sync.set_layout(edit self, take layout: Layout) -> Command? {
     none => @follower.offset == unmoved
   }
 
-  // Whatever was awaited still is, in the same order, and so is each report that a shorter document
-  // may cause. An end that hasn't moved causes none.
   claim every either: Side {
-    (before, now) = ((old self).echoes(either), @echoes(either))
-    limit = @layout.pane(either).max_offset()
-    is_commanded = result is some(command) and command.side == either
-    earlier = now.awaited[..now.awaited.size - if is_commanded { 1 } else { 0 }]
-    now.last_report == before.last_report
-      and now.last_given == before.last_given
-      and now.tolerance == before.tolerance
-      and if limit == (old @layout).pane(either).max_offset() {
-        earlier == before.awaited
-      } else {
-        only_adds_clamps(before.awaited, earlier, limit)
-          and awaits_every_clamp(before.last_report, earlier, before.tolerance, limit)
-      }
+    @still_awaits(either, old self, result is some(command) and command.side == either)
   }
 
   claim if result is some(command) {
@@ -293,6 +292,48 @@ pub fn Sync.keep_place(
   old_indexes: [Int?]? = none,
   typing_in: Side? = none,
 ) -> List<Command> fails BadIndexes {
+  claim terminates
+  claim fails == is_bad_list(old_indexes, (old @layout).pairs.size, (old layout).pairs.size)
+  claim if fails { identical(self, old self) } else { identical(@layout, old layout) }
+
+  spec is_unchanged = is_unchanged_by(old @layout, old layout, old_indexes)
+  claim if succeeds and is_unchanged {
+    result.is_empty() and identical(self, Sync { ..old self, layout: @layout })
+  }
+
+  claim if succeeds and not is_unchanged {
+    @leader == (typing_in else old @leader) and @is_leader_placed and @follower.spent == 0
+  }
+
+  // A follower that was in step is so again, if its leader can scroll.
+  claim if succeeds and not is_unchanged and @leader == old @leader and (old self).was_in_step() {
+    @layout.pane(@leader).max_offset() == 0 or @is_in_step()
+  }
+
+  // The caller is told of every move, once, and nothing moves under the user's caret.
+  claim if succeeds {
+    result.size <= 2
+      and (result.size < 2 or (result[0].side == @leader and result[1].side != @leader))
+  }
+
+  claim if succeeds {
+    every command in result {
+      command.side != typing_in
+        and command.offset == @offset(command.side)
+        and @echoes(command.side).awaited.last() == Awaited { offset: command.offset }
+        and @will_be_echoed(command, old self)
+    }
+  }
+
+  claim if succeeds {
+    every side: Side {
+      is_commanded = result.any(command => command.side == side)
+      (is_commanded
+          or @offset(side) == min((old self).offset(side), @layout.pane(side).max_offset()))
+        and @still_awaits(side, old self, is_commanded)
+    }
+  }
+
   indexes = checked_indexes(old_indexes, @layout.pairs.size, layout.pairs.size)
   if changes_nothing(@layout, layout, indexes) {
     @layout = layout  // Its pairs may be in another order, and the bands give their indexes.
@@ -334,23 +375,27 @@ pub fn Sync.keep_place(
 
 // Returns a pane's place as it was first taken, or else takes it afresh.
 fn Sync.place_among(self, edges: [Edge], side: Side) -> Place {
+  proved require reach_both_ends(edges, @layout)
+
   if @places.on(side) is some(first) and first.carried(edges) is some(kept) { return kept }
   Place.taken(@layout, side, @offset(side), edges)
 }
 
-// Whether the pane that's to follow `leader` was in step when the places were taken.
-fn Sync.was_in_step_with(self, leader: Side) -> Bool {
-  (at, other_at) = (@offset(leader), @offset(leader.other()))
-  is_in_step = other_at == @layout.follower_offset(leader, at)
-  was_in_step =
-    @places.is_in_step else (@follower.offset == @layout.follower_offset(@leader, @leader_offset))
-  if leader == @leader { return was_in_step }
+fn Sync.is_in_step(self) -> Bool {
+  @follower.offset == @layout.follower_offset(@leader, @leader_offset)
+}
 
-  // The two panes' routes differ by rounding, and by far more around an unmatched section. A change
-  // of lead mustn't make the new follower jump over that.
-  is_near =
-    @layout.follower_offset(leader, at - 1) <= other_at <= @layout.follower_offset(leader, at + 1)
-  is_in_step or (was_in_step and is_near)
+// Whether the follower was in step when the places were taken.
+fn Sync.was_in_step(self) -> Bool { @places.is_in_step else @is_in_step() }
+
+// The same for the pane that's to follow `leader`. The two panes' routes differ by rounding, and by
+// far more around an unmatched section. A change of lead mustn't make a pane jump over that.
+fn Sync.was_in_step_with(self, leader: Side) -> Bool {
+  if leader == @leader { return @was_in_step() }
+
+  reach = if @was_in_step() { 1 } else { 0 }
+  lowest = @layout.follower_offset(leader, @offset(leader) - reach)
+  lowest <= @leader_offset <= @layout.follower_offset(leader, @offset(leader) + reach)
 }
 
 // Takes a changed layout, and the panes' offsets in it.
@@ -361,6 +406,12 @@ fn Sync.move_into(
   leader_offset: Pixels,
   follower_offset: Pixels,
 ) {
+  spec end = (old layout).pane(leader).max_offset()
+  spec other_end = (old layout).pane(leader.other()).max_offset()
+  proved require leader_offset <= end and follower_offset <= other_end
+  proved require if end > 0 and leader_offset == 0 { follower_offset == 0 }
+  proved require if end > 0 and leader_offset == end { follower_offset == other_end }
+
   (left_end, right_end) = (layout.pane(:left).max_offset(), layout.pane(:right).max_offset())
   if left_end != @layout.pane(:left).max_offset() { @left_echoes.set_limit(left_end) }
   if right_end != @layout.pane(:right).max_offset() { @right_echoes.set_limit(right_end) }
@@ -415,6 +466,24 @@ spec fn Sync.will_be_echoed(self, command: Command, before: Sync) -> Bool {
   if echoes.awaited.is_empty() and echoes.last_report == before.offset(command.side) {
     command.offset != @layout.pane(command.side).nearest_offset(echoes.last_report)
   }
+}
+
+// Whether all that was awaited before a new layout still is, in the same order, and so is each
+// report that a shorter document may cause. An end that hasn't moved causes none.
+spec fn Sync.still_awaits(self, side: Side, sync_was: Sync, is_commanded: Bool) -> Bool {
+  (before, now) = (sync_was.echoes(side), @echoes(side))
+  limit = @layout.pane(side).max_offset()
+  if is_commanded and now.awaited.is_empty() { return false }
+  earlier = now.awaited[..now.awaited.size - if is_commanded { 1 } else { 0 }]
+  now.last_report == before.last_report
+    and now.last_given == before.last_given
+    and now.tolerance == before.tolerance
+    and if limit == sync_was.layout.pane(side).max_offset() {
+      earlier == before.awaited
+    } else {
+      only_adds_clamps(before.awaited, earlier, limit)
+        and awaits_every_clamp(before.last_report, earlier, before.tolerance, limit)
+    }
 }
 
 // A pane that's already in place needs no command, unless an earlier one would take it away.

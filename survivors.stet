@@ -19,6 +19,16 @@ pub BadIndexes is Shown {
 // Returns each new pair's old index, or none if it's new. With no list, indexes are as they were.
 internal fn checked_indexes(given: [Int?]?, old_count: Size, new_count: Size) -> List<Size?>
     fails BadIndexes {
+  claim fails == is_bad_list(given, old_count, new_count)
+  claim if succeeds {
+    result.size == new_count and every at, entry in result {
+      match entry {
+        some(index) => index < old_count and given_index(given, old_count, at) == index
+        none => given_index(given, old_count, at) is none
+      }
+    }
+  }
+
   indexes = given else return List<Size?>.filled_by(new_count, index => if index < old_count {
     index
   } else {
@@ -29,6 +39,20 @@ internal fn checked_indexes(given: [Int?]?, old_count: Size, new_count: Size) ->
 
   var checked = List<Size?>.filled(new_count, none), is_used = List.filled(old_count, false)
   for at, entry in indexes {
+    invariant checked.size == new_count and is_used.size == old_count
+    invariant every i, done in checked {
+      match done {
+        some(index) => i < at and index < old_count and indexes[i] == index
+        none => i >= at or indexes[i] is none
+      }
+    }
+
+    invariant every index, used in is_used {
+      used == any i in 0..at { indexes[i] == index }
+    }
+
+    invariant every i in 0..at { not is_bad_entry(indexes, old_count, i) }
+
     index = entry else continue
     if not (0 <= index < old_count) { fail :unknown(at) }
     if is_used[index] { fail :repeated(at) }
@@ -37,6 +61,31 @@ internal fn checked_indexes(given: [Int?]?, old_count: Size, new_count: Size) ->
   }
 
   checked
+}
+
+internal spec fn is_bad_list(given: [Int?]?, old_count: Int, new_count: Int) -> Bool {
+  indexes = given else return false
+  indexes.size != new_count or any at in 0..indexes.size { is_bad_entry(indexes, old_count, at) }
+}
+
+spec fn is_bad_entry(indexes: [Int?], old_count: Int, at: Int) -> Bool {
+  0 <= at < indexes.size
+    and indexes[at] is some(index)
+    and (index < 0 or index >= old_count or any i in 0..at { indexes[i] == index })
+}
+
+spec fn given_index(given: [Int?]?, old_count: Int, at: Int) -> Int? {
+  indexes = given else return if at < old_count { at } else { none }
+  if 0 <= at < indexes.size { indexes[at] } else { none }
+}
+
+internal spec fn is_unchanged_by(before: Layout, after: Layout, given: [Int?]?) -> Bool {
+  before.pane(:left) == after.pane(:left)
+    and before.pane(:right) == after.pane(:right)
+    and before.pairs.size == after.pairs.size
+    and every at, pair in after.pairs {
+      given_index(given, before.pairs.size, at) is some(index) and before.pairs.get(index) == pair
+    }
 }
 
 // Whether the measurements are the same, with each pair where it was.
@@ -64,6 +113,9 @@ internal fn surviving_edges(before: Layout, after: Layout, old_indexes: [Size?])
     if entry is some(index) { index < before.pairs.size }
   }
 
+  claim terminates
+  claim reach_both_ends(result, before)
+
   // A pair's rank is its position among those that its layout keeps.
   (old_kept, new_kept) = (before.kept(), after.kept())
   var old_ranks = List<Size?>.filled(before.pairs.size, none)
@@ -86,6 +138,10 @@ internal fn surviving_edges(before: Layout, after: Layout, old_indexes: [Size?])
 
   edges.push(Edge { was: 2 * old_kept.size + 1, now: 2 * new_kept.size + 1 })
   edges
+}
+
+internal spec fn reach_both_ends(edges: [Edge], before: Layout) -> Bool {
+  edges.size > 0 and edges[0].was == 0 and edges[edges.size - 1].was == before.edge_count() - 1
 }
 
 // Adds up a kept pair's two regions, since either alone may be empty and not show its order.
