@@ -20,7 +20,9 @@ pub type Layout {
   right_leading: Route,
 }
   claim fit(@landmarks, :left, @left) and fit(@landmarks, :right, @right)
-  claim every landmark in @landmarks { landmark.index < @pairs.size }
+  claim every j, landmark in @landmarks {
+    landmark.index < @pairs.size and every i in 0..j { @landmarks[i].index != landmark.index }
+  }
   claim @left_leading.end == last_stop(@left, @right)
   claim @right_leading.end == last_stop(@right, @left)
   claim stops_at_edges(@left_leading, :left, @left, @right, @landmarks)

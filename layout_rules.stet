@@ -15,6 +15,13 @@ internal spec fn Layout.is_made_like(self, other: Layout) -> Bool {
   @left == other.left and @right == other.right and is_permutation(@pairs, other.pairs)
 }
 
+// Whether two layouts have as many pairs, and keep those of the same indexes in the same order.
+internal spec fn Layout.keeps_same_pairs(self, other: Layout) -> Bool {
+  @pairs.size == other.pairs.size
+    and @landmarks.size == other.landmarks.size
+    and every i, landmark in @landmarks { landmark.index == other.landmarks[i].index }
+}
+
 spec fn lies_in(region: Region, pane: Pane) -> Bool {
   0 <= region.top <= region.bottom <= pane.content
 }

@@ -1,7 +1,7 @@
 // Where a pane is in its document, in terms that outlast a change to the layout.
 import ./geometry { Pixels, Side, share }
 import ./layout { Layout }
-import ./survivors { Edge, reach_both_ends }
+import ./survivors { Edge, are_all_edges, reach_both_ends }
 
 internal type Place = top | bottom | between(Between)
 
@@ -11,6 +11,9 @@ internal data Between { upper: Int, lower: Int, part: Pixels, whole: Pixels } wh
 // Returns the place of a pane that's at `offset` in the old layout, by the new layout's edges.
 internal fn Place.taken(before: Layout, side: Side, offset: Pixels, edges: [Edge]) -> Place {
   proved require reach_both_ends(edges, before)
+  claim if are_all_edges(edges, before) and offset <= before.pane(side).max_offset() {
+    result.is_at(before, side, offset)
+  }
 
   if offset == 0 { return :top }
   if offset >= before.pane(side).max_offset() { return :bottom }
@@ -23,7 +26,17 @@ internal fn Place.taken(before: Layout, side: Side, offset: Pixels, edges: [Edge
 
 // Returns the same place by the new layout's edges, or none if one of its own doesn't survive.
 internal fn Place.carried(self, edges: [Edge]) -> Place? {
+  claim every layout: Layout {
+    if are_all_edges(edges, layout) and @is_in(layout) { result == self }
+  }
+
   :between(way) = self else return self
+  prove every layout: Layout {
+    if are_all_edges(edges, layout) and @is_in(layout) {
+      edges[way.upper].was == way.upper and edges[way.lower].was == way.lower
+    }
+  }
+
   upper = try edges.first_where(edge => edge.was == way.upper)
   lower = try edges.first_where(edge => edge.was == way.lower)
   Place.between(Between { ..way, upper: upper.now, lower: lower.now })
@@ -42,5 +55,53 @@ internal fn Place.offset(self, layout: Layout, side: Side) -> Pixels {
       height = max(to - from, 0)
       min(from + share(height, way.part, way.whole), limit)
     }
+  }
+}
+
+spec fn Place.is_in(self, layout: Layout) -> Bool {
+  :between(way) = self else return true
+  0 <= way.upper < layout.edge_count() and 0 <= way.lower < layout.edge_count()
+}
+
+internal spec fn Place.is_at(self, layout: Layout, side: Side, offset: Int) -> Bool {
+  @is_in(layout) and @offset(layout, side) == offset
+}
+
+// A pane that's between two surviving edges keeps its share of the way. So if they're as far apart
+// as they were, whatever changed above them, they stay where they are on screen.
+pub proof fn keeps_its_share(
+  before: Layout,
+  after: Layout,
+  side: Side,
+  offset: Pixels,
+  edges: List<Edge>,
+  next: Size,
+) {
+  require reach_both_ends(edges, before) and 0 < next < edges.size <= 1 << 48
+  require 0 < offset < before.pane(side).max_offset()
+  require offset < before.edge(side, edges[next].was)
+  require every i in 0..next { before.edge(side, edges[i].was) <= offset }
+
+  spec (top, new_top) =
+    (before.edge(side, edges[next - 1].was), after.edge(side, edges[next - 1].now))
+  spec height = before.edge(side, edges[next].was) - top
+  spec new_height = after.edge(side, edges[next].now) - new_top
+  spec moved = Place.taken(before, side, offset, edges).offset(after, side)
+  spec end = after.pane(side).max_offset()
+  claim if new_height >= 0 {
+    moved == min(new_top + (offset - top) * new_height / height, end)
+  }
+
+  claim if new_height == height {
+    new_top - moved == top - offset or (moved == end and new_top - end > top - offset)
+  }
+
+  prove Place.taken(before, side, offset, edges) is :between(way)
+    and way.upper == edges[next - 1].now
+    and way.lower == edges[next].now
+    and way.part == offset - top
+    and way.whole == height
+  if new_height >= 0 {
+    prove share(new_height, offset - top, height) == (offset - top) * new_height / height
   }
 }

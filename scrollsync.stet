@@ -310,6 +310,18 @@ pub fn Sync.keep_place(
     @layout.pane(@leader).max_offset() == 0 or @is_in_step()
   }
 
+  // No number of resizes loses where the panes started, and going back puts them exactly there.
+  spec is_resize =
+    old_indexes is none and typing_in is none and (old @layout).keeps_same_pairs(old layout)
+  claim every start: Sync {
+    if is_resize and not is_unchanged and (old self).remembers(start) {
+      @remembers(start)
+        and if identical(@layout, start.layout) {
+          @leader_offset == start.leader_offset and @follower.offset == start.follower.offset
+        }
+    }
+  }
+
   // The caller is told of every move, once, and nothing moves under the user's caret.
   claim if succeeds {
     result.size <= 2
@@ -457,6 +469,27 @@ fn Sync.echoes(self, side: Side) -> edit Echoes {
     :left => @left_echoes
     :right => @right_echoes
   }
+}
+
+// Whether the places are those of `start`, or will be when they're taken.
+spec fn Sync.remembers(self, start: Sync) -> Bool {
+  @leader == start.leader
+    and @layout.edge_count() == start.layout.edge_count()
+    and @was_in_step() == start.is_in_step()
+    and @remembers_pane(start, :left)
+    and @remembers_pane(start, :right)
+}
+
+spec fn Sync.remembers_pane(self, start: Sync, side: Side) -> Bool {
+  match @places.on(side) {
+    some(first) => first.is_at(start.layout, side, start.offset(side))
+    none => identical(@layout, start.layout) and @offset(side) == start.offset(side)
+  }
+}
+
+// A run of resizes can start from any scroll, since that leaves the places to be taken afresh.
+pub proof fn remembers_where_it_starts(sync: Sync) {
+  claim if sync.places == (Places {}) { sync.remembers(sync) }
 }
 
 // Whether a command moves its pane, if that had come to rest in its place. One that didn't would
