@@ -9,6 +9,9 @@
   measurements "change nothing".
 - **Is an older command's echo my move, if the leader still owed it when `keep_place` was called?**
   Here it isn't. The call overrules that command, and following it would break rules 12 and 13.
+- **Is a command followed if I overtake it, and then type in its pane before it lands?** The ticket
+  says both. Here it's no move, as it was awaited when the pane was named, so the panes are apart until
+  I scroll.
 - **Which pair is "at the leader's top" after several changes with no scrolling?** Here it's the one
   where the place was taken. So if I delete the pair that I'm reading and undo that, I'm back inside it,
   though the next pair had come to the top in between.

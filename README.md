@@ -29,14 +29,15 @@ fn main() {
 }
 ```
 
-demo/main.stet draws two panes and their gutter in a terminal.
+demo/main.stet draws two panes and their gutter in a terminal, and rewraps one of them.
 
 | Call | What it does |
 |-|-|
 | `Layout(left, right, pairs)` | Takes pairs in any order, and discards as few as it can so that none cross or overlap. It fails with `BadRegion` if a region is upside down or outside its document. |
 | `Sync(layout, tolerance: 1)` | Starts with both panes at the top and the left one leading. A pane may land `tolerance` away from where it was sent. To start elsewhere, report that offset. |
 | `sync.scrolled(side, offset)` | Takes a report, and returns a `Command` if the other pane has to move. An offset beyond an end counts as that end. |
-| `sync.set_layout(layout)` | After an edit or a resize, puts the follower in step at once, and returns its `Command` if it needs one. A leader that no longer scrolls leaves it alone. A layout of the same panes and pairs as the present one moves nothing, so call this whenever you measure. |
+| `sync.set_layout(layout)` | Takes new measurements, leaves the leader at its offset, puts the follower in step at once, and returns its `Command` if it needs one. A leader that no longer scrolls leaves it alone. A layout of the same panes and pairs as the present one moves nothing, so call this whenever you measure. |
+| `sync.keep_place(layout, old_indexes: none, typing_in: none)` | Takes new measurements, and keeps the user's place. It returns at most one `Command` for each pane, with the leader's first. It fails with `BadIndexes`, and changes nothing, if the list has the wrong length or an unknown or repeated index. |
 | `sync.idle(side)` | Says that a pane has carried out every command so far, and that all its reports have been passed on. Nothing from before is then awaited from it. It moves nothing. |
 | `sync.bands()` | Returns the bands that touch the gutter, measured from each viewport's top and not clipped. |
 | `sync.leader`, `sync.offset(side)` | Say which pane leads, and where a pane is or is about to be. |
@@ -49,17 +50,97 @@ demo/main.stet draws two panes and their gutter in a terminal.
   yourself, as the demo does.
 - Carry out commands with no animation, and turn off a browser's scroll anchoring. Any move that
   wasn't commanded looks like the user's.
-- Call `set_layout` before you pass on the reports that the change causes.
+- Call `set_layout` or `keep_place` before you pass on the reports that the change causes.
 - If that leaves either pane beyond its new end, move it there and report that. A browser does both
   by itself, and no command is returned for it.
 - Measure in whole units: pixels, rows, or fractions of a pixel. Round each edge and not each
   height, or neighbors may overlap. A pane at its bottom has to report `content - viewport` or more.
 - If a pane can rest below its last line, as an editor's can, count that room in its `content`.
 
+## Keeping the user's place
+| When | Call |
+|-|-|
+| A resize, a rewrap, a picture that loads or someone else's edit | `keep_place` |
+| The user is typing in a pane | `keep_place`, with `typing_in` |
+| There's another document, you can't tell which pairs are which, or the leader mustn't be commanded | `set_layout` |
+
+```stet
+import local/scrollsync { Command, Layout, Pair, Pane, Region, Sync }
+
+// Measures blocks by their heights on the left and the right.
+fn measured(heights: [(Int, Int)]) -> Layout {
+  var pairs = List<Pair>(), left = 0, right = 0
+  for (left_height, right_height) in heights {
+    pairs.push(Pair {
+      left: Region { top: left, bottom: left + left_height },
+      right: Region { top: right, bottom: right + right_height },
+    })
+
+    left += left_height
+    right += right_height
+  }
+
+  Layout(Pane { content: left, viewport: 400 }, Pane { content: right, viewport: 400 }, pairs)
+}
+
+fn carry_out(commands: [Command]) {
+  Console.print(commands.map(command => "{command.side.name} {command.offset}").join(", "))
+}
+
+fn main() {
+  var sync = Sync(measured([(1000, 2000), (1000, 2000), (1000, 2000)]))
+  _ = sync.scrolled(:left, 1500)  // That's halfway down the second block.
+
+  // A resize: the source rewraps to twice its height.
+  narrow: List<(Int, Int)> = [(2000, 2000), (2000, 2000), (2000, 2000)]
+  carry_out(sync.keep_place(measured(narrow)))  // left 3000, right 3000
+
+  // An edit: a block is added at the top.
+  var edited = copy narrow
+  edited.insert(0, (500, 700))
+  carry_out(sync.keep_place(measured(edited), [none, 0, 1, 2]))  // left 3500, right 3700
+
+  // The user types a line in the source, which stays where it is.
+  edited[2] = (2020, 2040)
+  carry_out(sync.keep_place(measured(edited), typing_in: :left))  // right 3711
+}
+```
+
+- **Survivors.** `old_indexes` has each new pair's index in the present layout, or none if it's new.
+  With no list, indexes are as they were, and any further pairs are new. A pair survives if both
+  layouts keep it. Where survivors have changed order, as few as possible count as removed and new.
+  The same measurements, with each pair where it was, change nothing, even if a pane is named.
+- **A pane's place** is the top of its viewport. Of the survivors' edges and the document's ends, it
+  lies between the last one at or above it and the next, and keeps its share of the way, rounded down.
+  A pane at its top stays there, and otherwise so does one at its bottom. A place beyond the new end is
+  cut short.
+- **The leader** goes to its place. But a pane named by `typing_in` takes the lead, keeps its offset as
+  far as it can, and gets no command. Its place is taken afresh there.
+- **The follower** is put in step if it was in step. If it wasn't, or the leader can't scroll, or the
+  change of lead would make it jump, it keeps its own place, and comes into step as the user scrolls
+  on. A leader at an end still takes it to that end.
+- **Nothing builds up.** Each layout is worked out from the places as first taken, and from whether the
+  follower was in step then. They're taken afresh once the user scrolls either pane, or `set_layout` is
+  given a changed layout. So is a place one of whose two edges doesn't survive.
+- **Late reports.** Until the user next scrolls, an echo or a stop at a new end is no move, even from
+  the leader. Any other new report from the leader is the user's move, counted from where the pane was
+  sent.
+
+That leaves three limits:
+- If the user scrolls the leader before its command lands, the follower first goes to match that
+  offset in the new layout, which may be far off, and against the user's direction. The command then
+  really moves the leader, and both panes jump again. So carry out commands at once.
+- A move of the leader's onto an unanswered command or end is ignored, as a follower's is. The next
+  section says how to clear that up.
+- A named pane isn't commanded, and nor is the leader by `set_layout`. So it rests away from
+  `sync.offset`, until the user next scrolls it, if a command that it still had to echo takes it
+  elsewhere. That takes a command that the user overtook before the pane was named, or one that's only
+  carried out after its document has shrunk and grown again.
+
 ## Saying that a pane is idle
 A user who lands within the tolerance of an unanswered command can't be told from its echo. A pane
 that merges its reports can leave a command unanswered for any time, and `sync.idle(side)` clears
-that up. Call it for either pane, as often as you like.
+that up, for `keep_place`'s commands too. Call it for either pane, as often as you like.
 
 - **It's safe** once the pane has carried out every command that you were given, has stopped at any
   new end, and has no report on its way. If a pane scrolls and reports at once, that's as soon as
@@ -99,7 +180,7 @@ a pair's edges line up. Split a pair that's many viewports tall into shorter one
 A layout of n pairs takes O(n log n) time, and `set_layout` may take as long to compare two whose
 panes are the same. Following a scroll takes O(log n), plus a look through that pane's unanswered
 commands. In bench/main.stet, a million pairs took 0.9 s, and a scroll with its echo and its bands
-took under 1 µs.
+took under 1 µs. `keep_place` takes O(n log n), and less time there than making the layout did.
 
 ## What's proved
 A follower is *in step* when it's at `layout.follower_offset`. The offsets here are the package's
@@ -122,26 +203,40 @@ own, and the panes are only there if they carry out its commands.
   follower that's out of step near an end, and one that lacks all that the leader scrolls through,
   which is in exact proportion when in step. The reading line reaches each place in order and while
   it's in view, and is the viewport's middle except within a viewport of an end.
-- **Matching places.** A follower that's in step stays so, and a changed layout puts it in step if
-  the leader can scroll. One that's ahead holds still until it's in step. One that's behind is so for
-  less than half a viewport of scrolling in one direction, not counting waits. In step, each edge of a
-  kept pair is on both reading lines at once, unless the follower glides over something within that
-  distance or the panes scroll in proportion. Within a viewport of the leader's ends, the follower may
-  be up to four short.
+- **Matching places.** A follower that's in step stays so, and `set_layout` puts it in step if the
+  layout has changed and the leader can scroll. One that's ahead holds still until it's in step. One
+  that's behind is so for less than half a viewport of scrolling in one direction, not counting waits.
+  In step, each edge of a kept pair is on both reading lines at once, unless the follower glides over
+  something within that distance or the panes scroll in proportion. Within a viewport of the leader's
+  ends, the follower may be up to four short.
 - **Speed of the follower.** For each unit of the leader's, one that's in step moves at most four, or
   the ratio of a stretch that takes half a viewport or more, counting the few units that it may owe
   there. It adds an even share of what it glides over nearby, and one that's behind adds an even share
   of its lag. Each is rounded up. These limits allow the two jumps described above, and don't apply to
-  `set_layout`.
+  a new layout.
 - **Measuring again.** Given the same panes and the same pairs, in any order, `set_layout` returns no
   command and changes nothing but which layout is held. That the two layouts then give the same
   answers is only tested.
+- **Keeping the place.** `keep_place` is refused just when its list is bad, and then changes nothing.
+  The same measurements, with each pair where it was, change only which layout is held. Otherwise a
+  named pane leads, or the leader still does. Each pane gets at most one command, and a named one gets
+  none. A pane with no command keeps its offset as far as it can. If the lead stays and the leader can
+  scroll, a follower that was in step is so again.
+- **There and back.** After a scroll, any number of resizes that end at the first layout leave both
+  offsets exactly as they were. A resize here is a change by `keep_place`, with no list and no pane
+  named, that has as many pairs and keeps the same ones in the same order.
+- **A place's share.** A place that's just been taken between two surviving edges keeps its share of
+  the way. If they're as far apart as before, they don't move on screen, unless an end prevents it.
+  Finding those edges after an edit, and sending the panes there, is only tested.
+- **Late reports.** From a change by `keep_place` until the user's next move, a report from either
+  pane that matches something awaited, or repeats the last, commands nothing and changes no offset,
+  place or lead.
 - **Pairs.** Those that are kept never cross or overlap, and no larger set would do. A layout is
   refused just when it has a bad region.
 - **Bands.** They never cross. There's one for each kept pair that touches the gutter and no other,
   at that pair's regions.
 - **No panics.** No call can panic, though it may run out of memory. Making a layout, `scrolled`,
-  `set_layout` and `bands` always end.
+  `set_layout`, `keep_place` and `bands` always end.
 
 The proofs rely on the claims of Stet's standard library. No rule depends on a check at run time.
 
@@ -152,10 +247,14 @@ The proofs rely on the claims of Stet's standard library. No rule depends on a c
   they are.
 - That every move of the user's leads, if the panes land exactly and answer before the next move or
   resize, or if that pane has just been said to be idle.
+- That `keep_place` gives a plain model's offsets and commands through any mix of edits, resizes,
+  typing and scrolling, and that as few reordered pairs as possible are lost.
+- That with slow panes no report of a resize has any effect, and that the panes come to rest in place,
+  within the three limits above.
 - That a diff with one added row stays within two rows, however the user switches panes, and that
   lines which aren't too fast before rounding stay within four units.
 - That a command is overruled if it would take the follower from where it should now be.
 - That the panes move in proportion between two landmarks, and just where a glide begins and ends.
-- Which pair and side a `BadRegion` names.
+- Which pair and side a `BadRegion` names, and which fault a `BadIndexes` does.
 
 The times above are only measured.
