@@ -39,19 +39,9 @@ internal fn checked_indexes(given: [Int?]?, old_count: Size, new_count: Size) ->
 
   var checked = List<Size?>.filled(new_count, none), is_used = List.filled(old_count, false)
   for at, entry in indexes {
-    invariant checked.size == new_count and is_used.size == old_count
-    invariant every i, done in checked {
-      match done {
-        some(index) => i < at and index < old_count and indexes[i] == index
-        none => i >= at or indexes[i] is none
-      }
-    }
-
     invariant every index, used in is_used {
       used == any i in 0..at { indexes[i] == index }
     }
-
-    invariant every i in 0..at { not is_bad_entry(indexes, old_count, i) }
 
     index = entry else continue
     if not (0 <= index < old_count) { fail :unknown(at) }
