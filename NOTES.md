@@ -12,9 +12,12 @@
 - **Is a command followed if I overtake it, and then type in its pane before it lands?** The ticket
   says both. Here it's no move, as it was awaited when the pane was named, so the panes are apart until
   I scroll.
-- **Which pair is "at the leader's top" after several changes with no scrolling?** Here it's the one
-  where the place was taken. So if I delete the pair that I'm reading and undo that, I'm back inside it,
-  though the next pair had come to the top in between.
+- **What if a new pair comes between a place's two edges?** Keeping those edges would let a later change
+  above that pair move it, against rule 11. So the leader's place goes by the nearest surviving edges
+  from then on. The follower's keeps its first two.
+- **What if those two edges close up?** The place stays between them, as rule 12 needs, which limits
+  rule 11. So if I delete the pair that I'm reading and undo that, I'm back inside it, though the next
+  pair had come to the top in between.
 
 ## Rules that must always hold
 1. Scrolling the leader down never moves the follower up, nor the reverse, even just after I switch

@@ -121,7 +121,8 @@ fn main() {
   on. A leader at an end still takes it to that end.
 - **Nothing builds up.** Each layout is worked out from the places as first taken, and from whether the
   follower was in step then. They're taken afresh once the user scrolls either pane, or `set_layout` is
-  given a changed layout. So is a place one of whose two edges doesn't survive.
+  given a changed layout. So is a place one of whose two edges doesn't survive. If new pairs have come
+  between the leader's two, its place goes by the nearest edges from then on.
 - **Late reports.** Until the user next scrolls, an echo or a stop at a new end is no move, even from
   the leader. Any other new report from the leader is the user's move, counted from where the pane was
   sent.

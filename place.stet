@@ -6,7 +6,7 @@ import ./survivors { Edge, are_all_edges, reach_both_ends }
 internal type Place = top | bottom | between(Between)
 
 // A share of the way from one edge to another, which are given by their numbers.
-internal data Between { upper: Int, lower: Int, part: Pixels, whole: Pixels } where part < whole
+internal data Between { upper: Size, lower: Size, part: Pixels, whole: Pixels } where part < whole
 
 // Returns the place of a pane that's at `offset` in the old layout, by the new layout's edges.
 internal fn Place.taken(before: Layout, side: Side, offset: Pixels, edges: [Edge]) -> Place {
@@ -22,6 +22,31 @@ internal fn Place.taken(before: Layout, side: Side, offset: Pixels, edges: [Edge
   (upper, lower) = (edges[next - 1], edges[next])
   (from, to) = (before.edge_at(side, upper.was), before.edge_at(side, lower.was))
   :between(Between { upper: upper.now, lower: lower.now, part: offset - from, whole: to - from })
+}
+
+// Returns the same place by the nearest edges of the old layout that survive. If a pair has come
+// between its own two, a change above that pair would otherwise move it on screen.
+internal fn Place.narrowed(self, before: Layout, side: Side, edges: [Edge]) -> Place {
+  proved require reach_both_ends(edges, before)
+  claim if self is :between(own) and own.lower == own.upper + 1 { result == self }
+
+  :between(way) = self else return self
+  height = way.height(before, side)
+  if way.lower == way.upper + 1 or height == 0 or @carried(edges) is none { return self }
+
+  position = way.position(before, side)
+  upper = edges.last_where(edge => before.edge_at(side, edge.was) <= position) else never
+  lower = edges.first_where(edge => before.edge_at(side, edge.was) > position) else never
+  (from, to) = (before.edge_at(side, upper.was), before.edge_at(side, lower.was))
+
+  // The share is only rounded if it's now of a shorter way.
+  (part, whole) = if to - from == height {
+    (way.part, way.whole)
+  } else {
+    (position - from, to - from)
+  }
+
+  :between(Between { upper: upper.was, lower: lower.was, part, whole })
 }
 
 // Returns the same place by the new layout's edges, or none if one of its own doesn't survive.
@@ -48,19 +73,22 @@ internal fn Place.offset(self, layout: Layout, side: Side) -> Pixels {
   match self {
     :top => 0
     :bottom => limit
-    :between(way) => {
-      (from, to) = (layout.edge_at(side, way.upper), layout.edge_at(side, way.lower))
-
-      // Pairs that were folded away may come back in the other order, with no way between them.
-      height = max(to - from, 0)
-      min(from + share(height, way.part, way.whole), limit)
-    }
+    :between(way) => min(way.position(layout, side), limit)
   }
+}
+
+// Pairs that were folded away may come back in the other order, with no way between them.
+fn Between.height(self, layout: Layout, side: Side) -> Pixels {
+  max(layout.edge_at(side, @lower) - layout.edge_at(side, @upper), 0)
+}
+
+fn Between.position(self, layout: Layout, side: Side) -> Pixels {
+  layout.edge_at(side, @upper) + share(@height(layout, side), @part, @whole)
 }
 
 spec fn Place.is_in(self, layout: Layout) -> Bool {
   :between(way) = self else return true
-  0 <= way.upper < layout.edge_count() and 0 <= way.lower < layout.edge_count()
+  way.upper + 1 == way.lower and 0 < way.lower < layout.edge_count()
 }
 
 internal spec fn Place.is_at(self, layout: Layout, side: Side, offset: Int) -> Bool {

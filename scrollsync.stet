@@ -389,7 +389,11 @@ pub fn Sync.keep_place(
 fn Sync.place_among(self, edges: [Edge], side: Side) -> Place {
   proved require reach_both_ends(edges, @layout)
 
-  if @places.on(side) is some(first) and first.carried(edges) is some(kept) { return kept }
+  if @places.on(side) is some(first) {
+    own = if side == @leader { first.narrowed(@layout, side, edges) } else { first }
+    if own.carried(edges) is some(kept) { return kept }
+  }
+
   Place.taken(@layout, side, @offset(side), edges)
 }
 

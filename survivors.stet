@@ -93,7 +93,7 @@ internal fn changes_nothing(before: Layout, after: Layout, old_indexes: [Size?])
 }
 
 // An edge that survives, by its number in each layout.
-internal data Edge { was: Int, now: Int }
+internal data Edge { was: Size, now: Size }
 
 // Returns the documents' top, the top and bottom of each survivor in order, and the documents'
 // bottom.

@@ -317,3 +317,24 @@ test "with no pane named, it's overruled" {
   expect sync.keep_place(with_typed_line()) == [left(1000), right(3214)]
   expect_no_moves(edit sync, [left(1500), left(1000)])
 }
+
+test "a change just above a pair that has replaced the one being read doesn't move it" {
+  var sync = scrolled_to(:left, 1500, right(3200))
+  change(edit sync, wrapped(1000), [], [0, none, 2, 3])
+  layout = blocks([(1000, 2000), (500, 700), (1000, 2000), (1000, 2000), (1000, 2000)])
+  change(edit sync, layout, [left(2000), right(3900)], [0, none, 1, 2, 3])
+}
+
+test "nor does a change to the upper part of a pair that has been split" {
+  var sync = scrolled_to(:left, 1500, right(3200))
+  split = blocks([(1000, 2000), (200, 400), (800, 1600), (1000, 2000), (1000, 2000)])
+  change(edit sync, split, [], [0, none, none, 2, 3])
+  grown = blocks([(1000, 2000), (300, 400), (800, 1600), (1000, 2000), (1000, 2000)])
+  change(edit sync, grown, [left(1600)])
+}
+
+test "a place keeps its exact share of a pair that has replaced its own" {
+  var sync = scrolled_to(:left, 1501, right(3202))
+  change(edit sync, wrapped(500), [left(750), right(3600)], [0, none, 2, 3])
+  change(edit sync, wrapped(1000), [left(1501), right(3202)])
+}

@@ -54,6 +54,16 @@ fn Model.spot(self, side: Side, next: Draft) -> Spot {
   survivors = next.marks(side)
   match @spots[Int(side)] {
     some(:between(upper, lower, _, _)) if not (survivors.has(upper) and survivors.has(lower)) => {}
+    some(:between(upper, lower, part, whole)) if side == @sync.leader => {
+      (from, to) = (@draft.at(side, upper), @draft.at(side, lower))
+      if from == to { return :between(upper, lower, part, whole) }
+      nearest = @draft.spot_at(side, from + (to - from) * part / whole, next)
+      if nearest is :between(above, below, _, height) and height == to - from {
+        return :between(above, below, part, whole)
+      }
+
+      return nearest
+    }
     some(spot) => return spot
     none => {}
   }
@@ -61,20 +71,29 @@ fn Model.spot(self, side: Side, next: Draft) -> Spot {
   offset = @sync.offset(side)
   if offset == 0 { return :top }
   if offset == @draft.layout().pane(side).max_offset() { return :bottom }
-  marks = @draft.marks(side).entry_list().filter(mark => survivors.has(mark.key))
+  @draft.spot_at(side, offset, next)
+}
+
+fn Draft.at(self, side: Side, mark: Mark) -> Int {
+  marks = @marks(side)
+  marks.get(mark) else panic("a spot's edges have survived")
+}
+
+fn Draft.spot_at(self, side: Side, offset: Int, next: Draft) -> Spot {
+  survivors = next.marks(side)
+  marks = @marks(side).entry_list().filter(mark => survivors.has(mark.key))
   above = marks.count(mark => mark.value <= offset)
   (upper, lower) = (marks[above - 1], marks[above])
   :between(upper.key, lower.key, offset - upper.value, lower.value - upper.value)
 }
 
 fn Draft.offset_of(self, side: Side, spot: Spot) -> Int {
-  (marks, end) = (@marks(side), @layout().pane(side).max_offset())
+  end = @layout().pane(side).max_offset()
   match spot {
     :top => 0
     :bottom => end
     :between(upper, lower, part, whole) => {
-      from = marks.get(upper) else panic("a spot's edges have survived")
-      to = marks.get(lower) else panic("a spot's edges have survived")
+      (from, to) = (@at(side, upper), @at(side, lower))
       min(from + (to - from) * part / whole, end)
     }
   }
@@ -120,9 +139,26 @@ fn Model.keep_place(edit self, next: Draft, named: Side?) {
 
   before = Side.all.map(side => @sync.offset(side))
   expect @sync.keep_place(layout, old_indexes, named) == needed
+  is_closed_up =
+    own is :between(upper, lower, _, _) and @draft.at(leader, upper) == @draft.at(leader, lower)
+  if named is none and not is_closed_up { @expect_top_pair_stays(before[Int(leader)], next) }
   @draft = next
   @answer(before, needed)
   expect (@sync.leader, @sync.offset(leader), @sync.offset(follower)) == (leader, at, other_at)
+}
+
+// Away from the ends, a pair that was at the leader's top and kept its height hasn't moved on
+// screen.
+fn Model.expect_top_pair_stays(self, was_at: Int, next: Draft) {
+  side = @sync.leader
+  if not (0 < was_at < @draft.layout().pane(side).max_offset()) { return }
+  for id in @draft.paired_ids().filter(old_id => next.paired_ids().has(old_id)) {
+    (top, bottom) = (@draft.at(side, :top_of(id)), @draft.at(side, :bottom_of(id)))
+    shift = next.at(side, :top_of(id)) - top
+    if top <= was_at < bottom and next.at(side, :bottom_of(id)) == bottom + shift {
+      expect @sync.offset(side) == min(was_at + shift, next.layout().pane(side).max_offset())
+    }
+  }
 }
 
 // Reports each stop at a new end, and then each command.
