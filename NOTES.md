@@ -65,3 +65,5 @@ also outrank a follower's own place.
 - A command that lands after I've scrolled its pane really moves it, so the follower follows, unless
   `keep_place` has been given a change since.
 - A report that repeats its pane's last one is no move, even if the user undid a command in between.
+- My move counts from where the leader was sent. So if I scroll before `keep_place`'s command lands, the
+  follower may jump, even against my direction, which limits rules 1 and 5.
