@@ -1,23 +1,7 @@
 # Notes
 
 ## Open questions
-- **Who was "in step" when I type in the pane that was following?** The two panes' routes differ around
-  a section that one lacks, so putting the old leader in step could jump it over that section, against
-  rule 5. It's put in step if it's on the named pane's route, or if the panes were in step and it's
-  within one unit's scrolling of that route. Otherwise it keeps its own place.
-- **Does naming a pane give it the lead if nothing has changed?** Here it doesn't, since the same
-  measurements "change nothing".
-- **Is an older command's echo my move, if the leader still owed it when `keep_place` was called?**
-  Here it isn't. The call overrules that command, and following it would break rules 12 and 13.
-- **Is a command followed if I overtake it, and then type in its pane before it lands?** The ticket
-  says both. Here it's no move, as it was awaited when the pane was named, so the panes are apart until
-  I scroll.
-- **What if a new pair comes between a place's two edges?** Keeping those edges would let a later change
-  above that pair move it, against rule 11. So the leader's place goes by the nearest surviving edges
-  from then on. The follower's keeps its first two.
-- **What if those two edges close up?** The place stays between them, as rule 12 needs, which limits
-  rule 11. So if I delete the pair that I'm reading and undo that, I'm back inside it, though the next
-  pair had come to the top in between.
+None.
 
 ## Rules that must always hold
 1. Scrolling the leader down never moves the follower up, nor the reverse, even just after I switch
@@ -67,3 +51,14 @@ also outrank a follower's own place.
 - A report that repeats its pane's last one is no move, even if the user undid a command in between.
 - My move counts from where the leader was sent. So if I scroll before `keep_place`'s command lands, the
   follower may jump, even against my direction, which limits rules 1 and 5.
+- If I type in the pane that was following, the old leader is put in step if it's on the named pane's
+  route, or if the panes were in step and it's within one unit's scrolling of that route. Otherwise it
+  keeps its own place, so that it doesn't jump over a section (rule 5).
+- Naming a pane doesn't give it the lead if the measurements haven't changed.
+- `keep_place` overrules an older command that the leader still owes, and its echo is no move.
+- If I overtake a command, and then type in its pane before it lands, its echo is no move. The panes
+  are then apart until I scroll.
+- If a new pair comes between the two edges of the leader's place, that goes by the nearest surviving
+  edges from then on. The follower's keeps its first two.
+- If a place's two edges close up, it stays between them, as rule 12 needs, which limits rule 11. So if
+  I delete the pair that I'm reading and undo that, I'm back inside it.
