@@ -1,7 +1,10 @@
 # Notes
 
 ## Open questions
-None.
+- **What if going to a pair would put one pane at its top and the other at its bottom?** Whichever led
+  would break rule 2, which the ticket doesn't name. So one stops a unit short of its end: the one at
+  its top, unless that would hide the pair's top. That only costs rule 14 for a pair that starts at the
+  very top of one document and within a unit of the other's bottom.
 
 ## Rules that must always hold
 1. Scrolling the leader down never moves the follower up, nor the reverse, even just after I switch
@@ -21,9 +24,12 @@ None.
 12. If I resize by `keep_place`, however often, and go back without scrolling, both panes are exactly
     where they were.
 13. No report that such a change causes takes the lead or loses my place, however late it comes.
+14. Going to a pair brings its top into view in both panes, whenever that can be done.
+15. Going to the same pair again, with the same margin and nothing else done in between, moves nothing.
 
 Where they clash, exact ends (2) outrank waiting (4), and both outrank the glide (5). Exact ends
-also outrank a follower's own place.
+also outrank a follower's own place, and going to a pair (14). Going to a pair lines up its tops, so
+other places may not be together (6) until I scroll on.
 
 ## Other rules
 - Only a pair's edges line up, however tall it is. Places inside a tall one can be almost half a
@@ -47,18 +53,19 @@ also outrank a follower's own place.
 - "Beyond an end" goes by the layout when a report arrives. So an echo that overstates the bottom by
   more than the tolerance, and arrives after its document has grown, looks like the user's move.
 - A command that lands after I've scrolled its pane really moves it, so the follower follows, unless
-  `keep_place` has been given a change since.
+  `keep_place` has been given a change since, or I've gone to a pair.
 - A report that repeats its pane's last one is no move, even if the user undid a command in between.
-- My move counts from where the leader was sent. So if I scroll before `keep_place`'s command lands, the
-  follower may jump, even against my direction, which limits rules 1 and 5.
+- My move counts from where the leader was sent. So if I scroll before a command from `keep_place` or
+  `go_to` lands, the follower may jump, even against my direction, which limits rules 1 and 5.
 - If I type in the pane that was following, the old leader is put in step if it's on the named pane's
   route, or if the panes were in step and it's within one unit's scrolling of that route. Otherwise it
   keeps its own place, so that it doesn't jump over a section (rule 5).
 - Naming a pane doesn't give it the lead if the measurements haven't changed.
 - `keep_place` overrules an older command that the leader still owes, and its echo is no move.
 - If I overtake a command, and then type in its pane before it lands, its echo is no move. The panes
-  are then apart until I scroll.
+  are then apart until I scroll or go to a pair.
 - If a new pair comes between the two edges of the leader's place, that goes by the nearest surviving
   edges from then on. The follower's keeps its first two.
 - If a place's two edges close up, it stays between them, as rule 12 needs, which limits rule 11. So if
   I delete the pair that I'm reading and undo that, I'm back inside it.
+- Going to a pair counts as scrolling for rule 12, even if neither pane has to move.
