@@ -38,6 +38,18 @@ pub BadRegion is Shown {
   }
 }
 
+// Why there's no pair to go to at an index.
+pub type BadPair = unknown(Int) | discarded(Int)
+
+pub BadPair is Shown {
+  fn text(self) -> Text {
+    match self {
+      :unknown(index) => "pair {index} isn't in the present layout"
+      :discarded(index) => "pair {index} was discarded, since it crosses or overlaps another"
+    }
+  }
+}
+
 // What to draw across the gutter for one pair. Each region is measured from the top of its
 // viewport. It isn't clipped, since that would change the band's slope.
 pub data Band { pair_index: Size, left: Region, right: Region }
@@ -152,6 +164,13 @@ pub fn Layout.kept(self) -> List<Size> {
   claim every i, index in result { index == @landmarks[i].index }
 
   @landmarks.map(landmark => landmark.index)
+}
+
+// Returns the pair that the caller gave at an index, unless it was discarded.
+internal fn Layout.kept_pair(self, index: Int) -> Pair fails BadPair {
+  if not (0 <= index < @pairs.size) { fail :unknown(index) }
+  found = @landmarks.first_where(landmark => landmark.index == index) else fail :discarded(index)
+  found.pair
 }
 
 // Returns the bands that touch the gutter at these offsets, from top to bottom. That includes one

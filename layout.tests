@@ -264,3 +264,16 @@ test "any tangle of pairs in any small panes leads from end to end" (
     expect offsets.last() == layout.pane(side.other()).max_offset()
   }
 }
+
+test "a pair is found by the caller's index, or refused with the reason" {
+  pairs = [pair(200, 300, 200, 300), pair(0, 300, 10, 20), pair(0, 100, 0, 100)]
+  layout = Layout(page, page, pairs)
+  expect layout.kept_pair(0) == pairs[0] and layout.kept_pair(2) == pairs[2]
+  expect layout.kept_pair(1) fails :discarded(1)
+  expect layout.kept_pair(3) fails :unknown(3)
+  expect layout.kept_pair(each(-1, Int.min_value(), Int.max_value())) fails :unknown(_)
+  expect Layout(page, page, []).kept_pair(0) fails :unknown(0)
+}
+
+expect "{BadPair.unknown(-1)}" == "pair -1 isn't in the present layout"
+expect "{BadPair.discarded(4)}" == "pair 4 was discarded, since it crosses or overlaps another"
