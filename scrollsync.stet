@@ -7,6 +7,7 @@ pub module
 
 must not panic
 
+import ./destination { Destination }
 import ./echoes { Awaited, Echoes, awaits_every_clamp, only_adds_clamps }
 import ./geometry
 import ./layout as layouts
@@ -25,6 +26,7 @@ pub type Pane = geometry.Pane
 pub type Layout = layouts.Layout
 pub type Band = layouts.Band
 pub type BadRegion = layouts.BadRegion
+pub type BadPair = layouts.BadPair
 pub type BadIndexes = survivors.BadIndexes
 
 // Scroll this pane to this offset, with no animation. If the pane doesn't report the scrolls that a
@@ -50,7 +52,7 @@ pub type Sync {
   left_echoes: Echoes,
   right_echoes: Echoes,
   places: Places = Places {},
-  // Whether `keep_place` has said where the leader is, and the user hasn't scrolled since.
+  // Whether `keep_place` or `go_to` has placed the leader, and the user hasn't scrolled since.
   is_leader_placed: Bool = false,
 }
   claim @leader_offset <= @layout.pane(@leader).max_offset()
@@ -106,7 +108,7 @@ pub fn Sync.scrolled(edit self, side: Side, offset: Int) -> Command? {
   spec is_echo = echoes_were.awaits(offset) or echoes_were.awaits(pane.nearest_offset(offset))
   claim @leader == if has_moved and not is_echo { side } else { old @leader }
 
-  // A leader that `keep_place` has placed isn't moved by an echo or a repeat, and loses no place.
+  // A leader that has been placed isn't moved by an echo or a repeat, and loses no place.
   spec is_as_given = offset == echoes_were.last_report or echoes_were.awaits(offset)
   spec counted = if is_as_given { offset } else { pane.nearest_offset(offset) }
   spec is_new = offset != echoes_were.last_given and counted != echoes_were.last_report
@@ -435,6 +437,26 @@ fn Sync.move_into(
   @leader_offset = leader_offset
   @follower = Follower { offset: follower_offset }
   @layout = layout
+}
+
+// Sends each pane to where a pair's top is `margin` below its own, or as near to that as it can go.
+// A margin counts as at most half the shorter viewport. It returns at most one command for each
+// pane, with the leader's first. The lead only changes if the leader would be at an end alone.
+pub fn Sync.go_to(edit self, pair_index: Int, margin: Pixels = 0) -> List<Command> fails BadPair {
+  to = Destination(@layout, @layout.kept_pair(pair_index), margin)
+  leader = to.leader(@layout, @leader)
+  follower = leader.other()
+  (leader_from, follower_from) = (@offset(leader), @offset(follower))
+
+  @leader = leader
+  @leader_offset = to.on(leader)
+  @follower = Follower { offset: to.on(follower) }
+  @places = Places {}
+  @is_leader_placed = true
+  var commands = List<Command>()
+  if @command(leader, leader_from) is some(command) { commands.push(command) }
+  if @command(follower, follower_from) is some(command) { commands.push(command) }
+  commands
 }
 
 // Says that a pane has carried out every command so far, and that all its reports have been passed

@@ -2,23 +2,7 @@
 import scrollsync { Command, Layout, Pane, Side, Sync }
 
 import ../helpers { blocks, pair, with_pairs_reversed, wrapped }
-
-fn left(offset: Size) -> Command { Command { side: :left, offset } }
-fn right(offset: Size) -> Command { Command { side: :right, offset } }
-
-// The user scrolls a pane, and the other reports its command at once.
-fn scroll(edit sync: Sync, side: Side, offset: Int, expected: Command) {
-  expect sync.scrolled(side, offset) == expected
-  expect_no_moves(edit sync, [expected])
-}
-
-fn expect_no_moves(edit sync: Sync, reports: [Command]) {
-  before = (sync.leader, sync.offset(:left), sync.offset(:right))
-  for report in reports {
-    expect sync.scrolled(report.side, report.offset) is none
-    expect (sync.leader, sync.offset(:left), sync.offset(:right)) == before
-  }
-}
+import ./reports { expect_no_moves, left, right, scroll }
 
 // Makes a change, whose commands are reported at once.
 fn change(edit sync: Sync, layout: Layout, expected: [Command], old_indexes: [Int?]? = none) {
