@@ -446,7 +446,8 @@ pub fn Sync.go_to(edit self, pair_index: Int, margin: Pixels = 0) -> List<Comman
   to = Destination(@layout, @layout.kept_pair(pair_index), margin)
   leader = to.leader(@layout, @leader)
   follower = leader.other()
-  (leader_from, follower_from) = (@offset(leader), @offset(follower))
+  leader_from = @start_toward(leader, to.on(leader))
+  follower_from = @start_toward(follower, to.on(follower))
 
   @leader = leader
   @leader_offset = to.on(leader)
@@ -457,6 +458,15 @@ pub fn Sync.go_to(edit self, pair_index: Int, margin: Pixels = 0) -> List<Comman
   if @command(leader, leader_from) is some(command) { commands.push(command) }
   if @command(follower, follower_from) is some(command) { commands.push(command) }
   commands
+}
+
+// Returns where a pane would set out from for `to`. One that has answered everything is at its last
+// report, which may be far from its offset here if a move was taken for an echo.
+fn Sync.start_toward(self, side: Side, to: Pixels) -> Pixels {
+  echoes = @echoes(side)
+  shown = @layout.pane(side).nearest_offset(echoes.last_report)
+  has_landed = @offset(side) == to and (shown - to).abs() <= echoes.tolerance
+  if echoes.awaited.is_empty() and not has_landed { shown } else { @offset(side) }
 }
 
 // Says that a pane has carried out every command so far, and that all its reports have been passed

@@ -140,3 +140,43 @@ test "a resize keeps the heading at the top of both panes, and not an earlier pl
   go(edit sync, 2, [left(2000), right(4000)])
   expect sync.keep_place(wrapped(500)) == [left(1000)]
 }
+
+test "a pane that missed by the tolerance isn't sent again" {
+  var sync = Sync(headings())
+  _ = sync.go_to(2)
+  expect_no_moves(edit sync, [left(1999), right(4001)])
+  go(edit sync, 2, [])
+}
+
+test "nor is it sent to just where it landed, which it would never echo" {
+  var sync = Sync(headings())
+  _ = sync.go_to(2, margin: 1)
+  expect_no_moves(edit sync, [left(2000), right(3999)])
+  go(edit sync, 2, [right(4000)])
+  expect sync.offset(:left) == 2000
+}
+
+test "a pane that has come to rest away from its offset is sent, though that offset is right" {
+  var sync = Sync(headings())
+  expect sync.scrolled(:right, 3200) == left(1500)
+  _ = sync.scrolled(:left, 1000)
+  _ = sync.keep_place(headings(right_viewport: 300), typing_in: :left)
+  expect_no_moves(edit sync, [left(1500)])
+  expect sync.offset(:left) == 1000
+  go(edit sync, 1, [left(1000), right(2000)])
+}
+
+test "an older command that would take a pane away is overruled" {
+  var sync = Sync(headings())
+  expect sync.scrolled(:right, 3200) == left(1500)
+  _ = sync.scrolled(:left, 1000)
+  expect sync.go_to(1) == [left(1000), right(2000)]
+  expect_no_moves(edit sync, [left(1500), left(1000), right(2000)])
+}
+
+test "a scroll that's reported before the echo is the user's move, and the echo is then followed" {
+  var sync = Sync(headings())
+  _ = sync.go_to(2)
+  expect sync.scrolled(:left, 1500) == right(3200)
+  expect sync.scrolled(:left, 2000) == right(4200)
+}

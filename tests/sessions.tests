@@ -622,3 +622,84 @@ test "so is an idle pane's user, whatever changes came before" (
     session.expect_user_is_followed(side, offset)
   }
 }
+
+type PairIndex = Int where 0 <= it < 5
+
+fn Session.go_to(edit self, pair_index: PairIndex, margin: Rows) {
+  for command in @sync.go_to(pair_index, margin) { @send(command) }
+}
+
+test "however late the panes are, going to pairs ends at the last, and again moves nothing" (
+  shape: Rewrapped,
+  tolerance: Tolerance,
+  rounds: [(PairIndex, Rows, [Event<Rewrapped>; 8]); 8],
+) {
+  var session = Session(shape.layout(), tolerance)
+  for (pair_index, margin, events) in rounds {
+    session.go_to(pair_index, margin)
+    arrived = session.whereabouts()
+    for event in events {
+      if event is :drag(_, _) | :wheel(_, _) | :resize(_) { continue }
+      session.race([event], rewrapped => rewrapped.layout())
+      expect session.whereabouts() == arrived
+    }
+
+    expect session.sync.go_to(pair_index, margin).is_empty() and session.whereabouts() == arrived
+  }
+
+  last = session.whereabouts()
+  session.settle()
+  expect session.whereabouts() == last
+  for side in Side.all {
+    expect (session.panes[Int(side)].offset - session.sync.offset(side)).abs() <= tolerance
+  }
+}
+
+test "no echo leads while users race with going to pairs, and the panes come to rest in place" (
+  shape: Rewrapped,
+  tolerance: Tolerance,
+  rounds: [(PairIndex, Rows, [Event<Rewrapped>; 5]); 12],
+) {
+  var session = Session(shape.layout(), tolerance)
+  for (pair_index, margin, events) in rounds {
+    session.go_to(pair_index, margin)
+    for event in events {
+      // As with `keep_place`, `set_layout` can't overrule a command that the leader still owes.
+      if event is :resize(_) { session.obey_all(session.sync.leader) }
+      session.race([event], rewrapped => rewrapped.layout())
+    }
+  }
+
+  session.settle()
+  for side in Side.all {
+    miss = session.panes[Int(side)].offset - session.sync.offset(side)
+    expect session.was_user_missed or miss.abs() <= tolerance
+  }
+}
+
+test "whatever came before, idle panes get to a pair, and each command moves its pane" (
+  first: Rewrapped,
+  tolerance: Tolerance,
+  rounds: [(Rewrapped, Side?, [(PairIndex, [Event<Rewrapped>; 4]); 3], PairIndex, Rows); 6],
+) {
+  var session = Session(first.layout(), tolerance)
+  for (shape, typing_in, visits, pair_index, margin) in rounds {
+    session.keep_place(shape.layout(), typing_in)
+    for (earlier, events) in visits {
+      session.go_to(earlier, margin)
+      session.race(events, rewrapped => rewrapped.layout())
+    }
+
+    session.settle()
+    for side in Side.all { session.idle(side) }
+    for command in session.sync.go_to(pair_index, margin) {
+      expect command.offset != session.panes[Int(command.side)].offset
+      session.send(command)
+    }
+
+    session.settle()
+    for side in Side.all {
+      expect (session.panes[Int(side)].offset - session.sync.offset(side)).abs() <= tolerance
+    }
+  }
+}
