@@ -1,5 +1,6 @@
-// Times a layout of a million shuffled pairs, a million scrolls through it with their echoes, and
-// keeping the place through a resize and through an edit that reorders everything.
+// Times a layout of a million shuffled pairs, a million scrolls through it with their echoes,
+// going to its last pair, and keeping the place through a resize and through an edit that reorders
+// everything.
 import random
 import scrollsync { Layout, Pair, Pane, Region, Sync }
 
@@ -25,7 +26,8 @@ fn main() {
   start = Clock.monotonic()
   layout =
     Layout(Pane { content: left, viewport: 800 }, Pane { content: right, viewport: 800 }, pairs)
-  Console.print("kept {layout.kept().size} of {count} pairs in {Clock.monotonic() - start}")
+  kept = layout.kept()
+  Console.print("kept {kept.size} of {count} pairs in {Clock.monotonic() - start}")
 
   var sync = Sync(layout), bands = 0
   ready = Clock.monotonic()
@@ -39,6 +41,7 @@ fn main() {
 
   Console.print("followed {count} scrolls and found {bands} bands in {Clock.monotonic() - ready}")
 
+  time_going_to(edit sync, kept[kept.size - 1])
   _ = sync.scrolled(:left, left / 2)
   var shuffled = List<Int?>.filled_by(count, index => index)
   rng.shuffle(edit shuffled)
@@ -46,6 +49,12 @@ fn main() {
     (Pane { content: left, viewport: 700 }, Pane { content: right, viewport: 700 })
   time_change(edit sync, "a resize", Layout(source, preview, pairs), none)
   time_change(edit sync, "a shuffle", Layout(source, preview, pairs), shuffled)
+}
+
+fn time_going_to(edit sync: Sync, pair_index: Int) {
+  start = Clock.monotonic()
+  for command in sync.go_to(pair_index) { _ = sync.scrolled(command.side, command.offset) }
+  Console.print("went to the last pair in {Clock.monotonic() - start}")
 }
 
 fn time_change(edit sync: Sync, change: Str, take layout: Layout, old_indexes: [Int?]?) {
