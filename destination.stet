@@ -1,11 +1,11 @@
 // Where two panes go to show the top of a pair, and which of them then leads.
-import ./geometry { Pair, Pixels, Side }
+import ./geometry { Pair, Pane, Pixels, Side }
 import ./layout { Layout }
 
 internal data Destination { left: Pixels, right: Pixels }
 
 internal fn Destination.new(layout: Layout, pair: Pair, margin: Pixels) -> Destination {
-  proved require pair.left.top >= 0 and pair.right.top >= 0
+  proved require layout.contains(pair)
 
   (left, right) = (layout.pane(:left), layout.pane(:right))
   gap = min(margin, min(left.viewport, right.viewport) / 2)
@@ -41,4 +41,27 @@ fn Destination.can_lead(self, layout: Layout, side: Side) -> Bool {
   is_alone_at_top = @on(side) == 0 and @on(side.other()) > 0
   is_alone_at_bottom = @on(side) == end and @on(side.other()) < other_end
   end == 0 or not (is_alone_at_top or is_alone_at_bottom)
+}
+
+// The offset that puts a pair's top nearest to the margin, for one pane by itself.
+internal spec fn wanted_offset(layout: Layout, pair: Pair, margin: Int, side: Side) -> Int {
+  half = min(layout.pane(:left).viewport / 2, layout.pane(:right).viewport / 2)
+  pane = layout.pane(side)
+  max(0, min(pair.on(side).top - min(margin, half), pane.content - pane.viewport))
+}
+
+// Whether both panes scroll, and one is wanted at its top and the other at its bottom.
+internal spec fn wants_opposite_ends(layout: Layout, pair: Pair, margin: Int) -> Bool {
+  any side: Side {
+    0 == wanted_offset(layout, pair, margin, side) < layout.pane(side).max_offset()
+      and 0
+        < wanted_offset(layout, pair, margin, side.other())
+        == layout.pane(side.other()).max_offset()
+  }
+}
+
+// A place on the viewport's bottom edge only counts if nothing below it could be shown.
+internal spec fn is_in_view(place: Int, pane: Pane, offset: Int) -> Bool {
+  offset <= place <= offset + pane.viewport
+    and (place < offset + pane.viewport or place == pane.content or pane.viewport == 0)
 }

@@ -23,6 +23,7 @@ pub type Layout {
   claim every j, landmark in @landmarks {
     landmark.index < @pairs.size and every i in 0..j { @landmarks[i].index != landmark.index }
   }
+  claim every landmark in @landmarks { @pairs.get(landmark.index) == landmark.pair }
   claim @left_leading.end == last_stop(@left, @right)
   claim @right_leading.end == last_stop(@right, @left)
   claim stops_at_edges(@left_leading, :left, @left, @right, @landmarks)
@@ -168,6 +169,9 @@ pub fn Layout.kept(self) -> List<Size> {
 
 // Returns the pair that the caller gave at an index, unless it was discarded.
 internal fn Layout.kept_pair(self, index: Int) -> Pair fails BadPair {
+  claim succeeds == @keeps(index)
+  claim if succeeds { @pairs.get(index) == result and @contains(result) }
+
   if not (0 <= index < @pairs.size) { fail :unknown(index) }
   found = @landmarks.first_where(landmark => landmark.index == index) else fail :discarded(index)
   found.pair

@@ -22,6 +22,14 @@ internal spec fn Layout.keeps_same_pairs(self, other: Layout) -> Bool {
     and every i, landmark in @landmarks { landmark.index == other.landmarks[i].index }
 }
 
+internal spec fn Layout.keeps(self, index: Int) -> Bool {
+  any landmark in @landmarks { landmark.index == index }
+}
+
+internal spec fn Layout.contains(self, pair: Pair) -> Bool {
+  lies_in(pair.left, @left) and lies_in(pair.right, @right)
+}
+
 spec fn lies_in(region: Region, pane: Pane) -> Bool {
   0 <= region.top <= region.bottom <= pane.content
 }

@@ -7,7 +7,7 @@ pub module
 
 must not panic
 
-import ./destination { Destination }
+import ./destination { Destination, is_in_view, wanted_offset, wants_opposite_ends }
 import ./echoes { Awaited, Echoes, awaits_every_clamp, only_adds_clamps }
 import ./geometry
 import ./layout as layouts
@@ -443,6 +443,63 @@ fn Sync.move_into(
 // A margin counts as at most half the shorter viewport. It returns at most one command for each
 // pane, with the leader's first. The lead only changes if the leader would be at an end alone.
 pub fn Sync.go_to(edit self, pair_index: Int, margin: Pixels = 0) -> List<Command> fails BadPair {
+  claim terminates
+  claim identical(@layout, old @layout) and succeeds == @layout.keeps(pair_index)
+  claim if fails { identical(self, old self) }
+  claim if fails {
+    if 0 <= pair_index < @layout.pairs.size { fails :discarded(_) } else { fails :unknown(_) }
+  }
+
+  // Each pane is as near to the margin as it can be, but for one unit at opposite ends.
+  claim if succeeds {
+    pair = @layout.pairs[pair_index]
+    left_miss = (@offset(:left) - wanted_offset(@layout, pair, margin, :left)).abs()
+    right_miss = (@offset(:right) - wanted_offset(@layout, pair, margin, :right)).abs()
+    left_miss + right_miss == if wants_opposite_ends(@layout, pair, margin) { 1 } else { 0 }
+  }
+
+  // Its top is in view, unless that could only be with the panes exactly at opposite ends.
+  claim if succeeds {
+    every side: Side {
+      (pair, pane) = (@layout.pairs[pair_index], @layout.pane(side))
+      is_in_view(pair.on(side).top, pane, @offset(side))
+        or (pair.on(side).top >= pane.content - 1
+          and pair.on(side.other()).top == 0
+          and @layout.pane(side.other()).max_offset() > 0)
+    }
+  }
+
+  // `scrolled` then takes each echo for no move, and follows a move as after a switch of panes.
+  claim if succeeds {
+    @is_leader_placed and @places == Places {} and @follower.spent == 0
+  }
+
+  claim @leader == old @leader or @is_at_an_end_alone(old @leader)
+
+  // Each pane is commanded just if it has to be, and no echo that may still come is forgotten.
+  claim if succeeds {
+    result.size <= 2
+      and (result.size < 2 or (result[0].side == @leader and result[1].side != @leader))
+      and every command in result { command.offset == @offset(command.side) }
+  }
+
+  claim if succeeds {
+    every side: Side {
+      (before, now) = ((old self).echoes(side), @echoes(side))
+      is_commanded = result.any(command => command.side == side)
+      is_commanded != (old self).gets_there_by_itself(side, @offset(side))
+        and now.last_report == before.last_report
+        and now.last_given == before.last_given
+        and now.tolerance == before.tolerance
+        and now.awaited
+          == if is_commanded {
+            before.awaited + [Awaited { offset: @offset(side) }]
+          } else {
+            before.awaited
+          }
+    }
+  }
+
   to = Destination(@layout, @layout.kept_pair(pair_index), margin)
   leader = to.leader(@layout, @leader)
   follower = leader.other()
@@ -535,6 +592,24 @@ spec fn Sync.will_be_echoed(self, command: Command, before: Sync) -> Bool {
   if echoes.awaited.is_empty() and echoes.last_report == before.offset(command.side) {
     command.offset != @layout.pane(command.side).nearest_offset(echoes.last_report)
   }
+}
+
+// A pane that has answered everything has to have reported that offset, or have missed it by no
+// more than the tolerance. Any other has to be on its way there.
+spec fn Sync.gets_there_by_itself(self, side: Side, to: Pixels) -> Bool {
+  (echoes, pane) = (@echoes(side), @layout.pane(side))
+  if echoes.awaited.is_empty() {
+    miss = (pane.nearest_offset(echoes.last_report) - to).abs()
+    miss <= if @offset(side) == to { echoes.tolerance } else { 0 }
+  } else {
+    @offset(side) == to and not echoes.may_stray(to, pane.max_offset())
+  }
+}
+
+spec fn Sync.is_at_an_end_alone(self, side: Side) -> Bool {
+  (end, other_end) = (@layout.pane(side).max_offset(), @layout.pane(side.other()).max_offset())
+  (0 == @offset(side) < end and @offset(side.other()) != 0)
+    or (0 < @offset(side) == end and @offset(side.other()) != other_end)
 }
 
 // Whether all that was awaited before a new layout still is, in the same order, and so is each
