@@ -1,5 +1,5 @@
-// Compares `keep_place` with a plain model, which knows each block of text by an id. The panes here
-// answer at once.
+// Compares `keep_place` and `go_to` with a plain model, which knows each block of text by an id.
+// The panes here answer at once.
 import scrollsync { Command, Layout, Side, Sync }
 
 import ../helpers { Documents, Section, stack }
@@ -187,6 +187,30 @@ fn Model.set_layout(edit self, next: Draft) {
   @answer(before, [command].filter_map(given => given))
 }
 
+fn Model.go_to(edit self, pick: Int, margin: Size) {
+  (ids, layout) = (@draft.paired_ids(), @draft.layout())
+  if ids.is_empty() { return }
+  index = pick % ids.size
+  gap = min(margin, Int(min(@draft.viewports.0, @draft.viewports.1)) / 2)
+  tops = Side.all.map(side => @draft.at(side, :top_of(ids[index])))
+  ends = Side.all.map(side => layout.pane(side).max_offset())
+  var offsets = List<Int>.filled_by(2, at => (tops[at] - gap).clamp(0, ends[at]))
+  for (high, low) in [(0, 1), (1, 0)] {
+    if not ends.has(0) and offsets[high] == 0 and offsets[low] == ends[low] {
+      if tops[high] == 0 { offsets[low] -= 1 } else { offsets[high] = 1 }
+    }
+  }
+
+  before = Side.all.map(side => @sync.offset(side))
+  commands = @sync.go_to(index, margin)
+  both =
+    [@sync.leader, @sync.leader.other()].map(side => Command { side, offset: offsets[Int(side)] })
+  expect commands == both.filter(to => to.offset != before[Int(to.side)])
+  @forget_places()
+  @answer(before, commands)
+  expect both.all(to => @sync.offset(to.side) == to.offset)
+}
+
 fn Model.forget_places(edit self) {
   @spots = [none, none]
   @was_in_step = none
@@ -207,9 +231,14 @@ fn Draft.changed(self, change: Change, new_id: Int) -> Draft {
   next
 }
 
-type Step = wheel(Side, i8) | change(Change) | type_in(Side, Change) | set_layout(Change)
+type Step =
+  | wheel(Side, i8)
+  | change(Change)
+  | type_in(Side, Change)
+  | set_layout(Change)
+  | go_to(u8, u8)
 
-test "every answer is the model's, through any edits, resizes and scrolling" (
+test "every answer is the model's, through any edits, resizes, scrolling and going to pairs" (
   sections: [Section; 8],
   rounds: [(Step, Change, Change); 15],
 ) {
@@ -223,6 +252,7 @@ test "every answer is the model's, through any edits, resizes and scrolling" (
       :change(change) => model.keep_place(model.draft.changed(change, 8 + number), none)
       :type_in(side, change) => model.keep_place(model.draft.changed(change, 8 + number), side)
       :wheel(side, distance) => model.scroll(side, distance)
+      :go_to(pick, margin) => model.go_to(pick, margin)
       :set_layout(change) => model.set_layout(model.draft.changed(change, 8 + number))
     }
   }
