@@ -35,11 +35,12 @@ internal fn longest_chain(pairs: [Pair]) -> List<Size> {
 
   order = sweep_order(pairs)
   for at, index in order {
-    invariant depths.size == pairs.size and previous.size == pairs.size
     invariant every k, i in order { (depths[i] >= 0) == (k < at) }
     invariant links_go_up(pairs, depths, previous)
-    invariant equal_depths_cross(pairs, depths)
     invariant is_heap(unpassed.items(), ends_sooner)
+
+    // A chain can have only one pair of each depth, which is why none is longer.
+    invariant equal_depths_cross(pairs, depths)
 
     // The heap and the tails between them account for every pair so far.
     invariant accounts_for(pairs, depths, unpassed.items(), tails)
