@@ -38,6 +38,7 @@ demo/main.stet draws two panes and their gutter in a terminal, and rewraps one o
 | `sync.scrolled(side, offset)` | Takes a report, and returns a `Command` if the other pane has to move. An offset beyond an end counts as that end. |
 | `sync.set_layout(layout)` | Takes new measurements, leaves the leader at its offset, puts the follower in step at once, and returns its `Command` if it needs one. A leader that no longer scrolls leaves it alone. A layout of the same panes and pairs as the present one moves nothing, so call this whenever you measure. |
 | `sync.keep_place(layout, old_indexes: none, typing_in: none)` | Takes new measurements, and keeps the user's place. It returns at most one `Command` for each pane, with the leader's first. It fails with `BadIndexes`, and changes nothing, if the list has the wrong length or an unknown or repeated index. |
+| `sync.go_to(pair_index, margin: 0)` | Sends both panes to a pair's top. It returns at most one `Command` for each pane, with the leader's first. It fails with a `BadPair`, which is `unknown` or `discarded`, and then changes nothing. |
 | `sync.idle(side)` | Says that a pane has carried out every command so far, and that all its reports have been passed on. Nothing from before is then awaited from it. It moves nothing. |
 | `sync.bands()` | Returns the bands that touch the gutter, measured from each viewport's top and not clipped. |
 | `sync.leader`, `sync.offset(side)` | Say which pane leads, and where a pane is or is about to be. |
@@ -138,10 +139,51 @@ That leaves three limits:
   elsewhere. That takes a command that the user overtook before the pane was named, or one that's only
   carried out after its document has shrunk and grown again.
 
+## Going to a heading
+Call `go_to` when the user clicks a heading in an outline, or presses "next change" in a diff. It takes
+the pair's index in the present layout, and `layout.kept()` lists those from top to bottom.
+
+```stet
+import local/scrollsync { Command, Layout, Pair, Pane, Region, Sync }
+
+fn carry_out(commands: [Command]) {
+  Console.print(commands.map(command => "{command.side.name} {command.offset}").join(", "))
+}
+
+fn main() {
+  source = Pane { content: 2000, viewport: 400 }
+  preview = Pane { content: 5000, viewport: 400 }
+  chapter = Pair { left: Region { top: 800, bottom: 1000 }, right: Region { top: 1500, bottom: 2100 } }
+  var sync = Sync(Layout(source, preview, [chapter]))
+
+  carry_out(sync.go_to(0))  // left 800, right 1500
+  carry_out(sync.go_to(0, margin: 50))  // left 750, right 1450
+  carry_out(sync.go_to(7)) catch refusal {
+    Console.print("{refusal}")  // pair 7 isn't in the present layout
+  }
+}
+```
+
+- **Each pane** goes to where its region's top is the margin below its own, or as near to that as it
+  can. An empty region has a top too. A margin counts as at most half the shorter viewport, rounded
+  down.
+- **The leader keeps the lead,** unless it can scroll and would be at an end without the other pane.
+  Then the other leads, so that it isn't taken to that end too.
+- **At opposite ends** neither could lead, so the pane that would be at its top stops one unit short.
+  If the pair starts at the very top of that document, the other pane stops a unit short of its bottom
+  instead. That hides the pair's top only if it's within a unit of that document's bottom.
+- **A pane gets no command** if it's there or on its way, or if it was sent there and landed within the
+  tolerance.
+- **Reports and `idle`** work as after `keep_place`, with the first two of its limits. So stop any
+  scrolling that's still coasting, and carry out the commands at once.
+- **Afterwards,** whichever pane the user scrolls leads, and the other comes into step as after a switch
+  of panes. `keep_place` takes both places afresh, as after a scroll. `set_layout` puts the follower in
+  step if the layout has changed, which may take it away from the heading.
+
 ## Saying that a pane is idle
 A user who lands within the tolerance of an unanswered command can't be told from its echo. A pane
 that merges its reports can leave a command unanswered for any time, and `sync.idle(side)` clears
-that up, for `keep_place`'s commands too. Call it for either pane, as often as you like.
+that up, for `keep_place`'s and `go_to`'s commands too. Call it for either pane, as often as you like.
 
 - **It's safe** once the pane has carried out every command that you were given, has stopped at any
   new end, and has no report on its way. If a pane scrolls and reports at once, that's as soon as
@@ -182,6 +224,7 @@ A layout of n pairs takes O(n log n) time, and `set_layout` may take as long to 
 panes are the same. Following a scroll takes O(log n), plus a look through that pane's unanswered
 commands. In bench/main.stet, a million pairs took 0.9 s, and a scroll with its echo and its bands
 took under 1 µs. `keep_place` takes O(n log n), and less time there than making the layout did.
+`go_to` looks through the kept pairs once, which took 3 ms.
 
 ## What's proved
 A follower is *in step* when it's at `layout.follower_offset`. The offsets here are the package's
@@ -189,7 +232,7 @@ own, and the panes are only there if they carry out its commands.
 
 - **Direction.** Scrolling the leader down never moves the follower up, nor the reverse, even as the
   lead changes. Every change to the follower's offset is returned as a command, unless its document
-  has shrunk and it only stops at the new end.
+  has shrunk and it only stops at the new end, or `go_to` finds that it has already reported that offset.
 - **Ends.** While a leader that can scroll is at an end, the follower's offset is exactly that end.
 - **Echoes.** A report that matches an unanswered command never takes the lead, and a move that
   matches nothing awaited always does. An offset beyond an end also matches that end. A follower's
@@ -204,9 +247,10 @@ own, and the panes are only there if they carry out its commands.
   follower that's out of step near an end, and one that lacks all that the leader scrolls through,
   which is in exact proportion when in step. The reading line reaches each place in order and while
   it's in view, and is the viewport's middle except within a viewport of an end.
-- **Matching places.** A follower that's in step stays so, and `set_layout` puts it in step if the
-  layout has changed and the leader can scroll. One that's ahead holds still until it's in step. One
-  that's behind is so for less than half a viewport of scrolling in one direction, not counting waits.
+- **Matching places.** A follower that's in step stays so as its leader scrolls, and `set_layout` puts
+  it in step if the layout has changed and the leader can scroll. One that's ahead holds still until
+  it's in step. One that's behind is so for less than half a viewport of scrolling in one direction,
+  not counting waits.
   In step, each edge of a kept pair is on both reading lines at once, unless the follower glides over
   something within that distance or the panes scroll in proportion. Within a viewport of the leader's
   ends, the follower may be up to four short.
@@ -229,15 +273,24 @@ own, and the panes are only there if they carry out its commands.
 - **A place's share.** A place that's just been taken between two surviving edges keeps its share of
   the way. If they're as far apart as before, they don't move on screen, unless an end prevents it.
   Finding those edges after an edit, and sending the panes there, is only tested.
-- **Late reports.** From a change by `keep_place` until the user's next move, a report from either
-  pane that matches something awaited, or repeats the last, commands nothing and changes no offset,
-  place or lead.
+- **Going to a pair.** `go_to` is refused just when the index is unknown or its pair was discarded. It
+  then says which, and changes nothing. Otherwise each offset is as near to the margin as it can be,
+  but for one unit in one pane at opposite ends. The lead only changes if the leader is at an end
+  alone. Each pane gets at most one command, which is then awaited. One that has answered everything
+  is commanded unless it last reported that offset, or already had it and missed by no more than the
+  tolerance. Going there again at once returns no command and changes nothing.
+- **Its top is in view** in both panes. At a document's very bottom, or in a viewport of no height,
+  that means on the viewport's bottom edge. The one exception is a top within a unit of its document's
+  bottom, whose match is at the very top of a document that scrolls.
+- **Late reports.** From a change by `keep_place`, or from going to a pair, until the user's next move,
+  a report from either pane that matches something awaited, or repeats the last, commands nothing and
+  changes no offset, place or lead.
 - **Pairs.** Those that are kept never cross or overlap, and no larger set would do. A layout is
   refused just when it has a bad region.
 - **Bands.** They never cross. There's one for each kept pair that touches the gutter and no other,
   at that pair's regions.
 - **No panics.** No call can panic, though it may run out of memory. Making a layout, `scrolled`,
-  `set_layout`, `keep_place` and `bands` always end.
+  `set_layout`, `keep_place`, `go_to` and `bands` always end.
 
 The proofs rely on the claims of Stet's standard library. No rule depends on a check at run time.
 
@@ -248,14 +301,17 @@ The proofs rely on the claims of Stet's standard library. No rule depends on a c
   they are.
 - That every move of the user's leads, if the panes land exactly and answer before the next move or
   resize, or if that pane has just been said to be idle.
-- That `keep_place` gives a plain model's offsets and commands through any mix of edits, resizes,
-  typing and scrolling, and that as few reordered pairs as possible are lost.
+- That `keep_place` and `go_to` give a plain model's offsets and commands through any mix of edits,
+  resizes, typing and scrolling, and that as few reordered pairs as possible are lost.
 - That with slow panes no report of a resize has any effect, and that the panes come to rest in place,
   within the three limits above.
+- That slow panes come to rest at the last pair that was gone to, that going there again moves nothing
+  once some echoes have come, and that idle panes get there whatever came before.
 - That a diff with one added row stays within two rows, however the user switches panes, and that
   lines which aren't too fast before rounding stay within four units.
 - That a command is overruled if it would take the follower from where it should now be.
 - That the panes move in proportion between two landmarks, and just where a glide begins and ends.
-- Which pair and side a `BadRegion` names, and which fault a `BadIndexes` does.
+- Which pair and side a `BadRegion` names, which fault a `BadIndexes` does, and which index a `BadPair`
+  does.
 
 The times above are only measured.
