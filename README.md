@@ -227,21 +227,27 @@ took under 1 µs. `keep_place` takes O(n log n), and less time there than making
 `go_to` looks through the kept pairs once, which took 3 ms.
 
 ## What's proved
-A follower is *in step* when it's at `layout.follower_offset`. The offsets here are the package's
-own, and the panes are only there if they carry out its commands.
+A follower is *in step* when it's at `layout.follower_offset`. A report is *awaited* if the pane was
+sent to that offset, or may be cut short there by a new end, and hasn't answered yet.
+
+These rules are about `sync.offset`, which is where the package takes each pane to be. The real pane
+may be elsewhere: it may not have carried out a command yet, it may have missed by the tolerance, or its
+user's move may have been taken for an echo. That the real panes end up there, and that the right one
+leads through a whole session, is only tested.
 
 - **Direction.** Scrolling the leader down never moves the follower up, nor the reverse, even as the
-  lead changes. Every change to the follower's offset is returned as a command, unless its document
+  lead changes. After `keep_place` or `go_to`, down and up count from where the leader was sent, even if
+  it isn't there. Every change to the follower's offset is returned as a command, unless its document
   has shrunk and it only stops at the new end, or `go_to` finds that it has already reported that offset.
-- **Ends.** While a leader that can scroll is at an end, the follower's offset is exactly that end.
-- **Echoes.** A report that matches an unanswered command never takes the lead, and a move that
-  matches nothing awaited always does. An offset beyond an end also matches that end. A follower's
-  echo commands nothing. A command is only forgotten once a report matches it or something awaited
-  after it, or by `idle`, which leaves nothing awaited from its pane and changes nothing else. A new
-  layout keeps all that's awaited in order, and if an end has moved, awaits that wherever the pane may
-  be cut short. A pane that has answered everything and landed exactly is never commanded to where it
-  already is. Each of those is about one call. That they add up to the right pane leading in a whole
-  session is only tested.
+- **Ends.** While a leader that can scroll is at an end, the follower's offset is exactly that end. A
+  follower can be at an end alone.
+- **Echoes.** A report that matches something awaited never takes the lead, and a move that matches
+  nothing awaited always does. An offset beyond an end also matches that end. A follower's echo
+  commands nothing. A pane that has answered everything and landed exactly is never commanded to where
+  it already is.
+- **No echo is forgotten.** A command is awaited until a report matches it or something awaited after
+  it, or until you call `idle`. That leaves nothing awaited from its pane, and changes nothing else. A
+  new layout keeps all that's awaited in order, and adds each new end that may cut a pane short.
 - **Waiting.** The follower stays still while the leader's reading line is in a stretch that has no
   height in the follower, going by the regions of the pairs that were kept. The exceptions are a
   follower that's out of step near an end, and one that lacks all that the leader scrolls through,
@@ -265,20 +271,25 @@ own, and the panes are only there if they carry out its commands.
 - **Keeping the place.** `keep_place` is refused just when its list is bad, and then changes nothing.
   The same measurements, with each pair where it was, change only which layout is held. Otherwise a
   named pane leads, or the leader still does. Each pane gets at most one command, and a named one gets
-  none. A pane with no command keeps its offset as far as it can. If the lead stays and the leader can
-  scroll, a follower that was in step is so again.
+  none. A pane with no command keeps its offset as far as it can.
+- **Staying in step.** A follower that's in step after a scroll stays so through `keep_place`, if the
+  lead stays and the leader can scroll. That's proved for any number of resizes and for the first edit.
+  For changes after that edit, it's only tested.
 - **There and back.** After a scroll, any number of resizes that end at the first layout leave both
-  offsets exactly as they were. A resize here is a change by `keep_place`, with no list and no pane
-  named, that has as many pairs and keeps the same ones in the same order.
+  offsets exactly as they were. A *resize*, here and above, is a call of `keep_place` with no list and
+  no pane named, which changes neither the number of pairs nor `layout.kept()`. Folding neighboring
+  pairs down to no height can change their order there, and going back may then not be exact.
 - **A place's share.** A place that's just been taken between two surviving edges keeps its share of
   the way. If they're as far apart as before, they don't move on screen, unless an end prevents it.
   Finding those edges after an edit, and sending the panes there, is only tested.
 - **Going to a pair.** `go_to` is refused just when the index is unknown or its pair was discarded. It
-  then says which, and changes nothing. Otherwise each offset is as near to the margin as it can be,
-  but for one unit in one pane at opposite ends. The lead only changes if the leader is at an end
-  alone. Each pane gets at most one command, which is then awaited. One that has answered everything
-  is commanded unless it last reported that offset, or already had it and missed by no more than the
-  tolerance. Going there again at once returns no command and changes nothing.
+  then says which, and changes nothing. Otherwise the pair's top is as near to the margin as it can be
+  in each pane, but for one unit in one pane at opposite ends. The lead only changes if the leader
+  would be at an end alone. Going there again at once returns no command and changes nothing.
+- **Its commands.** Each pane gets at most one, which is then awaited. A pane that has answered
+  everything gets one unless it last reported that offset, or was sent there and missed by no more than
+  the tolerance. Any other pane gets one if its offset changes. That it also gets one if an older
+  command would take it away is only tested.
 - **Its top is in view** in both panes. At a document's very bottom, or in a viewport of no height,
   that means on the viewport's bottom edge. The one exception is a top within a unit of its document's
   bottom, whose match is at the very top of a document that scrolls.
@@ -289,8 +300,10 @@ own, and the panes are only there if they carry out its commands.
   refused just when it has a bad region.
 - **Bands.** They never cross. There's one for each kept pair that touches the gutter and no other,
   at that pair's regions.
-- **No panics.** No call can panic, though it may run out of memory. Making a layout, `scrolled`,
-  `set_layout`, `keep_place`, `go_to` and `bands` always end.
+- **No panics.** Nothing in the package can panic, though it may run out of memory. Making a layout,
+  `scrolled`, `set_layout`, `keep_place`, `go_to` and `bands` always end. But your own program panics
+  if it gives a negative number as a pane's height, a tolerance, a margin or an offset for
+  `layout.bands`.
 
 The proofs rely on the claims of Stet's standard library. No rule depends on a check at run time.
 
@@ -309,7 +322,8 @@ The proofs rely on the claims of Stet's standard library. No rule depends on a c
   once some echoes have come, and that idle panes get there whatever came before.
 - That a diff with one added row stays within two rows, however the user switches panes, and that
   lines which aren't too fast before rounding stay within four units.
-- That a command is overruled if it would take the follower from where it should now be.
+- That a command is overruled if it would take its pane from where it should now be, unless the call
+  mustn't command that pane.
 - That the panes move in proportion between two landmarks, and just where a glide begins and ends.
 - Which pair and side a `BadRegion` names, which fault a `BadIndexes` does, and which index a `BadPair`
   does.
