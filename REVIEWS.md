@@ -3,9 +3,10 @@
 ## 2027-01-08, at bc59475
 **Tried,** from a separate project: README.md's examples, the gaps below, empty documents, sizes up to
 2^56, extreme indexes and offsets, and a million pairs that are equal, empty, nested or all crossing
-(each under a second). A million random sessions with prompt panes mixed scrolls, `go_to`, edits, typing,
+(each under a second). 200,000 random sessions with prompt panes mixed scrolls, `go_to`, edits, typing,
 resizes and shuffled lists, and checked NOTES.md's rules 1 to 3, 9, 11, 12, 14 and 15. They found bug 2
-and gap 3, and nothing else. No real UI toolkit was tried.
+and gap 3. A million sessions that skipped gap 3, on a scratch copy, failed only with folded pairs, as in
+bug 2. No real UI toolkit was tried.
 
 Below, viewports are 400, the tolerance is 1 and commands are reported at once, unless it says otherwise.
 "Left 500" is a report. Blocks are touching pairs that fill both documents, given by their left and right
