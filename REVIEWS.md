@@ -78,9 +78,9 @@ A second look at the same code, where the first didn't go. It uses the first rev
 edits in a margin, merged reports and the gaps below. The demo ran as described. These found nothing more:
 - Two million random sessions with slow panes that merge, repeat, miss or snap to lines, through both
   layout calls, typing, `go_to` and `idle`. No echo led, going back was exact, and the panes came to rest
-  in place. Only the left had a user. Two million more also ran into README.md's limits on late commands,
-  and 11,018 of those left a pane away from its offset. I read the shortest of each of twelve kinds, and
-  each was a stated limit.
+  in place. Only the left had a user, and they kept clear of the stated limits on late commands and on moves
+  that look like echoes. Without that care, 11,046 left a pane away from its offset. I read the shortest in
+  each of twelve groups, and each was one of those limits.
 - 300,000 diffs with a pair for each row, and up to four rows added or removed. The offsets never differed
   by more than that number plus two.
 - 200,000 layouts with equal and nested pairs. A new pair far above never changed which were kept.
