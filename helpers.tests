@@ -78,3 +78,18 @@ pub fn wrapped(height: Size, viewport: Size = 400) -> Layout {
 pub fn with_pairs_reversed(layout: Layout) -> Layout {
   Layout(layout.pane(:left), layout.pane(:right), layout.pairs.reversed())
 }
+
+type Row = Int where 0 <= it <= 12
+
+// Five pairs anywhere in two short documents, so that most cross or overlap, and some are folded.
+pub data Tangle {
+  viewports: (Row, Row),
+  margins: (Row, Row),
+  regions: [((Row, Row), (Row, Row)); 5],
+}
+
+pub fn Tangle.layout(self) -> Layout {
+  pairs = @regions.map(((a, b)) => pair(a.0, a.0 + a.1 / 3, b.0, b.0 + b.1 / 3))
+  left = Pane { content: 16 + @margins.0, viewport: 2 * @viewports.0 }
+  Layout(left, Pane { content: 16 + @margins.1, viewport: 2 * @viewports.1 }, pairs)
+}

@@ -313,8 +313,9 @@ pub fn Sync.keep_place(
   }
 
   // No number of resizes loses where the panes started, and going back puts them exactly there.
-  spec is_resize =
-    old_indexes is none and typing_in is none and (old @layout).keeps_same_pairs(old layout)
+  spec is_resize = old_indexes is none
+    and typing_in is none
+    and (old @layout).pairs.size == (old layout).pairs.size
   claim every start: Sync {
     if is_resize and not is_unchanged and (old self).remembers(start) {
       @remembers(start)

@@ -1,7 +1,7 @@
 // Resizing and going back, through layouts that discard pairs.
-import scrollsync { Layout, Pane, Sync }
+import scrollsync { Layout, Pane, Side, Sync }
 
-import ../helpers { pair, with_pairs_reversed }
+import ../helpers { Tangle, pair, with_pairs_reversed }
 import ./reports { keep, left, offsets, right, scroll }
 
 // Five pairs that are 1000 tall, and touch on the left. Pictures that are side by side on the right
@@ -75,4 +75,47 @@ test "pairs that trade places have moved, though the measurements are those that
   page = Pane { content: 5000, viewport: 400 }
   pairs = [4000, 0, 1000, 2000, 3000].map(top => pair(top, top + 1000, top, top + 1000))
   expect keep(edit sync, Layout(page, page, pairs)) == [right(1500), left(1500)]
+}
+
+type Step =
+  | drag(Side, u8)
+  | go_to(u8)
+  | rewrite(Tangle)
+  | type_in(Side, Tangle)
+  | set_layout(Tangle)
+
+// Takes a step that isn't a resize. `layout` is the present one.
+fn take_step(edit sync: Sync, edit layout: Layout, step: Step) {
+  match step {
+    :drag(side, offset) => _ = sync.scrolled(side, Int(offset) % 16)
+    :go_to(pick) => _ = sync.go_to(layout.kept()[Int(pick) % layout.kept().size])
+    :rewrite(next) => _ = sync.keep_place(next.layout(), [0, 1, none, 3, 4])
+    :type_in(side, next) => _ = sync.keep_place(next.layout(), typing_in: side)
+    :set_layout(next) => _ = sync.set_layout(next.layout())
+  }
+
+  if step is :rewrite(next) | :type_in(_, next) | :set_layout(next) { layout = next.layout() }
+}
+
+test "whatever pairs they discard or fold, resizes that go back leave no trace" (
+  first: Tangle,
+  steps: [Step; 4],
+  trips: [[Tangle; 3]; 3],
+  later: [Tangle; 3],
+) {
+  var layout = first.layout(), sync = Sync(first.layout())
+  for step in steps { take_step(edit sync, edit layout, step) }
+
+  var unresized = copy sync
+  for trip in trips {
+    for tangle in trip { _ = sync.keep_place(tangle.layout()) }
+    _ = sync.keep_place(layout)
+    expect offsets(sync) == offsets(unresized) and sync.leader == unresized.leader
+  }
+
+  for tangle in later {
+    _ = sync.keep_place(tangle.layout())
+    _ = unresized.keep_place(tangle.layout())
+    expect offsets(sync) == offsets(unresized)
+  }
 }

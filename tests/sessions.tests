@@ -1,7 +1,7 @@
 // Whole sessions, with panes that are slow to act and slow to report, and a user in each of them.
 import scrollsync { BadRegion, Command, Layout, Pane, Side, Sync }
 
-import ../helpers { Section, stack, with_pairs_reversed }
+import ../helpers { Section, Tangle, stack, with_pairs_reversed }
 
 // If a user lands on a commanded offset, that can't be told from a merged echo, and the echoes that
 // are then on their way can't be told from the user's next moves. Those are `unclear`.
@@ -532,6 +532,16 @@ test "resizing and going back loses nothing, however late the panes are" (
 ) {
   var session = Session(first.layout(), tolerance)
   session.resize_and_go_back(drags, events, rewrapped => rewrapped.layout())
+}
+
+test "nor does it if the layouts on the way discard pairs" (
+  first: Tangle,
+  tolerance: Tolerance,
+  drags: [(Side, u8); 3],
+  events: [Event<Tangle>; 60],
+) {
+  var session = Session(first.layout(), tolerance)
+  session.resize_and_go_back(drags, events, tangle => tangle.layout())
 }
 
 test "no echo leads while users race with both calls, and with typing" (
