@@ -22,14 +22,15 @@
 11. With `keep_place`, a change above the surviving pair at the leader's top never moves it on screen,
     unless I name a pane or an end prevents it.
 12. If I resize by `keep_place`, however often, and go back without scrolling, both panes are exactly
-    where they were.
+    where they were, whichever pairs were discarded or folded on the way.
 13. No report that such a change causes takes the lead or loses my place, however late it comes.
 14. Going to a pair brings its top into view in both panes, whenever that can be done.
 15. Going to the same pair again, with the same margin and nothing else done in between, moves nothing.
 
 Where they clash, exact ends (2) outrank waiting (4), and both outrank the glide (5). Exact ends
 also outrank a follower's own place, and going to a pair (14). Going to a pair lines up its tops, so
-other places may not be together (6) until I scroll on.
+other places may not be together (6) until I scroll on. Going back (12) outranks keeping the pair at
+the top still (11).
 
 ## Other rules
 - Only a pair's edges line up, however tall it is. Places inside a tall one can be almost half a
@@ -48,8 +49,9 @@ other places may not be together (6) until I scroll on.
 - The same pairs in another order are an unchanged layout, though bands then give their new indexes.
   For `keep_place`, the list has to say where each one was. A change to a discarded pair makes it
   another layout.
-- A resize that discards a pair removes it. A place at its edge is then taken afresh, which limits
-  rule 12.
+- A resize that discards a pair removes it. A place at its edge is then taken afresh, until I go back.
+- Only the measurements from before the first resize count for rule 12, and not those on the way. Their
+  pairs may be in another order by then. But pairs that trade places in a first resize have moved.
 - "Beyond an end" goes by the layout when a report arrives. So an echo that overstates the bottom by
   more than the tolerance, and arrives after its document has grown, looks like the user's move.
 - A command that lands after I've scrolled its pane really moves it, so the follower follows, unless
@@ -66,6 +68,6 @@ other places may not be together (6) until I scroll on.
   are then apart until I scroll or go to a pair.
 - If a new pair comes between the two edges of the leader's place, that goes by the nearest surviving
   edges from then on. The follower's keeps its first two.
-- If a place's two edges close up, it stays between them, as rule 12 needs, which limits rule 11. So if
+- If a place's two edges close up, it stays between them, which limits rule 11. So if
   I delete the pair that I'm reading and undo that, I'm back inside it.
 - Going to a pair counts as scrolling for rule 12, even if neither pane has to move.

@@ -124,6 +124,10 @@ fn main() {
   follower was in step then. They're taken afresh once the user scrolls either pane, or `set_layout` is
   given a changed layout. So is a place one of whose two edges doesn't survive. If new pairs have come
   between the leader's two, its place goes by the nearest edges from then on.
+- **Going back.** A *resize* is a call with no list, no pane named and the same number of pairs. Resizes
+  that end at the measurements from before the first of them put both panes exactly back, with the same
+  leader and places, whichever pairs were discarded or folded on the way. They count from the last
+  scroll, `go_to` or other change of layout. This outranks the rules above.
 - **Late reports.** Until the user next scrolls, an echo or a stop at a new end is no move, even from
   the leader. Any other new report from the leader is the user's move, counted from where the pane was
   sent.
@@ -270,15 +274,13 @@ leads through a whole session, is only tested.
   answers is only tested.
 - **Keeping the place.** `keep_place` is refused just when its list is bad, and then changes nothing.
   The same measurements, with each pair where it was, change only which layout is held. Otherwise a
-  named pane leads, or the leader still does. Each pane gets at most one command, and a named one gets
+  named pane leads, or the leader still does, unless a resize goes back. Each pane gets at most one command, and a named one gets
   none. A pane with no command keeps its offset as far as it can.
-- **Staying in step.** A follower that's in step after a scroll stays so through `keep_place`, if the
-  lead stays and the leader can scroll. That's proved for any number of resizes and for the first edit.
-  For changes after that edit, it's only tested.
-- **There and back.** After a scroll, any number of resizes that end at the first layout leave both
-  offsets exactly as they were. A *resize*, here and above, is a call of `keep_place` with no list and
-  no pane named, which changes neither the number of pairs nor `layout.kept()`. Folding neighboring
-  pairs down to no height can change their order there, and going back may then not be exact.
+- **Staying in step.** A follower that's in step after a scroll stays so through any number of calls of
+  `keep_place`, if the lead stays and the leader can scroll. Going back is covered by the next rule.
+- **There and back.** After a scroll, `go_to` or any other change of layout, any number of resizes that
+  end at the first panes and pairs leave both offsets, the lead and the places exactly as they were.
+  That they do so if the pairs are then listed in another order is only tested.
 - **A place's share.** A place that's just been taken between two surviving edges keeps its share of
   the way. If they're as far apart as before, they don't move on screen, unless an end prevents it.
   Finding those edges after an edit, and sending the panes there, is only tested.

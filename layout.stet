@@ -124,16 +124,13 @@ pub fn Layout.pane(self, side: Side) -> Pane {
   }
 }
 
-// Whether the two were made from the same panes and pairs. The order of the pairs only decides
-// their indexes.
-internal fn Layout.has_same_measurements(self, other: Layout) -> Bool {
-  claim result == @is_made_like(other)
+// Whether it was made from these panes and pairs. The order of the pairs only decides their
+// indexes.
+internal fn Layout.has_measurements(self, left: Pane, right: Pane, pairs: [Pair]) -> Bool {
+  claim result == (@left == left and @right == right and is_permutation(@pairs, pairs))
 
-  if @left != other.left or @right != other.right or @pairs.size != other.pairs.size {
-    return false
-  }
-
-  @pairs == other.pairs or @pairs.sorted_by(Pair.edges) == other.pairs.sorted_by(Pair.edges)
+  if @left != left or @right != right or @pairs.size != pairs.size { return false }
+  @pairs == pairs or @pairs.sorted_by(Pair.edges) == pairs.sorted_by(Pair.edges)
 }
 
 internal fn Layout.route(self, leader: Side) -> read Route {

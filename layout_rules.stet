@@ -15,6 +15,11 @@ internal spec fn Layout.is_made_like(self, other: Layout) -> Bool {
   @left == other.left and @right == other.right and is_permutation(@pairs, other.pairs)
 }
 
+// The same, with the pairs in the same order.
+internal spec fn Layout.is_listed_like(self, other: Layout) -> Bool {
+  @left == other.left and @right == other.right and @pairs == other.pairs
+}
+
 // Whether two layouts have as many pairs, and keep those of the same indexes in the same order.
 internal spec fn Layout.keeps_same_pairs(self, other: Layout) -> Bool {
   @pairs.size == other.pairs.size

@@ -44,6 +44,14 @@ fn Places.on(self, side: Side) -> Place? {
   }
 }
 
+// Where both panes are, and what the next layout is worked out from.
+data Position { leader: Side, leader_offset: Pixels, follower_offset: Pixels, places: Places }
+
+// The measurements and the position from before the first of a run of resizes. Places alone can't
+// lead back there, since a layout on the way may discard the pairs that they go by.
+type Start { left: Pane, right: Pane, pairs: List<Pair>, position: Position }
+  claim @position.suits(@left, @right)
+
 pub type Sync {
   layout: Layout,
   pub readonly leader: Side,
@@ -52,6 +60,7 @@ pub type Sync {
   left_echoes: Echoes,
   right_echoes: Echoes,
   places: Places = Places {},
+  start: Start? = none,
   // Whether `keep_place` or `go_to` has placed the leader, and the user hasn't scrolled since.
   is_leader_placed: Bool = false,
 }
@@ -69,7 +78,7 @@ pub type Sync {
 // offset a pane may land, as a zoomed browser does when it rounds to the screen's pixels.
 pub fn Sync.new(take layout: Layout, tolerance: Pixels = 1) -> Sync {
   claim identical(result.layout, old layout) and result.leader == :left
-  claim result.places == Places {} and not result.is_leader_placed
+  claim result.has_no_past() and not result.is_leader_placed
   claim every side: Side {
     echoes = result.echoes(side)
     result.offset(side) == 0
@@ -115,9 +124,11 @@ pub fn Sync.scrolled(edit self, side: Side, offset: Int) -> Command? {
   spec is_settling = side == old @leader and old @is_leader_placed and (is_echo or not is_new)
   spec is_followed = if side == old @leader { not is_settling } else { has_moved and not is_echo }
   claim if is_followed and has_moved {
-    @places == Places {} and not @is_leader_placed
+    @has_no_past() and not @is_leader_placed
   } else {
-    @places == old @places and @is_leader_placed == old @is_leader_placed
+    @places == old @places
+      and identical(@start, old @start)
+      and @is_leader_placed == old @is_leader_placed
   }
 
   // The follower goes the leader's way or not at all, and any other report moves nothing.
@@ -208,10 +219,10 @@ pub fn Sync.scrolled(edit self, side: Side, offset: Int) -> Command? {
   }
 
   before = @follower.offset
-  @places = Places {}
   @is_leader_placed = false
   @leader_offset = to
   @follower = @layout.route(side).follow(@follower, from, to)
+  @forget_past()
   @command(@leader.other(), before)
 }
 
@@ -230,7 +241,7 @@ pub fn Sync.set_layout(edit self, take layout: Layout) -> Command? {
     result is none and identical(self, Sync { ..old self, layout: @layout })
   }
 
-  claim @is_leader_placed == old @is_leader_placed and (is_unchanged or @places == Places {})
+  claim @is_leader_placed == old @is_leader_placed and (is_unchanged or @has_no_past())
 
   // Any other layout puts the follower in step, unless the leader can't scroll.
   spec unmoved = min(old @follower.offset, (old layout).pane((old @leader).other()).max_offset())
@@ -259,7 +270,7 @@ pub fn Sync.set_layout(edit self, take layout: Layout) -> Command? {
 
   claim if result is some(command) { @will_be_echoed(command, old self) }
 
-  if layout.has_same_measurements(@layout) {
+  if layout.has_measurements(@layout.pane(:left), @layout.pane(:right), @layout.pairs) {
     @layout = layout  // Its pairs may be in another order, and the bands give their indexes.
     return none
   }
@@ -275,7 +286,7 @@ pub fn Sync.set_layout(edit self, take layout: Layout) -> Command? {
   }
 
   leader_offset = layout.pane(@leader).nearest_offset(@leader_offset)
-  @places = Places {}
+  @forget_past()
   @move_into(layout, @leader, leader_offset, offset)
   @command(@leader.other(), before)
 }
@@ -303,25 +314,29 @@ pub fn Sync.keep_place(
     result.is_empty() and identical(self, Sync { ..old self, layout: @layout })
   }
 
-  claim if succeeds and not is_unchanged {
-    @leader == (typing_in else old @leader) and @is_leader_placed and @follower.spent == 0
-  }
-
-  // A follower that was in step is so again, if its leader can scroll.
-  claim if succeeds and not is_unchanged and @leader == old @leader and (old self).was_in_step() {
-    @layout.pane(@leader).max_offset() == 0 or @is_in_step()
-  }
-
-  // No number of resizes loses where the panes started, and going back puts them exactly there.
   spec is_resize = old_indexes is none
     and typing_in is none
     and (old @layout).pairs.size == (old layout).pairs.size
-  claim every start: Sync {
-    if is_resize and not is_unchanged and (old self).remembers(start) {
-      @remembers(start)
-        and if identical(@layout, start.layout) {
-          @leader_offset == start.leader_offset and @follower.offset == start.follower.offset
-        }
+  spec goes_back = is_resize and (old @start) is some(first) and first.is_measured_like(old layout)
+  claim if succeeds and not is_unchanged {
+    (goes_back or @leader == (typing_in else old @leader))
+      and @is_leader_placed
+      and @follower.spent == 0
+      and (is_resize or @start is none)
+  }
+
+  // A follower that was in step is so again, if its leader can scroll.
+  claim if succeeds and not is_unchanged and not goes_back and @leader == old @leader {
+    if (old self).was_in_step() {
+      @was_in_step() and (@layout.pane(@leader).max_offset() == 0 or @is_in_step())
+    }
+  }
+
+  // No number of resizes loses where the panes started, and going back puts them exactly there.
+  claim every first: Sync {
+    if is_resize and (old self).remembers(first) {
+      @remembers(first)
+        and if @layout.is_listed_like(first.layout) { @position() == first.position() }
     }
   }
 
@@ -355,37 +370,84 @@ pub fn Sync.keep_place(
     return []
   }
 
-  edges = surviving_edges(@layout, layout, indexes)
-  leader = typing_in else @leader
-  follower = leader.other()
-  (leader_place, follower_place) = (@place_among(edges, leader), @place_among(edges, follower))
-  is_in_step = @was_in_step_with(leader)
+  is_run = old_indexes is none and typing_in is none and layout.pairs.size == @layout.pairs.size
+  if not is_run { @start = none }
+  back: Position? = if is_run { @note_resize(layout) } else { none }
+  to = back else @position_in(layout, surviving_edges(@layout, layout, indexes), typing_in)
+  (leader, follower) = (to.leader, to.leader.other())
 
   // Each pane stops at its new end by itself.
   leader_from = layout.pane(leader).nearest_offset(@offset(leader))
   follower_from = layout.pane(follower).nearest_offset(@offset(follower))
 
+  @places = to.places
+  @is_leader_placed = true
+  @move_into(layout, leader, to.leader_offset, to.follower_offset)
+  var commands = List<Command>()
+  if typing_in is none and @command(leader, leader_from) is some(command) { commands.push(command) }
+  if @command(follower, follower_from) is some(command) { commands.push(command) }
+  commands
+}
+
+// Starts a run of resizes, or else returns the position from before it if this one goes back there.
+fn Sync.note_resize(edit self, layout: Layout) -> Position? {
+  start = @start else {
+    (left, right) = (@layout.pane(:left), @layout.pane(:right))
+    @start = Start { left, right, pairs: @layout.pairs, position: @position() }
+    return none
+  }
+
+  // The caller may have measured again on the way, and listed the pairs in another order.
+  if not layout.has_measurements(start.left, start.right, start.pairs) { return none }
+  position = start.position
+  if layout.pairs == start.pairs { @start = none }
+  position
+}
+
+fn Sync.position(self) -> Position {
+  Position {
+    leader: @leader,
+    leader_offset: @leader_offset,
+    follower_offset: @follower.offset,
+    places: @places,
+  }
+}
+
+// Returns where the panes go in a changed layout, by their places.
+fn Sync.position_in(self, layout: Layout, edges: [Edge], typing_in: Side?) -> Position {
+  proved require reach_both_ends(edges, @layout)
+
+  leader = typing_in else @leader
+  follower = leader.other()
+  (leader_place, follower_place) = (@place_among(edges, leader), @place_among(edges, follower))
+  is_in_step = @was_in_step_with(leader)
+  leader_offset = if typing_in is none {
+    leader_place.offset(layout, leader)
+  } else {
+    layout.pane(leader).nearest_offset(@offset(leader))
+  }
+
   // A follower that's in step is exactly at an end when its leader is.
-  leader_to = if typing_in is none { leader_place.offset(layout, leader) } else { leader_from }
   end = layout.pane(leader).max_offset()
-  follower_to = if end > 0 and (is_in_step or leader_to == 0 or leader_to == end) {
-    layout.follower_offset(leader, leader_to)
+  follower_offset = if end > 0 and (is_in_step or leader_offset == 0 or leader_offset == end) {
+    layout.follower_offset(leader, leader_offset)
   } else {
     follower_place.offset(layout, follower)
   }
 
   kept: Place? = if typing_in is none { leader_place } else { none }
-  @places = match leader {
+  places = match leader {
     :left => Places { left: kept, right: follower_place, is_in_step }
     :right => Places { left: follower_place, right: kept, is_in_step }
   }
 
-  @is_leader_placed = true
-  @move_into(layout, leader, leader_to, follower_to)
-  var commands = List<Command>()
-  if typing_in is none and @command(leader, leader_from) is some(command) { commands.push(command) }
-  if @command(follower, follower_from) is some(command) { commands.push(command) }
-  commands
+  Position { leader, leader_offset, follower_offset, places }
+}
+
+// Places are then taken afresh, and resizes count from here.
+fn Sync.forget_past(edit self) {
+  @places = Places {}
+  @start = none
 }
 
 // Returns a pane's place as it was first taken, or else takes it afresh.
@@ -472,7 +534,7 @@ pub fn Sync.go_to(edit self, pair_index: Int, margin: Pixels = 0) -> List<Comman
 
   // `scrolled` then takes each echo for no move, and follows a move as after a switch of panes.
   claim if succeeds {
-    @is_leader_placed and @places == Places {} and @follower.spent == 0
+    @is_leader_placed and @has_no_past() and @follower.spent == 0
   }
 
   claim @leader == old @leader or @is_at_an_end_alone(old @leader)
@@ -510,7 +572,7 @@ pub fn Sync.go_to(edit self, pair_index: Int, margin: Pixels = 0) -> List<Comman
   @leader = leader
   @leader_offset = to.on(leader)
   @follower = Follower { offset: to.on(follower) }
-  @places = Places {}
+  @forget_past()
   @is_leader_placed = true
   var commands = List<Command>()
   if @command(leader, leader_from) is some(command) { commands.push(command) }
@@ -565,25 +627,41 @@ fn Sync.echoes(self, side: Side) -> edit Echoes {
   }
 }
 
-// Whether the places are those of `start`, or will be when they're taken.
-spec fn Sync.remembers(self, start: Sync) -> Bool {
-  @leader == start.leader
-    and @layout.edge_count() == start.layout.edge_count()
-    and @was_in_step() == start.is_in_step()
-    and @remembers_pane(start, :left)
-    and @remembers_pane(start, :right)
+spec fn Sync.has_no_past(self) -> Bool { @places == Places {} and @start is none }
+
+// Whether the offsets are within the panes, and a leader that can scroll isn't at an end alone.
+spec fn Position.suits(self, left: Pane, right: Pane) -> Bool {
+  (own, other) = if @leader is :left { (left, right) } else { (right, left) }
+  (end, other_end) = (own.max_offset(), other.max_offset())
+  @leader_offset <= end
+    and @follower_offset <= other_end
+    and if end > 0 {
+      (@leader_offset > 0 or @follower_offset == 0)
+        and (@leader_offset < end or @follower_offset == other_end)
+    }
 }
 
-spec fn Sync.remembers_pane(self, start: Sync, side: Side) -> Bool {
-  match @places.on(side) {
-    some(first) => first.is_at(start.layout, side, start.offset(side))
-    none => identical(@layout, start.layout) and @offset(side) == start.offset(side)
-  }
+spec fn Start.is_measured_like(self, layout: Layout) -> Bool {
+  @left == layout.pane(:left)
+    and @right == layout.pane(:right)
+    and is_permutation(layout.pairs, @pairs)
 }
 
-// A run of resizes can start from any scroll, since that leaves the places to be taken afresh.
+// Whether resizes count from `first`, or the next one will.
+spec fn Sync.remembers(self, first: Sync) -> Bool {
+  start =
+    @start else return @layout.is_listed_like(first.layout) and @position() == first.position()
+  start.left == first.layout.pane(:left)
+    and start.right == first.layout.pane(:right)
+    and start.pairs == first.layout.pairs
+    and start.position == first.position()
+    and not @layout.is_listed_like(first.layout)
+}
+
+// A run of resizes can start from a scroll, from going to a pair, or from any other change, since
+// each of those ends the run before it.
 pub proof fn remembers_where_it_starts(sync: Sync) {
-  claim if sync.places == (Places {}) { sync.remembers(sync) }
+  claim if sync.start is none { sync.remembers(sync) }
 }
 
 // Whether a command moves its pane, if that had come to rest in its place. One that didn't would
