@@ -1,0 +1,122 @@
+// Keeping the place when one pane can't scroll, because it's hidden or its document fits.
+import scrollsync { Layout, Pane, Side, Sync }
+
+import ../helpers { blocks, pair, wrapped }
+import ./reports { keep, left, offsets, right, scroll }
+
+// The source of `wrapped(height)`, with its preview hidden.
+fn hidden(height: Size = 1000) -> Layout {
+  pairs = List.filled_by(4, at => pair(height * at, height * (at + 1), 0, 0))
+  Layout(Pane { content: 4 * height, viewport: 400 }, Pane { content: 0, viewport: 0 }, pairs)
+}
+
+const second_replaced: List<Int?> = [0, none, 2, 3]
+
+fn hidden_while_leading(offset: Size = 3200) -> Sync {
+  var sync = Sync(wrapped(1000))
+  scroll(edit sync, :right, offset, left(1500))
+  expect keep(edit sync, hidden()).is_empty()
+  sync
+}
+
+test "showing the preview after an edit leaves the source where it is" {
+  var sync = hidden_while_leading()
+  expect keep(edit sync, hidden(), second_replaced).is_empty() and sync.leader == :right
+  expect keep(edit sync, wrapped(1000)) == [right(3200)] and sync.leader == :left
+  scroll(edit sync, :left, 1510, right(3220))
+}
+
+test "so does showing it after going to a heading" {
+  var sync = hidden_while_leading()
+  expect sync.go_to(2) == [left(2000)]
+  _ = sync.scrolled(:left, 2000)
+  expect keep(edit sync, wrapped(1000)) == [right(4200)]
+}
+
+test "a preview that still has its place goes back there, and still leads" {
+  var sync = hidden_while_leading(3201)
+  expect keep(edit sync, wrapped(1000), each(none, [0, 1, 2, 3])) == [right(3201)]
+  expect sync.leader == :right
+}
+
+test "it doesn't move the source to match, then or at the next change" {
+  var sync = hidden_while_leading()
+  expect keep(edit sync, hidden(3000)) == [left(4500)]
+  expect keep(edit sync, wrapped(3000)) == [right(3200)]
+  expect keep(edit sync, wrapped(3000, viewport: 410)).is_empty()
+}
+
+test "nor does it take the source to its end" {
+  var sync = hidden_while_leading()
+  source = Pane { content: 4000, viewport: 400 }
+  pairs = List.filled_by(4, at => pair(1000 * at, 1000 * (at + 1), 2000 * at, 2000 * (at + 1)))
+  tall = Layout(source, Pane { content: 8000, viewport: 5000 }, pairs)
+  expect keep(edit sync, tall) == [right(3000)] and sync.leader == :left
+}
+
+test "a hidden follower that was in step is so again" {
+  var sync = Sync(wrapped(1000))
+  scroll(edit sync, :left, 1500, right(3200))
+  expect keep(edit sync, hidden()).is_empty()
+  expect keep(edit sync, wrapped(2000)) == [left(3000), right(3000)]
+}
+
+test "a preview that was first shown beside the source doesn't go to its top once it's alone" {
+  var sync = Sync(hidden())
+  expect sync.scrolled(:left, 1500) is none
+  expect keep(edit sync, wrapped(1000)) == [right(3200)]
+  expect keep(edit sync, wrapped(100)).is_empty() and offsets(sync) == (0, 3200)
+}
+
+test "the source's place outlasts a time when neither pane can scroll" {
+  var sync = hidden_while_leading()
+  _ = keep(edit sync, hidden(), second_replaced)
+  _ = keep(edit sync, hidden(100))
+  expect keep(edit sync, wrapped(1000)) == [left(1500), right(3200)]
+}
+
+test "while the leader is hidden, a change above the pair at the other's top doesn't move it" {
+  var sync = hidden_while_leading()
+  _ = keep(edit sync, hidden(), second_replaced)
+  pairs = [(0, 1000), (1000, 1500), (1500, 2500), (2500, 3500), (3500, 4500)].map(
+    ((top, bottom)) => pair(top, bottom, 0, 0)
+  )
+  layout = Layout(Pane { content: 4500, viewport: 400 }, Pane { content: 0, viewport: 0 }, pairs)
+  expect keep(edit sync, layout, [0, none, 1, 2, 3]) == [left(2000)]
+}
+
+// The source just fits in viewports of 400.
+fn short(viewport: Size = 400, last: (Int, Int) = (130, 2000)) -> Layout {
+  blocks([(130, 2000), (130, 2000), last], viewport)
+}
+
+fn at_last_heading() -> Sync {
+  var sync = Sync(short())
+  expect sync.go_to(2) == [right(4000)]
+  _ = sync.scrolled(:right, 4000)
+  sync
+}
+
+test "a resize that lets the source scroll leaves the preview at its heading" {
+  var sync = at_last_heading()
+  expect keep(edit sync, short(380)) == [left(6)] and sync.leader == :right
+  expect keep(edit sync, short()).is_empty() and offsets(sync) == (0, 4000)
+}
+
+test "so does an edit" {
+  var sync = at_last_heading()
+  expect keep(edit sync, short(last: (150, 2020))) == [left(6)]
+}
+
+test "a named pane still leads, and takes the other to its top" {
+  var sync = at_last_heading()
+  expect keep(edit sync, short(last: (150, 2020)), typing_in: :left) == [right(0)]
+  expect sync.leader == :left
+}
+
+test "a pane that keeps its place at an end takes the other there" {
+  var sync = Sync(blocks([(130, 2000), (130, 100)]))
+  expect sync.go_to(1) == [right(1700)]
+  _ = sync.scrolled(:right, 1700)
+  expect keep(edit sync, blocks([(130, 2000), (1000, 100)])) == [left(730)]
+}
