@@ -124,6 +124,12 @@ pub fn Layout.pane(self, side: Side) -> Pane {
   }
 }
 
+internal fn Layout.scrolls(self, side: Side) -> Bool { @pane(side).max_offset() > 0 }
+
+internal fn Layout.only_scrolls(self, side: Side) -> Bool {
+  @scrolls(side) and not @scrolls(side.other())
+}
+
 // Whether it was made from these panes and pairs. The order of the pairs only decides their
 // indexes.
 internal fn Layout.has_measurements(self, left: Pane, right: Pane, pairs: [Pair]) -> Bool {

@@ -332,6 +332,14 @@ pub fn Sync.keep_place(
     }
   }
 
+  // The only pane that could scroll goes to its own place, whatever becomes of the other.
+  claim every side: Side {
+    if succeeds and not is_unchanged and not goes_back and typing_in is none
+        and (old @layout).only_scrolls(side) {
+      @places.on(side) is some(place) and @offset(side) == place.offset(@layout, side)
+    }
+  }
+
   // No number of resizes loses where the panes started, and going back puts them exactly there.
   claim every first: Sync {
     if is_resize and (old self).remembers(first) {

@@ -1,7 +1,7 @@
 // Keeping the place when one pane can't scroll, because it's hidden or its document fits.
 import scrollsync { Layout, Pane, Side, Sync }
 
-import ../helpers { blocks, pair, wrapped }
+import ../helpers { Section, blocks, pair, stack, wrapped }
 import ./reports { keep, left, offsets, right, scroll }
 
 // The source of `wrapped(height)`, with its preview hidden.
@@ -119,4 +119,42 @@ test "a pane that keeps its place at an end takes the other there" {
   expect sync.go_to(1) == [right(1700)]
   _ = sync.scrolled(:right, 1700)
   expect keep(edit sync, blocks([(130, 2000), (1000, 100)])) == [left(730)]
+}
+
+type Rows = u8 where it <= 6
+
+// One pane's measurements, which often leave it nothing to scroll.
+data Half { heights: [Rows; 4], margin: Rows, viewport: Rows }
+
+fn side_by_side(halves: [Half]) -> Layout {
+  (a, b) = (halves[0], halves[1])
+  var sections = List.filled_by(4, at => Section.matched(a.heights[at], b.heights[at]))
+  sections.insert(2, :unpaired(a.margin, b.margin))
+  documents = stack(sections, 4 * a.viewport, 4 * b.viewport)
+  Layout(documents.left, documents.right, documents.pairs)
+}
+
+type Step = drag(Rows) | go_to(Rows) | resize(Half) | type_in(Half) | rewrite(Half, [Bool; 4])
+
+test "whatever came before, the only pane that can scroll isn't moved by a change to the other" (
+  first: (Half, Half),
+  steps: [(Side, Step); 40],
+) {
+  var halves: List<Half> = [first.0, first.1]
+  var sync = Sync(side_by_side(halves))
+  for (side, step) in steps {
+    (before, was_at) = (side_by_side(halves), sync.offset(side.other()))
+    if step is :resize(half) | :type_in(half) | :rewrite(half, _) { halves[Int(side)] = half }
+    match step {
+      :drag(offset) => _ = sync.scrolled(side, 2 * Int(offset))
+      :go_to(pick) => _ = sync.go_to(pick % 4)
+      :resize(_) => _ = sync.keep_place(side_by_side(halves))
+      :type_in(_) => _ = sync.keep_place(side_by_side(halves), typing_in: side)
+      :rewrite(_, is_new) => {
+        old_indexes = List<Int?>.filled_by(4, at => if is_new[at] { none } else { at })
+        _ = sync.keep_place(side_by_side(halves), old_indexes)
+        if before.pane(side).max_offset() == 0 { expect sync.offset(side.other()) == was_at }
+      }
+    }
+  }
 }
