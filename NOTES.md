@@ -5,6 +5,12 @@
   would break rule 2, which the ticket doesn't name. So one stops a unit short of its end: the one at
   its top, unless that would hide the pair's top. That only costs rule 14 for a pair that starts at the
   very top of one document and within a unit of the other's bottom.
+- **Where does a pane that's shown again go, if it still has a place?** The ticket only says when it's
+  put in step. Here it goes where it did before the ticket: a leader to its place, and a follower in step
+  if it was so, as rule 6 asks. The other pane keeps its own place, so after a hidden leader is shown at
+  a new size, the two may be out of step until I scroll.
+- **What's "in step" if one change hides the pane that I was reading, and shows one with no place?** A
+  pane that can't scroll has nothing to match, so here the other starts at its top.
 
 ## Rules that must always hold
 1. Scrolling the leader down never moves the follower up, nor the reverse, even just after I switch
@@ -26,6 +32,8 @@
 13. No report that such a change causes takes the lead or loses my place, however late it comes.
 14. Going to a pair brings its top into view in both panes, whenever that can be done.
 15. Going to the same pair again, with the same margin and nothing else done in between, moves nothing.
+16. When I keep my place and name no pane, a pane that couldn't scroll never makes the other lose its
+    place.
 
 Where they clash, exact ends (2) outrank waiting (4), and both outrank the glide (5). Exact ends
 also outrank a follower's own place, and going to a pair (14). Going to a pair lines up its tops, so
@@ -67,7 +75,10 @@ the top still (11).
 - If I overtake a command, and then type in its pane before it lands, its echo is no move. The panes
   are then apart until I scroll or go to a pair.
 - If a new pair comes between the two edges of the leader's place, that goes by the nearest surviving
-  edges from then on. The follower's keeps its first two.
+  edges from then on. The follower's keeps its first two, unless it's the only pane that can scroll and
+  none is named.
+- If neither pane could scroll, and the leader now can, one with no place is put in step with one that
+  has a place. If both have one, the leader goes to its own, and the follower does as it usually does.
 - If a place's two edges close up, it stays between them, which limits rule 11. So if
   I delete the pair that I'm reading and undo that, I'm back inside it.
 - Going to a pair counts as scrolling for rule 12, even if neither pane has to move.

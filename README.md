@@ -120,6 +120,13 @@ fn main() {
 - **The follower** is put in step if it was in step. If it wasn't, or the leader can't scroll, or the
   change of lead would make it jump, it keeps its own place, and comes into step as the user scrolls
   on. A leader at an end still takes it to that end.
+- **A pane that can't scroll,** because it's hidden or its document fits, takes no place. But it keeps
+  one from when it last could scroll, until that's due to be taken afresh. If no pane is named and only
+  one could scroll before the change, that one goes to its own place. If both can now scroll, the other
+  is put in step, unless it still has a place. Then a leader goes there, and a follower does as above.
+- **The lead changes** with no pane named only if the leader couldn't scroll and now can. It does so if
+  the other pane has a place and the leader has none, or if the other could scroll and the leader's
+  place is at an end without it. Going back gives the lead back.
 - **Nothing builds up.** Each layout is worked out from the places as first taken, and from whether the
   follower was in step then. They're taken afresh once the user scrolls either pane, or `set_layout` is
   given a changed layout. So is a place one of whose two edges doesn't survive. If new pairs have come
@@ -274,10 +281,15 @@ leads through a whole session, is only tested.
   answers is only tested.
 - **Keeping the place.** `keep_place` is refused just when its list is bad, and then changes nothing.
   The same measurements, with each pair where it was, change only which layout is held. Otherwise a
-  named pane leads, or the leader still does, unless a resize goes back. Each pane gets at most one command, and a named one gets
-  none. A pane with no command keeps its offset as far as it can.
+  named pane leads. With none named, the leader still does, unless a resize goes back, or it couldn't
+  scroll and now can. Each pane gets at most one command, and a named one gets none. A pane with no
+  command keeps its offset as far as it can.
+- **The only pane that could scroll** goes to the place that's held for it, unless a pane is named or a
+  resize goes back. If the other had no place and both now scroll, it leads and the other is in step.
+  That the place that's held is the one that it was showing is only tested.
 - **Staying in step.** A follower that's in step after a scroll stays so through any number of calls of
-  `keep_place`, if the lead stays and the leader can scroll. Going back is covered by the next rule.
+  `keep_place`, if the lead stays and the leader can scroll. That ends if it has to keep its own place,
+  as the only pane that could scroll. Going back is covered by the next rule.
 - **There and back.** After a scroll, `go_to` or any other change of layout, any number of resizes that
   end at the first panes and pairs leave both offsets, the lead and the places exactly as they were.
   That they do so if the pairs are then listed in another order is only tested.

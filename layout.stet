@@ -130,6 +130,10 @@ internal fn Layout.only_scrolls(self, side: Side) -> Bool {
   @scrolls(side) and not @scrolls(side.other())
 }
 
+internal fn Layout.is_end(self, side: Side, offset: Pixels) -> Bool {
+  offset == 0 or offset == @pane(side).max_offset()
+}
+
 // Whether it was made from these panes and pairs. The order of the pairs only decides their
 // indexes.
 internal fn Layout.has_measurements(self, left: Pane, right: Pane, pairs: [Pair]) -> Bool {

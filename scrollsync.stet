@@ -34,7 +34,7 @@ pub type BadIndexes = survivors.BadIndexes
 pub data Command { side: Side, offset: Pixels }
 
 // What each new layout is worked out from, so that rounding and ends don't add up over many. A part
-// that's none is taken afresh when it's next needed.
+// that's none is taken afresh when it's next needed. A pane only takes a place while it can scroll.
 data Places { left: Place? = none, right: Place? = none, is_in_step: Bool? = none }
 
 fn Places.on(self, side: Side) -> Place? {
@@ -42,6 +42,12 @@ fn Places.on(self, side: Side) -> Place? {
     :left => @left
     :right => @right
   }
+}
+
+// A pane with no place is at its top.
+fn Places.offset(self, layout: Layout, side: Side) -> Pixels {
+  place = @on(side) else return 0
+  place.offset(layout, side)
 }
 
 // Where both panes are, and what the next layout is worked out from.
@@ -298,7 +304,8 @@ pub fn Sync.set_layout(edit self, take layout: Layout) -> Command? {
 // indexes are as they were, and any further pairs are new.
 //
 // `typing_in` names the pane that the user is typing in. It then leads, keeps its offset as far as
-// it can, and gets no command.
+// it can, and gets no command. If none is named and only one pane could scroll, that one keeps its
+// place, and may take the lead to do so.
 pub fn Sync.keep_place(
   edit self,
   take layout: Layout,
@@ -319,24 +326,46 @@ pub fn Sync.keep_place(
     and (old @layout).pairs.size == (old layout).pairs.size
   spec goes_back = is_resize and (old @start) is some(first) and first.is_measured_like(old layout)
   claim if succeeds and not is_unchanged {
-    (goes_back or @leader == (typing_in else old @leader))
-      and @is_leader_placed
-      and @follower.spent == 0
-      and (is_resize or @start is none)
+    @is_leader_placed and @follower.spent == 0 and (is_resize or @start is none)
   }
 
-  // A follower that was in step is so again, if its leader can scroll.
+  // With no pane named, the lead only passes from a pane that couldn't scroll, and now can.
+  spec is_leader_shown =
+    not (old @layout).scrolls(old @leader) and (old layout).scrolls(old @leader)
+  claim if succeeds and not is_unchanged and not goes_back {
+    @leader == (typing_in else old @leader) or (typing_in is none and is_leader_shown)
+  }
+
+  // A follower that was in step is so again if its leader can scroll, unless it has to keep its
+  // place.
+  spec is_follower_kept =
+    is_leader_shown and typing_in is none and (old @layout).scrolls((old @leader).other())
   claim if succeeds and not is_unchanged and not goes_back and @leader == old @leader {
-    if (old self).was_in_step() {
+    if (old self).was_in_step() and not is_follower_kept {
       @was_in_step() and (@layout.pane(@leader).max_offset() == 0 or @is_in_step())
     }
   }
 
   // The only pane that could scroll goes to its own place, whatever becomes of the other.
   claim every side: Side {
-    if succeeds and not is_unchanged and not goes_back and typing_in is none
+    if succeeds
+        and not is_unchanged
+        and not goes_back
+        and typing_in is none
         and (old @layout).only_scrolls(side) {
       @places.on(side) is some(place) and @offset(side) == place.offset(@layout, side)
+    }
+  }
+
+  // If the other has no place, it's put in step.
+  claim every side: Side {
+    if succeeds
+        and not is_unchanged
+        and not goes_back
+        and typing_in is none
+        and (old @layout).only_scrolls(side)
+        and (old @places).on(side.other()) is none {
+      if @layout.scrolls(:left) and @layout.scrolls(:right) { @leader == side and @is_in_step() }
     }
   }
 
@@ -425,31 +454,51 @@ fn Sync.position(self) -> Position {
 fn Sync.position_in(self, layout: Layout, edges: [Edge], typing_in: Side?) -> Position {
   proved require reach_both_ends(edges, @layout)
 
-  leader = typing_in else @leader
-  follower = leader.other()
-  (leader_place, follower_place) = (@place_among(edges, leader), @place_among(edges, follower))
-  is_in_step = @was_in_step_with(leader)
+  var places = Places {
+    left: @place_among(edges, :left, typing_in),
+    right: @place_among(edges, :right, typing_in),
+  }
+
+  (leader, is_in_step) = match typing_in {
+    some(named) => (named, @was_in_step_with(named))
+    none => @lead_in(layout, places)
+  }
+
+  places.is_in_step = is_in_step
   leader_offset = if typing_in is none {
-    leader_place.offset(layout, leader)
+    places.offset(layout, leader)
   } else {
     layout.pane(leader).nearest_offset(@offset(leader))
   }
 
   // A follower that's in step is exactly at an end when its leader is.
-  end = layout.pane(leader).max_offset()
-  follower_offset = if end > 0 and (is_in_step or leader_offset == 0 or leader_offset == end) {
+  follower_offset = if layout.scrolls(leader)
+      and (is_in_step or layout.is_end(leader, leader_offset)) {
     layout.follower_offset(leader, leader_offset)
   } else {
-    follower_place.offset(layout, follower)
-  }
-
-  kept: Place? = if typing_in is none { leader_place } else { none }
-  places = match leader {
-    :left => Places { left: kept, right: follower_place, is_in_step }
-    :right => Places { left: follower_place, right: kept, is_in_step }
+    places.offset(layout, leader.other())
   }
 
   Position { leader, leader_offset, follower_offset, places }
+}
+
+// Returns which pane leads in a changed layout if none is named, and whether the other is put in
+// step. A leader that couldn't scroll mustn't take the pane that the user was reading from its
+// place.
+fn Sync.lead_in(self, layout: Layout, places: Places) -> (Side, Bool) {
+  (leader, follower) = (@leader, @leader.other())
+  if not layout.scrolls(leader) { return (leader, @was_in_step()) }
+  if places.on(follower) is none { return (leader, true) }
+  if places.on(leader) is none { return (follower, true) }
+  if not @layout.only_scrolls(follower) { return (leader, @was_in_step()) }
+
+  // The leader still has a place from when it last could scroll, so each pane goes to its own.
+  offset = places.offset(layout, leader)
+  if places.offset(layout, follower) == layout.follower_offset(leader, offset) {
+    return (leader, @was_in_step())
+  }
+
+  (if layout.is_end(leader, offset) { follower } else { leader }, false)
 }
 
 // Places are then taken afresh, and resizes count from here.
@@ -458,16 +507,20 @@ fn Sync.forget_past(edit self) {
   @start = none
 }
 
-// Returns a pane's place as it was first taken, or else takes it afresh.
-fn Sync.place_among(self, edges: [Edge], side: Side) -> Place {
+// Returns a pane's place as it was first taken, or else takes it afresh if the pane can scroll. A
+// pane that's typed in gives up its place.
+fn Sync.place_among(self, edges: [Edge], side: Side, typing_in: Side?) -> Place? {
   proved require reach_both_ends(edges, @layout)
+  claim if @layout.scrolls(side) and side != typing_in { result is not none }
 
+  if side == typing_in { return none }
   if @places.on(side) is some(first) {
-    own = if side == @leader { first.narrowed(@layout, side, edges) } else { first }
+    is_being_read = side == @leader or (typing_in is none and @layout.only_scrolls(side))
+    own = if is_being_read { first.narrowed(@layout, side, edges) } else { first }
     if own.carried(edges) is some(kept) { return kept }
   }
 
-  Place.taken(@layout, side, @offset(side), edges)
+  if @layout.scrolls(side) { Place.taken(@layout, side, @offset(side), edges) } else { none }
 }
 
 fn Sync.is_in_step(self) -> Bool {

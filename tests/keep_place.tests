@@ -105,11 +105,11 @@ test "or once one of their edges doesn't survive" {
   change(edit sync, wrapped(1000), [left(1500), right(3200)], [0, none, 2, 3])
 }
 
-test "a follower keeps its own place while its leader can't scroll" {
+test "a follower keeps its own place while its leader can't scroll, and when it can again" {
   var sync = scrolled_to(:left, 1500, right(3200))
   change(edit sync, blocks(List.filled(4, (100, 1000))), [right(1600)])
   expect_no_moves(edit sync, [left(0)])
-  change(edit sync, wrapped(2000), [left(3000), right(3000)])
+  change(edit sync, wrapped(2000), [left(3000), right(3200)])
 }
 
 // Only the right document has the 2000 between the two pairs.

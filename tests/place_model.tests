@@ -5,11 +5,28 @@ import scrollsync { Command, Layout, Side, Sync }
 import ../helpers { Documents, Section, stack }
 
 data Block { id: Int, section: Section }
-data Draft { blocks: List<Block>, viewports: (u8, u8) }
+data Draft { blocks: List<Block>, viewports: (u8, u8), is_hidden: [Bool; 2] = [false, false] }
+
+// Nothing has any height in a pane that's hidden.
+fn Draft.height(self, block: Block, side: Side) -> u8 {
+  (left, right) = block.section.heights()
+  if @is_hidden[Int(side)] { 0 } else if side is :left { u8(left) } else { u8(right) }
+}
 
 fn Draft.documents(self) -> Documents {
-  stack(@blocks.map(block => block.section), @viewports.0, @viewports.1)
+  sections = @blocks.map(block => {
+    (left, right) = (@height(block, :left), @height(block, :right))
+    if block.section is :unpaired(_, _) {
+      Section.unpaired(left, right)
+    } else {
+      Section.matched(left, right)
+    }
+  })
+
+  stack(sections, @viewports.0, @viewports.1)
 }
+
+fn Draft.scrolls(self, side: Side) -> Bool { @layout().pane(side).max_offset() > 0 }
 
 fn Draft.layout(self) -> Layout {
   documents = @documents()
@@ -27,8 +44,7 @@ fn Draft.marks(self, side: Side) -> Map<Mark, Int> {
   var marks = Map<Mark, Int>(), top = 0
   marks[:start] = 0
   for block in @blocks {
-    (left, right) = block.section.heights()
-    height = if side is :left { left } else { right }
+    height = @height(block, side)
     if block.section is not :unpaired(_, _) {
       marks[:top_of(block.id)] = top
       marks[:bottom_of(block.id)] = top + height
@@ -50,16 +66,18 @@ type Model {
   was_in_step: Bool? = none,
 }
 
-fn Model.spot(self, side: Side, next: Draft) -> Spot {
+// A pane that can't scroll only has a spot that's left from when it could.
+fn Model.spot(self, side: Side, next: Draft, named: Side?) -> Spot? {
+  is_alone = named is none and @draft.scrolls(side) and not @draft.scrolls(side.other())
   survivors = next.marks(side)
   match @spots[Int(side)] {
     some(:between(upper, lower, _, _)) if not (survivors.has(upper) and survivors.has(lower)) => {}
-    some(:between(upper, lower, part, whole)) if side == @sync.leader => {
+    some(:between(upper, lower, part, whole)) if side == @sync.leader or is_alone => {
       (from, to) = (@draft.at(side, upper), @draft.at(side, lower))
-      if from == to { return :between(upper, lower, part, whole) }
+      if from == to { return Spot.between(upper, lower, part, whole) }
       nearest = @draft.spot_at(side, from + (to - from) * part / whole, next)
       if nearest is :between(above, below, _, height) and height == to - from {
-        return :between(above, below, part, whole)
+        return Spot.between(above, below, part, whole)
       }
 
       return nearest
@@ -68,9 +86,10 @@ fn Model.spot(self, side: Side, next: Draft) -> Spot {
     none => {}
   }
 
+  if not @draft.scrolls(side) { return none }
   offset = @sync.offset(side)
-  if offset == 0 { return :top }
-  if offset == @draft.layout().pane(side).max_offset() { return :bottom }
+  if offset == 0 { return Spot.top }
+  if offset == @draft.layout().pane(side).max_offset() { return Spot.bottom }
   @draft.spot_at(side, offset, next)
 }
 
@@ -87,9 +106,9 @@ fn Draft.spot_at(self, side: Side, offset: Int, next: Draft) -> Spot {
   :between(upper.key, lower.key, offset - upper.value, lower.value - upper.value)
 }
 
-fn Draft.offset_of(self, side: Side, spot: Spot) -> Int {
+fn Draft.offset_of(self, side: Side, spot: Spot?) -> Int {
   end = @layout().pane(side).max_offset()
-  match spot {
+  match spot else :top {
     :top => 0
     :bottom => end
     :between(upper, lower, part, whole) => {
@@ -109,16 +128,41 @@ fn Model.is_in_step(self, leader: Side) -> Bool {
   lowest <= @sync.offset(led) <= layout.follower_offset(leader, @sync.offset(leader) + reach)
 }
 
+// Returns which pane leads when none is named, and whether the other is put in step.
+fn Model.lead(self, next: Draft, spots: [Spot?]) -> (Side, Bool) {
+  led = @sync.leader
+  (own, other) = (spots[Int(led)], spots[Int(led.other())])
+  var is_in_step = @is_in_step(led)
+  if next.scrolls(led) {
+    if other is none { return (led, true) }
+    if own is none { return (led.other(), true) }
+    (at, other_at) = (next.offset_of(led, own), next.offset_of(led.other(), other))
+    would_move = next.layout().follower_offset(led, at) != other_at
+    if would_move and @draft.scrolls(led.other()) and not @draft.scrolls(led) {
+      if at == 0 or at == next.offset_of(led, Spot.bottom) { return (led.other(), false) }
+      is_in_step = false
+    }
+  }
+
+  (led, is_in_step)
+}
+
 fn Model.keep_place(edit self, next: Draft, named: Side?) {
   if next.documents() == @draft.documents() and next.paired_ids() == @draft.paired_ids() {
     expect @sync.keep_place(next.layout(), typing_in: named).is_empty()
     return
   }
 
-  (layout, leader) = (next.layout(), named else @sync.leader)
+  layout = next.layout()
+  spots = Side.all.map(side => @spot(side, next, named))
+  (leader, is_in_step) = if named is some(side) {
+    (side, @is_in_step(side))
+  } else {
+    @lead(next, spots)
+  }
+
   follower = leader.other()
-  (own, other) = (@spot(leader, next), @spot(follower, next))
-  is_in_step = @is_in_step(leader)
+  (own, other) = (spots[Int(leader)], spots[Int(follower)])
   @spots[Int(leader)] = if named is none { own } else { none }
   @spots[Int(follower)] = other
   @was_in_step = is_in_step
@@ -139,8 +183,8 @@ fn Model.keep_place(edit self, next: Draft, named: Side?) {
 
   before = Side.all.map(side => @sync.offset(side))
   expect @sync.keep_place(layout, old_indexes, named) == needed
-  is_closed_up =
-    own is :between(upper, lower, _, _) and @draft.at(leader, upper) == @draft.at(leader, lower)
+  is_closed_up = own is some(:between(upper, lower, _, _))
+    and @draft.at(leader, upper) == @draft.at(leader, lower)
   if named is none and not is_closed_up { @expect_top_pair_stays(before[Int(leader)], next) }
   @draft = next
   @answer(before, needed)
@@ -216,13 +260,19 @@ fn Model.forget_places(edit self) {
   @was_in_step = none
 }
 
-type Change = resize(u8, u8) | rewrite(u8, Section) | insert(u8, Section) | remove(u8)
+type Change =
+  | resize(u8, u8)
+  | rewrite(u8, Section)
+  | insert(u8, Section)
+  | remove(u8)
+  | hide_or_show(Side)
 
 fn Draft.changed(self, change: Change, new_id: Int) -> Draft {
   var next = copy self
   count = @blocks.size
   match change {
     :resize(left, right) => next.viewports = (left, right)
+    :hide_or_show(side) => next.is_hidden[Int(side)] = not @is_hidden[Int(side)]
     :insert(at, section) => next.blocks.insert(Int(at) % (count + 1), Block { id: new_id, section })
     :rewrite(at, section) => if count > 0 { next.blocks[Int(at) % count].section = section }
     :remove(at) => if count > 0 { _ = next.blocks.remove(Int(at) % count) }
