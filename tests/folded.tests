@@ -1,5 +1,5 @@
 // Keeping the place beside pairs that are folded away, and so have no order.
-import scrollsync { Layout, Pane, Sync }
+import scrollsync { Layout, Pair, Pane, Side, Sync }
 
 import ../helpers { pair }
 import ./reports { keep, left, offsets, right, scroll }
@@ -49,4 +49,85 @@ test "a place in a folded section is found again, though the pairs were listed a
   _ = keep(edit sync, folded())
   expect keep(edit sync, folded(), [1, 0]).is_empty()
   expect keep(edit sync, unfolded(true), [1, 0]) == [left(1500), right(1500)]
+}
+
+type Rows = Int where 0 <= it <= 9
+type Slot = Int where 0 <= it < 5
+
+// A pair and the gap above it, with their heights in each pane. Most have none.
+data Fold { gap: (Rows, Rows)?, body: (Rows, Rows)?, is_open: Bool }
+
+data Outline { folds: [Fold; 5], below: (Rows, Rows), viewports: (Rows, Rows) }
+
+// `listed` has the id of each pair as the caller gives them, and `ids` has them from top to bottom.
+fn Outline.layout(self, ids: [Int], listed: [Int]) -> Layout {
+  var pairs = List<Pair>(), at = (0, 0)
+  for fold in @folds {
+    gap = if fold.is_open { fold.gap else (0, 0) } else { (0, 0) }
+    body = if fold.is_open { fold.body else (0, 0) } else { (0, 0) }
+    top = (at.0 + gap.0, at.1 + gap.1)
+    at = (top.0 + body.0, top.1 + body.1)
+    pairs.push(pair(top.0, at.0, top.1, at.1))
+  }
+
+  Layout(
+    Pane { content: at.0 + @below.0, viewport: @viewports.0 },
+    Pane { content: at.1 + @below.1, viewport: @viewports.1 },
+    listed.map(id => pairs[ids.find(id) else panic("every id is listed")]),
+  )
+}
+
+type Change =
+  | relist
+  | rewrap(Outline)
+  | replace(Slot, Outline)
+  | swap(Slot, Slot, Outline)
+  | type_in(Side, Outline)
+
+type Step = drag(Side, Rows) | resize(Outline) | change(Change, [u8; 5])
+
+test "the order in which pairs are listed makes no difference to where the panes go" (
+  first: Outline,
+  steps: [Step; 30],
+) {
+  var outline = first, ids: List<Int> = [0, 1, 2, 3, 4]
+  var lists = [copy ids, ids.reversed()]
+  var syncs = lists.map(listed => Sync(outline.layout(ids, listed)))
+  for number, step in steps {
+    match step {
+      :drag(side, offset) => for edit sync in syncs { _ = sync.scrolled(side, 2 * offset) }
+      :resize(next) => {
+        outline = next
+        for at, edit sync in syncs { _ = sync.keep_place(outline.layout(ids, lists[at])) }
+      }
+      :change(change, keys) => {
+        var named: Side? = none
+        match change {
+          :relist => {}
+          :rewrap(next) => outline = next
+          :replace(slot, next) => {
+            outline = next
+            ids[slot] = 5 + number
+          }
+          :swap(a, b, next) => {
+            outline = next
+            ids.swap(a, b)
+          }
+          :type_in(side, next) => {
+            outline = next
+            named = side
+          }
+        }
+
+        shuffled = List<Int>.filled_by(5, at => at).sorted_by(at => keys[at]).map(at => ids[at])
+        for at, listed in [copy ids, shuffled] {
+          old_indexes = listed.map(id => lists[at].find(id))
+          _ = syncs[at].keep_place(outline.layout(ids, listed), old_indexes, named)
+          lists[at] = listed
+        }
+      }
+    }
+
+    expect offsets(syncs[0]) == offsets(syncs[1]) and syncs[0].leader == syncs[1].leader
+  }
 }
