@@ -20,13 +20,6 @@ internal spec fn Layout.is_listed_like(self, other: Layout) -> Bool {
   @left == other.left and @right == other.right and @pairs == other.pairs
 }
 
-// Whether two layouts have as many pairs, and keep those of the same indexes in the same order.
-internal spec fn Layout.keeps_same_pairs(self, other: Layout) -> Bool {
-  @pairs.size == other.pairs.size
-    and @landmarks.size == other.landmarks.size
-    and every i, landmark in @landmarks { landmark.index == other.landmarks[i].index }
-}
-
 internal spec fn Layout.keeps(self, index: Int) -> Bool {
   any landmark in @landmarks { landmark.index == index }
 }

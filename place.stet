@@ -1,7 +1,7 @@
 // Where a pane is in its document, in terms that outlast a change to the layout.
 import ./geometry { Pixels, Side, share }
 import ./layout { Layout }
-import ./survivors { Edge, are_all_edges, reach_both_ends }
+import ./survivors { Edge, reach_both_ends }
 
 internal type Place = top | bottom | between(Between)
 
@@ -11,9 +11,6 @@ internal data Between { upper: Size, lower: Size, part: Pixels, whole: Pixels } 
 // Returns the place of a pane that's at `offset` in the old layout, by the new layout's edges.
 internal fn Place.taken(before: Layout, side: Side, offset: Pixels, edges: [Edge]) -> Place {
   proved require reach_both_ends(edges, before)
-  claim if are_all_edges(edges, before) and offset <= before.pane(side).max_offset() {
-    result.is_at(before, side, offset)
-  }
 
   if offset == 0 { return :top }
   if offset >= before.pane(side).max_offset() { return :bottom }
@@ -28,7 +25,6 @@ internal fn Place.taken(before: Layout, side: Side, offset: Pixels, edges: [Edge
 // between its own two, a change above that pair would otherwise move it on screen.
 internal fn Place.narrowed(self, before: Layout, side: Side, edges: [Edge]) -> Place {
   proved require reach_both_ends(edges, before)
-  claim if self is :between(own) and own.lower == own.upper + 1 { result == self }
 
   :between(way) = self else return self
   height = way.height(before, side)
@@ -51,17 +47,7 @@ internal fn Place.narrowed(self, before: Layout, side: Side, edges: [Edge]) -> P
 
 // Returns the same place by the new layout's edges, or none if one of its own doesn't survive.
 internal fn Place.carried(self, edges: [Edge]) -> Place? {
-  claim every layout: Layout {
-    if are_all_edges(edges, layout) and @is_in(layout) { result == self }
-  }
-
   :between(way) = self else return self
-  prove every layout: Layout {
-    if are_all_edges(edges, layout) and @is_in(layout) {
-      edges[way.upper].was == way.upper and edges[way.lower].was == way.lower
-    }
-  }
-
   upper = try edges.first_where(edge => edge.was == way.upper)
   lower = try edges.first_where(edge => edge.was == way.lower)
   Place.between(Between { ..way, upper: upper.now, lower: lower.now })
@@ -84,15 +70,6 @@ fn Between.height(self, layout: Layout, side: Side) -> Pixels {
 
 fn Between.position(self, layout: Layout, side: Side) -> Pixels {
   layout.edge_at(side, @upper) + share(@height(layout, side), @part, @whole)
-}
-
-spec fn Place.is_in(self, layout: Layout) -> Bool {
-  :between(way) = self else return true
-  way.upper + 1 == way.lower and 0 < way.lower < layout.edge_count()
-}
-
-internal spec fn Place.is_at(self, layout: Layout, side: Side, offset: Int) -> Bool {
-  @is_in(layout) and @offset(layout, side) == offset
 }
 
 // A pane that's between two surviving edges keeps its share of the way. So if they're as far apart

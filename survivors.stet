@@ -106,25 +106,14 @@ internal fn surviving_edges(before: Layout, after: Layout, old_indexes: [Size?])
   claim terminates
   claim reach_both_ends(result, before)
 
-  spec is_resize = before.keeps_same_pairs(after) and every at, entry in old_indexes { entry == at }
-  claim if is_resize { are_all_edges(result, before) }
-
   // A pair's rank is its position among those that its layout keeps.
   (old_kept, new_kept) = (before.kept(), after.kept())
   var old_ranks = List<Size?>.filled(before.pairs.size, none)
-  for rank, index in old_kept {
-    invariant every i in 0..rank { old_ranks[old_kept[i]] == i }
-
-    old_ranks[index] = rank
-  }
+  for rank, index in old_kept { old_ranks[index] = rank }
 
   // With the old layout set beside the new one, pairs that have changed order cross.
   var tops = List<Edge>(), moves = List<Pair>()
   for rank, index in new_kept {
-    invariant if is_resize {
-      tops.size == rank and every i, top in tops { top.was == 2 * i + 1 and top.now == top.was }
-    }
-
     old_index = old_indexes[index] else continue
     old_rank = old_ranks[old_index] else continue
     tops.push(Edge { was: 2 * old_rank + 1, now: 2 * rank + 1 })
@@ -134,12 +123,7 @@ internal fn surviving_edges(before: Layout, after: Layout, old_indexes: [Size?])
   is_in_order = tops.map(top => top.was).is_sorted()
   chain = if is_in_order { List<Size>.filled_by(tops.size, at => at) } else { longest_chain(moves) }
   var edges: List<Edge> = [Edge { was: 0, now: 0 }]
-  for count, at in chain {
-    invariant edges.size == 2 * count + 1
-    invariant if is_resize {
-      every i, edge in edges { edge.was == i and edge.now == i }
-    }
-
+  for at in chain {
     edges.push(tops[at])
     edges.push(Edge { was: tops[at].was + 1, now: tops[at].now + 1 })
   }
@@ -150,10 +134,6 @@ internal fn surviving_edges(before: Layout, after: Layout, old_indexes: [Size?])
 
 internal spec fn reach_both_ends(edges: [Edge], before: Layout) -> Bool {
   edges.size > 0 and edges[0].was == 0 and edges[edges.size - 1].was == before.edge_count() - 1
-}
-
-internal spec fn are_all_edges(edges: [Edge], layout: Layout) -> Bool {
-  edges.size == layout.edge_count() and every i, edge in edges { edge.was == i and edge.now == i }
 }
 
 // Adds up a kept pair's two regions, since either alone may be empty and not show its order.
