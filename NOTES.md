@@ -53,6 +53,8 @@ the top still (11).
 - Among equally large sets of pairs that don't cross, no particular one is promised. Nor is one among
   equally large sets of survivors that have kept their order.
 - Pairs that have no height in either pane, and are at the same place, have no order to change.
+- `set_layout` can't tell such pairs apart. If it's given them in another order while my place is inside
+  one, unfolding may take me into another.
 - Pairs are counted and not measured, so two short ones are kept over a tall one that crosses them.
 - The same pairs in another order are an unchanged layout, though bands then give their new indexes.
   For `keep_place`, the list has to say where each one was. A change to a discarded pair makes it

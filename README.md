@@ -114,7 +114,8 @@ fn main() {
 - **A pane's place** is the top of its viewport. Of the survivors' edges and the document's ends, it
   lies between the last one at or above it and the next, and keeps its share of the way, rounded down.
   A pane at its top stays there, and otherwise so does one at its bottom. A place beyond the new end is
-  cut short.
+  cut short. Of pairs that are folded at one place, it goes by whichever turns out to be the nearest,
+  so the order in which they're listed makes no difference.
 - **The leader** goes to its place. But a pane named by `typing_in` takes the lead, keeps its offset as
   far as it can, and gets no command. Its place is taken afresh there.
 - **The follower** is put in step if it was in step. If it wasn't, or the leader can't scroll, or the
@@ -280,7 +281,8 @@ leads through a whole session, is only tested.
   command and changes nothing but which layout is held. That the two layouts then give the same
   answers is only tested.
 - **Keeping the place.** `keep_place` is refused just when its list is bad, and then changes nothing.
-  The same measurements, with each pair where it was, change only which layout is held. Otherwise a
+  The same measurements, with each pair where it was, change only which layout is held, and a note of
+  the pairs' new order if a list is given. Otherwise a
   named pane leads. With none named, the leader still does, unless a resize goes back, or it couldn't
   scroll and now can. Each pane gets at most one command, and a named one gets none. A pane with no
   command keeps its offset as far as it can.
@@ -330,6 +332,8 @@ The proofs rely on the claims of Stet's standard library. No rule depends on a c
   resize, or if that pane has just been said to be idle.
 - That `keep_place` and `go_to` give a plain model's offsets and commands through any mix of edits,
   resizes, typing and scrolling, and that as few reordered pairs as possible are lost.
+- That the order in which pairs are listed, folded ones included, makes no difference to where
+  `keep_place` sends the panes.
 - That with slow panes no report of a resize has any effect, and that the panes come to rest in place,
   within the three limits above.
 - That slow panes come to rest at the last pair that was gone to, that going there again moves nothing

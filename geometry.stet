@@ -32,6 +32,10 @@ internal fn Pair.edges(self) -> (Int, Int, Int, Int) {
   (@left.top, @left.bottom, @right.top, @right.bottom)
 }
 
+internal fn Pair.edge_total(self) -> i128 {
+  i128(@left.top) + @left.bottom + @right.top + @right.bottom
+}
+
 // Whether this pair ends before the other begins, in both documents.
 internal fn Pair.precedes(self, other: Pair) -> Bool {
   @left.bottom <= other.left.top and @right.bottom <= other.right.top

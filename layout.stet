@@ -140,7 +140,11 @@ internal fn Layout.has_measurements(self, left: Pane, right: Pane, pairs: [Pair]
   claim result == (@left == left and @right == right and is_permutation(@pairs, pairs))
 
   if @left != left or @right != right or @pairs.size != pairs.size { return false }
-  @pairs == pairs or @pairs.sorted_by(Pair.edges) == pairs.sorted_by(Pair.edges)
+  if @pairs == pairs { return true }
+
+  // Most changes show in a total, which is much quicker than a sort.
+  @pairs.sum(Pair.edge_total) == pairs.sum(Pair.edge_total)
+    and @pairs.sorted_by(Pair.edges) == pairs.sorted_by(Pair.edges)
 }
 
 internal fn Layout.route(self, leader: Side) -> read Route {
@@ -159,6 +163,16 @@ internal fn Layout.edge_at(self, side: Side, number: Int) -> Pixels {
   landmark = @landmarks.get((number - 1) / 2) else return @pane(side).content
   region = landmark.pair.on(side)
   if number % 2 == 1 { region.top } else { region.bottom }
+}
+
+// Returns the first and last of the kept pairs that are folded at the same place as one of them,
+// all counted from 1. Nothing but their indexes gives those an order. Any other number stands
+// alone.
+internal fn Layout.fold_around(self, number: Size) -> (Int, Int) {
+  landmark = @landmarks.get(number - 1) else return (number, number)
+  above = @landmarks[..number].find_last_where(other => other.pair != landmark.pair) else -1
+  below = @landmarks[number..].find_where(other => other.pair != landmark.pair)
+  (above + 2, if below is some(count) { number + count } else { @landmarks.size })
 }
 
 // Returns the other pane's offset when it's in step with this one.

@@ -5,8 +5,14 @@ import ./survivors { Edge, reach_both_ends }
 
 internal type Place = top | bottom | between(Between)
 
-// A share of the way from one edge to another, which are given by their numbers.
-internal data Between { upper: Size, lower: Size, part: Pixels, whole: Pixels } where part < whole
+// A share of the way from one edge to another.
+internal data Between { upper: Anchor, lower: Anchor, part: Pixels, whole: Pixels }
+  where part < whole
+
+// An edge, by its number. Its *twins* are the same edge of each other pair that's folded at the
+// same place. If it was chosen among those, any of them may turn out to be the nearest when they're
+// unfolded. So `candidates` has all their numbers in order, its own included.
+internal data Anchor { edge: Size, candidates: List<Size> }
 
 // Returns the place of a pane that's at `offset` in the old layout, by the new layout's edges.
 internal fn Place.taken(before: Layout, side: Side, offset: Pixels, edges: [Edge]) -> Place {
@@ -14,43 +20,31 @@ internal fn Place.taken(before: Layout, side: Side, offset: Pixels, edges: [Edge
 
   if offset == 0 { return :top }
   if offset >= before.pane(side).max_offset() { return :bottom }
-
-  next = edges.find_where(edge => before.edge_at(side, edge.was) > offset) else never
-  (upper, lower) = (edges[next - 1], edges[next])
-  (from, to) = (before.edge_at(side, upper.was), before.edge_at(side, lower.was))
-  :between(Between { upper: upper.now, lower: lower.now, part: offset - from, whole: to - from })
+  :between(Between.around(before, side, offset, edges))
 }
 
-// Returns the same place by the nearest edges of the old layout that survive. If a pair has come
+// Carries a place over by the nearest edges of the old layout that survive. If a pair has come
 // between its own two, a change above that pair would otherwise move it on screen.
-internal fn Place.narrowed(self, before: Layout, side: Side, edges: [Edge]) -> Place {
+internal fn Place.narrowed(self, before: Layout, side: Side, edges: [Edge]) -> Place? {
   proved require reach_both_ends(edges, before)
 
-  :between(way) = self else return self
+  carried = try @carried(before, edges)
+  :between(way) = self else return carried
   height = way.height(before, side)
-  if way.lower == way.upper + 1 or height == 0 or @carried(edges) is none { return self }
-
-  position = way.position(before, side)
-  upper = edges.last_where(edge => before.edge_at(side, edge.was) <= position) else never
-  lower = edges.first_where(edge => before.edge_at(side, edge.was) > position) else never
-  (from, to) = (before.edge_at(side, upper.was), before.edge_at(side, lower.was))
+  if height == 0 { return carried }
 
   // The share is only rounded if it's now of a shorter way.
-  (part, whole) = if to - from == height {
-    (way.part, way.whole)
-  } else {
-    (position - from, to - from)
-  }
-
-  :between(Between { upper: upper.was, lower: lower.was, part, whole })
+  nearest = Between.around(before, side, way.position(before, side), edges)
+  if nearest.whole != height { return Place.between(nearest) }
+  Place.between(Between { ..nearest, part: way.part, whole: way.whole })
 }
 
 // Returns the same place by the new layout's edges, or none if one of its own doesn't survive.
-internal fn Place.carried(self, edges: [Edge]) -> Place? {
+internal fn Place.carried(self, before: Layout, edges: [Edge]) -> Place? {
   :between(way) = self else return self
-  upper = try edges.first_where(edge => edge.was == way.upper)
-  lower = try edges.first_where(edge => edge.was == way.lower)
-  Place.between(Between { ..way, upper: upper.now, lower: lower.now })
+  (uppers, lowers) = (way.upper.survivors(before, edges), way.lower.survivors(before, edges))
+  (upper, lower) = (Anchor(try uppers.last(), uppers), Anchor(try lowers.first(), lowers))
+  Place.between(Between { upper, lower, part: way.part, whole: way.whole })
 }
 
 // Returns the offset that shows this place, cut short at the pane's end.
@@ -63,14 +57,52 @@ internal fn Place.offset(self, layout: Layout, side: Side) -> Pixels {
   }
 }
 
+// Returns where a position in the old layout is, between the nearest edges that survive.
+fn Between.around(before: Layout, side: Side, position: Pixels, edges: [Edge]) -> Between {
+  proved require reach_both_ends(edges, before) and position < before.pane(side).content
+
+  next = edges.find_where(edge => before.edge_at(side, edge.was) > position) else never
+  (upper, lower) = (edges[next - 1], edges[next])
+  (from, to) = (before.edge_at(side, upper.was), before.edge_at(side, lower.was))
+  Between {
+    upper: Anchor(upper, with_twins(before, upper.was, edges)),
+    lower: Anchor(lower, with_twins(before, lower.was, edges)),
+    part: position - from,
+    whole: to - from,
+  }
+}
+
 // Pairs that were folded away may come back in the other order, with no way between them.
 fn Between.height(self, layout: Layout, side: Side) -> Pixels {
-  max(layout.edge_at(side, @lower) - layout.edge_at(side, @upper), 0)
+  max(layout.edge_at(side, @lower.edge) - layout.edge_at(side, @upper.edge), 0)
 }
 
 fn Between.position(self, layout: Layout, side: Side) -> Pixels {
-  layout.edge_at(side, @upper) + share(@height(layout, side), @part, @whole)
+  layout.edge_at(side, @upper.edge) + share(@height(layout, side), @part, @whole)
 }
+
+fn Anchor.new(nearest: Edge, candidates: [Edge]) -> Anchor {
+  Anchor { edge: nearest.now, candidates: candidates.map(edge => edge.now) }
+}
+
+// Returns the candidates that were still its twins and that survive, in their new order.
+fn Anchor.survivors(self, before: Layout, edges: [Edge]) -> List<Edge> {
+  with_twins(before, @edge, edges).filter(edge => {
+    @candidates.get(@candidates.partition_point(number => number < edge.was)) == edge.was
+  })
+}
+
+// Returns those that survive of an old edge and its twins. But for twins, the edges are in their
+// old order.
+fn with_twins(before: Layout, number: Size, edges: [Edge]) -> List<Edge> {
+  (first, last) = before.fold_around(pair_number(number))
+  rest = edges[edges.partition_point(edge => pair_number(edge.was) < first)..]
+  fold = rest[..rest.partition_point(edge => pair_number(edge.was) <= last)]
+  fold.filter(edge => edge.was % 2 == number % 2)
+}
+
+// Kept pairs count from 1, and each of the documents' ends has a number to itself.
+fn pair_number(edge: Size) -> Size { (edge + 1) / 2 }
 
 // A pane that's between two surviving edges keeps its share of the way. So if they're as far apart
 // as they were, whatever changed above them, they stay where they are on screen.
@@ -102,8 +134,8 @@ pub proof fn keeps_its_share(
   }
 
   prove Place.taken(before, side, offset, edges) is :between(way)
-    and way.upper == edges[next - 1].now
-    and way.lower == edges[next].now
+    and way.upper.edge == edges[next - 1].now
+    and way.lower.edge == edges[next].now
     and way.part == offset - top
     and way.whole == height
   if new_height >= 0 {

@@ -40,8 +40,8 @@ test "only the survivors' edges count" {
 test "a place is carried over just while both its edges survive" {
   layout = wrapped(1000)
   place = Place.taken(layout, :left, 1500, surviving_edges(layout, layout, [0, none, 2, 3]))
-  carried = place.carried(surviving_edges(layout, layout, [none, 0, 1, 2]))
+  carried = place.carried(layout, surviving_edges(layout, layout, [none, 0, 1, 2]))
   expect carried.map(found => found.offset(layout, :left)) == 2500
-  expect place.carried(surviving_edges(layout, layout, [none, 1, 2, 3])) is none
-  expect place.carried(surviving_edges(layout, layout, [0, 1, none, 3])) is none
+  expect place.carried(layout, surviving_edges(layout, layout, [none, 1, 2, 3])) is none
+  expect place.carried(layout, surviving_edges(layout, layout, [0, 1, none, 3])) is none
 }

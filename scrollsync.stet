@@ -14,7 +14,7 @@ import ./layout as layouts
 import ./place { Place }
 import ./route { Follower }
 import ./survivors {
-  Edge, changes_nothing, checked_indexes, is_bad_list, is_unchanged_by, reach_both_ends,
+  Edge, Listing, changes_nothing, checked_indexes, is_bad_list, is_unchanged_by, reach_both_ends,
   surviving_edges,
 }
 
@@ -67,6 +67,7 @@ pub type Sync {
   right_echoes: Echoes,
   places: Places = Places {},
   start: Start? = none,
+  listing: Listing = Listing {},
   // Whether `keep_place` or `go_to` has placed the leader, and the user hasn't scrolled since.
   is_leader_placed: Bool = false,
 }
@@ -134,6 +135,7 @@ pub fn Sync.scrolled(edit self, side: Side, offset: Int) -> Command? {
   } else {
     @places == old @places
       and identical(@start, old @start)
+      and @listing == old @listing
       and @is_leader_placed == old @is_leader_placed
   }
 
@@ -318,7 +320,9 @@ pub fn Sync.keep_place(
 
   spec is_unchanged = is_unchanged_by(old @layout, old layout, old_indexes)
   claim if succeeds and is_unchanged {
-    result.is_empty() and identical(self, Sync { ..old self, layout: @layout })
+    result.is_empty()
+      and identical(self, Sync { ..old self, layout: @layout, listing: @listing })
+      and (old_indexes is not none or @listing == old @listing)
   }
 
   spec is_resize = old_indexes is none
@@ -403,14 +407,20 @@ pub fn Sync.keep_place(
 
   indexes = checked_indexes(old_indexes, @layout.pairs.size, layout.pairs.size)
   if changes_nothing(@layout, layout, indexes) {
+    @listing = @listing.relisted(indexes)
     @layout = layout  // Its pairs may be in another order, and the bands give their indexes.
     return []
   }
 
   is_run = old_indexes is none and typing_in is none and layout.pairs.size == @layout.pairs.size
+  listing: Listing = if is_run { @listing } else { Listing {} }
   if not is_run { @start = none }
   back: Position? = if is_run { @note_resize(layout) } else { none }
-  to = back else @position_in(layout, surviving_edges(@layout, layout, indexes), typing_in)
+  to = back else {
+    edges = surviving_edges(@layout, layout, indexes, @listing, listing)
+    @position_in(layout, edges, typing_in)
+  }
+
   (leader, follower) = (to.leader, to.leader.other())
 
   // Each pane stops at its new end by itself.
@@ -418,6 +428,7 @@ pub fn Sync.keep_place(
   follower_from = layout.pane(follower).nearest_offset(@offset(follower))
 
   @places = to.places
+  @listing = listing
   @is_leader_placed = true
   @move_into(layout, leader, to.leader_offset, to.follower_offset)
   var commands = List<Command>()
@@ -505,6 +516,7 @@ fn Sync.lead_in(self, layout: Layout, places: Places) -> (Side, Bool) {
 fn Sync.forget_past(edit self) {
   @places = Places {}
   @start = none
+  @listing = Listing {}
 }
 
 // Returns a pane's place as it was first taken, or else takes it afresh if the pane can scroll. A
@@ -516,8 +528,13 @@ fn Sync.place_among(self, edges: [Edge], side: Side, typing_in: Side?) -> Place?
   if side == typing_in { return none }
   if @places.on(side) is some(first) {
     is_being_read = side == @leader or (typing_in is none and @layout.only_scrolls(side))
-    own = if is_being_read { first.narrowed(@layout, side, edges) } else { first }
-    if own.carried(edges) is some(kept) { return kept }
+    kept = if is_being_read {
+      first.narrowed(@layout, side, edges)
+    } else {
+      first.carried(@layout, edges)
+    }
+
+    if kept is not none { return kept }
   }
 
   if @layout.scrolls(side) { Place.taken(@layout, side, @offset(side), edges) } else { none }

@@ -92,12 +92,43 @@ internal fn changes_nothing(before: Layout, after: Layout, old_indexes: [Size?])
     and before.pane(:right) == after.pane(:right)
 }
 
+// Pairs that are folded at one place are numbered in the order of their indexes. If the same pairs
+// are then listed in another order, this has the index that each had before, so that the numbers in
+// a place stay right.
+internal data Listing { first_indexes: List<Size> = [] }
+
+// Takes the old indexes of a layout in which nothing else has changed.
+internal fn Listing.relisted(self, old_indexes: [Size?]) -> Listing {
+  claim if every at, entry in old_indexes { entry == at } { result == self }
+
+  if every at in 0..old_indexes.size { old_indexes[at] == at } { return self }
+  Listing {
+    first_indexes: old_indexes.filter_map(entry => entry.map(index => @first_index(index))),
+  }
+}
+
+// Until the pairs are listed anew, each has its first index.
+fn Listing.first_index(self, index: Size) -> Size { @first_indexes.get(index) else index }
+
+// Returns the indexes of the pairs that a layout keeps, in the order of their edges' numbers.
+fn Listing.ranked(self, layout: Layout) -> List<Size> {
+  kept = layout.kept()
+  if @first_indexes.is_empty() { return kept }
+  kept.sorted_by(index => (layout.pairs[index].edges(), @first_index(index)))
+}
+
 // An edge that survives, by its number in each layout.
 internal data Edge { was: Size, now: Size }
 
 // Returns the documents' top, the top and bottom of each survivor in order, and the documents'
 // bottom.
-internal fn surviving_edges(before: Layout, after: Layout, old_indexes: [Size?]) -> List<Edge> {
+internal fn surviving_edges(
+  before: Layout,
+  after: Layout,
+  old_indexes: [Size?],
+  old_listing: Listing = Listing {},
+  new_listing: Listing = Listing {},
+) -> List<Edge> {
   proved require old_indexes.size == after.pairs.size
   proved require every entry in old_indexes {
     if entry is some(index) { index < before.pairs.size }
@@ -107,7 +138,7 @@ internal fn surviving_edges(before: Layout, after: Layout, old_indexes: [Size?])
   claim reach_both_ends(result, before)
 
   // A pair's rank is its position among those that its layout keeps.
-  (old_kept, new_kept) = (before.kept(), after.kept())
+  (old_kept, new_kept) = (old_listing.ranked(before), new_listing.ranked(after))
   var old_ranks = List<Size?>.filled(before.pairs.size, none)
   for rank, index in old_kept { old_ranks[index] = rank }
 

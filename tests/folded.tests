@@ -51,6 +51,16 @@ test "a place in a folded section is found again, though the pairs were listed a
   expect keep(edit sync, unfolded(true), [1, 0]) == [left(1500), right(1500)]
 }
 
+test "so it is if they were listed anew between a resize and going back" {
+  var sync = Sync(unfolded(true))
+  scroll(edit sync, :left, 1500, right(1500))
+  _ = keep(edit sync, folded(), [0, 1])
+  _ = keep(edit sync, folded(390))
+  _ = keep(edit sync, folded(390), [1, 0])
+  _ = keep(edit sync, folded())
+  expect keep(edit sync, unfolded(false)) == [left(1500), right(1500)]
+}
+
 type Rows = Int where 0 <= it <= 9
 type Slot = Int where 0 <= it < 5
 
