@@ -1,6 +1,6 @@
 // Times a layout of a million shuffled pairs, a million scrolls through it with their echoes,
-// going to its last pair, and keeping the place through a resize and through an edit that reorders
-// everything.
+// going to its last pair, and keeping the place through a run of resizes and through an edit that
+// reorders everything.
 import random
 import scrollsync { Layout, Pair, Pane, Region, Sync }
 
@@ -48,6 +48,15 @@ fn main() {
   (source, preview) =
     (Pane { content: left, viewport: 700 }, Pane { content: right, viewport: 700 })
   time_change(edit sync, "a resize", Layout(source, preview, pairs), none)
+  time_change(edit sync, "another", Layout(Pane { ..source, viewport: 600 }, preview, pairs), none)
+
+  // Only the pairs show that this one doesn't go back.
+  (left_pane, right_pane) = (layout.pane(:left), layout.pane(:right))
+  var moved = copy pairs
+  moved[0].left.bottom = moved[0].left.top
+  moved[1].right.bottom = moved[1].right.top
+  time_change(edit sync, "one to the first panes", Layout(left_pane, right_pane, moved), none)
+  time_change(edit sync, "going back", layout, none)
   time_change(edit sync, "a shuffle", Layout(source, preview, pairs), shuffled)
 }
 
