@@ -1,4 +1,4 @@
-import ./helpers { Section, pair, stack, with_added_row, with_left_section }
+import ./helpers { Section, pair, stack, with_added_row, with_left_section, wrapped }
 
 const page = Pane { content: 1000, viewport: 100 }
 
@@ -23,6 +23,27 @@ test "a band crosses the gutter though neither of its regions is in view" {
       right: Region { top: 400, bottom: 450 },
     },
   ]
+}
+
+fn band(pair_index: Size, shown: Pair) -> Band {
+  Band { pair_index, left: shown.left, right: shown.right }
+}
+
+// The offsets are read at run time, as a report's are.
+fn bands_at(left: Str, right: Str) -> List<Band> {
+  (a, b) = (left.to_int() else panic("not a number"), right.to_int() else panic("not a number"))
+  wrapped(1000).bands(a, b)
+}
+
+test "bands are measured from an offset that's past the top, as from one that's past the bottom" {
+  expect bands_at("-5", "0") == [band(0, pair(5, 1005, 0, 2000))]
+  expect bands_at("0", "-5") == [band(0, pair(0, 1000, 5, 2005))]
+  expect bands_at("3605", "7600") == [band(3, pair(-605, 395, -1600, 400))]
+}
+
+test "there are none if both panes are far beyond the same end" {
+  offset = each(-500, Int.min_value(), Int.max_value())
+  expect bands_at("{offset}", "{offset}").is_empty()
 }
 
 test "the bands are those that a full scan finds" (
