@@ -50,10 +50,12 @@ test "the bands are those that a full scan finds" (
   sections: List<Section>,
   viewports: (u8, u8),
   offsets: (u16, u16),
+  bounces: (i32, i32)?,
 ) {
   documents = stack(sections, viewports.0, viewports.1)
-  left = Int(offsets.0) % (documents.left.max_offset() + 1)
-  right = Int(offsets.1) % (documents.right.max_offset() + 1)
+  bounce = bounces else (0, 0)
+  left = Int(offsets.0) % (documents.left.max_offset() + 1) + bounce.0
+  right = Int(offsets.1) % (documents.right.max_offset() + 1) + bounce.1
 
   var expected = List<Band>()
   for pair_index, given in documents.pairs {

@@ -1,5 +1,5 @@
 // Rules about several calls, each proved of a function that makes them.
-import ./scrollsync { Pixels, Sync }
+import ./scrollsync { Layout, Pixels, Side, Sync }
 
 pub fn going_again_changes_nothing(
   edit sync: Sync,
@@ -12,4 +12,13 @@ pub fn going_again_changes_nothing(
   spec arrived = sync
   commands = sync.go_to(pair_index, margin)
   proof_only(commands.is_empty() and identical(sync, arrived))
+}
+
+// A parameter's type could put a panic in the caller, where the package's own rule wouldn't see it.
+pub fn no_offset_panics(edit sync: Sync, layout: Layout, side: Side, offsets: (Int, Int)) {
+  claim never panics
+
+  _ = layout.bands(offsets.0, offsets.1)
+  _ = layout.follower_offset(side, offsets.0)
+  _ = sync.scrolled(side, offsets.0)
 }
