@@ -34,6 +34,7 @@
 15. Going to the same pair again, with the same margin and nothing else done in between, moves nothing.
 16. When I keep my place and name no pane, a pane that couldn't scroll never makes the other lose its
     place.
+17. No offset that I ask about stops my program.
 
 Where they clash, exact ends (2) outrank waiting (4), and both outrank the glide (5). Exact ends
 also outrank a follower's own place, and going to a pair (14). Going to a pair lines up its tops, so

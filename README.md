@@ -43,7 +43,7 @@ demo/main.stet draws two panes and their gutter in a terminal, and rewraps one o
 | `sync.bands()` | Returns the bands that touch the gutter, measured from each viewport's top and not clipped. |
 | `sync.leader`, `sync.offset(side)` | Say which pane leads, and where a pane is or is about to be. |
 | `layout.kept()` | Returns the indexes of the pairs that weren't discarded. |
-| `layout.follower_offset(leader, offset)`, `layout.bands(left_offset, right_offset)` | Answer for any offsets, with no state. |
+| `layout.follower_offset(leader, offset)`, `layout.bands(left_offset, right_offset)` | Answer for any offsets, with no state. Bands are measured from the offset that you give, even beyond an end. If the document's bottom is further from it than an `Int` can say, it counts as the nearest offset where that isn't so. |
 
 ## What your program has to do
 - Pass on **every** report, echoes included, in the order that its pane made them. They may be late,
@@ -317,9 +317,9 @@ leads through a whole session, is only tested.
 - **Bands.** They never cross. There's one for each kept pair that touches the gutter and no other,
   at that pair's regions.
 - **No panics.** Nothing in the package can panic, though it may run out of memory. Making a layout,
-  `scrolled`, `set_layout`, `keep_place`, `go_to` and `bands` always end. But your own program panics
-  if it gives a negative number as a pane's height, a tolerance, a margin or an offset for
-  `layout.bands`.
+  `scrolled`, `set_layout`, `keep_place`, `go_to` and `bands` always end. Any `Int` will do as an
+  offset. But your own program panics if it gives a pane's height, a tolerance or a margin that's
+  negative or over 2^56.
 
 The proofs rely on the claims of Stet's standard library. No rule depends on a check at run time.
 

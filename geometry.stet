@@ -62,6 +62,17 @@ internal fn Pane.nearest_offset(self, offset: Int) -> Pixels {
   offset.clamp(0, @max_offset())
 }
 
+// Returns the nearest offset from which the distance to the document's bottom fits in an Int.
+internal fn Pane.measurable(self, offset: Int) -> Int {
+  claim if @content - offset <= Int.max_value() {
+    result == offset
+  } else {
+    @content - result == Int.max_value()
+  }
+
+  max(offset, @content - Int.max_value())
+}
+
 internal fn Pane.contains(self, region: Region) -> Bool {
   0 <= region.top <= region.bottom <= @content
 }

@@ -199,14 +199,15 @@ internal fn Layout.kept_pair(self, index: Int) -> Pair fails BadPair {
 }
 
 // Returns the bands that touch the gutter at these offsets, from top to bottom. That includes one
-// which passes from above one viewport to below the other.
-pub fn Layout.bands(self, left_offset: Pixels, right_offset: Pixels) -> List<Band> {
+// which passes from above one viewport to below the other. An offset may be beyond either end.
+pub fn Layout.bands(self, left_offset: Int, right_offset: Int) -> List<Band> {
   claim terminates
   claim never_cross(result)
-  claim @are_bands_at(result, left_offset, right_offset)
+  claim @are_bands_at(result, @left.measurable(left_offset), @right.measurable(right_offset))
 
+  (left_from, right_from) = (@left.measurable(left_offset), @right.measurable(right_offset))
   first = @landmarks.partition_point(landmark => {
-    landmark.pair.left.bottom < left_offset and landmark.pair.right.bottom < right_offset
+    landmark.pair.left.bottom < left_from and landmark.pair.right.bottom < right_from
   })
 
   var bands = List<Band>()
@@ -214,8 +215,8 @@ pub fn Layout.bands(self, left_offset: Pixels, right_offset: Pixels) -> List<Ban
     // No landmark is skipped.
     invariant bands.size == at
 
-    left = seen_from(landmark.pair.left, left_offset)
-    right = seen_from(landmark.pair.right, right_offset)
+    left = seen_from(landmark.pair.left, left_from)
+    right = seen_from(landmark.pair.right, right_from)
     if left.top > @left.viewport and right.top > @right.viewport { break }
     bands.push(Band { pair_index: landmark.index, left, right })
   }
@@ -223,8 +224,8 @@ pub fn Layout.bands(self, left_offset: Pixels, right_offset: Pixels) -> List<Ban
   bands
 }
 
-fn seen_from(region: Region, offset: Pixels) -> Region {
-  proved require 0 <= region.top <= region.bottom
+fn seen_from(region: Region, offset: Int) -> Region {
+  proved require 0 <= region.top <= region.bottom and region.bottom - offset <= Int.max_value()
 
   Region { top: region.top - offset, bottom: region.bottom - offset }
 }

@@ -46,6 +46,11 @@ test "there are none if both panes are far beyond the same end" {
   expect bands_at("{offset}", "{offset}").is_empty()
 }
 
+test "an offset that's too far out to measure from counts as the nearest that isn't" {
+  top = Int.max_value() - 4000
+  expect bands_at("{Int.min_value()}", "0") == [band(0, pair(top, top + 1000, 0, 2000))]
+}
+
 test "the bands are those that a full scan finds" (
   sections: List<Section>,
   viewports: (u8, u8),
