@@ -59,11 +59,15 @@ fn Draft.marks(self, side: Side) -> Map<Mark, Int> {
 
 type Spot = top | bottom | between(Mark, Mark, Int, Int)
 
+// How things stood before the first of a run of resizes.
+data Start { draft: Draft, whereabouts: [Command; 2], spots: List<Spot?>, was_in_step: Bool? }
+
 type Model {
   draft: Draft,
   sync: Sync,
   spots: List<Spot?> = [none, none],
   was_in_step: Bool? = none,
+  start: Start? = none,
 }
 
 // A pane that can't scroll only has a spot that's left from when it could.
@@ -147,10 +151,21 @@ fn Model.lead(self, next: Draft, spots: [Spot?]) -> (Side, Bool) {
   (led, is_in_step)
 }
 
-fn Model.keep_place(edit self, next: Draft, named: Side?) {
+fn Model.keep_place(edit self, next: Draft, named: Side?, is_resize: Bool = false) {
   if next.documents() == @draft.documents() and next.paired_ids() == @draft.paired_ids() {
     expect @sync.keep_place(next.layout(), typing_in: named).is_empty()
     return
+  }
+
+  if not is_resize { @start = none }
+  if @start is some(start) and start.draft.documents() == next.documents() {
+    @go_back(start, next)
+    return
+  }
+
+  if is_resize and @start is none {
+    whereabouts = @whereabouts()
+    @start = Start { draft: @draft, whereabouts, spots: @spots, was_in_step: @was_in_step }
   }
 
   layout = next.layout()
@@ -174,21 +189,53 @@ fn Model.keep_place(edit self, next: Draft, named: Side?) {
   if end > 0 and at == 0 { other_at = 0 }
   if end > 0 and at == end { other_at = other_end }
 
-  needed = [
-    Command { side: leader, offset: at },
-    Command { side: follower, offset: other_at },
-  ].filter(to => to.offset != min(@sync.offset(to.side), layout.pane(to.side).max_offset()))
+  needed = @needed(
+    [Command { side: leader, offset: at }, Command { side: follower, offset: other_at }],
+    layout,
+  )
   var old_indexes = List<Int?>()
   for id in next.paired_ids() { old_indexes.push(@draft.paired_ids().find(id)) }
 
   before = Side.all.map(side => @sync.offset(side))
-  expect @sync.keep_place(layout, old_indexes, named) == needed
+  commands = if is_resize {
+    @sync.keep_place(layout)
+  } else {
+    @sync.keep_place(layout, old_indexes, named)
+  }
+
+  expect commands == needed
   is_closed_up = own is some(:between(upper, lower, _, _))
     and @draft.at(leader, upper) == @draft.at(leader, lower)
   if named is none and not is_closed_up { @expect_top_pair_stays(before[Int(leader)], next) }
   @draft = next
   @answer(before, needed)
   expect (@sync.leader, @sync.offset(leader), @sync.offset(follower)) == (leader, at, other_at)
+}
+
+fn Model.go_back(edit self, start: Start, next: Draft) {
+  (before, needed) =
+    (Side.all.map(side => @sync.offset(side)), @needed(start.whereabouts, next.layout()))
+  expect @sync.keep_place(next.layout()) == needed
+  @draft = next
+  @spots = start.spots
+  @was_in_step = start.was_in_step
+  @start = none
+  @answer(before, needed)
+  expect @whereabouts() == start.whereabouts
+}
+
+// Returns where each pane is, with the leader first.
+fn Model.whereabouts(self) -> [Command; 2] {
+  (leader, follower) = (@sync.leader, @sync.leader.other())
+  [
+    Command { side: leader, offset: @sync.offset(leader) },
+    Command { side: follower, offset: @sync.offset(follower) },
+  ]
+}
+
+// Leaves out a command to where its pane is, or will stop by itself.
+fn Model.needed(self, commands: [Command], layout: Layout) -> List<Command> {
+  commands.filter(to => to.offset != min(@sync.offset(to.side), layout.pane(to.side).max_offset()))
 }
 
 // Away from the ends, a pair that was at the leader's top and kept its height hasn't moved on
@@ -258,6 +305,7 @@ fn Model.go_to(edit self, pick: Int, margin: Size) {
 fn Model.forget_places(edit self) {
   @spots = [none, none]
   @was_in_step = none
+  @start = none
 }
 
 type Change =
@@ -284,6 +332,7 @@ fn Draft.changed(self, change: Change, new_id: Int) -> Draft {
 type Step =
   | wheel(Side, i8)
   | change(Change)
+  | resize([Change; 3], Bool)
   | type_in(Side, Change)
   | set_layout(Change)
   | go_to(u8, u8)
@@ -300,6 +349,17 @@ test "every answer is the model's, through any edits, resizes, scrolling and goi
   for number, step in steps {
     match step {
       :change(change) => model.keep_place(model.draft.changed(change, 8 + number), none)
+      :resize(changes, goes_back) => {
+        first = copy model.draft
+        for change in changes {
+          next = model.draft.changed(change, 8 + number)
+          if next.paired_ids() == first.paired_ids() and next.blocks.size == first.blocks.size {
+            model.keep_place(next, none, is_resize: true)
+          }
+        }
+
+        if goes_back { model.keep_place(first, none, is_resize: true) }
+      }
       :type_in(side, change) => model.keep_place(model.draft.changed(change, 8 + number), side)
       :wheel(side, distance) => model.scroll(side, distance)
       :go_to(pick, margin) => model.go_to(pick, margin)
