@@ -57,7 +57,9 @@ fn Draft.marks(self, side: Side) -> Map<Mark, Int> {
   marks
 }
 
-type Spot = top | bottom | between(Mark, Mark, Int, Int)
+// Each end of a spot has several marks if their pairs were folded at one place. The nearest is
+// first.
+type Spot = top | bottom | between(List<Mark>, List<Mark>, Int, Int)
 
 // How things stood before the first of a run of resizes.
 data Start { draft: Draft, whereabouts: [Command; 2], spots: List<Spot?>, was_in_step: Bool? }
@@ -73,18 +75,23 @@ type Model {
 // A pane that can't scroll only has a spot that's left from when it could.
 fn Model.spot(self, side: Side, next: Draft, named: Side?) -> Spot? {
   is_alone = named is none and @draft.scrolls(side) and not @draft.scrolls(side.other())
-  survivors = next.marks(side)
   match @spots[Int(side)] {
-    some(:between(upper, lower, _, _)) if not (survivors.has(upper) and survivors.has(lower)) => {}
-    some(:between(upper, lower, part, whole)) if side == @sync.leader or is_alone => {
-      (from, to) = (@draft.at(side, upper), @draft.at(side, lower))
-      if from == to { return Spot.between(upper, lower, part, whole) }
-      nearest = @draft.spot_at(side, from + (to - from) * part / whole, next)
-      if nearest is :between(above, below, _, height) and height == to - from {
-        return Spot.between(above, below, part, whole)
-      }
+    some(:between(old_uppers, old_lowers, part, whole)) => {
+      (uppers, lowers) =
+        (@draft.still_folded(old_uppers, next), @draft.still_folded(old_lowers, next))
+      if not uppers.is_empty() and not lowers.is_empty() {
+        (from, to) = (@draft.at(side, uppers[0]), @draft.at(side, lowers[0]))
+        if from == to or not (side == @sync.leader or is_alone) {
+          return Spot.between(uppers, lowers, part, whole)
+        }
 
-      return nearest
+        nearest = @draft.spot_at(side, from + (to - from) * part / whole, next)
+        if nearest is :between(above, below, _, height) and height == to - from {
+          return Spot.between(above, below, part, whole)
+        }
+
+        return nearest
+      }
     }
     some(spot) => return spot
     none => {}
@@ -102,12 +109,26 @@ fn Draft.at(self, side: Side, mark: Mark) -> Int {
   marks.get(mark) else panic("a spot's edges have survived")
 }
 
+// Returns those of the marks that survive, and are the same edge of the same regions as the first.
+fn Draft.still_folded(self, marks: [Mark], next: Draft) -> List<Mark> {
+  (ids, pairs, survivors) = (@paired_ids(), @documents().pairs, next.marks(:left))
+  marks.filter(
+    mark => survivors.has(mark) and match (mark, marks[0]) {
+      (:top_of(a), :top_of(b)) | (:bottom_of(a), :bottom_of(b)) =>
+        ids.find(a).map(at => pairs[at]) == ids.find(b).map(at => pairs[at])
+      else => mark == marks[0]
+    }
+  )
+}
+
 fn Draft.spot_at(self, side: Side, offset: Int, next: Draft) -> Spot {
   survivors = next.marks(side)
   marks = @marks(side).entry_list().filter(mark => survivors.has(mark.key))
   above = marks.count(mark => mark.value <= offset)
   (upper, lower) = (marks[above - 1], marks[above])
-  :between(upper.key, lower.key, offset - upper.value, lower.value - upper.value)
+  uppers = @still_folded(marks[..above].reversed().map(mark => mark.key), next)
+  lowers = @still_folded(marks[above..].map(mark => mark.key), next)
+  :between(uppers, lowers, offset - upper.value, lower.value - upper.value)
 }
 
 fn Draft.offset_of(self, side: Side, spot: Spot?) -> Int {
@@ -115,8 +136,8 @@ fn Draft.offset_of(self, side: Side, spot: Spot?) -> Int {
   match spot else :top {
     :top => 0
     :bottom => end
-    :between(upper, lower, part, whole) => {
-      (from, to) = (@at(side, upper), @at(side, lower))
+    :between(uppers, lowers, part, whole) => {
+      (from, to) = (@at(side, uppers[0]), @at(side, lowers[0]))
       min(from + (to - from) * part / whole, end)
     }
   }
@@ -204,8 +225,8 @@ fn Model.keep_place(edit self, next: Draft, named: Side?, is_resize: Bool = fals
   }
 
   expect commands == needed
-  is_closed_up = own is some(:between(upper, lower, _, _))
-    and @draft.at(leader, upper) == @draft.at(leader, lower)
+  is_closed_up = own is some(:between(uppers, lowers, _, _))
+    and @draft.at(leader, uppers[0]) == @draft.at(leader, lowers[0])
   if named is none and not is_closed_up { @expect_top_pair_stays(before[Int(leader)], next) }
   @draft = next
   @answer(before, needed)
