@@ -308,6 +308,9 @@ pub fn Sync.set_layout(edit self, take layout: Layout) -> Command? {
 // `typing_in` names the pane that the user is typing in. It then leads, keeps its offset as far as
 // it can, and gets no command. If none is named and only one pane could scroll, that one keeps its
 // place, and may take the lead to do so.
+//
+// A call with no list, no pane named and as many pairs is a resize. Resizes that end at the
+// measurements from before the first of them put both panes exactly back.
 pub fn Sync.keep_place(
   edit self,
   take layout: Layout,
@@ -350,26 +353,21 @@ pub fn Sync.keep_place(
     }
   }
 
-  // The only pane that could scroll goes to its own place, whatever becomes of the other.
+  // The only pane that could scroll goes to its own place, whatever becomes of the other. If that
+  // has no place, it's put in step.
+  spec goes_by_places = not is_unchanged and not goes_back and typing_in is none
   claim every side: Side {
-    if succeeds
-        and not is_unchanged
-        and not goes_back
-        and typing_in is none
-        and (old @layout).only_scrolls(side) {
+    if succeeds and goes_by_places and (old @layout).only_scrolls(side) {
       @places.on(side) is some(place) and @offset(side) == place.offset(@layout, side)
     }
   }
 
-  // If the other has no place, it's put in step.
   claim every side: Side {
-    if succeeds
-        and not is_unchanged
-        and not goes_back
-        and typing_in is none
-        and (old @layout).only_scrolls(side)
-        and (old @places).on(side.other()) is none {
-      if @layout.scrolls(:left) and @layout.scrolls(:right) { @leader == side and @is_in_step() }
+    if succeeds and goes_by_places and (old @layout).only_scrolls(side) {
+      both_scroll = @layout.scrolls(:left) and @layout.scrolls(:right)
+      if both_scroll and (old @places).on(side.other()) is none {
+        @leader == side and @is_in_step()
+      }
     }
   }
 
@@ -412,10 +410,11 @@ pub fn Sync.keep_place(
     return []
   }
 
-  is_run = old_indexes is none and typing_in is none and layout.pairs.size == @layout.pairs.size
-  listing: Listing = if is_run { @listing } else { Listing {} }
-  if not is_run { @start = none }
-  back: Position? = if is_run { @note_resize(layout) } else { none }
+  is_resizing =
+    old_indexes is none and typing_in is none and layout.pairs.size == @layout.pairs.size
+  listing: Listing = if is_resizing { @listing } else { Listing {} }
+  if not is_resizing { @start = none }
+  back: Position? = if is_resizing { @note_resize(layout) } else { none }
   to = back else {
     edges = surviving_edges(@layout, layout, indexes, @listing, listing)
     @position_in(layout, edges, typing_in)
