@@ -74,6 +74,7 @@ pub type Sync {
   claim @leader_offset <= @layout.pane(@leader).max_offset()
   claim @follower.offset <= @layout.pane(@leader.other()).max_offset()
   claim @follower.spent < @layout.route(@leader).glide
+  claim @is_leader_placed or (@places == Places {} and @start is none)
   // While a leader that can scroll is at an end, so is its follower.
   claim if @layout.pane(@leader).max_offset() > 0 {
     (@leader_offset > 0 or @follower.offset == 0)
@@ -227,10 +228,10 @@ pub fn Sync.scrolled(edit self, side: Side, offset: Int) -> Command? {
   }
 
   before = @follower.offset
-  @is_leader_placed = false
   @leader_offset = to
   @follower = @layout.route(side).follow(@follower, from, to)
-  @forget_past()
+  if @is_leader_placed { @forget_past() }
+  @is_leader_placed = false
   @command(@leader.other(), before)
 }
 
@@ -405,7 +406,7 @@ pub fn Sync.keep_place(
 
   indexes = checked_indexes(old_indexes, @layout.pairs.size, layout.pairs.size)
   if changes_nothing(@layout, layout, indexes) {
-    @listing = @listing.relisted(indexes)
+    if @is_leader_placed { @listing = @listing.relisted(indexes) }
     @layout = layout  // Its pairs may be in another order, and the bands give their indexes.
     return []
   }
@@ -413,6 +414,7 @@ pub fn Sync.keep_place(
   is_resizing =
     old_indexes is none and typing_in is none and layout.pairs.size == @layout.pairs.size
   listing: Listing = if is_resizing { @listing } else { Listing {} }
+  @is_leader_placed = true
   if not is_resizing { @start = none }
   back: Position? = if is_resizing { @note_resize(layout) } else { none }
   to = back else {
@@ -428,7 +430,6 @@ pub fn Sync.keep_place(
 
   @places = to.places
   @listing = listing
-  @is_leader_placed = true
   @move_into(layout, leader, to.leader_offset, to.follower_offset)
   var commands = List<Command>()
   if typing_in is none and @command(leader, leader_from) is some(command) { commands.push(command) }
@@ -438,6 +439,8 @@ pub fn Sync.keep_place(
 
 // Starts a run of resizes, or else returns the position from before it if this one goes back there.
 fn Sync.note_resize(edit self, layout: Layout) -> Position? {
+  proved require @is_leader_placed
+
   start = @start else {
     (left, right) = (@layout.pane(:left), @layout.pane(:right))
     @start = Start { left, right, pairs: @layout.pairs, position: @position() }
