@@ -1,10 +1,6 @@
 # Notes
 
 ## Open questions
-- **What if going to a pair would put one pane at its top and the other at its bottom?** Whichever led
-  would break rule 2, which the ticket doesn't name. So one stops a unit short of its end: the one at
-  its top, unless that would hide the pair's top. That only costs rule 14 for a pair that starts at the
-  very top of one document and within a unit of the other's bottom.
 - **Where does a pane that's shown again go, if it still has a place?** The ticket only says when it's
   put in step. Here it goes where it did before the ticket: a leader to its place, and a follower in step
   if it was so, as rule 6 asks. The other pane keeps its own place, so after a hidden leader is shown at
@@ -84,4 +80,7 @@ the top still (11).
   has a place. If both have one, the leader goes to its own, and the follower does as it usually does.
 - If a place's two edges close up, it stays between them, which limits rule 11. So if
   I delete the pair that I'm reading and undo that, I'm back inside it.
+- If going to a pair would put one pane at its top and the other at its bottom, one stops a unit short,
+  as rule 2 needs: the one at its top, unless that would hide the pair's top. That only limits rule 14
+  for a pair that starts at the very top of one document and within a unit of the other's bottom.
 - Going to a pair counts as scrolling for rule 12, even if neither pane has to move.
