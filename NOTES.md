@@ -38,17 +38,23 @@ other places may not be together (6) until I scroll on. Going back (12) outranks
 the top still (11).
 
 ## Other rules
-- Only a pair's edges line up, however tall it is. Places inside a tall one can be almost half a
-  viewport apart.
+- Only a pair's edges line up, however tall it is. Inside a tall one, the match of one pane's middle
+  line can be off the other's screen, which limits rule 6.
+- A few shared lines between a long deletion and a long addition may never be on both screens at once.
 - A section that a pane lacks has no height there. If the follower has a margin in its place, it
   creeps through the margin.
 - A pane's reports arrive in order. One that's out of order may take the lead.
 - Pairs that overlap or nest count as crossing, since they give one place two matches.
 - A host stops a pane at its new end by itself.
 - There's no call to mark a report as the user's. So until its pane is said to be idle, a move onto an
-  unanswered command counts as its echo, which limits rules 2, 3 and 13.
+  unanswered command counts as its echo, which limits rules 2, 3, 13 and 14.
+- If an echo is merged into my next move, that move counts from the pane's last report. So the other pane
+  may jump, even against my direction, which limits rules 1 and 5.
+- A pane that misses its command within the tolerance counts as there. That can hide a pair's top by as
+  much, or move the follower the wrong way at my next small move, which limits rules 1 and 14.
 - Among equally large sets of pairs that don't cross, no particular one is promised. Nor is one among
-  equally large sets of survivors that have kept their order.
+  equally large sets of survivors that have kept their order. So swapping two sections may lose the one
+  that I'm reading.
 - Pairs that have no height in either pane, and are at the same place, have no order to change.
 - `set_layout` can't tell such pairs apart. If it's given them in another order while my place is inside
   one, unfolding may take me into another.
@@ -78,8 +84,10 @@ the top still (11).
   none is named.
 - If neither pane could scroll, and the leader now can, one with no place is put in step with one that
   has a place. If both have one, the leader goes to its own, and the follower does as it usually does.
-- If a place's two edges close up, it stays between them, which limits rule 11. So if
-  I delete the pair that I'm reading and undo that, I'm back inside it.
+- If a place's two edges close up, it stays between them, which limits rule 11. So if I delete the pair
+  that I'm reading and undo that, I'm back inside it. If I add another pair there, I'm inside that.
+- If my pane's top is in a gap between pairs, a pair that's added in the gap takes my place into it.
+  Rule 11 doesn't cover the pair just below.
 - If going to a pair would put one pane at its top and the other at its bottom, one stops a unit short,
   as rule 2 needs: the one at its top, unless that would hide the pair's top. That only limits rule 14
   for a pair that starts at the very top of one document and within a unit of the other's bottom.

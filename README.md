@@ -49,6 +49,8 @@ demo/main.stet draws two panes and their gutter in a terminal, and rewraps one o
 - Pass on **every** report, echoes included, in the order that its pane made them. They may be late,
   repeated, or merged into the latest. If a pane doesn't report commanded scrolls, report them
   yourself, as the demo does.
+- Don't merge an echo into the user's next move, if you can help it. That move then counts from the
+  pane's last report, so the other pane may jump, even against the user's direction.
 - Carry out commands with no animation, and turn off a browser's scroll anchoring. Any move that
   wasn't commanded looks like the user's.
 - Call `set_layout` or `keep_place` before you pass on the reports that the change causes.
@@ -108,9 +110,10 @@ fn main() {
 ```
 
 - **Survivors.** `old_indexes` has each new pair's index in the present layout, or none if it's new.
-  With no list, indexes are as they were, and any further pairs are new. A pair survives if both
-  layouts keep it. Where survivors have changed order, as few as possible count as removed and new.
-  The same measurements, with each pair where it was, change nothing, even if a pane is named.
+  With no list, indexes are as they were, and any further pairs are new. A pair survives if both layouts
+  keep it. Where survivors have changed order, as few as possible count as removed and new, and those
+  may include the one that's being read. The same measurements, with each pair where it was, change
+  nothing, even if a pane is named.
 - **A pane's place** is the top of its viewport. Of the survivors' edges and the document's ends, it
   lies between the last one at or above it and the next, and keeps its share of the way, rounded down.
   A pane at its top stays there, and otherwise so does one at its bottom. A place beyond the new end is
@@ -140,7 +143,7 @@ fn main() {
   the leader. Any other new report from the leader is the user's move, counted from where the pane was
   sent.
 
-That leaves three limits:
+That leaves four limits:
 - If the user scrolls the leader before its command lands, the follower first goes to match that
   offset in the new layout, which may be far off, and against the user's direction. The command then
   really moves the leader, and both panes jump again. So carry out commands at once.
@@ -150,10 +153,13 @@ That leaves three limits:
   `sync.offset`, until the user next scrolls it, if a command that it still had to echo takes it
   elsewhere. That takes a command that the user overtook before the pane was named, or one that's only
   carried out after its document has shrunk and grown again.
+- A place in a gap between pairs, or where a pair was deleted, keeps its share of whatever is added
+  there. That can push the pair below it off the screen.
 
 ## Going to a heading
 Call `go_to` when the user clicks a heading in an outline, or presses "next change" in a diff. It takes
 the pair's index in the present layout, and `layout.kept()` lists those from top to bottom.
+A pair that contains others is discarded, so pair each heading's own line and not its whole section.
 
 ```stet
 import local/scrollsync { Command, Layout, Pair, Pane, Region, Sync }
@@ -185,12 +191,14 @@ fn main() {
   If the pair starts at the very top of that document, the other pane stops a unit short of its bottom
   instead. That hides the pair's top only if it's within a unit of that document's bottom.
 - **A pane gets no command** if it's there or on its way, or if it was sent there and landed within the
-  tolerance.
+  tolerance, though that may hide the pair's top by as much. Nor does it if its user's move away was
+  taken for an echo or a repeat while a command is still awaited, so call `idle` when you can.
 - **Reports and `idle`** work as after `keep_place`, with the first two of its limits. So stop any
   scrolling that's still coasting, and carry out the commands at once.
 - **Afterwards,** whichever pane the user scrolls leads, and the other comes into step as after a switch
   of panes. `keep_place` takes both places afresh, as after a scroll. `set_layout` puts the follower in
-  step if the layout has changed, which may take it away from the heading.
+  step if the layout has changed, which may take it away from the heading. So may any scroll or change
+  that brings the leader to an end, as it easily does at the first and last headings.
 
 ## Saying that a pane is idle
 A user who lands within the tolerance of an unanswered command can't be told from its echo. A pane
@@ -208,20 +216,22 @@ that up, for `keep_place`'s and `go_to`'s commands too. Call it for either pane,
   doesn't follow, even to an end. If the window has been stretched and put back since, so is a move
   onto each end that the pane had in between. The pane takes the lead at its next move that matches
   nothing, which may be a real echo. If your panes land exactly, as a terminal's do, `tolerance: 0`
-  makes this rarer.
+  makes this rarer. If they snap to lines, a tolerance of nearly a line can lose the user's first line.
 
 ## How it scrolls
 Matching places meet on a *reading line*. That's the middle of each viewport, and it slides out to
 the edge as a pane nears its top or bottom. Between landmarks the panes move in proportion, so only
-a pair's edges line up. Split a pair that's many viewports tall into shorter ones.
+a pair's edges line up, and matching places inside a tall one may not be in view together. Split a pair
+that's many viewports tall into shorter ones.
 
 - **A section that the follower lacks** is one with no height there: a pair with an empty region, or
   the gap between two pairs that touch. The follower waits while it passes the reading line. If it
   lacks the leader's whole document, the two scroll in proportion instead.
-- **A section that the leader lacks** goes by over half a viewport of the leader's scrolling. So
-  does any shorter stretch where the follower would go more than four times as fast. Those are the
-  *sudden* stretches. Waiting doesn't count toward the half viewport, so documents that share less
-  than that have only what they share, and there the follower can jump.
+- **A section that the leader lacks** goes by over half a viewport of the leader's scrolling. So does
+  any shorter stretch where the follower would go more than four times as fast. Those are the *sudden*
+  stretches. Waiting doesn't count toward the half viewport, so documents that share less than that have
+  only what they share, and there the follower can jump. Nor need a few shared lines between a long
+  deletion and a long addition ever be on both screens at once.
 - **Near the leader's ends** its offsets are rounded, and several edges may share one. So a stretch
   that's rounded down may be too fast by four units without being sudden. The follower may fall up to
   four short of an edge there, and makes that up in the next stretches. It glides over any more than
@@ -238,6 +248,10 @@ commands. In bench/main.stet, a million pairs took 0.9 s, and a scroll with its 
 took under 1 µs. `keep_place` takes O(n log n), and less time there than making the layout did.
 `go_to` looks through the kept pairs once, which took 3 ms.
 
+A new layout also looks through each pane's unanswered commands and ends, so a long resize gets slow if
+a pane stops reporting. Bands aren't limited by the viewport: while one pane waits, there's one for each
+pair that's empty there. A run of resizes holds a copy of its first pairs until it ends.
+
 ## What's proved
 A follower is *in step* when it's at `layout.follower_offset`. A report is *awaited* if the pane was
 sent to that offset, or may be cut short there by a new end, and hasn't answered yet.
@@ -249,8 +263,9 @@ leads through a whole session, is only tested.
 
 - **Direction.** Scrolling the leader down never moves the follower up, nor the reverse, even as the
   lead changes. After `keep_place` or `go_to`, down and up count from where the leader was sent, even if
-  it isn't there. Every change to the follower's offset is returned as a command, unless its document
-  has shrunk and it only stops at the new end, or `go_to` finds that it has already reported that offset.
+  it isn't there, and a follower's move counts from its last report, even if an echo was merged into it.
+  Every change to the follower's offset is returned as a command, unless its document has shrunk and it
+  only stops at the new end, or `go_to` finds that it has already reported that offset.
 - **Ends.** While a leader that can scroll is at an end, the follower's offset is exactly that end. A
   follower can be at an end alone.
 - **Echoes.** A report that matches something awaited never takes the lead, and a move that matches
@@ -282,10 +297,9 @@ leads through a whole session, is only tested.
   answers is only tested.
 - **Keeping the place.** `keep_place` is refused just when its list is bad, and then changes nothing.
   The same measurements, with each pair where it was, change only which layout is held, and a note of
-  the pairs' new order if a list is given. Otherwise a
-  named pane leads. With none named, the leader still does, unless a resize goes back, or it couldn't
-  scroll and now can. Each pane gets at most one command, and a named one gets none. A pane with no
-  command keeps its offset as far as it can.
+  the pairs' new order if a list is given. Otherwise a named pane leads. With none named, the leader
+  still does, unless a resize goes back, or it couldn't scroll and now can. Each pane gets at most one
+  command, and a named one gets none. A pane with no command keeps its offset as far as it can.
 - **The only pane that could scroll** goes to the place that's held for it, unless a pane is named or a
   resize goes back. If the other had no place and both now scroll, it leads and the other is in step.
   That the place that's held is the one that it was showing is only tested.
@@ -335,7 +349,7 @@ The proofs rely on the claims of Stet's standard library. No rule depends on a c
 - That the order in which pairs are listed, folded ones included, makes no difference to where
   `keep_place` sends the panes.
 - That with slow panes no report of a resize has any effect, and that the panes come to rest in place,
-  within the three limits above.
+  within the first three of `keep_place`'s limits.
 - That slow panes come to rest at the last pair that was gone to, that going there again moves nothing
   once some echoes have come, and that idle panes get there whatever came before.
 - That a diff with one added row stays within two rows, however the user switches panes, and that
