@@ -133,11 +133,6 @@ pub proof fn keeps_its_share(
     new_top - moved == top - offset or (moved == end and new_top - end > top - offset)
   }
 
-  prove Place.taken(before, side, offset, edges) is :between(way)
-    and way.upper.edge == edges[next - 1].now
-    and way.lower.edge == edges[next].now
-    and way.part == offset - top
-    and way.whole == height
   if new_height >= 0 {
     prove share(new_height, offset - top, height) == (offset - top) * new_height / height
   }
