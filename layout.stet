@@ -188,6 +188,14 @@ pub fn Layout.kept(self) -> List<Size> {
   @landmarks.map(landmark => landmark.index)
 }
 
+// The same, but pairs that are folded at one place are in the order of a key for each index.
+internal fn Layout.kept_by(self, key: pure fn(Size) -> Size) -> List<Size> {
+  claim result.size == @landmarks.size and every index in result { index < @pairs.size }
+
+  sorted = @landmarks.sorted_by(landmark => (landmark.pair.edges(), key(landmark.index)))
+  sorted.map(landmark => landmark.index)
+}
+
 // Returns the pair that the caller gave at an index, unless it was discarded.
 internal fn Layout.kept_pair(self, index: Int) -> Pair fails BadPair {
   claim succeeds == @keeps(index)

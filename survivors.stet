@@ -112,9 +112,11 @@ fn Listing.first_index(self, index: Size) -> Size { @first_indexes.get(index) el
 
 // Returns the indexes of the pairs that a layout keeps, in the order of their edges' numbers.
 fn Listing.ranked(self, layout: Layout) -> List<Size> {
-  kept = layout.kept()
-  if @first_indexes.is_empty() { return kept }
-  kept.sorted_by(index => (layout.pairs[index].edges(), @first_index(index)))
+  if @first_indexes.is_empty() {
+    layout.kept()
+  } else {
+    layout.kept_by(index => @first_index(index))
+  }
 }
 
 // An edge that survives, by its number in each layout.
