@@ -70,6 +70,16 @@ pub fn blocks(heights: [(Int, Int)], viewport: Size = 400) -> Layout {
   Layout(Pane { content: left, viewport }, Pane { content: right, viewport }, pairs)
 }
 
+// The same, but a pane that has no height has no viewport either.
+pub fn view(heights: [(Int, Int)]) -> Layout {
+  layout = blocks(heights)
+  panes = [layout.pane(:left), layout.pane(:right)].map(pane => {
+    if pane.content == 0 { Pane { content: 0, viewport: 0 } } else { pane }
+  })
+
+  Layout(panes[0], panes[1], layout.pairs)
+}
+
 // Four blocks, each this tall on the left and 2000 tall on the right.
 pub fn wrapped(height: Size, viewport: Size = 400) -> Layout {
   blocks(List<(Int, Int)>.filled(4, (height, 2000)), viewport)

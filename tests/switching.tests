@@ -1,0 +1,96 @@
+// Switching between a source alone and its preview alone.
+import scrollsync { Layout, Sync }
+
+import ../helpers { view, wrapped }
+import ./reports { keep, left, offsets, right, scroll }
+
+fn source(height: Size = 1000) -> Layout { view(List<(Int, Int)>.filled(4, (height, 0))) }
+fn preview() -> Layout { view(List<(Int, Int)>.filled(4, (0, 2000))) }
+fn neither() -> Layout { source(0) }
+
+const unmoved: List<Int?> = [0, 1, 2, 3]
+
+fn reading_source(offset: Size = 1500) -> Sync {
+  var sync = Sync(source())
+  expect sync.scrolled(:left, offset) is none
+  sync
+}
+
+fn reading_preview(offset: Size) -> Sync {
+  var sync = Sync(preview())
+  expect sync.scrolled(:right, offset) is none
+  sync
+}
+
+test "the preview opens at the text that I was reading, and stays there when both are shown" {
+  var sync = reading_source()
+  expect keep(edit sync, preview()) == [right(3000)] and sync.leader == :left
+  expect keep(edit sync, wrapped(1000)) == [left(1500)] and offsets(sync) == (1500, 3000)
+  scroll(edit sync, :left, 1700, right(3600))
+}
+
+test "after reading on, the source opens there, and the preview keeps its own place" {
+  old_indexes: List<Int?>? = each(none, unmoved)
+  var sync = reading_source()
+  expect keep(edit sync, preview(), old_indexes) == [right(3000)]
+  expect sync.scrolled(:right, 4501) is none
+  expect keep(edit sync, source(), old_indexes) == [left(2250)]
+  expect keep(edit sync, preview(), old_indexes) == [right(4501)]
+}
+
+test "the top gives the top, and the bottom gives the bottom" {
+  var at_top = Sync(source()), at_bottom = reading_source(3600)
+  expect keep(edit at_top, preview()).is_empty()
+  expect keep(edit at_bottom, preview()) == [right(7600)]
+}
+
+test "a place beyond the end is cut short, until there's room for it" {
+  var sync = reading_preview(7500)
+  expect keep(edit sync, source()) == [left(3600)]
+  expect keep(edit sync, source(2000)) == [left(7500)]
+}
+
+test "a preview that lacks my block opens where it would be" {
+  var sync = reading_source()
+  expect keep(edit sync, view([(0, 2000), (0, 0), (0, 2000), (0, 2000)])) == [right(2000)]
+}
+
+test "a preview with a new first block opens that much further down" {
+  var sync = reading_source()
+  longer = view([(0, 700), (0, 2000), (0, 2000), (0, 2000), (0, 2000)])
+  expect keep(edit sync, longer, [none, 0, 1, 2, 3]) == [right(3700)]
+}
+
+test "I can hide the source first, and show the preview later" {
+  var sync = reading_source()
+  expect keep(edit sync, neither()).is_empty()
+  expect keep(edit sync, preview()) == [right(3000)]
+}
+
+test "if the source has lost its place by then, the preview opens at its top" {
+  var sync = reading_source()
+  _ = keep(edit sync, neither())
+  _ = keep(edit sync, neither(), [0, none, 2, 3])
+  expect keep(edit sync, preview()).is_empty() and offsets(sync) == (0, 0)
+}
+
+test "the preview opens at the heading that I went to, and hands over the lead" {
+  var sync = Sync(wrapped(1000))
+  scroll(edit sync, :right, 3200, left(1500))
+  expect keep(edit sync, source()).is_empty()
+  expect sync.go_to(2) == [left(2000)] and sync.leader == :right
+  _ = sync.scrolled(:left, 2000)
+  expect keep(edit sync, preview()) == [right(4000)] and sync.leader == :left
+}
+
+test "a preview that still has a place of its own opens there" {
+  var sync = Sync(wrapped(1000))
+  scroll(edit sync, :left, 1500, right(3200))
+  expect keep(edit sync, source()).is_empty()
+  expect keep(edit sync, preview()) == [right(3200)]
+}
+
+test "a preview that's named stays at its top" {
+  var sync = reading_source()
+  expect keep(edit sync, preview(), typing_in: :right).is_empty() and offsets(sync) == (0, 0)
+}
