@@ -372,6 +372,17 @@ pub fn Sync.keep_place(
     }
   }
 
+  // A pane that's shown alone, with no place of its own, opens at the other's and keeps that.
+  claim every side: Side {
+    is_shown = not (old @layout).scrolls(side) and @layout.only_scrolls(side)
+    if succeeds and goes_by_places and is_shown and (old @places).on(side) is none {
+      @places.on(side) == @places.on(side.other()) and match @places.on(side.other()) {
+        some(place) => @offset(side) == place.offset(@layout, side)
+        none => @offset(side) == 0
+      }
+    }
+  }
+
   // No number of resizes loses where the panes started, and going back puts them exactly there.
   claim every first: Sync {
     if is_resize and (old self).remembers(first) {

@@ -1,5 +1,5 @@
 // Switching between a source alone and its preview alone.
-import scrollsync { Layout, Sync }
+import scrollsync { Layout, Pair, Pane, Region, Side, Sync }
 
 import ../helpers { view, wrapped }
 import ./reports { keep, left, offsets, right, scroll }
@@ -93,4 +93,71 @@ test "a preview that still has a place of its own opens there" {
 test "a preview that's named stays at its top" {
   var sync = reading_source()
   expect keep(edit sync, preview(), typing_in: :right).is_empty() and offsets(sync) == (0, 0)
+}
+
+type Rows = Int where 0 <= it <= 9
+
+// One pane's document. Its stretches are a gap and a pair in turn, and any may have no height.
+data Page { stretches: [Rows; 9], viewport: Rows }
+
+fn Page.edge(self, number: Size) -> Int { @stretches[..number].sum() }
+fn Page.pane(self) -> Pane { Pane { content: @edge(9), viewport: @viewport } }
+fn Page.end(self) -> Int { @pane().max_offset() }
+
+fn Page.region(self, index: Size) -> Region {
+  Region { top: @edge(2 * index + 1), bottom: @edge(2 * index + 2) }
+}
+
+// A pane that isn't shown either has no height, or has room for its whole document.
+data Editor { pages: [Page; 2], keeps_heights: Bool, is_listed_backwards: Bool }
+
+fn Editor.showing(self, sides: [Side]) -> Layout {
+  pages = Side.all.map(side => {
+    var page = @pages[Int(side)]
+    if not sides.has(side) and not @keeps_heights { page.stretches = [0; 9] }
+    page
+  })
+
+  panes = Side.all.map(side => {
+    pane = pages[Int(side)].pane()
+    if sides.has(side) { pane } else { Pane { ..pane, viewport: pane.content } }
+  })
+
+  pairs = List.filled_by(4, at => Pair { left: pages[0].region(at), right: pages[1].region(at) })
+  Layout(panes[0], panes[1], if @is_listed_backwards { pairs.reversed() } else { pairs })
+}
+
+test "whatever I was shown before I scrolled, the other pane opens at the text that I was reading" (
+  editor: Editor,
+  earlier: [([Side; 2], Rows); 3],
+  side: Side,
+  distance: u8,
+  is_in_two_steps: Bool,
+) {
+  var sync = Sync(editor.showing(Side.all))
+  for (sides, offset) in earlier {
+    _ = sync.keep_place(editor.showing(sides))
+    _ = sync.scrolled(sides[0], offset)
+  }
+
+  (own, other) = (editor.pages[Int(side)], editor.pages[Int(side.other())])
+  offset = Int(distance) % (own.end() + 1)
+  _ = sync.keep_place(editor.showing([side]))
+  if offset == sync.offset(side) { return }  // That wouldn't be a scroll.
+  sync.idle(side)
+  _ = sync.scrolled(side, offset)
+  if is_in_two_steps { _ = sync.keep_place(editor.showing([])) }
+  _ = sync.keep_place(editor.showing([side.other()]))
+
+  expected = if offset == 0 {
+    0
+  } else if offset == own.end() {
+    other.end()
+  } else {
+    var at = 0
+    while own.edge(at + 1) <= offset { at += 1 }
+    other.edge(at) + (offset - own.edge(at)) * other.stretches[at] / own.stretches[at]
+  }
+
+  expect sync.offset(side.other()) == min(expected, other.end())
 }
