@@ -5,8 +5,9 @@
   put in step. Here it goes where it did before the ticket: a leader to its place, and a follower in step
   if it was so, as rule 6 asks. The other pane keeps its own place, so after a hidden leader is shown at
   a new size, the two may be out of step until I scroll.
-- **What's "in step" if one change hides the pane that I was reading, and shows one with no place?** A
-  pane that can't scroll has nothing to match, so here the other starts at its top.
+- **What's the "own place" of a pane that opened at the other's?** It could be that same share of the way,
+  or be taken afresh at the offset where it opened. Here it's the share, so that nothing builds up. A pane
+  that was cut short, or lacked the block that I was reading, goes to that text once it can.
 
 ## Rules that must always hold
 1. Scrolling the leader down never moves the follower up, nor the reverse, even just after I switch
@@ -31,6 +32,8 @@
 16. When I keep my place and name no pane, a pane that couldn't scroll never makes the other lose its
     place.
 17. No offset that I ask about stops my program.
+18. When I switch from one pane to the other, and name neither, a pane with no place of its own opens at
+    the text that I was reading.
 
 Where they clash, exact ends (2) outrank waiting (4), and both outrank the glide (5). Exact ends
 also outrank a follower's own place, and going to a pair (14). Going to a pair lines up its tops, so

@@ -44,6 +44,14 @@ fn Places.on(self, side: Side) -> Place? {
   }
 }
 
+// Gives a pane that has no place the other's. A place goes by edges, which both documents have.
+fn Places.share_with(edit self, side: Side) {
+  match side {
+    :left => if @left is none { @left = @right }
+    :right => if @right is none { @right = @left }
+  }
+}
+
 // A pane with no place is at its top.
 fn Places.offset(self, layout: Layout, side: Side) -> Pixels {
   place = @on(side) else return 0
@@ -308,7 +316,8 @@ pub fn Sync.set_layout(edit self, take layout: Layout) -> Command? {
 //
 // `typing_in` names the pane that the user is typing in. It then leads, keeps its offset as far as
 // it can, and gets no command. If none is named and only one pane could scroll, that one keeps its
-// place, and may take the lead to do so.
+// place, and may take the lead to do so. A pane that's then shown alone, and has no place of its
+// own, opens at the other's.
 //
 // A call with no list, no pane named and as many pairs is a resize. Resizes that end at the
 // measurements from before the first of them put both panes exactly back.
@@ -486,6 +495,12 @@ fn Sync.position_in(self, layout: Layout, edges: [Edge], typing_in: Side?) -> Po
   (leader, is_in_step) = match typing_in {
     some(named) => (named, @was_in_step_with(named))
     none => @lead_in(layout, places)
+  }
+
+  // The lead goes by the panes' own places, so they're only shared now.
+  shown: Side = if layout.scrolls(:left) { :left } else { :right }
+  if typing_in is none and layout.only_scrolls(shown) and not @layout.scrolls(shown) {
+    places.share_with(shown)
   }
 
   places.is_in_step = is_in_step

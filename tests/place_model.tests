@@ -190,11 +190,19 @@ fn Model.keep_place(edit self, next: Draft, named: Side?, is_resize: Bool = fals
   }
 
   layout = next.layout()
-  spots = Side.all.map(side => @spot(side, next, named))
+  var spots = Side.all.map(side => @spot(side, next, named))
   (leader, is_in_step) = if named is some(side) {
     (side, @is_in_step(side))
   } else {
     @lead(next, spots)
+  }
+
+  for side in Side.all {
+    is_shown_alone =
+      next.scrolls(side) and not next.scrolls(side.other()) and not @draft.scrolls(side)
+    if named is none and is_shown_alone and spots[Int(side)] is none {
+      spots[Int(side)] = spots[Int(side.other())]
+    }
   }
 
   follower = leader.other()
@@ -335,6 +343,7 @@ type Change =
   | insert(u8, Section)
   | remove(u8)
   | hide_or_show(Side)
+  | show_only(Side)
 
 fn Draft.changed(self, change: Change, new_id: Int) -> Draft {
   var next = copy self
@@ -342,6 +351,7 @@ fn Draft.changed(self, change: Change, new_id: Int) -> Draft {
   match change {
     :resize(left, right) => next.viewports = (left, right)
     :hide_or_show(side) => next.is_hidden[Int(side)] = not @is_hidden[Int(side)]
+    :show_only(side) => next.is_hidden = [side != :left, side != :right]
     :insert(at, section) => next.blocks.insert(Int(at) % (count + 1), Block { id: new_id, section })
     :rewrite(at, section) => if count > 0 { next.blocks[Int(at) % count].section = section }
     :remove(at) => if count > 0 { _ = next.blocks.remove(Int(at) % count) }

@@ -136,18 +136,17 @@ test "whatever I was shown before I scrolled, the other pane opens at the text t
 ) {
   var sync = Sync(editor.showing(Side.all))
   for (sides, offset) in earlier {
-    _ = sync.keep_place(editor.showing(sides))
-    _ = sync.scrolled(sides[0], offset)
+    _ = keep(edit sync, editor.showing(sides))
+    if sync.scrolled(sides[0], offset) is some(echo) { _ = sync.scrolled(echo.side, echo.offset) }
   }
 
   (own, other) = (editor.pages[Int(side)], editor.pages[Int(side.other())])
   offset = Int(distance) % (own.end() + 1)
-  _ = sync.keep_place(editor.showing([side]))
+  _ = keep(edit sync, editor.showing([side]))
   if offset == sync.offset(side) { return }  // That wouldn't be a scroll.
-  sync.idle(side)
   _ = sync.scrolled(side, offset)
-  if is_in_two_steps { _ = sync.keep_place(editor.showing([])) }
-  _ = sync.keep_place(editor.showing([side.other()]))
+  if is_in_two_steps { _ = keep(edit sync, editor.showing([])) }
+  _ = keep(edit sync, editor.showing([side.other()]))
 
   expected = if offset == 0 {
     0
