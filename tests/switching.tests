@@ -1,7 +1,7 @@
 // Switching between a source alone and its preview alone.
 import scrollsync { Layout, Pair, Pane, Region, Side, Sync }
 
-import ../helpers { view, wrapped }
+import ../helpers { pair, view, wrapped }
 import ./reports { keep, left, offsets, right, scroll }
 
 fn source(height: Size = 1000) -> Layout { view(List<(Int, Int)>.filled(4, (height, 0))) }
@@ -93,6 +93,50 @@ test "a preview that still has a place of its own opens there" {
 test "a preview that's named stays at its top" {
   var sync = reading_source()
   expect keep(edit sync, preview(), typing_in: :right).is_empty() and offsets(sync) == (0, 0)
+}
+
+test "switching back is exact, though the first switch went back to where I last scrolled" {
+  var sync = reading_source()
+  expect keep(edit sync, wrapped(1000)) == [right(3200)]
+  expect keep(edit sync, preview()).is_empty()
+  expect keep(edit sync, source()) == [left(1500)]
+  expect keep(edit sync, preview(), each(none, unmoved)) == [right(3200)]
+  expect keep(edit sync, wrapped(1000)) == [left(1500)]
+}
+
+// The preview alone, by the top of each block.
+fn rearranged(tops: [Int]) -> Layout {
+  pairs = tops.map(top => pair(0, 0, top, top + 2000))
+  Layout(preview().pane(:left), preview().pane(:right), pairs)
+}
+
+test "so it is if the preview has two blocks in the other order" {
+  offset = each(1500, 2500)
+  var sync = reading_source(offset)
+  _ = keep(edit sync, rearranged([0, 4000, 2000, 6000]), unmoved)
+  expect keep(edit sync, source(), unmoved) == [left(offset)]
+}
+
+test "so it is in two steps, if the preview has my block beside another" {
+  offset = each(1500, 2500)
+  var sync = reading_source(offset)
+  for layout in [neither(), rearranged([0, 2000, 2000, 6000]), neither()] {
+    _ = keep(edit sync, layout, unmoved)
+  }
+
+  expect keep(edit sync, source(), unmoved) == [left(offset)]
+}
+
+test "an edit on the way back still moves me, though the measurements are the same" {
+  var sync = reading_source()
+  _ = keep(edit sync, preview())
+  expect keep(edit sync, source(), [none, 0, 1, 2]) == [left(2500)]
+}
+
+test "if it replaces my block, I have no place of my own to go back to" {
+  var sync = reading_preview(4501)
+  expect keep(edit sync, source()) == [left(2250)]
+  expect keep(edit sync, preview(), [0, 1, none, 3]) == [right(4500)]
 }
 
 type Rows = Int where 0 <= it <= 9
