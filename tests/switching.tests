@@ -1,7 +1,7 @@
 // Switching between a source alone and its preview alone.
 import scrollsync { Layout, Pair, Pane, Region, Side, Sync }
 
-import ../helpers { pair, view, wrapped }
+import ../helpers { Tangle, pair, view, wrapped }
 import ./reports { keep, left, offsets, right, scroll }
 
 fn source(height: Size = 1000) -> Layout { view(List<(Int, Int)>.filled(4, (height, 0))) }
@@ -203,4 +203,73 @@ test "whatever I was shown before I scrolled, the other pane opens at the text t
   }
 
   expect sync.offset(side.other()) == min(expected, other.end())
+}
+
+// Which panes are shown, and how far the list of pairs is turned round, if a list is given.
+data Change { is_shown: [Bool; 2], turn: Rows? }
+
+// The pairs of a pane that's hidden don't cross, so each view keeps other pairs, in another order.
+type Session { tangle: Tangle, sync: Sync, turn: Size = 0, height: Size = 20 }
+
+fn Session.show(edit self, change: Change) {
+  old_turn = @turn
+  @turn = change.turn else old_turn
+  (has_left, has_right) = (change.is_shown[0], change.is_shown[1])
+  pairs = List.filled_by(5, at => {
+    regions = @tangle.regions[(at + @turn) % 5]
+    a: (Int, Int) = if has_left { regions.0 } else { (0, 0) }
+    b: (Int, Int) = if has_right { regions.1 } else { (0, 0) }
+    pair(a.0, a.0 + a.1 / 3, b.0, b.0 + b.1 / 3)
+  })
+
+  panes = change.is_shown.map(is_shown => {
+    if is_shown { Pane { content: @height, viewport: 4 } } else { Pane { content: 0, viewport: 0 } }
+  })
+
+  old_indexes =
+    change.turn.map(turn => List<Int?>.filled_by(5, at => (at + turn - old_turn).floor_mod(5)))
+  _ = @sync.keep_place(Layout(panes[0], panes[1], pairs), old_indexes)
+}
+
+// It may hide one pane first, and show the other in a later change.
+data Switch { is_in_two_steps: Bool, turns: (Rows?, Rows?) }
+
+fn Session.switch_to(edit self, side: Side, how: Switch) {
+  if how.is_in_two_steps {
+    @show(Change { is_shown: [false, false], turn: how.turns.0 })
+  }
+
+  @show(Change { is_shown: [side is :left, side is :right], turn: how.turns.1 })
+}
+
+type Step = drag(Side, Rows) | show(Change) | resize([Bool; 2]) | rewrap(Tangle, Change)
+
+test "whatever came before, and whichever pairs each view keeps, switching back is exact" (
+  tangle: Tangle,
+  rounds: [([Step; 3], Side, [Switch; 4]); 6],
+) {
+  var session = Session { tangle, sync: Sync(tangle.layout()) }
+  for (steps, side, switches) in rounds {
+    for step in steps {
+      match step {
+        :drag(dragged, offset) => _ = session.sync.scrolled(dragged, 2 * offset)
+        :show(change) => session.show(change)
+        :resize(is_shown) => session.show(Change { is_shown, turn: none })
+        :rewrap(next, change) => {
+          // If pairs only traded places, a switch back could be going back, which outranks it.
+          session.height += 1
+          session.tangle = next
+          session.show(change)
+        }
+      }
+    }
+
+    var seen = List<(Int, Int)>()
+    for at, how in switches {
+      session.switch_to(if at % 2 == 0 { side } else { side.other() }, how)
+      seen.push(offsets(session.sync))
+    }
+
+    expect seen[2..] == seen[..2]
+  }
 }
