@@ -34,11 +34,13 @@
 17. No offset that I ask about stops my program.
 18. When I switch from one pane to the other, and name neither, a pane with no place of its own opens at
     the text that I was reading.
+19. If I switch and then switch back, with nothing else done, I'm exactly where I was.
 
 Where they clash, exact ends (2) outrank waiting (4), and both outrank the glide (5). Exact ends
 also outrank a follower's own place, and going to a pair (14). Going to a pair lines up its tops, so
 other places may not be together (6) until I scroll on. Going back (12) outranks keeping the pair at
-the top still (11).
+the top still (11). It also outranks switching back (19), which it only clashes with if pairs have traded
+places.
 
 ## Other rules
 - Only a pair's edges line up, however tall it is. Inside a tall one, the match of one pane's middle

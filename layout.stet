@@ -130,6 +130,11 @@ internal fn Layout.only_scrolls(self, side: Side) -> Bool {
   @scrolls(side) and not @scrolls(side.other())
 }
 
+// Returns the only pane that can scroll, if there's just one.
+internal fn Layout.lone_side(self) -> Side? {
+  if @only_scrolls(:left) { :left } else if @only_scrolls(:right) { :right } else { none }
+}
+
 internal fn Layout.is_end(self, side: Side, offset: Pixels) -> Bool {
   offset == 0 or offset == @pane(side).max_offset()
 }

@@ -17,6 +17,7 @@ import ./survivors {
   Edge, Listing, changes_nothing, checked_indexes, is_bad_list, is_unchanged_by, reach_both_ends,
   surviving_edges,
 }
+import ./views { View, Views }
 
 pub type Pixels = geometry.Pixels
 pub type Side = geometry.Side
@@ -44,11 +45,10 @@ fn Places.on(self, side: Side) -> Place? {
   }
 }
 
-// Gives a pane that has no place the other's. A place goes by edges, which both documents have.
-fn Places.share_with(edit self, side: Side) {
+fn Places.set(edit self, side: Side, take place: Place?) {
   match side {
-    :left => if @left is none { @left = @right }
-    :right => if @right is none { @right = @left }
+    :left => @left = place
+    :right => @right = place
   }
 }
 
@@ -76,13 +76,14 @@ pub type Sync {
   places: Places = Places {},
   start: Start? = none,
   listing: Listing = Listing {},
+  views: Views = Views {},
   // Whether `keep_place` or `go_to` has placed the leader, and the user hasn't scrolled since.
   is_leader_placed: Bool = false,
 }
   claim @leader_offset <= @layout.pane(@leader).max_offset()
   claim @follower.offset <= @layout.pane(@leader.other()).max_offset()
   claim @follower.spent < @layout.route(@leader).glide
-  claim @is_leader_placed or (@places == Places {} and @start is none)
+  claim @is_leader_placed or (@places == Places {} and @start is none and @views == Views {})
   // While a leader that can scroll is at an end, so is its follower.
   claim if @layout.pane(@leader).max_offset() > 0 {
     (@leader_offset > 0 or @follower.offset == 0)
@@ -145,6 +146,7 @@ pub fn Sync.scrolled(edit self, side: Side, offset: Int) -> Command? {
     @places == old @places
       and identical(@start, old @start)
       and @listing == old @listing
+      and @views == old @views
       and @is_leader_placed == old @is_leader_placed
   }
 
@@ -317,7 +319,7 @@ pub fn Sync.set_layout(edit self, take layout: Layout) -> Command? {
 // `typing_in` names the pane that the user is typing in. It then leads, keeps its offset as far as
 // it can, and gets no command. If none is named and only one pane could scroll, that one keeps its
 // place, and may take the lead to do so. A pane that's then shown alone, and has no place of its
-// own, opens at the other's.
+// own, opens at the other's. Switching from one pane to the other and straight back is exact.
 //
 // A call with no list, no pane named and as many pairs is a resize. Resizes that end at the
 // measurements from before the first of them put both panes exactly back.
@@ -334,8 +336,8 @@ pub fn Sync.keep_place(
   spec is_unchanged = is_unchanged_by(old @layout, old layout, old_indexes)
   claim if succeeds and is_unchanged {
     result.is_empty()
-      and identical(self, Sync { ..old self, layout: @layout, listing: @listing })
-      and (old_indexes is not none or @listing == old @listing)
+      and identical(self, Sync { ..old self, layout: @layout, listing: @listing, views: @views })
+      and (old_indexes is not none or (@listing == old @listing and @views == old @views))
   }
 
   spec is_resize = old_indexes is none
@@ -384,7 +386,8 @@ pub fn Sync.keep_place(
   // A pane that's shown alone, with no place of its own, opens at the other's and keeps that.
   claim every side: Side {
     is_shown = not (old @layout).scrolls(side) and @layout.only_scrolls(side)
-    if succeeds and goes_by_places and is_shown and (old @places).on(side) is none {
+    has_no_place = (old @places).on(side) is none and (old @views).on(side) is none
+    if succeeds and goes_by_places and is_shown and has_no_place {
       @places.on(side) == @places.on(side.other()) and match @places.on(side.other()) {
         some(place) => @offset(side) == place.offset(@layout, side)
         none => @offset(side) == 0
@@ -392,7 +395,25 @@ pub fn Sync.keep_place(
     }
   }
 
+  // A resize that hides the only pane remembers where it was, and one that shows it like that again
+  // goes there.
+  claim every side: Side {
+    if is_resize and (old @layout).only_scrolls(side) and not @layout.scrolls(side) {
+      @views.on(side) is some(view)
+        and view.is_of(old @layout, side)
+        and view.offset == (old self).offset(side)
+    }
+  }
+
+  claim every side: Side {
+    is_shown = not (old @layout).scrolls(side) and @layout.only_scrolls(side)
+    if is_resize and not goes_back and is_shown and (old @views).on(side) is some(view) {
+      if view.is_of(@layout, side) { @offset(side) == view.offset }
+    }
+  }
+
   // No number of resizes loses where the panes started, and going back puts them exactly there.
+  claim (old @start) is none or @start is none or identical(@start, old @start)
   claim every first: Sync {
     if is_resize and (old self).remembers(first) {
       @remembers(first)
@@ -425,14 +446,15 @@ pub fn Sync.keep_place(
   }
 
   indexes = checked_indexes(old_indexes, @layout.pairs.size, layout.pairs.size)
+  keeps_indexes = old_indexes is none and layout.pairs.size == @layout.pairs.size
+  if not keeps_indexes { @views = @views.relisted(indexes) }
   if changes_nothing(@layout, layout, indexes) {
     if @is_leader_placed { @listing = @listing.relisted(indexes) }
     @layout = layout  // Its pairs may be in another order, and the bands give their indexes.
     return []
   }
 
-  is_resizing =
-    old_indexes is none and typing_in is none and layout.pairs.size == @layout.pairs.size
+  is_resizing = keeps_indexes and typing_in is none
   listing: Listing = if is_resizing { @listing } else { Listing {} }
   @is_leader_placed = true
   if not is_resizing { @start = none }
@@ -450,6 +472,7 @@ pub fn Sync.keep_place(
 
   @places = to.places
   @listing = listing
+  if typing_in is none { @note_switch(layout, indexes) } else { @views = Views {} }
   @move_into(layout, leader, to.leader_offset, to.follower_offset)
   var commands = List<Command>()
   if typing_in is none and @command(leader, leader_from) is some(command) { commands.push(command) }
@@ -472,6 +495,22 @@ fn Sync.note_resize(edit self, layout: Layout) -> Position? {
   position = start.position
   if layout.pairs == start.pairs { @start = none }
   position
+}
+
+// Keeps the view of a pane that was shown alone, for as long as the user only switches.
+fn Sync.note_switch(edit self, layout: Layout, old_indexes: [Size?]) {
+  proved require @is_leader_placed
+
+  (hidden, shown) = (@layout.lone_side(), layout.lone_side())
+  if hidden == shown or (layout.scrolls(:left) and layout.scrolls(:right)) {
+    @views = Views {}
+    return
+  }
+
+  if shown is some(side) { @views.set(side, none) }
+  if hidden is some(side) {
+    @views.set(side, View(@layout, side, @offset(side), old_indexes))
+  }
 }
 
 fn Sync.position(self) -> Position {
@@ -497,13 +536,19 @@ fn Sync.position_in(self, layout: Layout, edges: [Edge], typing_in: Side?) -> Po
     none => @lead_in(layout, places)
   }
 
-  // The lead goes by the panes' own places, so they're only shared now.
-  shown: Side = if layout.scrolls(:left) { :left } else { :right }
-  if typing_in is none and layout.only_scrolls(shown) and not @layout.scrolls(shown) {
-    places.share_with(shown)
+  places.is_in_step = is_in_step
+
+  // A pane that the user has switched to opens where they left it, or else at its own place, or
+  // else at the other's. That comes after the lead is chosen, which only goes by their own places.
+  if typing_in is none and layout.lone_side() is some(shown) and not @layout.scrolls(shown) {
+    if places.on(shown) is none { places.set(shown, places.on(shown.other())) }
+    if @views.offset_in(layout, shown) is some(offset) and offset != places.offset(layout, shown) {
+      places.set(shown, none)  // It will be taken afresh there.
+      (leader_offset, follower_offset) = if leader == shown { (offset, 0) } else { (0, offset) }
+      return Position { leader, leader_offset, follower_offset, places }
+    }
   }
 
-  places.is_in_step = is_in_step
   leader_offset = if typing_in is none {
     places.offset(layout, leader)
   } else {
@@ -545,6 +590,7 @@ fn Sync.forget_past(edit self) {
   @places = Places {}
   @start = none
   @listing = Listing {}
+  @views = Views {}
 }
 
 // Returns a pane's place as it was first taken, or else takes it afresh if the pane can scroll. A
@@ -733,7 +779,16 @@ fn Sync.echoes(self, side: Side) -> edit Echoes {
   }
 }
 
-spec fn Sync.has_no_past(self) -> Bool { @places == Places {} and @start is none }
+spec fn Sync.has_no_past(self) -> Bool {
+  @places == Places {} and @start is none and @views == Views {}
+}
+
+internal spec fn Sync.has_layout(self, layout: Layout) -> Bool { @layout.is_listed_like(layout) }
+
+// Whether a resize to a layout would count as going back.
+internal spec fn Sync.would_go_back_to(self, layout: Layout) -> Bool {
+  @start is some(start) and start.is_measured_like(layout)
+}
 
 // Whether the offsets are within the panes, and a leader that can scroll isn't at an end alone.
 spec fn Position.suits(self, left: Pane, right: Pane) -> Bool {

@@ -84,8 +84,9 @@ type Step =
   | type_in(Side, Tangle)
   | set_layout(Tangle)
 
-// Takes a step that isn't a resize. `layout` is the present one.
-fn take_step(edit sync: Sync, edit layout: Layout, step: Step) {
+// Takes a step that isn't a resize.
+fn take_step(edit sync: Sync, edit present: Tangle, step: Step) {
+  layout = present.layout()
   match step {
     :drag(side, offset) => _ = sync.scrolled(side, Int(offset) % 16)
     :go_to(pick) => _ = sync.go_to(layout.kept()[Int(pick) % layout.kept().size])
@@ -94,28 +95,71 @@ fn take_step(edit sync: Sync, edit layout: Layout, step: Step) {
     :set_layout(next) => _ = sync.set_layout(next.layout())
   }
 
-  if step is :rewrite(next) | :type_in(_, next) | :set_layout(next) { layout = next.layout() }
+  if step is :rewrite(next) | :type_in(_, next) | :set_layout(next) { present = next }
 }
 
-test "whatever pairs they discard or fold, resizes that go back leave no trace" (
+// A layout, and where the panes were in it.
+data Visit { tangle: Tangle, offsets: (Int, Int) }
+
+fn Tangle.scrolling(self) -> List<Side> {
+  Side.all.filter(side => @layout().pane(side).max_offset() > 0)
+}
+
+fn Tangle.measurements(self, side: Side) -> (Pane, List<(Int, Int)>) {
+  regions = @regions[..].map(((a, b)) => if side is :left { a } else { b })
+  (@layout().pane(side), regions.map(((top, thirds)) => (Int(top), Int(thirds) / 3)))
+}
+
+fn resize(edit sync: Sync, edit visits: List<Visit>, tangle: Tangle) {
+  _ = sync.keep_place(tangle.layout())
+  last = visits[visits.size - 1].tangle
+  if Side.all.any(side => tangle.measurements(side) != last.measurements(side)) {
+    visits.push(Visit { tangle, offsets: offsets(sync) })
+  }
+}
+
+// Returns the offsets that a layout switches back to, if it does.
+fn switched_back(visits: [Visit], next: Tangle) -> (Int, Int)? {
+  [side] = next.scrolling() else return none
+  var after = next.scrolling()
+  for visit in reverse visits {
+    sides = visit.tangle.scrolling()
+    if sides == after or sides.size == 2 { return none }
+    if sides == [side] {
+      return if visit.tangle.measurements(side) == next.measurements(side) {
+        visit.offsets
+      } else {
+        none
+      }
+    }
+
+    after = sides
+  }
+
+  none
+}
+
+test "whatever pairs they discard or fold, resizes that go back leave no trace but a switch" (
   first: Tangle,
   steps: [Step; 4],
   trips: [[Tangle; 3]; 3],
   later: [Tangle; 3],
 ) {
-  var layout = first.layout(), sync = Sync(first.layout())
-  for step in steps { take_step(edit sync, edit layout, step) }
+  var start = first, sync = Sync(first.layout())
+  for step in steps { take_step(edit sync, edit start, step) }
 
-  var unresized = copy sync
+  var unresized = copy sync, visits: List<Visit> = [Visit { tangle: start, offsets: offsets(sync) }]
   for trip in trips {
-    for tangle in trip { _ = sync.keep_place(tangle.layout()) }
-    _ = sync.keep_place(layout)
+    for tangle in trip { resize(edit sync, edit visits, tangle) }
+    resize(edit sync, edit visits, start)
     expect offsets(sync) == offsets(unresized) and sync.leader == unresized.leader
   }
 
   for tangle in later {
-    _ = sync.keep_place(tangle.layout())
+    back = switched_back(visits, tangle)
+    resize(edit sync, edit visits, tangle)
     _ = unresized.keep_place(tangle.layout())
-    expect offsets(sync) == offsets(unresized)
+    expect offsets(sync) == (back else offsets(unresized))
+    if offsets(sync) != offsets(unresized) { return }
   }
 }

@@ -28,6 +28,8 @@ fn Draft.documents(self) -> Documents {
 
 fn Draft.scrolls(self, side: Side) -> Bool { @layout().pane(side).max_offset() > 0 }
 
+fn Draft.is_alone(self, side: Side) -> Bool { @scrolls(side) and not @scrolls(side.other()) }
+
 fn Draft.layout(self) -> Layout {
   documents = @documents()
   Layout(documents.left, documents.right, documents.pairs)
@@ -64,17 +66,21 @@ type Spot = top | bottom | between(List<Mark>, List<Mark>, Int, Int)
 // How things stood before the first of a run of resizes.
 data Start { draft: Draft, whereabouts: [Command; 2], spots: List<Spot?>, was_in_step: Bool? }
 
+// Where a pane was when the user switched away from it, and the pairs that outlasted that.
+data Departure { draft: Draft, offset: Int, ids: List<Int> }
+
 type Model {
   draft: Draft,
   sync: Sync,
   spots: List<Spot?> = [none, none],
   was_in_step: Bool? = none,
   start: Start? = none,
+  departures: List<Departure?> = [none, none],
 }
 
 // A pane that can't scroll only has a spot that's left from when it could.
 fn Model.spot(self, side: Side, next: Draft, named: Side?) -> Spot? {
-  is_alone = named is none and @draft.scrolls(side) and not @draft.scrolls(side.other())
+  is_alone = named is none and @draft.is_alone(side)
   match @spots[Int(side)] {
     some(:between(old_uppers, old_lowers, part, whole)) => {
       (uppers, lowers) =
@@ -172,12 +178,41 @@ fn Model.lead(self, next: Draft, spots: [Spot?]) -> (Side, Bool) {
   (led, is_in_step)
 }
 
+// Returns where a pane was, if this change switches back to it and the user has only switched.
+fn Model.note_switch(edit self, next: Draft, named: Side?) -> Int? {
+  is_switch = named is none
+    and not Side.all.all(side => next.scrolls(side))
+    and Side.all.any(side => next.scrolls(side) != @draft.scrolls(side))
+  var back: Int? = none
+  for side in Side.all {
+    departure = @departures[Int(side)].take()
+    if not is_switch { continue }
+    if @draft.is_alone(side) {
+      ids = @draft.paired_ids().filter(id => next.paired_ids().has(id))
+      @departures[Int(side)] = Departure { draft: @draft, offset: @sync.offset(side), ids }
+    } else if departure is some(from) and from.ids.all(id => next.paired_ids().has(id)) {
+      is_as_it_was = from.draft.layout().pane(side) == next.layout().pane(side)
+        and from.ids.all(id => {
+          [Mark.top_of(id), Mark.bottom_of(id)].all(
+            mark => from.draft.at(side, mark) == next.at(side, mark)
+          )
+        })
+
+      if is_as_it_was { back = from.offset }
+      if not next.scrolls(side) { @departures[Int(side)] = from }
+    }
+  }
+
+  back
+}
+
 fn Model.keep_place(edit self, next: Draft, named: Side?, is_resize: Bool = false) {
   if next.documents() == @draft.documents() and next.paired_ids() == @draft.paired_ids() {
     expect @sync.keep_place(next.layout(), typing_in: named).is_empty()
     return
   }
 
+  back = @note_switch(next, named)
   if not is_resize { @start = none }
   if @start is some(start) and start.draft.documents() == next.documents() {
     @go_back(start, next)
@@ -197,12 +232,12 @@ fn Model.keep_place(edit self, next: Draft, named: Side?, is_resize: Bool = fals
     @lead(next, spots)
   }
 
-  for side in Side.all {
-    is_shown_alone =
-      next.scrolls(side) and not next.scrolls(side.other()) and not @draft.scrolls(side)
-    if named is none and is_shown_alone and spots[Int(side)] is none {
-      spots[Int(side)] = spots[Int(side.other())]
-    }
+  var offsets = Side.all.map(side => next.offset_of(side, spots[Int(side)]))
+  for at, side in Side.all {
+    if named is not none or not next.is_alone(side) or @draft.scrolls(side) { continue }
+    if spots[at] is none { spots[at] = spots[Int(side.other())] }
+    offsets[at] = back else next.offset_of(side, spots[at])
+    if offsets[at] != next.offset_of(side, spots[at]) { spots[at] = none }
   }
 
   follower = leader.other()
@@ -212,8 +247,8 @@ fn Model.keep_place(edit self, next: Draft, named: Side?, is_resize: Bool = fals
   @was_in_step = is_in_step
 
   (end, other_end) = (layout.pane(leader).max_offset(), layout.pane(follower).max_offset())
-  at = if named is none { next.offset_of(leader, own) } else { min(@sync.offset(leader), end) }
-  var other_at = next.offset_of(follower, other)
+  at = if named is none { offsets[Int(leader)] } else { min(@sync.offset(leader), end) }
+  var other_at = offsets[Int(follower)]
   if end > 0 and is_in_step { other_at = layout.follower_offset(leader, at) }
   if end > 0 and at == 0 { other_at = 0 }
   if end > 0 and at == end { other_at = other_end }
@@ -333,6 +368,7 @@ fn Model.go_to(edit self, pick: Int, margin: Size) {
 
 fn Model.forget_places(edit self) {
   @spots = [none, none]
+  @departures = [none, none]
   @was_in_step = none
   @start = none
 }
