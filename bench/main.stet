@@ -1,6 +1,6 @@
 // Times a layout of a million shuffled pairs, a million scrolls through it with their echoes,
-// going to its last pair, and keeping the place through a run of resizes and through an edit that
-// reorders everything.
+// going to its last pair, and keeping the place through a run of resizes, an edit that reorders
+// everything, and switches between the panes.
 import random
 import scrollsync { Layout, Pair, Pane, Region, Sync }
 
@@ -58,6 +58,24 @@ fn main() {
   time_change(edit sync, "one to the first panes", Layout(left_pane, right_pane, moved), none)
   time_change(edit sync, "going back", layout, none)
   time_change(edit sync, "a shuffle", Layout(source, preview, pairs), shuffled)
+  time_switching(source, preview, kept.map(index => pairs[index]))
+}
+
+fn time_switching(left: Pane, right: Pane, pairs: [Pair]) {
+  (hidden, nowhere) = (Pane { content: 0, viewport: 0 }, Region { top: 0, bottom: 0 })
+  source = Layout(left, hidden, pairs.map(pair => Pair { ..pair, right: nowhere }))
+  preview = Layout(hidden, right, pairs.map(pair => Pair { ..pair, left: nowhere }))
+  neither = Layout(hidden, hidden, pairs.map(_ => Pair { left: nowhere, right: nowhere }))
+  unmoved = List<Int?>.filled_by(pairs.size, index => index)
+
+  var sync = Sync(source)
+  _ = sync.scrolled(:left, left.content / 2)
+  time_change(edit sync, "a switch", preview, none)
+  time_change(edit sync, "switching back", source, none)
+  time_change(edit sync, "a switch with a list", preview, unmoved)
+  time_change(edit sync, "switching back with a list", source, unmoved)
+  time_change(edit sync, "hiding one pane", neither, none)
+  time_change(edit sync, "showing the other", preview, none)
 }
 
 fn time_going_to(edit sync: Sync, pair_index: Int) {
