@@ -1,10 +1,6 @@
 # Notes
 
 ## Open questions
-- **Where does a pane that's shown again go, if it still has a place?** The ticket only says when it's
-  put in step. Here it goes where it did before the ticket: a leader to its place, and a follower in step
-  if it was so, as rule 6 asks. The other pane keeps its own place, so after a hidden leader is shown at
-  a new size, the two may be out of step until I scroll.
 - **What's the "own place" of a pane that opened at the other's?** It could be that same share of the way,
   or be taken afresh at the offset where it opened. Here it's the share, so that nothing builds up. A pane
   that was cut short, or lacked the block that I was reading, goes to that text once it can.
@@ -87,6 +83,9 @@ places.
 - If a new pair comes between the two edges of the leader's place, that goes by the nearest surviving
   edges from then on. The follower's keeps its first two, unless it's the only pane that can scroll and
   none is named.
+- A pane that's shown again, and still has a place, goes there if it leads or is shown alone. Otherwise
+  it's put in step if it was so. The other pane keeps its own place, so after a hidden leader is shown at
+  a new size, the two may be out of step until I scroll, which limits rule 6.
 - If neither pane could scroll, and the leader now can, one with no place is put in step with one that
   has a place. If both have one, the leader goes to its own, and the follower does as it usually does.
 - If a place's two edges close up, it stays between them, which limits rule 11. So if I delete the pair
