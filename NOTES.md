@@ -4,6 +4,12 @@
 - **What's the "own place" of a pane that opened at the other's?** It could be that same share of the way,
   or be taken afresh at the offset where it opened. Here it's the share, so that nothing builds up. A pane
   that was cut short, or lacked the block that I was reading, goes to that text once it can.
+- **Should a switch in two steps keep my place if the second step removes or discards my pair?** The
+  hidden pane then has no place, and can't take one afresh. So here the other opens at its top, as the
+  ticket says for a pane with no place. That limits rule 18. A switch in one step opens near my text.
+- **Should it count as going back if a folded pair has traded places with one that isn't?** It does, since
+  the measurements are the same. But a place among the folded pairs may then go by other ones, depending
+  on the order in which they're listed. Mending that would change where going back leaves the places.
 
 ## Rules that must always hold
 1. Scrolling the leader down never moves the follower up, nor the reverse, even just after I switch
@@ -86,6 +92,8 @@ places.
 - A pane that's shown again, and still has a place, goes there if it leads or is shown alone. Otherwise
   it's put in step if it was so. The other pane keeps its own place, so after a hidden leader is shown at
   a new size, the two may be out of step until I scroll, which limits rule 6.
+- For rule 19, either switch may be in two steps, and I may measure again in between. But if I give
+  `set_layout` the pairs in another order, switching back may only go by the places.
 - If neither pane could scroll, and the leader now can, one with no place is put in step with one that
   has a place. If both have one, the leader goes to its own, and the follower does as it usually does.
 - If a place's two edges close up, it stays between them, which limits rule 11. So if I delete the pair

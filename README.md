@@ -64,6 +64,7 @@ demo/main.stet draws two panes and their gutter in a terminal, and rewraps one o
 | When | Call |
 |-|-|
 | A resize, a rewrap, a picture that loads or someone else's edit | `keep_place` |
+| A pane is hidden or shown | `keep_place` |
 | The user is typing in a pane | `keep_place`, with `typing_in` |
 | There's another document, you can't tell which pairs are which, or the leader mustn't be commanded | `set_layout` |
 
@@ -128,6 +129,7 @@ fn main() {
   one from when it last could scroll, until that's due to be taken afresh. If no pane is named and only
   one could scroll before the change, that one goes to its own place. If both can now scroll, the other
   is put in step, unless it still has a place. Then a leader goes there, and a follower does as above.
+  If only the other can, see "Switching views".
 - **The lead changes** with no pane named only if the leader couldn't scroll and now can. It does so if
   the other pane has a place and the leader has none, or if the other could scroll and the leader's
   place is at an end without it. Going back gives the lead back.
@@ -147,14 +149,64 @@ That leaves four limits:
 - If the user scrolls the leader before its command lands, the follower first goes to match that
   offset in the new layout, which may be far off, and against the user's direction. The command then
   really moves the leader, and both panes jump again. So carry out commands at once.
-- A move of the leader's onto an unanswered command or end is ignored, as a follower's is. The next
-  section says how to clear that up.
+- A move of the leader's onto an unanswered command or end is ignored, as a follower's is. "Saying that
+  a pane is idle" says how to clear that up.
 - A named pane isn't commanded, and nor is the leader by `set_layout`. So it rests away from
   `sync.offset`, until the user next scrolls it, if a command that it still had to echo takes it
   elsewhere. That takes a command that the user overtook before the pane was named, or one that's only
   carried out after its document has shrunk and grown again.
 - A place in a gap between pairs, or where a pair was deleted, keeps its share of whatever is added
   there. That can push the pair below it off the screen.
+
+## Switching views
+To show the source alone, the preview alone or both, keep one `Sync`, and call `keep_place` at each change.
+
+- Give a hidden pane a `content` and a `viewport` of 0. If it kept its content with no viewport, it would
+  count as able to scroll.
+- Keep every pair, with a region from 0 to 0 on the hidden side.
+- Name no pane, even if the caret moves. A named pane keeps its offset, which for a hidden one is 0.
+- Carry out the commands, and report the hidden pane's stop at 0, as for any new end.
+
+```stet
+import local/scrollsync { Command, Layout, Pair, Pane, Region, Sync }
+
+// Measures four blocks by their height in each pane, which is 0 if it's hidden.
+fn measured(left: Size, right: Size) -> Layout {
+  pairs = List.filled_by(4, at => Pair {
+    left: Region { top: at * left, bottom: (at + 1) * left },
+    right: Region { top: at * right, bottom: (at + 1) * right },
+  })
+
+  Layout(pane(4 * left), pane(4 * right), pairs)
+}
+
+fn pane(content: Size) -> Pane { Pane { content, viewport: if content == 0 { 0 } else { 400 } } }
+
+fn carry_out(commands: [Command]) {
+  Console.print(commands.map(command => "{command.side.name} {command.offset}").join(", "))
+}
+
+fn main() {
+  var sync = Sync(measured(1000, 0))
+  _ = sync.scrolled(:left, 1500)  // That's halfway down the source's second block.
+
+  carry_out(sync.keep_place(measured(0, 2000)))  // right 3000
+  carry_out(sync.keep_place(measured(1000, 2000)))  // left 1500
+}
+```
+
+A pane is *shown alone* if it couldn't scroll before a change, and is the only one that can after it.
+
+- **If it has no place of its own,** it opens at the other's: the same share of the way between the same
+  two surviving edges, rounded down and cut short at its end. The top gives the top, and the bottom gives
+  the bottom. That's then its own place too. The hidden pane keeps its own, and may still lead.
+- **If it still has one,** because the user hasn't scrolled since it was last shown, it opens there.
+- **In two steps.** You can hide one pane first, and show the other in a later change. But a hidden pane
+  can't take a place afresh. So if one of its place's edges doesn't survive until the other is shown,
+  neither has a place, and the other opens at its top. Switch in one change if you can.
+- **Switching back** with nothing else done is exact, with or without lists, and whichever pairs the other
+  view discarded or reordered. If the pane's place wouldn't lead there, it's taken afresh. Only going
+  back outranks this, which takes resizes in which pairs have traded places.
 
 ## Going to a heading
 Call `go_to` when the user clicks a heading in an outline, or presses "next change" in a diff. It takes
@@ -250,7 +302,8 @@ took under 1 µs. `keep_place` takes O(n log n), and less time there than making
 
 A new layout also looks through each pane's unanswered commands and ends, so a long resize gets slow if
 a pane stops reporting. Bands aren't limited by the viewport: while one pane waits, there's one for each
-pair that's empty there. A run of resizes holds a copy of its first pairs until it ends.
+pair that's empty there. A run of resizes holds a copy of its first pairs until it ends. A pane that
+was shown alone and is hidden holds a copy of its regions, for as long as the user only switches.
 
 ## What's proved
 A follower is *in step* when it's at `layout.follower_offset`. A report is *awaited* if the pane was
@@ -296,13 +349,20 @@ leads through a whole session, is only tested.
   command and changes nothing but which layout is held. That the two layouts then give the same
   answers is only tested.
 - **Keeping the place.** `keep_place` is refused just when its list is bad, and then changes nothing.
-  The same measurements, with each pair where it was, change only which layout is held, and a note of
+  The same measurements, with each pair where it was, change only which layout is held, and notes of
   the pairs' new order if a list is given. Otherwise a named pane leads. With none named, the leader
   still does, unless a resize goes back, or it couldn't scroll and now can. Each pane gets at most one
   command, and a named one gets none. A pane with no command keeps its offset as far as it can.
 - **The only pane that could scroll** goes to the place that's held for it, unless a pane is named or a
   resize goes back. If the other had no place and both now scroll, it leads and the other is in step.
   That the place that's held is the one that it was showing is only tested.
+- **A pane that's shown alone,** with no place held for it and nothing to switch back to, goes to the place
+  that's held for the other, and keeps that. If there's none, it goes to its top. That's unless a pane is
+  named or a resize goes back. That this is the text that was being read is only tested, and so is a pane
+  that loses its own place in the same change.
+- **Switching back.** A resize from one pane alone to the other, and one back to the first layout, leave
+  both offsets exactly as they were. That's unless earlier resizes started from those measurements with the
+  pairs in another order. Switching back with lists, or in two steps, is only tested.
 - **Staying in step.** A follower that's in step after a scroll stays so through any number of calls of
   `keep_place`, if the lead stays and the leader can scroll. That ends if it has to keep its own place,
   as the only pane that could scroll. Going back is covered by the next rule.
@@ -345,9 +405,10 @@ The proofs rely on the claims of Stet's standard library. No rule depends on a c
 - That every move of the user's leads, if the panes land exactly and answer before the next move or
   resize, or if that pane has just been said to be idle.
 - That `keep_place` and `go_to` give a plain model's offsets and commands through any mix of edits,
-  resizes, typing and scrolling, and that as few reordered pairs as possible are lost.
+  resizes, switches, typing and scrolling, and that as few reordered pairs as possible are lost.
 - That the order in which pairs are listed, folded ones included, makes no difference to where
-  `keep_place` sends the panes.
+  `keep_place` sends the panes. There's one known exception: going back after a folded pair has traded
+  places with one that isn't.
 - That with slow panes no report of a resize has any effect, and that the panes come to rest in place,
   within the first three of `keep_place`'s limits.
 - That slow panes come to rest at the last pair that was gone to, that going there again moves nothing
