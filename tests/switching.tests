@@ -127,6 +127,14 @@ test "so it is in two steps, if the preview has my block beside another" {
   expect keep(edit sync, source(), unmoved) == [left(offset)]
 }
 
+test "so it is if I was reading a block that only the preview has" {
+  longer = view([(0, 2000), (0, 700), (0, 2000), (0, 2000), (0, 2000)])
+  var sync = Sync(longer)
+  _ = sync.scrolled(:right, 2345)
+  expect keep(edit sync, source(), [0, 2, 3, 4]) == [left(1000)]
+  expect keep(edit sync, longer, [0, none, 1, 2, 3]) == [right(2345)]
+}
+
 test "an edit on the way back still moves me, though the measurements are the same" {
   var sync = reading_source()
   _ = keep(edit sync, preview())
