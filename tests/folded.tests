@@ -96,10 +96,8 @@ type Change =
 
 type Step = drag(Side, Rows) | resize(Outline) | change(Change, [u8; 5])
 
-test "the order in which pairs are listed makes no difference to where the panes go" (
-  first: Outline,
-  steps: [Step; 30],
-) {
+// Takes the same steps in two sessions, which list their pairs in different orders.
+fn expect_same_in_any_order(first: Outline, steps: [Step]) {
   var outline = first, ids: List<Int> = [0, 1, 2, 3, 4]
   var lists = [copy ids, ids.reversed()]
   var syncs = lists.map(listed => Sync(outline.layout(ids, listed)))
@@ -140,4 +138,37 @@ test "the order in which pairs are listed makes no difference to where the panes
 
     expect offsets(syncs[0]) == offsets(syncs[1]) and syncs[0].leader == syncs[1].leader
   }
+}
+
+test "the order in which pairs are listed makes no difference to where the panes go" (
+  first: Outline,
+  steps: [Step; 30],
+) {
+  expect_same_in_any_order(first, steps)
+}
+
+// Every pair is folded, and one has a gap above it.
+fn with_gap(
+  at: Slot,
+  gap: (Rows, Rows),
+  below: (Rows, Rows) = (0, 0),
+  viewports: (Rows, Rows) = (0, 0),
+) -> Outline {
+  var folds = [Fold { gap: none, body: none, is_open: false }; 5]
+  folds[at] = Fold { gap, body: none, is_open: true }
+  Outline { folds, below, viewports }
+}
+
+// Two pairs trade places while everything is folded, and a resize then goes back to an outline.
+fn trading(a: Slot, b: Slot, keys: [u8; 5], outline: Outline) -> List<Step> {
+  shut = with_gap(0, (0, 0))
+  [:resize(shut), :change(:swap(a, b, shut), keys), :resize(outline)]
+}
+
+test "nor does it if I go back after a pair has left a fold, and another has joined it" {
+  start = with_gap(4, (0, 3), below: (4, 4), viewports: (4, 3))
+  var steps: List<Step> = [:drag(:left, 1), :change(:rewrap(start), [0, 1, 0, 0, 1])]
+  steps += trading(4, 0, [0; 5], start)
+  steps.push(:change(:swap(3, 0, with_gap(3, (1, 0))), [0; 5]))
+  expect_same_in_any_order(with_gap(2, (3, 0)), steps)
 }
