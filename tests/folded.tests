@@ -172,3 +172,17 @@ test "nor does it if I go back after a pair has left a fold, and another has joi
   steps.push(:change(:swap(3, 0, with_gap(3, (1, 0))), [0; 5]))
   expect_same_in_any_order(with_gap(2, (3, 0)), steps)
 }
+
+test "nor whichever pairs trade places before I go back" (
+  first: Outline,
+  rounds: [(Side, Rows, [Outline; 2], [(Slot, Slot, [u8; 5]); 2]); 8],
+) {
+  var steps = List<Step>()
+  for (side, offset, outlines, trades) in rounds {
+    steps += [:drag(side, offset), :change(:rewrap(outlines[0]), trades[1].2)]
+    for (a, b, keys) in trades { steps += trading(a, b, keys, outlines[0]) }
+    steps.push(:resize(outlines[1]))
+  }
+
+  expect_same_in_any_order(first, steps)
+}
