@@ -7,9 +7,6 @@
 - **Should a switch in two steps keep my place if the second step removes or discards my pair?** The
   hidden pane then has no place, and can't take one afresh. So here the other opens at its top, as the
   ticket says for a pane with no place. That limits rule 18. A switch in one step opens near my text.
-- **Should it count as going back if a folded pair has traded places with one that isn't?** It does, since
-  the measurements are the same. But a place among the folded pairs may then go by other ones, depending
-  on the order in which they're listed. Mending that would change where going back leaves the places.
 
 ## Rules that must always hold
 1. Scrolling the leader down never moves the follower up, nor the reverse, even just after I switch
@@ -65,6 +62,8 @@ places.
 - Pairs that have no height in either pane, and are at the same place, have no order to change.
 - `set_layout` can't tell such pairs apart. If it's given them in another order while my place is inside
   one, unfolding may take me into another.
+- If I go back after a pair has traded places with one in a fold, a place that went by only some of that
+  fold's pairs is taken afresh.
 - Pairs are counted and not measured, so two short ones are kept over a tall one that crosses them.
 - The same pairs in another order are an unchanged layout, though bands then give their new indexes.
   For `keep_place`, the list has to say where each one was. A change to a discarded pair makes it

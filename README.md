@@ -140,7 +140,8 @@ fn main() {
 - **Going back.** A *resize* is a call with no list, no pane named and the same number of pairs. Resizes
   that end at the measurements from before the first of them put both panes exactly back, with the same
   leader and places, whichever pairs were discarded or folded on the way. They count from the last
-  scroll, `go_to` or other change of layout. This outranks the rules above.
+  scroll, `go_to` or other change of layout. This outranks the rules above. But a place among pairs that
+  are folded together isn't restored if one of them has traded places with a pair elsewhere.
 - **Late reports.** Until the user next scrolls, an echo or a stop at a new end is no move, even from
   the leader. Any other new report from the leader is the user's move, counted from where the pane was
   sent.
@@ -407,8 +408,7 @@ The proofs rely on the claims of Stet's standard library. No rule depends on a c
 - That `keep_place` and `go_to` give a plain model's offsets and commands through any mix of edits,
   resizes, switches, typing and scrolling, and that as few reordered pairs as possible are lost.
 - That the order in which pairs are listed, folded ones included, makes no difference to where
-  `keep_place` sends the panes. There's one known exception: going back after a folded pair has traded
-  places with one that isn't.
+  `keep_place` sends the panes.
 - That with slow panes no report of a resize has any effect, and that the panes come to rest in place,
   within the first three of `keep_place`'s limits.
 - That slow panes come to rest at the last pair that was gone to, that going there again moves nothing

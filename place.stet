@@ -1,5 +1,5 @@
 // Where a pane is in its document, in terms that outlast a change to the layout.
-import ./geometry { Pixels, Side, share }
+import ./geometry { Pair, Pixels, Region, Side, share }
 import ./layout { Layout }
 import ./survivors { Edge, reach_both_ends }
 
@@ -57,6 +57,13 @@ internal fn Place.offset(self, layout: Layout, side: Side) -> Pixels {
   }
 }
 
+// Returns the regions of each fold in which this place goes by some of the pairs and not the
+// others.
+internal fn Place.split_folds(self, layout: Layout) -> List<Pair> {
+  :between(way) = self else return []
+  [way.upper.split_fold(layout), way.lower.split_fold(layout)].filter_map(fold => fold)
+}
+
 // Returns where a position in the old layout is, between the nearest edges that survive.
 fn Between.around(before: Layout, side: Side, position: Pixels, edges: [Edge]) -> Between {
   proved require reach_both_ends(edges, before) and position < before.pane(side).content
@@ -90,6 +97,18 @@ fn Anchor.survivors(self, before: Layout, edges: [Edge]) -> List<Edge> {
   with_twins(before, @edge, edges).filter(edge => {
     @candidates.get(@candidates.partition_point(number => number < edge.was)) == edge.was
   })
+}
+
+fn Anchor.split_fold(self, layout: Layout) -> Pair? {
+  number = pair_number(@edge)
+  (first, last) = layout.fold_around(number)
+  if @candidates.count(edge => first <= pair_number(edge) <= last) > last - first { return none }
+
+  (top, bottom) = (2 * number - 1, 2 * number)
+  Pair {
+    left: Region { top: layout.edge_at(:left, top), bottom: layout.edge_at(:left, bottom) },
+    right: Region { top: layout.edge_at(:right, top), bottom: layout.edge_at(:right, bottom) },
+  }
 }
 
 // Returns those that survive of an old edge and its twins. But for twins, the edges are in their

@@ -63,7 +63,7 @@ data Position { leader: Side, leader_offset: Pixels, follower_offset: Pixels, pl
 
 // The measurements and the position from before the first of a run of resizes. Places alone can't
 // lead back there, since a layout on the way may discard the pairs that they go by.
-type Start { left: Pane, right: Pane, pairs: List<Pair>, position: Position }
+type Start { left: Pane, right: Pane, pairs: List<Pair>, listing: Listing, position: Position }
   claim @position.suits(@left, @right)
 
 pub type Sync {
@@ -486,14 +486,27 @@ fn Sync.note_resize(edit self, layout: Layout) -> Position? {
 
   start = @start else {
     (left, right) = (@layout.pane(:left), @layout.pane(:right))
-    @start = Start { left, right, pairs: @layout.pairs, position: @position() }
+    @start = Start { left, right, pairs: @layout.pairs, listing: @listing, position: @position() }
     return none
   }
 
   // The caller may have measured again on the way, and listed the pairs in another order.
   if not layout.has_measurements(start.left, start.right, start.pairs) { return none }
-  position = start.position
-  if layout.pairs == start.pairs { @start = none }
+  var position = copy start.position
+  if layout.pairs != start.pairs or @listing != start.listing {
+    // Folded pairs are numbered by their indexes, so a place among them can't outlast a change to
+    // which pairs those are.
+    for side in Side.all {
+      place = start.position.places.on(side) else continue
+      is_lost = place.split_folds(layout).any(fold => {
+        @listing.members(fold, layout.pairs) != start.listing.members(fold, start.pairs)
+      })
+
+      if is_lost { position.places.set(side, none) }
+    }
+  }
+
+  if layout.pairs == start.pairs and position == start.position { @start = none }
   position
 }
 
@@ -815,6 +828,7 @@ spec fn Sync.remembers(self, first: Sync) -> Bool {
   start.left == first.layout.pane(:left)
     and start.right == first.layout.pane(:right)
     and start.pairs == first.layout.pairs
+    and start.listing == @listing
     and start.position == first.position()
     and not @layout.is_listed_like(first.layout)
 }

@@ -110,6 +110,16 @@ internal fn Listing.relisted(self, old_indexes: [Size?]) -> Listing {
 // Until the pairs are listed anew, each has its first index.
 fn Listing.first_index(self, index: Size) -> Size { @first_indexes.get(index) else index }
 
+// Returns the first index of each pair that has a fold's regions, in order.
+internal fn Listing.members(self, fold: Pair, pairs: [Pair]) -> List<Size> {
+  var members = List<Size>()
+  for index, pair in pairs {
+    if pair == fold { members.push(@first_index(index)) }
+  }
+
+  members.sorted()
+}
+
 // Returns the indexes of the pairs that a layout keeps, in the order of their edges' numbers.
 fn Listing.ranked(self, layout: Layout) -> List<Size> {
   if @first_indexes.is_empty() {
