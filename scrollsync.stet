@@ -493,7 +493,8 @@ fn Sync.note_resize(edit self, layout: Layout) -> Position? {
   // The caller may have measured again on the way, and listed the pairs in another order.
   if not layout.has_measurements(start.left, start.right, start.pairs) { return none }
   var position = copy start.position
-  if layout.pairs != start.pairs or @listing != start.listing {
+  is_listed_alike = layout.pairs == start.pairs
+  if not is_listed_alike or @listing != start.listing {
     // Folded pairs are numbered by their indexes, so a place among them can't outlast a change to
     // which pairs those are.
     for side in Side.all {
@@ -506,7 +507,7 @@ fn Sync.note_resize(edit self, layout: Layout) -> Position? {
     }
   }
 
-  if layout.pairs == start.pairs and position == start.position { @start = none }
+  if is_listed_alike and position == start.position { @start = none }
   position
 }
 
