@@ -1,13 +1,5 @@
 # Notes
 
-## Open questions
-- **What's the "own place" of a pane that opened at the other's?** It could be that same share of the way,
-  or be taken afresh at the offset where it opened. Here it's the share, so that nothing builds up. A pane
-  that was cut short, or lacked the block that I was reading, goes to that text once it can.
-- **Should a switch in two steps keep my place if the second step removes or discards my pair?** The
-  hidden pane then has no place, and can't take one afresh. So here the other opens at its top, as the
-  ticket says for a pane with no place. That limits rule 18. A switch in one step opens near my text.
-
 ## Rules that must always hold
 1. Scrolling the leader down never moves the follower up, nor the reverse, even just after I switch
    panes.
@@ -91,6 +83,9 @@ places.
 - A pane that's shown again, and still has a place, goes there if it leads or is shown alone. Otherwise
   it's put in step if it was so. The other pane keeps its own place, so after a hidden leader is shown at
   a new size, the two may be out of step until I scroll, which limits rule 6.
+- A pane that opened at the other's place keeps that share of the way, and not the offset where it opened.
+- If I switch in two steps, and the second removes or discards my pair, the pane opens at its top, which
+  limits rule 18.
 - For rule 19, either switch may be in two steps, and I may measure again in between. But if I give
   `set_layout` the pairs in another order, switching back may only go by the places.
 - If neither pane could scroll, and the leader now can, one with no place is put in step with one that
