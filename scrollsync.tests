@@ -1,4 +1,4 @@
-import ./helpers { pair, with_added_row, with_left_section }
+import ./helpers { blocks, pair, with_added_row, with_left_section }
 
 test "the follower is only commanded when it has to move" {
   var sync = Sync(with_left_section())
@@ -62,6 +62,13 @@ test "a user who lands on an unanswered command leads from that pane's next move
   for offset in [1, 0, 8] { _ = sync.scrolled(:left, offset) }
   expect sync.scrolled(:right, 8) is none and sync.leader == :left
   expect sync.scrolled(:right, 1) == Command { side: :left, offset: 1 }
+}
+
+test "a move that an echo was merged into counts from the last report, so the other pane jumps" {
+  var sync = Sync(blocks([(2000, 2000), (0, 2000), (2000, 2000)]))
+  if sync.scrolled(:right, 5000) is some(echo) { _ = sync.scrolled(echo.side, echo.offset) }
+  expect sync.scrolled(:right, 3700) == Command { side: :left, offset: 1800 }
+  expect sync.scrolled(:left, 1805) == Command { side: :right, offset: 2855 }
 }
 
 test "a pane that repeats its offset from before a command doesn't take the lead" {

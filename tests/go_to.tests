@@ -2,7 +2,7 @@
 import scrollsync { Command, Layout, Pair, Pane, Sync }
 
 import ../helpers { blocks, pair, with_pairs_reversed, wrapped }
-import ./reports { expect_no_moves, left, right, scroll }
+import ./reports { expect_no_moves, keep, left, right, scroll }
 
 // Goes to a pair, and the commands are reported at once.
 fn go(edit sync: Sync, pair_index: Int, expected: [Command], margin: Size = 0) {
@@ -116,6 +116,13 @@ test "a leader that stops at its bottom doesn't take the other pane past the hea
   go(edit sync, 1, [right(2000), left(700)])
   expect sync.leader == :right
   go(edit sync, 1, [])
+}
+
+test "exact ends outrank that heading, while typing leaves the named pane at its bottom" {
+  var sync = Sync(blocks([(1000, 2000), (100, 2000)]))
+  go(edit sync, 1, [right(2000), left(700)])
+  expect keep(edit sync, blocks([(1000, 2000), (100, 2020)]), typing_in: :left) == [right(3620)]
+  expect keep(edit sync, blocks([(1000, 2000), (120, 2040)]), typing_in: :left) == [right(2000)]
 }
 
 test "at opposite ends the leader stops a unit short, so reaching its end still brings both" {

@@ -51,6 +51,17 @@ test "the pair that's being read is removed" {
   change(edit sync, wrapped(1000), [left(1500), right(3200)], [0, none, 1, 2])
 }
 
+test "a place in a gap keeps its share of a pair that's added there" {
+  first = pair(0, 1000, 0, 1000)
+  (source, preview) = (Pane { content: 4000, viewport: 400 }, Pane { content: 4020, viewport: 400 })
+  var sync = Sync(Layout(source, preview, [first, pair(1000, 4000, 1020, 4020)]))
+  scroll(edit sync, :right, 1010, left(990))
+
+  pairs = [first, pair(1000, 2000, 1020, 3020), pair(2000, 5000, 3040, 6040)]
+  longer = Layout(Pane { ..source, content: 5000 }, Pane { ..preview, content: 6040 }, pairs)
+  change(edit sync, longer, [right(2020), left(1400)], [0, none, 1])
+}
+
 test "the last pair is moved to the top" {
   var sync = scrolled_to(:left, 1500, right(3200))
   change(edit sync, wrapped(1000), [left(2500), right(5200)], [3, 0, 1, 2])

@@ -2,7 +2,7 @@
 import scrollsync { Layout, Pair, Pane, Region, Side, Sync }
 
 import ../helpers { Tangle, pair, view, wrapped }
-import ./reports { keep, left, offsets, right, scroll }
+import ./reports { expect_no_moves, keep, left, offsets, right, scroll }
 
 fn source(height: Size = 1000) -> Layout { view(List<(Int, Int)>.filled(4, (height, 0))) }
 fn preview() -> Layout { view(List<(Int, Int)>.filled(4, (0, 2000))) }
@@ -55,6 +55,12 @@ test "a preview that lacks my block opens where it would be" {
   expect keep(edit sync, view([(0, 2000), (0, 0), (0, 2000), (0, 2000)])) == [right(2000)]
 }
 
+test "it goes to my text once that block reaches it" {
+  var sync = reading_source()
+  expect keep(edit sync, view([(0, 2000), (0, 0), (0, 2000), (0, 2000)])) == [right(2000)]
+  expect keep(edit sync, preview()) == [right(3000)]
+}
+
 test "a preview with a new first block opens that much further down" {
   var sync = reading_source()
   longer = view([(0, 700), (0, 2000), (0, 2000), (0, 2000), (0, 2000)])
@@ -72,6 +78,38 @@ test "if the source has lost its place by then, the preview opens at its top" {
   _ = keep(edit sync, neither())
   _ = keep(edit sync, neither(), [0, none, 2, 3])
   expect keep(edit sync, preview()).is_empty() and offsets(sync) == (0, 0)
+}
+
+test "a switch that replaces my block keeps my place in one step, and loses it in two" {
+  var at_once = reading_source(), in_two_steps = reading_source()
+  expect keep(edit at_once, preview(), [0, none, 2, 3]) == [right(3000)]
+  expect keep(edit in_two_steps, neither()).is_empty()
+  expect keep(edit in_two_steps, preview(), [0, none, 2, 3]).is_empty()
+  expect offsets(in_two_steps) == (0, 0)
+}
+
+test "I can switch faster than the panes report" {
+  var sync = reading_source()
+  expect sync.keep_place(preview()) == [right(3000)]
+  expect sync.keep_place(source()) == [left(1500)]
+  expect sync.keep_place(preview()) == [right(3000)]
+  expect sync.leader == :left and offsets(sync) == (0, 3000)
+  expect_no_moves(edit sync, [left(0), right(3000), left(1500), right(0), left(0), right(3000)])
+}
+
+test "a switch that's refused loses nothing, and nor does saying that the panes are idle" {
+  var sync = reading_preview(4501)
+  expect keep(edit sync, source()) == [left(2250)]
+  expect sync.keep_place(preview(), [0, 1, 1, 3]) fails :repeated(2)
+  for side in Side.all { sync.idle(side) }
+  expect keep(edit sync, preview()) == [right(4501)]
+}
+
+test "a change by `set_layout` forgets where I was in the hidden pane" {
+  var sync = reading_preview(4501)
+  expect keep(edit sync, source()) == [left(2250)]
+  expect sync.set_layout(source(1500)) is none
+  expect keep(edit sync, preview()) == [right(3000)]
 }
 
 test "the preview opens at the heading that I went to, and hands over the lead" {
