@@ -77,7 +77,7 @@ pub fn view(heights: [(Int, Int)]) -> Layout {
     if pane.content == 0 { Pane { content: 0, viewport: 0 } } else { pane }
   })
 
-  Layout(panes[0], panes[1], layout.pairs)
+  Layout(panes[0], panes[1], layout.measured.pairs)
 }
 
 // Four blocks, each this tall on the left and 2000 tall on the right.
@@ -86,7 +86,7 @@ pub fn wrapped(height: Size, viewport: Size = 400) -> Layout {
 }
 
 pub fn with_pairs_reversed(layout: Layout) -> Layout {
-  Layout(layout.pane(:left), layout.pane(:right), layout.pairs.reversed())
+  Layout(layout.pane(:left), layout.pane(:right), layout.measured.pairs.reversed())
 }
 
 type Row = Int where 0 <= it <= 12

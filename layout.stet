@@ -3,6 +3,7 @@ part layout_rules, proofs/layout
 
 import ./chain { can_all_be_kept, longest_chain }
 import ./geometry { Pair, Pane, Pixels, Region, Side, reads_in_order }
+import ./measurements { Measurements }
 import ./route {
   Route, Stop, are_in_order, keeps_in_proportion, keeps_to_top_speed, meets_stop, share_anything,
   waits_between,
@@ -12,22 +13,21 @@ import ./route {
 type Landmark { index: Size, pair: Pair }
 
 pub type Layout {
-  left: Pane,
-  right: Pane,
-  internal readonly pairs: List<Pair>,  // As they were given, with those that were discarded.
+  internal readonly measured: Measurements,
   landmarks: List<Landmark>,
   left_leading: Route,
   right_leading: Route,
 }
-  claim fit(@landmarks, :left, @left) and fit(@landmarks, :right, @right)
+  claim fit(@landmarks, :left, @measured.left) and fit(@landmarks, :right, @measured.right)
   claim every j, landmark in @landmarks {
-    landmark.index < @pairs.size and every i in 0..j { @landmarks[i].index != landmark.index }
+    landmark.index < @measured.pairs.size
+      and every i in 0..j { @landmarks[i].index != landmark.index }
   }
-  claim every landmark in @landmarks { @pairs.get(landmark.index) == landmark.pair }
-  claim @left_leading.end == last_stop(@left, @right)
-  claim @right_leading.end == last_stop(@right, @left)
-  claim stops_at_edges(@left_leading, :left, @left, @right, @landmarks)
-  claim stops_at_edges(@right_leading, :right, @right, @left, @landmarks)
+  claim every landmark in @landmarks { @measured.pairs.get(landmark.index) == landmark.pair }
+  claim @left_leading.end == last_stop(@measured.left, @measured.right)
+  claim @right_leading.end == last_stop(@measured.right, @measured.left)
+  claim stops_at_edges(@left_leading, :left, @measured.left, @measured.right, @landmarks)
+  claim stops_at_edges(@right_leading, :right, @measured.right, @measured.left, @landmarks)
 
 // A region is upside down or outside its document. That usually means that the pairs and the panes
 // were measured at different times, and following such pairs would show the wrong places.
@@ -77,7 +77,7 @@ pub fn Layout.new(left: Pane, right: Pane, pairs: [Pair]) -> Layout fails BadReg
   landmarks = longest_chain(pairs).map(index => Landmark { index, pair: pairs[index] })
   left_leading = plan_route(:left, left, right, landmarks)
   right_leading = plan_route(:right, right, left, landmarks)
-  Layout { left, right, pairs, landmarks, left_leading, right_leading }
+  Layout { measured: Measurements { left, right, pairs }, landmarks, left_leading, right_leading }
 }
 
 // The route has a stop wherever an edge of a pair is on both reading lines.
@@ -119,8 +119,8 @@ fn last_stop(leader: Pane, follower: Pane) -> Stop {
 
 pub fn Layout.pane(self, side: Side) -> Pane {
   match side {
-    :left => @left
-    :right => @right
+    :left => @measured.left
+    :right => @measured.right
   }
 }
 
@@ -137,19 +137,6 @@ internal fn Layout.lone_side(self) -> Side? {
 
 internal fn Layout.is_end(self, side: Side, offset: Pixels) -> Bool {
   offset == 0 or offset == @pane(side).max_offset()
-}
-
-// Whether it was made from these panes and pairs. The order of the pairs only decides their
-// indexes.
-internal fn Layout.has_measurements(self, left: Pane, right: Pane, pairs: [Pair]) -> Bool {
-  claim result == (@left == left and @right == right and is_permutation(@pairs, pairs))
-
-  if @left != left or @right != right or @pairs.size != pairs.size { return false }
-  if @pairs == pairs { return true }
-
-  // Most changes show in a total, which is much quicker than a sort.
-  @pairs.sum(Pair.edge_total) == pairs.sum(Pair.edge_total)
-    and @pairs.sorted_by(Pair.edges) == pairs.sorted_by(Pair.edges)
 }
 
 internal fn Layout.route(self, leader: Side) -> read Route {
@@ -195,7 +182,7 @@ pub fn Layout.kept(self) -> List<Size> {
 
 // The same, but pairs that are folded at one place are in the order of a key for each index.
 internal fn Layout.kept_by(self, key: pure fn(Size) -> Size) -> List<Size> {
-  claim result.size == @landmarks.size and every index in result { index < @pairs.size }
+  claim result.size == @landmarks.size and every index in result { index < @measured.pairs.size }
 
   sorted = @landmarks.sorted_by(landmark => (landmark.pair.edges(), key(landmark.index)))
   sorted.map(landmark => landmark.index)
@@ -204,9 +191,9 @@ internal fn Layout.kept_by(self, key: pure fn(Size) -> Size) -> List<Size> {
 // Returns the pair that the caller gave at an index, unless it was discarded.
 internal fn Layout.kept_pair(self, index: Int) -> Pair fails BadPair {
   claim succeeds == @keeps(index)
-  claim if succeeds { @pairs.get(index) == result and @contains(result) }
+  claim if succeeds { @measured.pairs.get(index) == result and @contains(result) }
 
-  if not (0 <= index < @pairs.size) { fail :unknown(index) }
+  if not (0 <= index < @measured.pairs.size) { fail :unknown(index) }
   found = @landmarks.first_where(landmark => landmark.index == index) else fail :discarded(index)
   found.pair
 }
@@ -216,9 +203,14 @@ internal fn Layout.kept_pair(self, index: Int) -> Pair fails BadPair {
 pub fn Layout.bands(self, left_offset: Int, right_offset: Int) -> List<Band> {
   claim terminates
   claim never_cross(result)
-  claim @are_bands_at(result, @left.measurable(left_offset), @right.measurable(right_offset))
+  claim @are_bands_at(
+    result,
+    @measured.left.measurable(left_offset),
+    @measured.right.measurable(right_offset),
+  )
 
-  (left_from, right_from) = (@left.measurable(left_offset), @right.measurable(right_offset))
+  (left_from, right_from) =
+    (@measured.left.measurable(left_offset), @measured.right.measurable(right_offset))
   first = @landmarks.partition_point(landmark => {
     landmark.pair.left.bottom < left_from and landmark.pair.right.bottom < right_from
   })
@@ -230,7 +222,7 @@ pub fn Layout.bands(self, left_offset: Int, right_offset: Int) -> List<Band> {
 
     left = seen_from(landmark.pair.left, left_from)
     right = seen_from(landmark.pair.right, right_from)
-    if left.top > @left.viewport and right.top > @right.viewport { break }
+    if left.top > @measured.left.viewport and right.top > @measured.right.viewport { break }
     bands.push(Band { pair_index: landmark.index, left, right })
   }
 

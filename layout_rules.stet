@@ -4,20 +4,10 @@ part of layout
 // Whether it has the caller's pairs, each landmark is the one of that index, and none is there
 // twice.
 spec fn Layout.is_made_from(self, pairs: [Pair]) -> Bool {
-  @pairs == pairs and every j, landmark in @landmarks {
+  @measured.pairs == pairs and every j, landmark in @landmarks {
     pairs.get(landmark.index) == landmark.pair
       and every i in 0..j { @landmarks[i].index != landmark.index }
   }
-}
-
-// Whether two layouts were made from the same panes and the same pairs, in any order.
-internal spec fn Layout.is_made_like(self, other: Layout) -> Bool {
-  @left == other.left and @right == other.right and is_permutation(@pairs, other.pairs)
-}
-
-// The same, with the pairs in the same order.
-internal spec fn Layout.is_listed_like(self, other: Layout) -> Bool {
-  @left == other.left and @right == other.right and @pairs == other.pairs
 }
 
 internal spec fn Layout.keeps(self, index: Int) -> Bool {
@@ -25,7 +15,7 @@ internal spec fn Layout.keeps(self, index: Int) -> Bool {
 }
 
 internal spec fn Layout.contains(self, pair: Pair) -> Bool {
-  lies_in(pair.left, @left) and lies_in(pair.right, @right)
+  lies_in(pair.left, @measured.left) and lies_in(pair.right, @measured.right)
 }
 
 spec fn lies_in(region: Region, pane: Pane) -> Bool {
@@ -218,7 +208,8 @@ internal spec fn Layout.are_bands_at(self, bands: [Band], left: Int, right: Int)
 // A pair misses the gutter if it's above both viewports, or below both.
 spec fn Layout.touches_gutter(self, pair: Pair, left: Int, right: Int) -> Bool {
   max(pair.left.bottom - left, pair.right.bottom - right) >= 0
-    and (pair.left.top <= left + @left.viewport or pair.right.top <= right + @right.viewport)
+    and (pair.left.top <= left + @measured.left.viewport
+      or pair.right.top <= right + @measured.right.viewport)
 }
 
 spec fn Band.shows(self, landmark: Landmark, left: Int, right: Int) -> Bool {

@@ -24,7 +24,7 @@ pub fn switching_back_is_exact(
 ) -> ProofOnly<Bool> {
   proved require sync.has_layout(first) and not sync.would_go_back_to(first)
   proved require first.only_scrolls(side) and other.only_scrolls(side.other())
-  proved require first.pairs.size == other.pairs.size
+  proved require first.measured.pairs.size == other.measured.pairs.size
   claim succeeds and result
 
   spec before = sync

@@ -11,6 +11,7 @@ import ./destination { Destination, is_in_view, wanted_offset, wants_opposite_en
 import ./echoes { Awaited, Echoes, awaits_every_clamp, only_adds_clamps }
 import ./geometry
 import ./layout as layouts
+import ./measurements { Measurements }
 import ./place { Place }
 import ./route { Follower }
 import ./survivors {
@@ -63,8 +64,8 @@ data Position { leader: Side, leader_offset: Pixels, follower_offset: Pixels, pl
 
 // The measurements and the position from before the first of a run of resizes. Places alone can't
 // lead back there, since a layout on the way may discard the pairs that they go by.
-type Start { left: Pane, right: Pane, pairs: List<Pair>, listing: Listing, position: Position }
-  claim @position.suits(@left, @right)
+type Start { measured: Measurements, listing: Listing, position: Position }
+  claim @position.suits(@measured.left, @measured.right)
 
 pub type Sync {
   layout: Layout,
@@ -255,7 +256,7 @@ pub fn Sync.set_layout(edit self, take layout: Layout) -> Command? {
   claim @leader_offset == min(old @leader_offset, @layout.pane(@leader).max_offset())
 
   // Measuring again, with nothing changed, moves nothing.
-  spec is_unchanged = (old layout).is_made_like(old @layout)
+  spec is_unchanged = (old layout).measured.are_like((old @layout).measured)
   claim if is_unchanged {
     result is none and identical(self, Sync { ..old self, layout: @layout })
   }
@@ -289,7 +290,7 @@ pub fn Sync.set_layout(edit self, take layout: Layout) -> Command? {
 
   claim if result is some(command) { @will_be_echoed(command, old self) }
 
-  if layout.has_measurements(@layout.pane(:left), @layout.pane(:right), @layout.pairs) {
+  if layout.measured.compared_with(@layout.measured) != :different {
     @layout = layout  // Its pairs may be in another order, and the bands give their indexes.
     return none
   }
@@ -330,7 +331,8 @@ pub fn Sync.keep_place(
   typing_in: Side? = none,
 ) -> List<Command> fails BadIndexes {
   claim terminates
-  claim fails == is_bad_list(old_indexes, (old @layout).pairs.size, (old layout).pairs.size)
+  claim fails
+    == is_bad_list(old_indexes, (old @layout).measured.pairs.size, (old layout).measured.pairs.size)
   claim if fails { identical(self, old self) } else { identical(@layout, old layout) }
 
   spec is_unchanged = is_unchanged_by(old @layout, old layout, old_indexes)
@@ -342,8 +344,9 @@ pub fn Sync.keep_place(
 
   spec is_resize = old_indexes is none
     and typing_in is none
-    and (old @layout).pairs.size == (old layout).pairs.size
-  spec goes_back = is_resize and (old @start) is some(first) and first.is_measured_like(old layout)
+    and (old @layout).measured.pairs.size == (old layout).measured.pairs.size
+  spec goes_back =
+    is_resize and (old @start) is some(first) and (old layout).measured.are_like(first.measured)
   claim if succeeds and not is_unchanged {
     @is_leader_placed and @follower.spent == 0 and (is_resize or @start is none)
   }
@@ -417,7 +420,7 @@ pub fn Sync.keep_place(
   claim every first: Sync {
     if is_resize and (old self).remembers(first) {
       @remembers(first)
-        and if @layout.is_listed_like(first.layout) { @position() == first.position() }
+        and if @layout.measured == first.layout.measured { @position() == first.position() }
     }
   }
 
@@ -445,8 +448,8 @@ pub fn Sync.keep_place(
     }
   }
 
-  indexes = checked_indexes(old_indexes, @layout.pairs.size, layout.pairs.size)
-  keeps_indexes = old_indexes is none and layout.pairs.size == @layout.pairs.size
+  indexes = checked_indexes(old_indexes, @layout.measured.pairs.size, layout.measured.pairs.size)
+  keeps_indexes = old_indexes is none and layout.measured.pairs.size == @layout.measured.pairs.size
   if not keeps_indexes { @views = @views.relisted(indexes) }
   if changes_nothing(@layout, layout, indexes) {
     if @is_leader_placed { @listing = @listing.relisted(indexes) }
@@ -485,22 +488,23 @@ fn Sync.note_resize(edit self, layout: Layout) -> Position? {
   proved require @is_leader_placed
 
   start = @start else {
-    (left, right) = (@layout.pane(:left), @layout.pane(:right))
-    @start = Start { left, right, pairs: @layout.pairs, listing: @listing, position: @position() }
+    @start = Start { measured: @layout.measured, listing: @listing, position: @position() }
     return none
   }
 
   // The caller may have measured again on the way, and listed the pairs in another order.
-  if not layout.has_measurements(start.left, start.right, start.pairs) { return none }
+  likeness = layout.measured.compared_with(start.measured)
+  if likeness == :different { return none }
   var position = copy start.position
-  is_listed_alike = layout.pairs == start.pairs
+  is_listed_alike = likeness == :equal
   if not is_listed_alike or @listing != start.listing {
     // Folded pairs are numbered by their indexes, so a place among them can't outlast a change to
     // which pairs those are.
     for side in Side.all {
       place = start.position.places.on(side) else continue
       is_lost = place.split_folds(layout).any(fold => {
-        @listing.members(fold, layout.pairs) != start.listing.members(fold, start.pairs)
+        @listing.members(fold, layout.measured.pairs)
+          != start.listing.members(fold, start.measured.pairs)
       })
 
       if is_lost { position.places.set(side, none) }
@@ -676,12 +680,16 @@ pub fn Sync.go_to(edit self, pair_index: Int, margin: Pixels = 0) -> List<Comman
   claim identical(@layout, old @layout) and succeeds == @layout.keeps(pair_index)
   claim if fails { identical(self, old self) }
   claim if fails {
-    if 0 <= pair_index < @layout.pairs.size { fails :discarded(_) } else { fails :unknown(_) }
+    if 0 <= pair_index < @layout.measured.pairs.size {
+      fails :discarded(_)
+    } else {
+      fails :unknown(_)
+    }
   }
 
   // Each pane is as near to the margin as it can be, but for one unit at opposite ends.
   claim if succeeds {
-    pair = @layout.pairs[pair_index]
+    pair = @layout.measured.pairs[pair_index]
     left_miss = (@offset(:left) - wanted_offset(@layout, pair, margin, :left)).abs()
     right_miss = (@offset(:right) - wanted_offset(@layout, pair, margin, :right)).abs()
     left_miss + right_miss == if wants_opposite_ends(@layout, pair, margin) { 1 } else { 0 }
@@ -690,7 +698,7 @@ pub fn Sync.go_to(edit self, pair_index: Int, margin: Pixels = 0) -> List<Comman
   // Its top is in view, unless that could only be with the panes exactly at opposite ends.
   claim if succeeds {
     every side: Side {
-      (pair, pane) = (@layout.pairs[pair_index], @layout.pane(side))
+      (pair, pane) = (@layout.measured.pairs[pair_index], @layout.pane(side))
       is_in_view(pair.on(side).top, pane, @offset(side))
         or (pair.on(side).top >= pane.content - 1
           and pair.on(side.other()).top == 0
@@ -797,11 +805,13 @@ spec fn Sync.has_no_past(self) -> Bool {
   @places == Places {} and @start is none and @views == Views {}
 }
 
-internal spec fn Sync.has_layout(self, layout: Layout) -> Bool { @layout.is_listed_like(layout) }
+internal spec fn Sync.has_layout(self, layout: Layout) -> Bool {
+  @layout.measured == layout.measured
+}
 
 // Whether a resize to a layout would count as going back.
 internal spec fn Sync.would_go_back_to(self, layout: Layout) -> Bool {
-  @start is some(start) and start.is_measured_like(layout)
+  @start is some(start) and layout.measured.are_like(start.measured)
 }
 
 // Whether the offsets are within the panes, and a leader that can scroll isn't at an end alone.
@@ -816,22 +826,14 @@ spec fn Position.suits(self, left: Pane, right: Pane) -> Bool {
     }
 }
 
-spec fn Start.is_measured_like(self, layout: Layout) -> Bool {
-  @left == layout.pane(:left)
-    and @right == layout.pane(:right)
-    and is_permutation(layout.pairs, @pairs)
-}
-
 // Whether resizes count from `first`, or the next one will.
 spec fn Sync.remembers(self, first: Sync) -> Bool {
   start =
-    @start else return @layout.is_listed_like(first.layout) and @position() == first.position()
-  start.left == first.layout.pane(:left)
-    and start.right == first.layout.pane(:right)
-    and start.pairs == first.layout.pairs
+    @start else return @layout.measured == first.layout.measured and @position() == first.position()
+  start.measured == first.layout.measured
     and start.listing == @listing
     and start.position == first.position()
-    and not @layout.is_listed_like(first.layout)
+    and @layout.measured != first.layout.measured
 }
 
 // A run of resizes can start from a scroll, from going to a pair, or from any other change, since

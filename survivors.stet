@@ -72,22 +72,23 @@ spec fn given_index(given: [Int?]?, old_count: Int, at: Int) -> Int? {
 internal spec fn is_unchanged_by(before: Layout, after: Layout, given: [Int?]?) -> Bool {
   before.pane(:left) == after.pane(:left)
     and before.pane(:right) == after.pane(:right)
-    and before.pairs.size == after.pairs.size
-    and every at, pair in after.pairs {
-      given_index(given, before.pairs.size, at) is some(index) and before.pairs.get(index) == pair
+    and before.measured.pairs.size == after.measured.pairs.size
+    and every at, pair in after.measured.pairs {
+      given_index(given, before.measured.pairs.size, at) is some(index)
+        and before.measured.pairs.get(index) == pair
     }
 }
 
 // Whether the measurements are the same, with each pair where it was.
 internal fn changes_nothing(before: Layout, after: Layout, old_indexes: [Size?]) -> Bool {
-  require old_indexes.size == after.pairs.size
+  require old_indexes.size == after.measured.pairs.size
 
   for at, entry in old_indexes {
     index = entry else return false
-    if before.pairs.get(index) != after.pairs[at] { return false }
+    if before.measured.pairs.get(index) != after.measured.pairs[at] { return false }
   }
 
-  before.pairs.size == after.pairs.size
+  before.measured.pairs.size == after.measured.pairs.size
     and before.pane(:left) == after.pane(:left)
     and before.pane(:right) == after.pane(:right)
 }
@@ -141,9 +142,9 @@ internal fn surviving_edges(
   old_listing: Listing = Listing {},
   new_listing: Listing = Listing {},
 ) -> List<Edge> {
-  proved require old_indexes.size == after.pairs.size
+  proved require old_indexes.size == after.measured.pairs.size
   proved require every entry in old_indexes {
-    if entry is some(index) { index < before.pairs.size }
+    if entry is some(index) { index < before.measured.pairs.size }
   }
 
   claim terminates
@@ -151,7 +152,7 @@ internal fn surviving_edges(
 
   // A pair's rank is its position among those that its layout keeps.
   (old_kept, new_kept) = (old_listing.ranked(before), new_listing.ranked(after))
-  var old_ranks = List<Size?>.filled(before.pairs.size, none)
+  var old_ranks = List<Size?>.filled(before.measured.pairs.size, none)
   for rank, index in old_kept { old_ranks[index] = rank }
 
   // With the old layout set beside the new one, pairs that have changed order cross.

@@ -17,7 +17,7 @@ test "a list has one entry for each new pair, and no unknown or repeated index" 
 test "the same measurements are only unchanged with each pair where it was" {
   layout = wrapped(1000)
   reversed = with_pairs_reversed(layout)
-  fewer = Layout(layout.pane(:left), layout.pane(:right), layout.pairs[..3])
+  fewer = Layout(layout.pane(:left), layout.pane(:right), layout.measured.pairs[..3])
   expect changes_nothing(layout, layout, [0, 1, 2, 3])
   expect changes_nothing(layout, reversed, [3, 2, 1, 0])
   expect not changes_nothing(layout, layout, [3, 0, 1, 2])

@@ -15,7 +15,7 @@ internal fn View.new(before: Layout, side: Side, offset: Pixels, old_indexes: [S
   claim result.offset == offset
   claim if every at, entry in old_indexes { entry == at } { result.is_of(before, side) }
 
-  regions = old_indexes.map(entry => before.pairs.get(try entry)?.on(side))
+  regions = old_indexes.map(entry => before.measured.pairs.get(try entry)?.on(side))
   View { pane: before.pane(side), regions, offset }
 }
 
@@ -27,8 +27,9 @@ fn View.relisted(self, old_indexes: [Size?]) -> View? {
 }
 
 internal spec fn View.is_of(self, layout: Layout, side: Side) -> Bool {
-  @pane == layout.pane(side)
-    and every at, region in @regions { region is none or region == layout.pairs.get(at)?.on(side) }
+  @pane == layout.pane(side) and every at, region in @regions {
+    region is none or region == layout.measured.pairs.get(at)?.on(side)
+  }
 }
 
 fn known_count(regions: [Region?]) -> Size { regions.count(region => region is not none) }
@@ -64,7 +65,7 @@ internal fn Views.offset_in(self, layout: Layout, side: Side) -> Pixels? {
   view = try @on(side)
   if view.pane != layout.pane(side) { return none }
   for at, region in view.regions {
-    if region is not none and region != layout.pairs.get(at)?.on(side) { return none }
+    if region is not none and region != layout.measured.pairs.get(at)?.on(side) { return none }
   }
 
   view.offset
