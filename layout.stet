@@ -117,12 +117,7 @@ fn last_stop(leader: Pane, follower: Pane) -> Stop {
   stop_for(leader, leader.content, follower, follower.content)
 }
 
-pub fn Layout.pane(self, side: Side) -> Pane {
-  match side {
-    :left => @measured.left
-    :right => @measured.right
-  }
-}
+pub fn Layout.pane(self, side: Side) -> Pane { @measured.pane(side) }
 
 internal fn Layout.scrolls(self, side: Side) -> Bool { @pane(side).max_offset() > 0 }
 

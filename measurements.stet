@@ -1,9 +1,16 @@
 // What a layout is made from, and when two layouts count as measured the same.
-import ./geometry { Pair, Pane }
+import ./geometry { Pair, Pane, Side }
 
 // The pairs are as the caller listed them, with any that a layout discards. `==` goes by that order
 // too.
 internal data Measurements { left: Pane, right: Pane, pairs: List<Pair> }
+
+internal fn Measurements.pane(self, side: Side) -> Pane {
+  match side {
+    :left => @left
+    :right => @right
+  }
+}
 
 // Whether they have the same panes and the same pairs, in any order.
 internal spec fn Measurements.are_like(self, other: Measurements) -> Bool {

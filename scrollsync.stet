@@ -13,6 +13,7 @@ import ./geometry
 import ./layout as layouts
 import ./measurements { Measurements }
 import ./place { Place }
+import ./position { Position }
 import ./route { Follower }
 import ./survivors {
   Edge, Listing, changes_nothing, checked_indexes, is_bad_list, is_unchanged_by, reach_both_ends,
@@ -59,13 +60,10 @@ fn Places.offset(self, layout: Layout, side: Side) -> Pixels {
   place.offset(layout, side)
 }
 
-// Where both panes are, and what the next layout is worked out from.
-data Position { leader: Side, leader_offset: Pixels, follower_offset: Pixels, places: Places }
-
 // The measurements and the position from before the first of a run of resizes. Places alone can't
 // lead back there, since a layout on the way may discard the pairs that they go by.
-type Start { measured: Measurements, listing: Listing, position: Position }
-  claim @position.suits(@measured.left, @measured.right)
+type Start { measured: Measurements, listing: Listing, position: Position, places: Places }
+  claim @position.suits(@measured)
 
 pub type Sync {
   layout: Layout,
@@ -81,16 +79,9 @@ pub type Sync {
   // Whether `keep_place` or `go_to` has placed the leader, and the user hasn't scrolled since.
   is_leader_placed: Bool = false,
 }
-  claim @leader_offset <= @layout.pane(@leader).max_offset()
-  claim @follower.offset <= @layout.pane(@leader.other()).max_offset()
+  claim @position().suits(@layout.measured)
   claim @follower.spent < @layout.route(@leader).glide
   claim @is_leader_placed or (@places == Places {} and @start is none and @views == Views {})
-  // While a leader that can scroll is at an end, so is its follower.
-  claim if @layout.pane(@leader).max_offset() > 0 {
-    (@leader_offset > 0 or @follower.offset == 0)
-      and (@leader_offset < @layout.pane(@leader).max_offset()
-        or @follower.offset == @layout.pane(@leader.other()).max_offset())
-  }
 
 // Both panes start at the top, with the left one leading. `tolerance` is how far from a commanded
 // offset a pane may land, as a zoomed browser does when it rounds to the screen's pixels.
@@ -299,7 +290,7 @@ pub fn Sync.set_layout(edit self, take layout: Layout) -> Command? {
   before = layout.pane(@leader.other()).nearest_offset(@follower.offset)
 
   // A leader that can't scroll has no place to match, so its follower stays where it was.
-  offset = if layout.pane(@leader).max_offset() == 0 {
+  follower_offset = if layout.pane(@leader).max_offset() == 0 {
     before
   } else {
     layout.follower_offset(@leader, @leader_offset)
@@ -307,7 +298,7 @@ pub fn Sync.set_layout(edit self, take layout: Layout) -> Command? {
 
   leader_offset = layout.pane(@leader).nearest_offset(@leader_offset)
   @forget_past()
-  @move_into(layout, @leader, leader_offset, offset)
+  @move_into(layout, Position { leader: @leader, leader_offset, follower_offset })
   @command(@leader.other(), before)
 }
 
@@ -419,8 +410,7 @@ pub fn Sync.keep_place(
   claim (old @start) is none or @start is none or identical(@start, old @start)
   claim every first: Sync {
     if is_resize and (old self).remembers(first) {
-      @remembers(first)
-        and if @layout.measured == first.layout.measured { @position() == first.position() }
+      @remembers(first) and if @layout.measured == first.layout.measured { @is_placed_like(first) }
     }
   }
 
@@ -461,8 +451,8 @@ pub fn Sync.keep_place(
   listing: Listing = if is_resizing { @listing } else { Listing {} }
   @is_leader_placed = true
   if not is_resizing { @start = none }
-  back: Position? = if is_resizing { @note_resize(layout) } else { none }
-  to = back else {
+  back: (Position, Places)? = if is_resizing { @note_resize(layout) } else { none }
+  (to, places) = back else {
     edges = surviving_edges(@layout, layout, indexes, @listing, listing)
     @position_in(layout, edges, typing_in)
   }
@@ -473,10 +463,10 @@ pub fn Sync.keep_place(
   leader_from = layout.pane(leader).nearest_offset(@offset(leader))
   follower_from = layout.pane(follower).nearest_offset(@offset(follower))
 
-  @places = to.places
+  @places = places
   @listing = listing
   if typing_in is none { @note_switch(layout, indexes) } else { @views = Views {} }
-  @move_into(layout, leader, to.leader_offset, to.follower_offset)
+  @move_into(layout, to)
   var commands = List<Command>()
   if typing_in is none and @command(leader, leader_from) is some(command) { commands.push(command) }
   if @command(follower, follower_from) is some(command) { commands.push(command) }
@@ -484,35 +474,42 @@ pub fn Sync.keep_place(
 }
 
 // Starts a run of resizes, or else returns the position from before it if this one goes back there.
-fn Sync.note_resize(edit self, layout: Layout) -> Position? {
+fn Sync.note_resize(edit self, layout: Layout) -> (Position, Places)? {
   proved require @is_leader_placed
 
   start = @start else {
-    @start = Start { measured: @layout.measured, listing: @listing, position: @position() }
+    @start = Start {
+      measured: @layout.measured,
+      listing: @listing,
+      position: @position(),
+      places: @places,
+    }
+
     return none
   }
 
   // The caller may have measured again on the way, and listed the pairs in another order.
   likeness = layout.measured.compared_with(start.measured)
   if likeness == :different { return none }
-  var position = copy start.position
+  position = start.position
+  var places = copy start.places
   is_listed_alike = likeness == :equal
   if not is_listed_alike or @listing != start.listing {
     // Folded pairs are numbered by their indexes, so a place among them can't outlast a change to
     // which pairs those are.
     for side in Side.all {
-      place = start.position.places.on(side) else continue
+      place = start.places.on(side) else continue
       is_lost = place.split_folds(layout).any(fold => {
         @listing.members(fold, layout.measured.pairs)
           != start.listing.members(fold, start.measured.pairs)
       })
 
-      if is_lost { position.places.set(side, none) }
+      if is_lost { places.set(side, none) }
     }
   }
 
-  if is_listed_alike and position == start.position { @start = none }
-  position
+  if is_listed_alike and places == start.places { @start = none }
+  (position, places)
 }
 
 // Keeps the view of a pane that was shown alone, for as long as the user only switches.
@@ -532,16 +529,11 @@ fn Sync.note_switch(edit self, layout: Layout, old_indexes: [Size?]) {
 }
 
 fn Sync.position(self) -> Position {
-  Position {
-    leader: @leader,
-    leader_offset: @leader_offset,
-    follower_offset: @follower.offset,
-    places: @places,
-  }
+  Position { leader: @leader, leader_offset: @leader_offset, follower_offset: @follower.offset }
 }
 
 // Returns where the panes go in a changed layout, by their places.
-fn Sync.position_in(self, layout: Layout, edges: [Edge], typing_in: Side?) -> Position {
+fn Sync.position_in(self, layout: Layout, edges: [Edge], typing_in: Side?) -> (Position, Places) {
   proved require reach_both_ends(edges, @layout)
 
   var places = Places {
@@ -563,7 +555,7 @@ fn Sync.position_in(self, layout: Layout, edges: [Edge], typing_in: Side?) -> Po
     if @views.offset_in(layout, shown) is some(offset) and offset != places.offset(layout, shown) {
       places.set(shown, none)  // It will be taken afresh there.
       (leader_offset, follower_offset) = if leader == shown { (offset, 0) } else { (0, offset) }
-      return Position { leader, leader_offset, follower_offset, places }
+      return (Position { leader, leader_offset, follower_offset }, places)
     }
   }
 
@@ -581,7 +573,7 @@ fn Sync.position_in(self, layout: Layout, edges: [Edge], typing_in: Side?) -> Po
     places.offset(layout, leader.other())
   }
 
-  Position { leader, leader_offset, follower_offset, places }
+  (Position { leader, leader_offset, follower_offset }, places)
 }
 
 // Returns which pane leads in a changed layout if none is named, and whether the other is put in
@@ -632,9 +624,7 @@ fn Sync.place_among(self, edges: [Edge], side: Side, typing_in: Side?) -> Place?
   if @layout.scrolls(side) { Place.taken(@layout, side, @offset(side), edges) } else { none }
 }
 
-fn Sync.is_in_step(self) -> Bool {
-  @follower.offset == @layout.follower_offset(@leader, @leader_offset)
-}
+fn Sync.is_in_step(self) -> Bool { @position().is_in_step(@layout) }
 
 // Whether the follower was in step when the places were taken.
 fn Sync.was_in_step(self) -> Bool { @places.is_in_step else @is_in_step() }
@@ -650,25 +640,15 @@ fn Sync.was_in_step_with(self, leader: Side) -> Bool {
 }
 
 // Takes a changed layout, and the panes' offsets in it.
-fn Sync.move_into(
-  edit self,
-  take layout: Layout,
-  leader: Side,
-  leader_offset: Pixels,
-  follower_offset: Pixels,
-) {
-  spec end = (old layout).pane(leader).max_offset()
-  spec other_end = (old layout).pane(leader.other()).max_offset()
-  proved require leader_offset <= end and follower_offset <= other_end
-  proved require if end > 0 and leader_offset == 0 { follower_offset == 0 }
-  proved require if end > 0 and leader_offset == end { follower_offset == other_end }
+fn Sync.move_into(edit self, take layout: Layout, to: Position) {
+  proved require to.suits(layout.measured)
 
   (left_end, right_end) = (layout.pane(:left).max_offset(), layout.pane(:right).max_offset())
   if left_end != @layout.pane(:left).max_offset() { @left_echoes.set_limit(left_end) }
   if right_end != @layout.pane(:right).max_offset() { @right_echoes.set_limit(right_end) }
-  @leader = leader
-  @leader_offset = leader_offset
-  @follower = Follower { offset: follower_offset }
+  @leader = to.leader
+  @leader_offset = to.leader_offset
+  @follower = Follower { offset: to.follower_offset }
   @layout = layout
 }
 
@@ -711,7 +691,7 @@ pub fn Sync.go_to(edit self, pair_index: Int, margin: Pixels = 0) -> List<Comman
     @is_leader_placed and @has_no_past() and @follower.spent == 0
   }
 
-  claim @leader == old @leader or @is_at_an_end_alone(old @leader)
+  claim @leader == old @leader or @position().is_at_an_end_alone(old @leader, @layout.measured)
 
   // Each pane is commanded just if it has to be, and no echo that may still come is forgotten.
   claim if succeeds {
@@ -814,25 +794,17 @@ internal spec fn Sync.would_go_back_to(self, layout: Layout) -> Bool {
   @start is some(start) and layout.measured.are_like(start.measured)
 }
 
-// Whether the offsets are within the panes, and a leader that can scroll isn't at an end alone.
-spec fn Position.suits(self, left: Pane, right: Pane) -> Bool {
-  (own, other) = if @leader is :left { (left, right) } else { (right, left) }
-  (end, other_end) = (own.max_offset(), other.max_offset())
-  @leader_offset <= end
-    and @follower_offset <= other_end
-    and if end > 0 {
-      (@leader_offset > 0 or @follower_offset == 0)
-        and (@leader_offset < end or @follower_offset == other_end)
-    }
+spec fn Sync.is_placed_like(self, other: Sync) -> Bool {
+  @position() == other.position() and @places == other.places
 }
 
 // Whether resizes count from `first`, or the next one will.
 spec fn Sync.remembers(self, first: Sync) -> Bool {
-  start =
-    @start else return @layout.measured == first.layout.measured and @position() == first.position()
+  start = @start else return @layout.measured == first.layout.measured and @is_placed_like(first)
   start.measured == first.layout.measured
     and start.listing == @listing
     and start.position == first.position()
+    and start.places == first.places
     and @layout.measured != first.layout.measured
 }
 
@@ -861,12 +833,6 @@ spec fn Sync.gets_there_by_itself(self, side: Side, to: Pixels) -> Bool {
   } else {
     @offset(side) == to and not echoes.may_stray(to, pane.max_offset())
   }
-}
-
-spec fn Sync.is_at_an_end_alone(self, side: Side) -> Bool {
-  (end, other_end) = (@layout.pane(side).max_offset(), @layout.pane(side.other()).max_offset())
-  (0 == @offset(side) < end and @offset(side.other()) != 0)
-    or (0 < @offset(side) == end and @offset(side.other()) != other_end)
 }
 
 // Whether all that was awaited before a new layout still is, in the same order, and so is each
