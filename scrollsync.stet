@@ -467,10 +467,7 @@ pub fn Sync.keep_place(
   @listing = listing
   if typing_in is none { @note_switch(layout, indexes) } else { @views = Views {} }
   @move_into(layout, to)
-  var commands = List<Command>()
-  if typing_in is none and @command(leader, leader_from) is some(command) { commands.push(command) }
-  if @command(follower, follower_from) is some(command) { commands.push(command) }
-  commands
+  @command_both(leader_from, follower_from, spares_leader: typing_in is not none)
 }
 
 // Starts a run of resizes, or else returns the position from before it if this one goes back there.
@@ -728,10 +725,7 @@ pub fn Sync.go_to(edit self, pair_index: Int, margin: Pixels = 0) -> List<Comman
   @follower = Follower { offset: to.on(follower) }
   @forget_past()
   @is_leader_placed = true
-  var commands = List<Command>()
-  if @command(leader, leader_from) is some(command) { commands.push(command) }
-  if @command(follower, follower_from) is some(command) { commands.push(command) }
-  commands
+  @command_both(leader_from, follower_from)
 }
 
 // Returns where a pane would set out from for `to`. One that has answered everything is at its last
@@ -851,6 +845,22 @@ spec fn Sync.still_awaits(self, side: Side, sync_was: Sync, is_commanded: Bool) 
       only_adds_clamps(before.awaited, earlier, limit)
         and awaits_every_clamp(before.last_report, earlier, before.tolerance, limit)
     }
+}
+
+// Commands each pane that has to move from where it would otherwise be, the leader first.
+fn Sync.command_both(
+  edit self,
+  leader_from: Pixels,
+  follower_from: Pixels,
+  spares_leader: Bool = false,
+) -> List<Command> {
+  var commands = List<Command>()
+  if not spares_leader and @command(@leader, leader_from) is some(command) {
+    commands.push(command)
+  }
+
+  if @command(@leader.other(), follower_from) is some(command) { commands.push(command) }
+  commands
 }
 
 // A pane that's already in place needs no command, unless an earlier one would take it away.
