@@ -7,18 +7,16 @@ pub module
 
 must not panic
 
+import ./change { Change }
 import ./destination { Destination, is_in_view, wanted_offset, wants_opposite_ends }
 import ./echoes { Awaited, Echoes, awaits_every_clamp, only_adds_clamps }
 import ./geometry
 import ./layout as layouts
 import ./measurements { Measurements }
-import ./place { Place }
+import ./places { Placement, Places }
 import ./position { Position }
 import ./route { Follower }
-import ./survivors {
-  Edge, Listing, changes_nothing, checked_indexes, is_bad_list, is_unchanged_by, reach_both_ends,
-  surviving_edges,
-}
+import ./survivors { Listing, is_bad_list, is_unchanged_by, surviving_edges }
 import ./views { View, Views }
 
 pub type Pixels = geometry.Pixels
@@ -36,34 +34,10 @@ pub type BadIndexes = survivors.BadIndexes
 // program makes, report this one yourself.
 pub data Command { side: Side, offset: Pixels }
 
-// What each new layout is worked out from, so that rounding and ends don't add up over many. A part
-// that's none is taken afresh when it's next needed. A pane only takes a place while it can scroll.
-data Places { left: Place? = none, right: Place? = none, is_in_step: Bool? = none }
-
-fn Places.on(self, side: Side) -> Place? {
-  match side {
-    :left => @left
-    :right => @right
-  }
-}
-
-fn Places.set(edit self, side: Side, take place: Place?) {
-  match side {
-    :left => @left = place
-    :right => @right = place
-  }
-}
-
-// A pane with no place is at its top.
-fn Places.offset(self, layout: Layout, side: Side) -> Pixels {
-  place = @on(side) else return 0
-  place.offset(layout, side)
-}
-
 // The measurements and the position from before the first of a run of resizes. Places alone can't
 // lead back there, since a layout on the way may discard the pairs that they go by.
-type Start { measured: Measurements, listing: Listing, position: Position, places: Places }
-  claim @position.suits(@measured)
+type Start { measured: Measurements, listing: Listing, placement: Placement }
+  claim @placement.position.suits(@measured)
 
 pub type Sync {
   layout: Layout,
@@ -410,7 +384,8 @@ pub fn Sync.keep_place(
   claim (old @start) is none or @start is none or identical(@start, old @start)
   claim every first: Sync {
     if is_resize and (old self).remembers(first) {
-      @remembers(first) and if @layout.measured == first.layout.measured { @is_placed_like(first) }
+      @remembers(first)
+        and if @layout.measured == first.layout.measured { @placement() == first.placement() }
     }
   }
 
@@ -438,158 +413,79 @@ pub fn Sync.keep_place(
     }
   }
 
-  indexes = checked_indexes(old_indexes, @layout.measured.pairs.size, layout.measured.pairs.size)
-  keeps_indexes = old_indexes is none and layout.measured.pairs.size == @layout.measured.pairs.size
-  if not keeps_indexes { @views = @views.relisted(indexes) }
-  if changes_nothing(@layout, layout, indexes) {
-    if @is_leader_placed { @listing = @listing.relisted(indexes) }
+  change = Change(@layout, @position(), layout, old_indexes, typing_in)
+  if not change.keeps_indexes { @views = @views.relisted(change.old_indexes) }
+  if change.only_measures_again() {
+    if @is_leader_placed { @listing = @listing.relisted(change.old_indexes) }
     @layout = layout  // Its pairs may be in another order, and the bands give their indexes.
     return []
   }
 
-  is_resizing = keeps_indexes and typing_in is none
-  listing: Listing = if is_resizing { @listing } else { Listing {} }
+  listing: Listing = if change.is_resize() { @listing } else { Listing {} }
   @is_leader_placed = true
-  if not is_resizing { @start = none }
-  back: (Position, Places)? = if is_resizing { @note_resize(layout) } else { none }
-  (to, places) = back else {
-    edges = surviving_edges(@layout, layout, indexes, @listing, listing)
-    @position_in(layout, edges, typing_in)
+  if not change.is_resize() { @start = none }
+  back: Placement? = if change.is_resize() {
+    note_resize(edit @start, change, @listing, @places)
+  } else {
+    none
   }
 
+  placement = back else {
+    edges = surviving_edges(@layout, layout, change.old_indexes, @listing, listing)
+    @places.after(change, edges, @views)
+  }
+
+  to = placement.position
   (leader, follower) = (to.leader, to.leader.other())
 
   // Each pane stops at its new end by itself.
   leader_from = layout.pane(leader).nearest_offset(@offset(leader))
   follower_from = layout.pane(follower).nearest_offset(@offset(follower))
 
-  @places = places
+  @places = placement.places
   @listing = listing
-  if typing_in is none { @note_switch(layout, indexes) } else { @views = Views {} }
+  @views.note_switch(change)
   @move_into(layout, to)
   @command_both(leader_from, follower_from, spares_leader: typing_in is not none)
 }
 
 // Starts a run of resizes, or else returns the position from before it if this one goes back there.
-fn Sync.note_resize(edit self, layout: Layout) -> (Position, Places)? {
-  proved require @is_leader_placed
-
-  start = @start else {
-    @start = Start {
-      measured: @layout.measured,
-      listing: @listing,
-      position: @position(),
-      places: @places,
+fn note_resize(edit held: Start?, change: Change, listing: Listing, places: Places) -> Placement? {
+  start = held else {
+    held = Start {
+      measured: change.before.measured,
+      listing,
+      placement: Placement { position: change.from, places },
     }
 
     return none
   }
 
   // The caller may have measured again on the way, and listed the pairs in another order.
+  layout = change.after
   likeness = layout.measured.compared_with(start.measured)
   if likeness == :different { return none }
-  position = start.position
-  var places = copy start.places
-  is_listed_alike = likeness == :equal
-  if not is_listed_alike or @listing != start.listing {
+  var back = copy start.placement
+  if likeness != :equal or listing != start.listing {
     // Folded pairs are numbered by their indexes, so a place among them can't outlast a change to
     // which pairs those are.
     for side in Side.all {
-      place = start.places.on(side) else continue
+      place = start.placement.places.on(side) else continue
       is_lost = place.split_folds(layout).any(fold => {
-        @listing.members(fold, layout.measured.pairs)
+        listing.members(fold, layout.measured.pairs)
           != start.listing.members(fold, start.measured.pairs)
       })
 
-      if is_lost { places.set(side, none) }
+      if is_lost { back.places.set(side, none) }
     }
   }
 
-  if is_listed_alike and places == start.places { @start = none }
-  (position, places)
-}
-
-// Keeps the view of a pane that was shown alone, for as long as the user only switches.
-fn Sync.note_switch(edit self, layout: Layout, old_indexes: [Size?]) {
-  proved require @is_leader_placed
-
-  (hidden, shown) = (@layout.lone_side(), layout.lone_side())
-  if hidden == shown or (layout.scrolls(:left) and layout.scrolls(:right)) {
-    @views = Views {}
-    return
-  }
-
-  if shown is some(side) { @views.set(side, none) }
-  if hidden is some(side) {
-    @views.set(side, View(@layout, side, @offset(side), old_indexes))
-  }
+  if likeness == :equal and back == start.placement { held = none }
+  back
 }
 
 fn Sync.position(self) -> Position {
   Position { leader: @leader, leader_offset: @leader_offset, follower_offset: @follower.offset }
-}
-
-// Returns where the panes go in a changed layout, by their places.
-fn Sync.position_in(self, layout: Layout, edges: [Edge], typing_in: Side?) -> (Position, Places) {
-  proved require reach_both_ends(edges, @layout)
-
-  var places = Places {
-    left: @place_among(edges, :left, typing_in),
-    right: @place_among(edges, :right, typing_in),
-  }
-
-  (leader, is_in_step) = match typing_in {
-    some(named) => (named, @was_in_step_with(named))
-    none => @lead_in(layout, places)
-  }
-
-  places.is_in_step = is_in_step
-
-  // A pane that the user has switched to opens where they left it, or else at its own place, or
-  // else at the other's. That comes after the lead is chosen, which only goes by their own places.
-  if typing_in is none and layout.lone_side() is some(shown) and not @layout.scrolls(shown) {
-    if places.on(shown) is none { places.set(shown, places.on(shown.other())) }
-    if @views.offset_in(layout, shown) is some(offset) and offset != places.offset(layout, shown) {
-      places.set(shown, none)  // It will be taken afresh there.
-      (leader_offset, follower_offset) = if leader == shown { (offset, 0) } else { (0, offset) }
-      return (Position { leader, leader_offset, follower_offset }, places)
-    }
-  }
-
-  leader_offset = if typing_in is none {
-    places.offset(layout, leader)
-  } else {
-    layout.pane(leader).nearest_offset(@offset(leader))
-  }
-
-  // A follower that's in step is exactly at an end when its leader is.
-  follower_offset = if layout.scrolls(leader)
-      and (is_in_step or layout.is_end(leader, leader_offset)) {
-    layout.follower_offset(leader, leader_offset)
-  } else {
-    places.offset(layout, leader.other())
-  }
-
-  (Position { leader, leader_offset, follower_offset }, places)
-}
-
-// Returns which pane leads in a changed layout if none is named, and whether the other is put in
-// step. A leader that couldn't scroll mustn't take the pane that the user was reading from its
-// place.
-fn Sync.lead_in(self, layout: Layout, places: Places) -> (Side, Bool) {
-  (leader, follower) = (@leader, @leader.other())
-  if not layout.scrolls(leader) { return (leader, @was_in_step()) }
-  if places.on(follower) is none { return (leader, true) }
-  if places.on(leader) is none { return (follower, true) }
-  if not @layout.only_scrolls(follower) { return (leader, @was_in_step()) }
-
-  // The leader still has a place from when it last could scroll, so each pane goes to its own.
-  offset = places.offset(layout, leader)
-  if places.offset(layout, follower) == layout.follower_offset(leader, offset) {
-    return (leader, @was_in_step())
-  }
-
-  (if layout.is_end(leader, offset) { follower } else { leader }, false)
 }
 
 // Places are then taken afresh, and resizes count from here.
@@ -600,41 +496,9 @@ fn Sync.forget_past(edit self) {
   @views = Views {}
 }
 
-// Returns a pane's place as it was first taken, or else takes it afresh if the pane can scroll. A
-// pane that's typed in gives up its place.
-fn Sync.place_among(self, edges: [Edge], side: Side, typing_in: Side?) -> Place? {
-  proved require reach_both_ends(edges, @layout)
-  claim if @layout.scrolls(side) and side != typing_in { result is not none }
+spec fn Sync.is_in_step(self) -> Bool { @position().is_in_step(@layout) }
 
-  if side == typing_in { return none }
-  if @places.on(side) is some(first) {
-    is_being_read = side == @leader or (typing_in is none and @layout.only_scrolls(side))
-    kept = if is_being_read {
-      first.narrowed(@layout, side, edges)
-    } else {
-      first.carried(@layout, edges)
-    }
-
-    if kept is not none { return kept }
-  }
-
-  if @layout.scrolls(side) { Place.taken(@layout, side, @offset(side), edges) } else { none }
-}
-
-fn Sync.is_in_step(self) -> Bool { @position().is_in_step(@layout) }
-
-// Whether the follower was in step when the places were taken.
-fn Sync.was_in_step(self) -> Bool { @places.is_in_step else @is_in_step() }
-
-// The same for the pane that's to follow `leader`. The two panes' routes differ by rounding, and by
-// far more around an unmatched section. A change of lead mustn't make a pane jump over that.
-fn Sync.was_in_step_with(self, leader: Side) -> Bool {
-  if leader == @leader { return @was_in_step() }
-
-  reach = if @was_in_step() { 1 } else { 0 }
-  lowest = @layout.follower_offset(leader, @offset(leader) - reach)
-  lowest <= @leader_offset <= @layout.follower_offset(leader, @offset(leader) + reach)
-}
+spec fn Sync.was_in_step(self) -> Bool { @places.was_in_step(@layout, @position()) }
 
 // Takes a changed layout, and the panes' offsets in it.
 fn Sync.move_into(edit self, take layout: Layout, to: Position) {
@@ -788,17 +652,15 @@ internal spec fn Sync.would_go_back_to(self, layout: Layout) -> Bool {
   @start is some(start) and layout.measured.are_like(start.measured)
 }
 
-spec fn Sync.is_placed_like(self, other: Sync) -> Bool {
-  @position() == other.position() and @places == other.places
-}
+spec fn Sync.placement(self) -> Placement { Placement { position: @position(), places: @places } }
 
 // Whether resizes count from `first`, or the next one will.
 spec fn Sync.remembers(self, first: Sync) -> Bool {
-  start = @start else return @layout.measured == first.layout.measured and @is_placed_like(first)
+  start = @start
+    else return @layout.measured == first.layout.measured and @placement() == first.placement()
   start.measured == first.layout.measured
     and start.listing == @listing
-    and start.position == first.position()
-    and start.places == first.places
+    and start.placement == first.placement()
     and @layout.measured != first.layout.measured
 }
 

@@ -1,6 +1,7 @@
 // Remembers where the user was in a pane that they've switched away from, so that switching back is
 // exact. Its place can't always lead back there. A layout on the way may discard or reorder the
 // pairs that it goes by, and going back after resizes restores older places.
+import ./change { Change }
 import ./geometry { Pane, Pixels, Region, Side }
 import ./layout { Layout }
 
@@ -10,7 +11,7 @@ internal data View { pane: Pane, regions: List<Region?>, offset: Pixels }
   where offset <= pane.max_offset()
 
 // Takes the old indexes of the layout that hides the pane.
-internal fn View.new(before: Layout, side: Side, offset: Pixels, old_indexes: [Size?]) -> View {
+fn View.new(before: Layout, side: Side, offset: Pixels, old_indexes: [Size?]) -> View {
   proved require offset <= before.pane(side).max_offset()
   claim result.offset == offset
   claim if every at, entry in old_indexes { entry == at } { result.is_of(before, side) }
@@ -43,7 +44,7 @@ internal fn Views.on(self, side: Side) -> read View? {
   }
 }
 
-internal fn Views.set(edit self, side: Side, take view: View?) {
+fn Views.set(edit self, side: Side, take view: View?) {
   match side {
     :left => @left = view
     :right => @right = view
@@ -52,6 +53,19 @@ internal fn Views.set(edit self, side: Side, take view: View?) {
 
 internal fn Views.relisted(self, old_indexes: [Size?]) -> Views {
   Views { left: @left?.relisted(old_indexes), right: @right?.relisted(old_indexes) }
+}
+
+// Keeps the view of a pane that was shown alone, for as long as the user only switches.
+internal fn Views.note_switch(edit self, change: Change) {
+  if not change.is_switch() {
+    self = Views {}
+    return
+  }
+
+  if change.after.lone_side() is some(shown) { @set(shown, none) }
+  if change.before.lone_side() is some(hidden) {
+    @set(hidden, View(change.before, hidden, change.from.offset(hidden), change.old_indexes))
+  }
 }
 
 // Returns where a pane was when it was hidden, if a layout shows it just as it was then.
