@@ -12,9 +12,9 @@ import ./destination { Destination, is_in_view, wanted_offset, wants_opposite_en
 import ./echoes { Awaited, Echoes, awaits_every_clamp, only_adds_clamps }
 import ./geometry
 import ./layout as layouts
-import ./measurements { Measurements }
 import ./places { Placement, Places }
 import ./position { Position }
+import ./resizes { Start, start_after }
 import ./route { Follower }
 import ./survivors { Listing, is_bad_list, is_unchanged_by, surviving_edges }
 import ./views { View, Views }
@@ -33,11 +33,6 @@ pub type BadIndexes = survivors.BadIndexes
 // Scroll this pane to this offset, with no animation. If the pane doesn't report the scrolls that a
 // program makes, report this one yourself.
 pub data Command { side: Side, offset: Pixels }
-
-// The measurements and the position from before the first of a run of resizes. Places alone can't
-// lead back there, since a layout on the way may discard the pairs that they go by.
-type Start { measured: Measurements, listing: Listing, placement: Placement }
-  claim @placement.position.suits(@measured)
 
 pub type Sync {
   layout: Layout,
@@ -423,14 +418,9 @@ pub fn Sync.keep_place(
 
   listing: Listing = if change.is_resize() { @listing } else { Listing {} }
   @is_leader_placed = true
-  if not change.is_resize() { @start = none }
-  back: Placement? = if change.is_resize() {
-    note_resize(edit @start, change, @listing, @places)
-  } else {
-    none
-  }
-
-  placement = back else {
+  back = @start?.way_back(change, @listing)
+  @start = start_after(@start.take(), change, back, @places, @listing)
+  placement = back?.placement else {
     edges = surviving_edges(@layout, layout, change.old_indexes, @listing, listing)
     @places.after(change, edges, @views)
   }
@@ -447,41 +437,6 @@ pub fn Sync.keep_place(
   @views.note_switch(change)
   @move_into(layout, to)
   @command_both(leader_from, follower_from, spares_leader: typing_in is not none)
-}
-
-// Starts a run of resizes, or else returns the position from before it if this one goes back there.
-fn note_resize(edit held: Start?, change: Change, listing: Listing, places: Places) -> Placement? {
-  start = held else {
-    held = Start {
-      measured: change.before.measured,
-      listing,
-      placement: Placement { position: change.from, places },
-    }
-
-    return none
-  }
-
-  // The caller may have measured again on the way, and listed the pairs in another order.
-  layout = change.after
-  likeness = layout.measured.compared_with(start.measured)
-  if likeness == :different { return none }
-  var back = copy start.placement
-  if likeness != :equal or listing != start.listing {
-    // Folded pairs are numbered by their indexes, so a place among them can't outlast a change to
-    // which pairs those are.
-    for side in Side.all {
-      place = start.placement.places.on(side) else continue
-      is_lost = place.split_folds(layout).any(fold => {
-        listing.members(fold, layout.measured.pairs)
-          != start.listing.members(fold, start.measured.pairs)
-      })
-
-      if is_lost { back.places.set(side, none) }
-    }
-  }
-
-  if likeness == :equal and back == start.placement { held = none }
-  back
 }
 
 fn Sync.position(self) -> Position {
