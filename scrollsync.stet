@@ -12,12 +12,11 @@ import ./destination { Destination, is_in_view, wanted_offset, wants_opposite_en
 import ./echoes { Awaited, Echoes, awaits_every_clamp, only_adds_clamps }
 import ./geometry
 import ./layout as layouts
-import ./places { Placement, Places }
+import ./memory { Memory }
+import ./places { Placement }
 import ./position { Position }
-import ./resizes { Start, start_after }
 import ./route { Follower }
-import ./survivors { Listing, is_bad_list, is_unchanged_by, surviving_edges }
-import ./views { View, Views }
+import ./survivors { is_bad_list, is_unchanged_by }
 
 pub type Pixels = geometry.Pixels
 pub type Side = geometry.Side
@@ -41,22 +40,17 @@ pub type Sync {
   follower: Follower,
   left_echoes: Echoes,
   right_echoes: Echoes,
-  places: Places = Places {},
-  start: Start? = none,
-  listing: Listing = Listing {},
-  views: Views = Views {},
-  // Whether `keep_place` or `go_to` has placed the leader, and the user hasn't scrolled since.
-  is_leader_placed: Bool = false,
+  memory: Memory = Memory {},
 }
   claim @position().suits(@layout.measured)
   claim @follower.spent < @layout.route(@leader).glide
-  claim @is_leader_placed or (@places == Places {} and @start is none and @views == Views {})
+  claim @memory.is_leader_placed or @memory.has_no_past()
 
 // Both panes start at the top, with the left one leading. `tolerance` is how far from a commanded
 // offset a pane may land, as a zoomed browser does when it rounds to the screen's pixels.
 pub fn Sync.new(take layout: Layout, tolerance: Pixels = 1) -> Sync {
   claim identical(result.layout, old layout) and result.leader == :left
-  claim result.has_no_past() and not result.is_leader_placed
+  claim result.memory.has_no_past() and not result.memory.is_leader_placed
   claim every side: Side {
     echoes = result.echoes(side)
     result.offset(side) == 0
@@ -99,16 +93,13 @@ pub fn Sync.scrolled(edit self, side: Side, offset: Int) -> Command? {
   spec is_as_given = offset == echoes_were.last_report or echoes_were.awaits(offset)
   spec counted = if is_as_given { offset } else { pane.nearest_offset(offset) }
   spec is_new = offset != echoes_were.last_given and counted != echoes_were.last_report
-  spec is_settling = side == old @leader and old @is_leader_placed and (is_echo or not is_new)
+  spec is_settling =
+    side == old @leader and old @memory.is_leader_placed and (is_echo or not is_new)
   spec is_followed = if side == old @leader { not is_settling } else { has_moved and not is_echo }
   claim if is_followed and has_moved {
-    @has_no_past() and not @is_leader_placed
+    @memory.has_no_past() and not @memory.is_leader_placed
   } else {
-    @places == old @places
-      and identical(@start, old @start)
-      and @listing == old @listing
-      and @views == old @views
-      and @is_leader_placed == old @is_leader_placed
+    identical(@memory, old @memory)
   }
 
   // The follower goes the leader's way or not at all, and any other report moves nothing.
@@ -183,7 +174,7 @@ pub fn Sync.scrolled(edit self, side: Side, offset: Int) -> Command? {
   to = @layout.pane(side).nearest_offset(offset)
   report = @echoes(side).interpret(offset, to)
   var from = @leader_offset
-  if side == @leader and @is_leader_placed {
+  if side == @leader and @memory.is_leader_placed {
     // It's on its way to where it was sent, so its echoes are no more moves than a follower's are.
     if @echoes(side).recognize(report) or to == from { return none }
   } else if side == @leader {
@@ -201,8 +192,7 @@ pub fn Sync.scrolled(edit self, side: Side, offset: Int) -> Command? {
   before = @follower.offset
   @leader_offset = to
   @follower = @layout.route(side).follow(@follower, from, to)
-  if @is_leader_placed { @forget_past() }
-  @is_leader_placed = false
+  if @memory.is_leader_placed { @memory = Memory {} }  // Otherwise it's empty already.
   @command(@leader.other(), before)
 }
 
@@ -221,7 +211,8 @@ pub fn Sync.set_layout(edit self, take layout: Layout) -> Command? {
     result is none and identical(self, Sync { ..old self, layout: @layout })
   }
 
-  claim @is_leader_placed == old @is_leader_placed and (is_unchanged or @has_no_past())
+  claim @memory.is_leader_placed == old @memory.is_leader_placed
+    and (is_unchanged or @memory.has_no_past())
 
   // Any other layout puts the follower in step, unless the leader can't scroll.
   spec unmoved = min(old @follower.offset, (old layout).pane((old @leader).other()).max_offset())
@@ -266,7 +257,7 @@ pub fn Sync.set_layout(edit self, take layout: Layout) -> Command? {
   }
 
   leader_offset = layout.pane(@leader).nearest_offset(@leader_offset)
-  @forget_past()
+  @memory.forget_past()
   @move_into(layout, Position { leader: @leader, leader_offset, follower_offset })
   @command(@leader.other(), before)
 }
@@ -298,17 +289,24 @@ pub fn Sync.keep_place(
   spec is_unchanged = is_unchanged_by(old @layout, old layout, old_indexes)
   claim if succeeds and is_unchanged {
     result.is_empty()
-      and identical(self, Sync { ..old self, layout: @layout, listing: @listing, views: @views })
-      and (old_indexes is not none or (@listing == old @listing and @views == old @views))
+      and identical(self, Sync { ..old self, layout: @layout, memory: @memory })
+      and identical(@memory, Memory {
+        ..old @memory,
+        listing: @memory.listing,
+        views: @memory.views,
+      })
+      and (old_indexes is not none
+        or (@memory.listing == old @memory.listing and @memory.views == old @memory.views))
   }
 
   spec is_resize = old_indexes is none
     and typing_in is none
     and (old @layout).measured.pairs.size == (old layout).measured.pairs.size
-  spec goes_back =
-    is_resize and (old @start) is some(first) and (old layout).measured.are_like(first.measured)
+  spec goes_back = is_resize
+    and (old @memory.start) is some(first)
+    and (old layout).measured.are_like(first.measured)
   claim if succeeds and not is_unchanged {
-    @is_leader_placed and @follower.spent == 0 and (is_resize or @start is none)
+    @memory.is_leader_placed and @follower.spent == 0 and (is_resize or @memory.start is none)
   }
 
   // With no pane named, the lead only passes from a pane that couldn't scroll, and now can.
@@ -333,14 +331,14 @@ pub fn Sync.keep_place(
   spec goes_by_places = not is_unchanged and not goes_back and typing_in is none
   claim every side: Side {
     if succeeds and goes_by_places and (old @layout).only_scrolls(side) {
-      @places.on(side) is some(place) and @offset(side) == place.offset(@layout, side)
+      @memory.places.on(side) is some(place) and @offset(side) == place.offset(@layout, side)
     }
   }
 
   claim every side: Side {
     if succeeds and goes_by_places and (old @layout).only_scrolls(side) {
       both_scroll = @layout.scrolls(:left) and @layout.scrolls(:right)
-      if both_scroll and (old @places).on(side.other()) is none {
+      if both_scroll and (old @memory.places).on(side.other()) is none {
         @leader == side and @is_in_step()
       }
     }
@@ -349,12 +347,13 @@ pub fn Sync.keep_place(
   // A pane that's shown alone, with no place of its own, opens at the other's and keeps that.
   claim every side: Side {
     is_shown = not (old @layout).scrolls(side) and @layout.only_scrolls(side)
-    has_no_place = (old @places).on(side) is none and (old @views).on(side) is none
+    has_no_place = (old @memory.places).on(side) is none and (old @memory.views).on(side) is none
     if succeeds and goes_by_places and is_shown and has_no_place {
-      @places.on(side) == @places.on(side.other()) and match @places.on(side.other()) {
-        some(place) => @offset(side) == place.offset(@layout, side)
-        none => @offset(side) == 0
-      }
+      @memory.places.on(side) == @memory.places.on(side.other())
+        and match @memory.places.on(side.other()) {
+          some(place) => @offset(side) == place.offset(@layout, side)
+          none => @offset(side) == 0
+        }
     }
   }
 
@@ -362,7 +361,7 @@ pub fn Sync.keep_place(
   // goes there.
   claim every side: Side {
     if is_resize and (old @layout).only_scrolls(side) and not @layout.scrolls(side) {
-      @views.on(side) is some(view)
+      @memory.views.on(side) is some(view)
         and view.is_of(old @layout, side)
         and view.offset == (old self).offset(side)
     }
@@ -370,13 +369,15 @@ pub fn Sync.keep_place(
 
   claim every side: Side {
     is_shown = not (old @layout).scrolls(side) and @layout.only_scrolls(side)
-    if is_resize and not goes_back and is_shown and (old @views).on(side) is some(view) {
+    if is_resize and not goes_back and is_shown and (old @memory.views).on(side) is some(view) {
       if view.is_of(@layout, side) { @offset(side) == view.offset }
     }
   }
 
   // No number of resizes loses where the panes started, and going back puts them exactly there.
-  claim (old @start) is none or @start is none or identical(@start, old @start)
+  claim (old @memory.start) is none
+    or @memory.start is none
+    or identical(@memory.start, old @memory.start)
   claim every first: Sync {
     if is_resize and (old self).remembers(first) {
       @remembers(first)
@@ -409,32 +410,19 @@ pub fn Sync.keep_place(
   }
 
   change = Change(@layout, @position(), layout, old_indexes, typing_in)
-  if not change.keeps_indexes { @views = @views.relisted(change.old_indexes) }
   if change.only_measures_again() {
-    if @is_leader_placed { @listing = @listing.relisted(change.old_indexes) }
+    @memory.relist(change)
     @layout = layout  // Its pairs may be in another order, and the bands give their indexes.
     return []
   }
 
-  listing: Listing = if change.is_resize() { @listing } else { Listing {} }
-  @is_leader_placed = true
-  back = @start?.way_back(change, @listing)
-  @start = start_after(@start.take(), change, back, @places, @listing)
-  placement = back?.placement else {
-    edges = surviving_edges(@layout, layout, change.old_indexes, @listing, listing)
-    @places.after(change, edges, @views)
-  }
-
-  to = placement.position
-  (leader, follower) = (to.leader, to.leader.other())
+  to = @memory.carry_through(change)
 
   // Each pane stops at its new end by itself.
+  (leader, follower) = (to.leader, to.leader.other())
   leader_from = layout.pane(leader).nearest_offset(@offset(leader))
   follower_from = layout.pane(follower).nearest_offset(@offset(follower))
 
-  @places = placement.places
-  @listing = listing
-  @views.note_switch(change)
   @move_into(layout, to)
   @command_both(leader_from, follower_from, spares_leader: typing_in is not none)
 }
@@ -443,17 +431,9 @@ fn Sync.position(self) -> Position {
   Position { leader: @leader, leader_offset: @leader_offset, follower_offset: @follower.offset }
 }
 
-// Places are then taken afresh, and resizes count from here.
-fn Sync.forget_past(edit self) {
-  @places = Places {}
-  @start = none
-  @listing = Listing {}
-  @views = Views {}
-}
-
 spec fn Sync.is_in_step(self) -> Bool { @position().is_in_step(@layout) }
 
-spec fn Sync.was_in_step(self) -> Bool { @places.was_in_step(@layout, @position()) }
+spec fn Sync.was_in_step(self) -> Bool { @memory.places.was_in_step(@layout, @position()) }
 
 // Takes a changed layout, and the panes' offsets in it.
 fn Sync.move_into(edit self, take layout: Layout, to: Position) {
@@ -504,7 +484,7 @@ pub fn Sync.go_to(edit self, pair_index: Int, margin: Pixels = 0) -> List<Comman
 
   // `scrolled` then takes each echo for no move, and follows a move as after a switch of panes.
   claim if succeeds {
-    @is_leader_placed and @has_no_past() and @follower.spent == 0
+    @memory.is_leader_placed and @memory.has_no_past() and @follower.spent == 0
   }
 
   claim @leader == old @leader or @position().is_at_an_end_alone(old @leader, @layout.measured)
@@ -542,8 +522,7 @@ pub fn Sync.go_to(edit self, pair_index: Int, margin: Pixels = 0) -> List<Comman
   @leader = leader
   @leader_offset = to.on(leader)
   @follower = Follower { offset: to.on(follower) }
-  @forget_past()
-  @is_leader_placed = true
+  @memory = Memory { is_leader_placed: true }
   @command_both(leader_from, follower_from)
 }
 
@@ -594,27 +573,25 @@ fn Sync.echoes(self, side: Side) -> edit Echoes {
   }
 }
 
-spec fn Sync.has_no_past(self) -> Bool {
-  @places == Places {} and @start is none and @views == Views {}
-}
-
 internal spec fn Sync.has_layout(self, layout: Layout) -> Bool {
   @layout.measured == layout.measured
 }
 
 // Whether a resize to a layout would count as going back.
 internal spec fn Sync.would_go_back_to(self, layout: Layout) -> Bool {
-  @start is some(start) and layout.measured.are_like(start.measured)
+  @memory.start is some(start) and layout.measured.are_like(start.measured)
 }
 
-spec fn Sync.placement(self) -> Placement { Placement { position: @position(), places: @places } }
+spec fn Sync.placement(self) -> Placement {
+  Placement { position: @position(), places: @memory.places }
+}
 
 // Whether resizes count from `first`, or the next one will.
 spec fn Sync.remembers(self, first: Sync) -> Bool {
-  start = @start
+  start = @memory.start
     else return @layout.measured == first.layout.measured and @placement() == first.placement()
   start.measured == first.layout.measured
-    and start.listing == @listing
+    and start.listing == @memory.listing
     and start.placement == first.placement()
     and @layout.measured != first.layout.measured
 }
@@ -622,7 +599,7 @@ spec fn Sync.remembers(self, first: Sync) -> Bool {
 // A run of resizes can start from a scroll, from going to a pair, or from any other change, since
 // each of those ends the run before it.
 pub proof fn remembers_where_it_starts(sync: Sync) {
-  claim if sync.start is none { sync.remembers(sync) }
+  claim if sync.memory.start is none { sync.remembers(sync) }
 }
 
 // Whether a command moves its pane, if that had come to rest in its place. One that didn't would

@@ -51,21 +51,24 @@ fn Views.set(edit self, side: Side, take view: View?) {
   }
 }
 
-internal fn Views.relisted(self, old_indexes: [Size?]) -> Views {
-  Views { left: @left?.relisted(old_indexes), right: @right?.relisted(old_indexes) }
+// Makes the views go by the new layout's indexes.
+internal fn Views.relist(edit self, change: Change) {
+  if change.keeps_indexes { return }
+  @left = @left?.relisted(change.old_indexes)
+  @right = @right?.relisted(change.old_indexes)
 }
 
-// Keeps the view of a pane that was shown alone, for as long as the user only switches.
-internal fn Views.note_switch(edit self, change: Change) {
-  if not change.is_switch() {
-    self = Views {}
-    return
-  }
+// Keeps the view of a pane that was shown alone, for as long as the user only switches. These views
+// have to go by the new layout's indexes already.
+internal fn Views.after(take self, change: Change) -> Views {
+  if not change.is_switch() { return Views {} }
 
   if change.after.lone_side() is some(shown) { @set(shown, none) }
   if change.before.lone_side() is some(hidden) {
     @set(hidden, View(change.before, hidden, change.from.offset(hidden), change.old_indexes))
   }
+
+  self
 }
 
 // Returns where a pane was when it was hidden, if a layout shows it just as it was then.
