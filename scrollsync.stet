@@ -7,12 +7,16 @@ pub module
 
 must not panic
 
+// These spell out the rules that the claims below name.
+part sync_rules, scrolled_rules, keep_place_rules
+
 import ./change { Change }
 import ./destination { Destination, is_in_view, wanted_offset, wants_opposite_ends }
 import ./echoes { Awaited, Echoes, awaits_every_clamp, only_adds_clamps }
 import ./geometry
 import ./layout as layouts
 import ./memory { Memory }
+import ./place { Place }
 import ./places { Placement }
 import ./position { Position }
 import ./route { Follower }
@@ -73,101 +77,20 @@ pub fn Sync.new(take layout: Layout, tolerance: Pixels = 1) -> Sync {
 // Takes a pane's report of its offset, and returns a command if the other pane has to move. Pass
 // every report, including echoes, in the order that its pane made them.
 pub fn Sync.scrolled(edit self, side: Side, offset: Int) -> Command? {
-  spec pane = (old @layout).pane(side)
-  spec echoes_were = (old self).echoes(side)
-  spec was_at = if side == old @leader {
-    old @leader_offset
-  } else {
-    pane.nearest_offset(echoes_were.last_report)
+  spec call = Report { before: old self, side, offset }
+  claim call.only_a_move_takes_the_lead(self)
+  claim call.only_a_move_clears_the_memory(self)
+  claim call.never_reverses(self, result)
+  claim call.follower_waits(self) by {
+    layouts.waits_for_unmatched(@layout, side, call.was_at(), @offset(side))
   }
 
-  spec other_was_at = (old self).offset(side.other())
-
-  // A pane takes the lead just when it has moved and its report is no echo.
-  spec is_repeat = side != old @leader and offset == echoes_were.last_given
-  spec has_moved = pane.nearest_offset(offset) != was_at and not is_repeat
-  spec is_echo = echoes_were.awaits(offset) or echoes_were.awaits(pane.nearest_offset(offset))
-  claim @leader == if has_moved and not is_echo { side } else { old @leader }
-
-  // A leader that has been placed isn't moved by an echo or a repeat, and loses no place.
-  spec is_as_given = offset == echoes_were.last_report or echoes_were.awaits(offset)
-  spec counted = if is_as_given { offset } else { pane.nearest_offset(offset) }
-  spec is_new = offset != echoes_were.last_given and counted != echoes_were.last_report
-  spec is_settling =
-    side == old @leader and old @memory.is_leader_placed and (is_echo or not is_new)
-  spec is_followed = if side == old @leader { not is_settling } else { has_moved and not is_echo }
-  claim if is_followed and has_moved {
-    @memory.has_no_past() and not @memory.is_leader_placed
-  } else {
-    identical(@memory, old @memory)
-  }
-
-  // The follower goes the leader's way or not at all, and any other report moves nothing.
-  claim if is_followed {
-    @offset(side) == pane.nearest_offset(offset)
-      and (offset < was_at or @offset(side.other()) >= other_was_at)
-      and (offset > was_at or @offset(side.other()) <= other_was_at)
-  } else {
-    result is none and @offset(side) == (old self).offset(side)
-  }
-
-  // It waits while a section that it lacks goes by, unless it's catching up near an end.
-  claim if @leader == side and @layout.route(side).can_wait(other_was_at, was_at, @offset(side)) {
-    is_lacking =
-      @layout.shares_anything(side) and @layout.passes_unmatched(side, was_at, @offset(side))
-    if is_lacking or @layout.route(side).waits(was_at, @offset(side)) {
-      @offset(side.other()) == other_was_at
-    }
-  } by {
-    layouts.waits_for_unmatched(@layout, side, was_at, @offset(side))
-  }
-
-  // A follower that's in step stays so, and any other is coming into step. Nothing else delays
-  // that.
-  claim if is_followed and other_was_at == @layout.follower_offset(side, was_at) {
-    @offset(side.other()) == @layout.follower_offset(side, offset)
-  }
-
-  claim if is_followed and has_moved {
-    spent = if side == old @leader { old @follower.spent } else { 0 }
-    follower_was = Follower { offset: other_was_at, spent }
-    route = @layout.route(side)
-    route.comes_into_step(follower_was, @follower, was_at, @offset(side))
-      and route.catches_up_evenly(follower_was, @follower, was_at, @offset(side))
-  } else {
-    @follower == old @follower and result is none
-  }
-
-  // The caller is told of every move.
-  claim match result {
-    some(command) => command.side == side.other() and command.offset == @offset(side.other())
-    none => @offset(side.other()) == other_was_at
-  }
-
-  claim if result is some(command) { @will_be_echoed(command, old self) }
-
-  // An echo that's no move answers its command, which can't then hide a later move of the user's.
-  claim if (side != old @leader or is_settling) and is_echo and is_new {
-    @echoes(side).awaited.size < echoes_were.awaited.size
-  }
-
-  // Nor can an end that a pane has been pulled up past, whether it leads or follows.
-  claim if is_new and echoes_were.is_all_answered_by(counted) { @echoes(side).awaited.is_empty() }
-
-  // No echo that may still come is forgotten.
-  claim @echoes(side).keeps_later_commands(echoes_were, counted)
-  claim @echoes(side.other()).awaited == match result {
-    some(command) => (old self).echoes(side.other()).awaited + [Awaited { offset: command.offset }]
-    none => (old self).echoes(side.other()).awaited
-  }
-
-  claim every either: Side {
-    @echoes(either).tolerance == (old self).echoes(either).tolerance
-  }
-
-  claim @echoes(side).last_report == counted and @echoes(side).last_given == offset
-  claim @echoes(side.other()).last_report == (old self).echoes(side.other()).last_report
-  claim @echoes(side.other()).last_given == (old self).echoes(side.other()).last_given
+  claim call.follower_stays_in_step(self)
+  claim call.follower_comes_into_step(self, result)
+  claim call.commands_every_move(self, result)
+  claim call.answers_its_cause(self)
+  claim call.forgets_no_echo(self, result)
+  claim call.is_noted(self)
   claim identical(@layout, old @layout)
   claim terminates
 
@@ -281,133 +204,24 @@ pub fn Sync.keep_place(
   old_indexes: [Int?]? = none,
   typing_in: Side? = none,
 ) -> List<Command> fails BadIndexes {
+  spec call = Request { before: old self, layout: old layout, old_indexes, typing_in }
   claim terminates
-  claim fails
-    == is_bad_list(old_indexes, (old @layout).measured.pairs.size, (old layout).measured.pairs.size)
+  claim fails == call.has_bad_list()
   claim if fails { identical(self, old self) } else { identical(@layout, old layout) }
-
-  spec is_unchanged = is_unchanged_by(old @layout, old layout, old_indexes)
-  claim if succeeds and is_unchanged {
-    result.is_empty()
-      and identical(self, Sync { ..old self, layout: @layout, memory: @memory })
-      and identical(@memory, Memory {
-        ..old @memory,
-        listing: @memory.listing,
-        views: @memory.views,
-      })
-      and (old_indexes is not none
-        or (@memory.listing == old @memory.listing and @memory.views == old @memory.views))
-  }
-
-  spec is_resize = old_indexes is none
-    and typing_in is none
-    and (old @layout).measured.pairs.size == (old layout).measured.pairs.size
-  spec goes_back = is_resize
-    and (old @memory.start) is some(first)
-    and (old layout).measured.are_like(first.measured)
-  claim if succeeds and not is_unchanged {
-    @memory.is_leader_placed and @follower.spent == 0 and (is_resize or @memory.start is none)
-  }
-
-  // With no pane named, the lead only passes from a pane that couldn't scroll, and now can.
-  spec is_leader_shown =
-    not (old @layout).scrolls(old @leader) and (old layout).scrolls(old @leader)
-  claim if succeeds and not is_unchanged and not goes_back {
-    @leader == (typing_in else old @leader) or (typing_in is none and is_leader_shown)
-  }
-
-  // A follower that was in step is so again if its leader can scroll, unless it has to keep its
-  // place.
-  spec is_follower_kept =
-    is_leader_shown and typing_in is none and (old @layout).scrolls((old @leader).other())
-  claim if succeeds and not is_unchanged and not goes_back and @leader == old @leader {
-    if (old self).was_in_step() and not is_follower_kept {
-      @was_in_step() and (@layout.pane(@leader).max_offset() == 0 or @is_in_step())
-    }
-  }
-
-  // The only pane that could scroll goes to its own place, whatever becomes of the other. If that
-  // has no place, it's put in step.
-  spec goes_by_places = not is_unchanged and not goes_back and typing_in is none
-  claim every side: Side {
-    if succeeds and goes_by_places and (old @layout).only_scrolls(side) {
-      @memory.places.on(side) is some(place) and @offset(side) == place.offset(@layout, side)
-    }
-  }
-
-  claim every side: Side {
-    if succeeds and goes_by_places and (old @layout).only_scrolls(side) {
-      both_scroll = @layout.scrolls(:left) and @layout.scrolls(:right)
-      if both_scroll and (old @memory.places).on(side.other()) is none {
-        @leader == side and @is_in_step()
-      }
-    }
-  }
-
-  // A pane that's shown alone, with no place of its own, opens at the other's and keeps that.
-  claim every side: Side {
-    is_shown = not (old @layout).scrolls(side) and @layout.only_scrolls(side)
-    has_no_place = (old @memory.places).on(side) is none and (old @memory.views).on(side) is none
-    if succeeds and goes_by_places and is_shown and has_no_place {
-      @memory.places.on(side) == @memory.places.on(side.other())
-        and match @memory.places.on(side.other()) {
-          some(place) => @offset(side) == place.offset(@layout, side)
-          none => @offset(side) == 0
-        }
-    }
-  }
-
-  // A resize that hides the only pane remembers where it was, and one that shows it like that again
-  // goes there.
-  claim every side: Side {
-    if is_resize and (old @layout).only_scrolls(side) and not @layout.scrolls(side) {
-      @memory.views.on(side) is some(view)
-        and view.is_of(old @layout, side)
-        and view.offset == (old self).offset(side)
-    }
-  }
-
-  claim every side: Side {
-    is_shown = not (old @layout).scrolls(side) and @layout.only_scrolls(side)
-    if is_resize and not goes_back and is_shown and (old @memory.views).on(side) is some(view) {
-      if view.is_of(@layout, side) { @offset(side) == view.offset }
-    }
-  }
-
-  // No number of resizes loses where the panes started, and going back puts them exactly there.
-  claim (old @memory.start) is none
-    or @memory.start is none
-    or identical(@memory.start, old @memory.start)
-  claim every first: Sync {
-    if is_resize and (old self).remembers(first) {
-      @remembers(first)
-        and if @layout.measured == first.layout.measured { @placement() == first.placement() }
-    }
-  }
-
-  // The caller is told of every move, once, and nothing moves under the user's caret.
-  claim if succeeds {
-    result.size <= 2
-      and (result.size < 2 or (result[0].side == @leader and result[1].side != @leader))
-  }
-
-  claim if succeeds {
-    every command in result {
-      command.side != typing_in
-        and command.offset == @offset(command.side)
-        and @echoes(command.side).awaited.last() == Awaited { offset: command.offset }
-        and @will_be_echoed(command, old self)
-    }
-  }
-
-  claim if succeeds {
-    every side: Side {
-      is_commanded = result.any(command => command.side == side)
-      (is_commanded
-          or @offset(side) == min((old self).offset(side), @layout.pane(side).max_offset()))
-        and @still_awaits(side, old self, is_commanded)
-    }
-  }
+  claim fails or call.measuring_again_moves_nothing(self, result)
+  claim fails or call.places_the_leader(self)
+  claim fails or call.keeps_the_lead(self)
+  claim fails or call.follower_stays_in_step(self)
+  claim fails or every side: Side { call.lone_pane_keeps_its_place(self, side) }
+  claim fails or every side: Side { call.lone_pane_is_followed(self, side) }
+  claim fails or every side: Side { call.opens_at_the_others_place(self, side) }
+  claim every side: Side { call.remembers_the_view(self, side) }
+  claim every side: Side { call.restores_the_view(self, side) }
+  claim call.keeps_the_start(self)
+  claim every first: Sync { call.goes_back_exactly(self, first) }
+  claim fails or @are_its_commands(result)
+  claim fails or every command in result { call.may_send(self, command) }
+  claim fails or every side: Side { call.commands_every_move(self, result, side) }
 
   change = Change(@layout, @position(), layout, old_indexes, typing_in)
   if change.only_measures_again() {
@@ -425,27 +239,6 @@ pub fn Sync.keep_place(
 
   @move_into(layout, to)
   @command_both(leader_from, follower_from, spares_leader: typing_in is not none)
-}
-
-fn Sync.position(self) -> Position {
-  Position { leader: @leader, leader_offset: @leader_offset, follower_offset: @follower.offset }
-}
-
-spec fn Sync.is_in_step(self) -> Bool { @position().is_in_step(@layout) }
-
-spec fn Sync.was_in_step(self) -> Bool { @memory.places.was_in_step(@layout, @position()) }
-
-// Takes a changed layout, and the panes' offsets in it.
-fn Sync.move_into(edit self, take layout: Layout, to: Position) {
-  proved require to.suits(layout.measured)
-
-  (left_end, right_end) = (layout.pane(:left).max_offset(), layout.pane(:right).max_offset())
-  if left_end != @layout.pane(:left).max_offset() { @left_echoes.set_limit(left_end) }
-  if right_end != @layout.pane(:right).max_offset() { @right_echoes.set_limit(right_end) }
-  @leader = to.leader
-  @leader_offset = to.leader_offset
-  @follower = Follower { offset: to.follower_offset }
-  @layout = layout
 }
 
 // Sends each pane to where a pair's top is `margin` below its own, or as near to that as it can go.
@@ -490,20 +283,13 @@ pub fn Sync.go_to(edit self, pair_index: Int, margin: Pixels = 0) -> List<Comman
   claim @leader == old @leader or @position().is_at_an_end_alone(old @leader, @layout.measured)
 
   // Each pane is commanded just if it has to be, and no echo that may still come is forgotten.
-  claim if succeeds {
-    result.size <= 2
-      and (result.size < 2 or (result[0].side == @leader and result[1].side != @leader))
-      and every command in result { command.offset == @offset(command.side) }
-  }
-
+  claim if succeeds { @are_its_commands(result) }
   claim if succeeds {
     every side: Side {
       (before, now) = ((old self).echoes(side), @echoes(side))
       is_commanded = result.any(command => command.side == side)
       is_commanded != (old self).gets_there_by_itself(side, @offset(side))
-        and now.last_report == before.last_report
-        and now.last_given == before.last_given
-        and now.tolerance == before.tolerance
+        and @has_no_new_report(side, old self)
         and now.awaited
           == if is_commanded {
             before.awaited + [Awaited { offset: @offset(side) }]
@@ -526,25 +312,13 @@ pub fn Sync.go_to(edit self, pair_index: Int, margin: Pixels = 0) -> List<Comman
   @command_both(leader_from, follower_from)
 }
 
-// Returns where a pane would set out from for `to`. One that has answered everything is at its last
-// report, which may be far from its offset here if a move was taken for an echo.
-fn Sync.start_toward(self, side: Side, to: Pixels) -> Pixels {
-  echoes = @echoes(side)
-  shown = @layout.pane(side).nearest_offset(echoes.last_report)
-  has_landed = @offset(side) == to and (shown - to).abs() <= echoes.tolerance
-  if echoes.awaited.is_empty() and not has_landed { shown } else { @offset(side) }
-}
-
 // Says that a pane has carried out every command so far, and that all its reports have been passed
 // on. Nothing from before can then be mistaken for its user's next move. If this is called too
 // early, an echo that's still to come may take the lead.
 pub fn Sync.idle(edit self, side: Side) {
   // With nothing awaited, `scrolled` gives the lead to any move, and still knows a repeat.
-  spec echoes_were = (old self).echoes(side)
   claim @echoes(side).awaited.is_empty()
-  claim @echoes(side).last_report == echoes_were.last_report
-    and @echoes(side).last_given == echoes_were.last_given
-    and @echoes(side).tolerance == echoes_were.tolerance
+  claim @has_no_new_report(side, old self)
 
   // Nothing else changes.
   claim identical(@echoes(side.other()), (old self).echoes(side.other()))
@@ -573,72 +347,30 @@ fn Sync.echoes(self, side: Side) -> edit Echoes {
   }
 }
 
-internal spec fn Sync.has_layout(self, layout: Layout) -> Bool {
-  @layout.measured == layout.measured
+fn Sync.position(self) -> Position {
+  Position { leader: @leader, leader_offset: @leader_offset, follower_offset: @follower.offset }
 }
 
-// Whether a resize to a layout would count as going back.
-internal spec fn Sync.would_go_back_to(self, layout: Layout) -> Bool {
-  @memory.start is some(start) and layout.measured.are_like(start.measured)
+// Takes a changed layout, and the panes' offsets in it.
+fn Sync.move_into(edit self, take layout: Layout, to: Position) {
+  proved require to.suits(layout.measured)
+
+  (left_end, right_end) = (layout.pane(:left).max_offset(), layout.pane(:right).max_offset())
+  if left_end != @layout.pane(:left).max_offset() { @left_echoes.set_limit(left_end) }
+  if right_end != @layout.pane(:right).max_offset() { @right_echoes.set_limit(right_end) }
+  @leader = to.leader
+  @leader_offset = to.leader_offset
+  @follower = Follower { offset: to.follower_offset }
+  @layout = layout
 }
 
-spec fn Sync.placement(self) -> Placement {
-  Placement { position: @position(), places: @memory.places }
-}
-
-// Whether resizes count from `first`, or the next one will.
-spec fn Sync.remembers(self, first: Sync) -> Bool {
-  start = @memory.start
-    else return @layout.measured == first.layout.measured and @placement() == first.placement()
-  start.measured == first.layout.measured
-    and start.listing == @memory.listing
-    and start.placement == first.placement()
-    and @layout.measured != first.layout.measured
-}
-
-// A run of resizes can start from a scroll, from going to a pair, or from any other change, since
-// each of those ends the run before it.
-pub proof fn remembers_where_it_starts(sync: Sync) {
-  claim if sync.memory.start is none { sync.remembers(sync) }
-}
-
-// Whether a command moves its pane, if that had come to rest in its place. One that didn't would
-// have no echo, and would be left to hide a move of the user's.
-spec fn Sync.will_be_echoed(self, command: Command, before: Sync) -> Bool {
-  echoes = before.echoes(command.side)
-  if echoes.awaited.is_empty() and echoes.last_report == before.offset(command.side) {
-    command.offset != @layout.pane(command.side).nearest_offset(echoes.last_report)
-  }
-}
-
-// A pane that has answered everything has to have reported that offset, or have missed it by no
-// more than the tolerance. Any other has to be on its way there.
-spec fn Sync.gets_there_by_itself(self, side: Side, to: Pixels) -> Bool {
-  (echoes, pane) = (@echoes(side), @layout.pane(side))
-  if echoes.awaited.is_empty() {
-    miss = (pane.nearest_offset(echoes.last_report) - to).abs()
-    miss <= if @offset(side) == to { echoes.tolerance } else { 0 }
-  } else {
-    @offset(side) == to and not echoes.may_stray(to, pane.max_offset())
-  }
-}
-
-// Whether all that was awaited before a new layout still is, in the same order, and so is each
-// report that a shorter document may cause. An end that hasn't moved causes none.
-spec fn Sync.still_awaits(self, side: Side, sync_was: Sync, is_commanded: Bool) -> Bool {
-  (before, now) = (sync_was.echoes(side), @echoes(side))
-  limit = @layout.pane(side).max_offset()
-  if is_commanded and now.awaited.is_empty() { return false }
-  earlier = now.awaited[..now.awaited.size - if is_commanded { 1 } else { 0 }]
-  now.last_report == before.last_report
-    and now.last_given == before.last_given
-    and now.tolerance == before.tolerance
-    and if limit == sync_was.layout.pane(side).max_offset() {
-      earlier == before.awaited
-    } else {
-      only_adds_clamps(before.awaited, earlier, limit)
-        and awaits_every_clamp(before.last_report, earlier, before.tolerance, limit)
-    }
+// Returns where a pane would set out from for `to`. One that has answered everything is at its last
+// report, which may be far from its offset here if a move was taken for an echo.
+fn Sync.start_toward(self, side: Side, to: Pixels) -> Pixels {
+  echoes = @echoes(side)
+  shown = @layout.pane(side).nearest_offset(echoes.last_report)
+  has_landed = @offset(side) == to and (shown - to).abs() <= echoes.tolerance
+  if echoes.awaited.is_empty() and not has_landed { shown } else { @offset(side) }
 }
 
 // Commands each pane that has to move from where it would otherwise be, the leader first.
