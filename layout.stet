@@ -2,6 +2,7 @@
 part layout_rules, proofs/layout
 
 import ./chain { can_all_be_kept, longest_chain }
+import ./numbering { Rank, is_top_edge, rank_of, top_edge }
 import ./geometry { Pair, Pane, Pixels, Region, Side, reads_in_order }
 import ./measurements { Measurements }
 import ./route {
@@ -88,7 +89,7 @@ fn plan_route(side: Side, leader: Pane, follower: Pane, landmarks: [Landmark]) -
 
   var stops: List<Stop> = [Stop { leader: 0, follower: 0, place: 0 }]
   for at, landmark in landmarks {
-    invariant stops.size == 2 * at + 1
+    invariant stops.size == top_edge(at)
     invariant every i, stop in stops { stop == stop_at(landmarks, side, leader, follower, i) }
 
     (own, other) = (landmark.pair.on(side), landmark.pair.on(side.other()))
@@ -141,25 +142,31 @@ internal fn Layout.route(self, leader: Side) -> read Route {
   }
 }
 
-// Returns where an edge is in one document. The document's top is edge 0, then come the top and
-// bottom of each kept pair, and then the document's bottom.
-internal fn Layout.edge_at(self, side: Side, number: Int) -> Pixels {
-  claim result == @edge(side, number)
+// Returns how far down one document an edge is.
+internal fn Layout.edge_at(self, side: Side, edge: Size) -> Pixels {
+  claim result == @edge(side, edge)
 
-  if number <= 0 { return 0 }
-  landmark = @landmarks.get((number - 1) / 2) else return @pane(side).content
-  region = landmark.pair.on(side)
-  if number % 2 == 1 { region.top } else { region.bottom }
+  region = @region_at(side, rank_of(edge))
+  if is_top_edge(edge) { region.top } else { region.bottom }
 }
 
-// Returns the first and last of the kept pairs that are folded at the same place as one of them,
-// all counted from 1. Nothing but their indexes gives those an order. Any other number stands
-// alone.
-internal fn Layout.fold_around(self, number: Size) -> (Int, Int) {
-  landmark = @landmarks.get(number - 1) else return (number, number)
-  above = @landmarks[..number].find_last_where(other => other.pair != landmark.pair) else -1
-  below = @landmarks[number..].find_where(other => other.pair != landmark.pair)
-  (above + 2, if below is some(count) { number + count } else { @landmarks.size })
+// Returns a kept pair's region in one document. A rank beyond either end has an empty one there.
+internal fn Layout.region_at(self, side: Side, rank: Rank) -> Region {
+  claim lies_in(result, @pane(side))
+
+  if @landmarks.get(rank) is some(landmark) { return landmark.pair.on(side) }
+  end = if rank < 0 { 0 } else { @pane(side).content }
+  Region { top: end, bottom: end }
+}
+
+// Returns the first and last ranks of the kept pairs that are folded together with one of them.
+// Nothing but their indexes gives those an order. A rank beyond either end stands alone.
+internal fn Layout.fold_around(self, rank: Rank) -> (Rank, Rank) {
+  landmark = @landmarks.get(rank) else return (rank, rank)
+  above = @landmarks[..rank].find_last_where(other => other.pair != landmark.pair)
+  below = @landmarks[rank + 1..].find_where(other => other.pair != landmark.pair)
+  first = if above is some(other_rank) { other_rank + 1 } else { 0 }
+  (first, if below is some(folded_below) { rank + folded_below } else { @landmarks.size - 1 })
 }
 
 // Returns the other pane's offset when it's in step with this one.

@@ -1,5 +1,6 @@
 // Where a pane is in its document, in terms that outlast a change to the layout.
-import ./geometry { Pair, Pixels, Region, Side, share }
+import ./numbering { is_top_edge, rank_of }
+import ./geometry { Pair, Pixels, Side, share }
 import ./layout { Layout }
 import ./survivors { Edge, reach_both_ends }
 
@@ -100,28 +101,20 @@ fn Anchor.survivors(self, before: Layout, edges: [Edge]) -> List<Edge> {
 }
 
 fn Anchor.split_fold(self, layout: Layout) -> Pair? {
-  number = pair_number(@edge)
-  (first, last) = layout.fold_around(number)
-  if @candidates.count(edge => first <= pair_number(edge) <= last) > last - first { return none }
-
-  (top, bottom) = (2 * number - 1, 2 * number)
-  Pair {
-    left: Region { top: layout.edge_at(:left, top), bottom: layout.edge_at(:left, bottom) },
-    right: Region { top: layout.edge_at(:right, top), bottom: layout.edge_at(:right, bottom) },
-  }
+  rank = rank_of(@edge)
+  (first, last) = layout.fold_around(rank)
+  if @candidates.count(edge => first <= rank_of(edge) <= last) > last - first { return none }
+  Pair { left: layout.region_at(:left, rank), right: layout.region_at(:right, rank) }
 }
 
 // Returns those that survive of an old edge and its twins. But for twins, the edges are in their
 // old order.
-fn with_twins(before: Layout, number: Size, edges: [Edge]) -> List<Edge> {
-  (first, last) = before.fold_around(pair_number(number))
-  rest = edges[edges.partition_point(edge => pair_number(edge.was) < first)..]
-  fold = rest[..rest.partition_point(edge => pair_number(edge.was) <= last)]
-  fold.filter(edge => edge.was % 2 == number % 2)
+fn with_twins(before: Layout, old_edge: Size, edges: [Edge]) -> List<Edge> {
+  (first, last) = before.fold_around(rank_of(old_edge))
+  rest = edges[edges.partition_point(edge => rank_of(edge.was) < first)..]
+  fold = rest[..rest.partition_point(edge => rank_of(edge.was) <= last)]
+  fold.filter(edge => is_top_edge(edge.was) == is_top_edge(old_edge))
 }
-
-// Kept pairs count from 1, and each of the documents' ends has a number to itself.
-fn pair_number(edge: Size) -> Size { (edge + 1) / 2 }
 
 // A pane that's between two surviving edges keeps its share of the way. So if they're as far apart
 // as they were, whatever changed above them, they stay where they are on screen.

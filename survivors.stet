@@ -1,5 +1,6 @@
 // Works out which pairs survive from one layout to the next.
 import ./chain { longest_chain }
+import ./numbering { Rank, bottom_edge, first_edge, last_edge, top_edge }
 import ./geometry { Pair, Region }
 import ./layout { Layout }
 
@@ -150,29 +151,34 @@ internal fn surviving_edges(
   claim terminates
   claim reach_both_ends(result, before)
 
-  // A pair's rank is its position among those that its layout keeps.
   (old_kept, new_kept) = (old_listing.ranked(before), new_listing.ranked(after))
   var old_ranks = List<Size?>.filled(before.measured.pairs.size, none)
   for rank, index in old_kept { old_ranks[index] = rank }
 
   // With the old layout set beside the new one, pairs that have changed order cross.
-  var tops = List<Edge>(), moves = List<Pair>()
+  var ranks = List<(Size, Size)>(), moves = List<Pair>()
   for rank, index in new_kept {
     old_index = old_indexes[index] else continue
     old_rank = old_ranks[old_index] else continue
-    tops.push(Edge { was: 2 * old_rank + 1, now: 2 * rank + 1 })
+    ranks.push((old_rank, rank))
     moves.push(Pair { left: span(before, old_rank), right: span(after, rank) })
   }
 
-  is_in_order = tops.map(top => top.was).is_sorted()
-  chain = if is_in_order { List<Size>.filled_by(tops.size, at => at) } else { longest_chain(moves) }
-  var edges: List<Edge> = [Edge { was: 0, now: 0 }]
-  for at in chain {
-    edges.push(tops[at])
-    edges.push(Edge { was: tops[at].was + 1, now: tops[at].now + 1 })
+  is_in_order = ranks.map(((old_rank, _)) => old_rank).is_sorted()
+  chain = if is_in_order {
+    List<Size>.filled_by(ranks.size, at => at)
+  } else {
+    longest_chain(moves)
   }
 
-  edges.push(Edge { was: 2 * old_kept.size + 1, now: 2 * new_kept.size + 1 })
+  var edges: List<Edge> = [Edge { was: first_edge, now: first_edge }]
+  for at in chain {
+    (old_rank, rank) = ranks[at]
+    edges.push(Edge { was: top_edge(old_rank), now: top_edge(rank) })
+    edges.push(Edge { was: bottom_edge(old_rank), now: bottom_edge(rank) })
+  }
+
+  edges.push(Edge { was: last_edge(old_kept.size), now: last_edge(new_kept.size) })
   edges
 }
 
@@ -181,9 +187,7 @@ internal spec fn reach_both_ends(edges: [Edge], before: Layout) -> Bool {
 }
 
 // Adds up a kept pair's two regions, since either alone may be empty and not show its order.
-fn span(layout: Layout, rank: Size) -> Region {
-  Region {
-    top: layout.edge_at(:left, 2 * rank + 1) + layout.edge_at(:right, 2 * rank + 1),
-    bottom: layout.edge_at(:left, 2 * rank + 2) + layout.edge_at(:right, 2 * rank + 2),
-  }
+fn span(layout: Layout, rank: Rank) -> Region {
+  (left, right) = (layout.region_at(:left, rank), layout.region_at(:right, rank))
+  Region { top: left.top + right.top, bottom: left.bottom + right.bottom }
 }

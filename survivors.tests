@@ -1,3 +1,4 @@
+import ./numbering { rank_of }
 import ./geometry { Pane }
 import ./helpers { blocks, pair, with_pairs_reversed, wrapped }
 
@@ -30,8 +31,8 @@ test "the same measurements are only unchanged with each pair where it was" {
 fn survivors(before: Layout, after: Layout, old_indexes: [Size?]) -> List<(Size, Size)> {
   edges = surviving_edges(before, after, old_indexes)
   List.filled_by(edges.size / 2 - 1, at => {
-    top = edges[2 * at + 1]
-    (before.kept()[top.was / 2], after.kept()[top.now / 2])
+    top = edges[top_edge(at)]
+    (before.kept()[rank_of(top.was)], after.kept()[rank_of(top.now)])
   })
 }
 
