@@ -19,10 +19,10 @@ test "many small steps climb as evenly as one large one" {
   expect heights(Curve.of_ramps(List.filled(8, Step { x: 2, rise: 1 }), 4, 4)) == [0, 2, 4, 6, 8]
 }
 
-type Place = Int where 0 <= it <= 40
+type Distance = Int where 0 <= it <= 40
 type Width = Int where 1 <= it <= 40
 
-test "ramps add up" (drawn: List<(Place, u16)>, width: Width) {
+test "ramps add up" (drawn: List<(Distance, u16)>, width: Width) {
   curve = Curve.of_ramps(drawn.map(((x, rise)) => Step { x, rise }), width, 40)
   for x in 0..=40 {
     var total = 0

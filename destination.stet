@@ -60,8 +60,8 @@ internal spec fn wants_opposite_ends(layout: Layout, pair: Pair, margin: Int) ->
   }
 }
 
-// A place on the viewport's bottom edge only counts if nothing below it could be shown.
-internal spec fn is_in_view(place: Int, pane: Pane, offset: Int) -> Bool {
-  offset <= place <= offset + pane.viewport
-    and (place < offset + pane.viewport or place == pane.content or pane.viewport == 0)
+// A point on the viewport's bottom edge only counts if nothing below it could be shown.
+internal spec fn is_in_view(distance: Int, pane: Pane, offset: Int) -> Bool {
+  offset <= distance <= offset + pane.viewport
+    and (distance < offset + pane.viewport or distance == pane.content or pane.viewport == 0)
 }

@@ -3,7 +3,7 @@ import ./helpers
 
 const page = Pane { content: 1000, viewport: 100 }
 
-// Returns the offsets and the leader for an empty pair at two places, if the left pane was leading.
+// Returns the offsets and the leader for an empty pair at these tops, if the left pane was leading.
 fn going_to(left: Int, right: Int, margin: Pixels = 0, left_pane: Pane = page) -> (Int, Int, Side) {
   pair = helpers.pair(left, left, right, right)
   layout = Layout(left_pane, page, [pair])

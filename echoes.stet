@@ -149,7 +149,7 @@ internal spec fn only_adds_clamps(before: [Awaited], now: [Awaited], limit: Int)
     or (last.is_clamp and last.offset == limit and only_adds_clamps(before, rest, limit))
 }
 
-// Whether each place beyond `limit` that the pane may get to is followed by clamps that bring it
+// Whether each offset beyond `limit` that the pane may get to is followed by clamps that bring it
 // back there.
 internal spec fn awaits_every_clamp(
   last_report: Int,

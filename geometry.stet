@@ -14,7 +14,7 @@ pub fn Side.other(self) -> Side {
   }
 }
 
-// A vertical stretch. If `top == bottom`, it's the place between two lines.
+// A vertical stretch. If `top == bottom`, it lies between two lines.
 pub data Region { top: Int, bottom: Int }
 
 // Two regions that correspond, each measured from the top of its document.
@@ -77,36 +77,36 @@ internal fn Pane.contains(self, region: Region) -> Bool {
   0 <= region.top <= region.bottom <= @content
 }
 
-// Returns the offset that puts a place in the document on the reading line.
+// Returns the offset that puts the reading line some distance down the document.
 //
 // That line is the middle of the viewport, but slides out to the edge as the pane nears an end.
-// Every place therefore reaches it, and the document's ends do so just at the pane's ends.
-internal fn Pane.offset_reading(self, place: Pixels) -> Pixels {
-  require place <= @content
+// Every point therefore reaches it, and the document's ends do so just at the pane's ends.
+internal fn Pane.offset_reading(self, distance: Pixels) -> Pixels {
+  require distance <= @content
 
   claim result <= @max_offset()
-  claim result <= place <= result + @viewport
-  claim if place == 0 { result == 0 }
-  claim if place == @content { result == @max_offset() }
-  claim if @viewport < place < @content - @viewport { place == result + @viewport / 2 }
+  claim result <= distance <= result + @viewport
+  claim if distance == 0 { result == 0 }
+  claim if distance == @content { result == @max_offset() }
+  claim if @viewport < distance < @content - @viewport { distance == result + @viewport / 2 }
 
   if @content <= @viewport { return 0 }
 
   // A short document has no room for the line to rest in the middle.
-  if @content <= 2 * @viewport { return share(@max_offset(), place, @content) }
+  if @content <= 2 * @viewport { return share(@max_offset(), distance, @content) }
 
-  below = @content - place
-  if place < @viewport { return place / 2 }
+  below = @content - distance
+  if distance < @viewport { return distance / 2 }
   if below <= @viewport { return @max_offset() - below / 2 }
-  place - @viewport / 2
+  distance - @viewport / 2
 }
 
-// Whether a place reaches the reading line while that slides, so that its offset may be rounded.
-internal fn Pane.rounds(self, place: Pixels) -> Bool {
-  0 < min(place, @content - place) <= @viewport
+// Whether the reading line is sliding at this distance, so that the offset for it may be rounded.
+internal fn Pane.rounds(self, distance: Pixels) -> Bool {
+  0 < min(distance, @content - distance) <= @viewport
 }
 
-// Places reach the reading line in order, and take no more scrolling than their distance.
+// Points reach the reading line in order, and take no more scrolling than the way between them.
 internal proof fn reads_in_order(pane: Pane, upper: Pixels, lower: Pixels) {
   require upper <= lower <= pane.content
 

@@ -31,7 +31,7 @@ pub type Layout {
   claim stops_at_edges(@right_leading, :right, @measured.right, @measured.left, @landmarks)
 
 // A region is upside down or outside its document. That usually means that the pairs and the panes
-// were measured at different times, and following such pairs would show the wrong places.
+// were measured at different times, and following such pairs would show the wrong text.
 pub data BadRegion { pair_index: Size, side: Side }
 
 pub BadRegion is Shown {
@@ -87,7 +87,7 @@ fn plan_route(side: Side, leader: Pane, follower: Pane, landmarks: [Landmark]) -
   claim stops_at_edges(result, side, leader, follower, landmarks)
   claim result.end == last_stop(leader, follower)
 
-  var stops: List<Stop> = [Stop { leader: 0, follower: 0, place: 0 }]
+  var stops: List<Stop> = [Stop { leader: 0, follower: 0, follower_distance: 0 }]
   for at, landmark in landmarks {
     invariant stops.size == top_edge(at)
     invariant every i, stop in stops { stop == stop_at(landmarks, side, leader, follower, i) }
@@ -102,15 +102,20 @@ fn plan_route(side: Side, leader: Pane, follower: Pane, landmarks: [Landmark]) -
   Route(stops, glide: max(leader.viewport / 2, 1))
 }
 
-fn stop_for(leader: Pane, leader_place: Pixels, follower: Pane, place: Pixels) -> Stop {
-  require leader_place <= leader.content and place <= follower.content
+fn stop_for(
+  leader: Pane,
+  leader_distance: Pixels,
+  follower: Pane,
+  follower_distance: Pixels,
+) -> Stop {
+  require leader_distance <= leader.content and follower_distance <= follower.content
 
   Stop {
-    leader: leader.offset_reading(leader_place),
-    follower: follower.offset_reading(place),
-    place,
-    leader_place,
-    is_rounded: leader.rounds(leader_place),
+    leader: leader.offset_reading(leader_distance),
+    follower: follower.offset_reading(follower_distance),
+    follower_distance,
+    leader_distance,
+    is_rounded: leader.rounds(leader_distance),
   }
 }
 
@@ -182,7 +187,7 @@ pub fn Layout.kept(self) -> List<Size> {
   @landmarks.map(landmark => landmark.index)
 }
 
-// The same, but pairs that are folded at one place are in the order of a key for each index.
+// The same, but pairs that are folded together are in the order of a key for each index.
 internal fn Layout.kept_by(self, key: pure fn(Size) -> Size) -> List<Size> {
   claim result.size == @landmarks.size and every index in result { index < @measured.pairs.size }
 

@@ -148,9 +148,9 @@ test "one added row never puts a follower more than two rows away" {
   }
 }
 
-// The offset at which a place is on the reading line, as the README describes it, with no rounding.
-fn unrounded_offset(pane: Pane, place: Int) -> F64 {
-  (content, viewport, at) = (F64(pane.content), F64(pane.viewport), F64(place))
+// The offset at which a point is on the reading line, as the README describes it, with no rounding.
+fn unrounded_offset(pane: Pane, distance: Int) -> F64 {
+  (content, viewport, at) = (F64(pane.content), F64(pane.viewport), F64(distance))
   if content <= 2.0 * viewport { return max(content - viewport, 0.0) * at / content }
   at - min(at, viewport) / 2.0 - max(at + viewport - content, 0.0) / 2.0
 }
@@ -247,9 +247,9 @@ test "the follower waits just while the leader's middle is in a section that it 
   documents = stack(above + [section] + margin + after, viewports.0, viewports.1)
   layout = Layout(documents.left, documents.right, documents.pairs)
 
-  (top, place) = (stack(above, 0, 0).left.content, stack(above, 0, 0).right.content)
+  (top, distance) = (stack(above, 0, 0).left.content, stack(above, 0, 0).right.content)
   first = top - viewports.0 / 2
-  waiting = place - viewports.1 / 2
+  waiting = distance - viewports.1 / 2
   for offset in first..=first + height { expect layout.follower_offset(:left, offset) == waiting }
   expect followed(layout, :left, [first - 1, first + height + 1]) == [waiting - 1, waiting + 1]
 }

@@ -59,14 +59,14 @@ spec fn stop_at(
   follower: Pane,
   edge: Int,
 ) -> Stop {
-  leader_place = edge_of(landmarks, side, leader, edge)
-  place = edge_of(landmarks, side.other(), follower, edge)
+  leader_distance = edge_of(landmarks, side, leader, edge)
+  follower_distance = edge_of(landmarks, side.other(), follower, edge)
   Stop {
-    leader: leader.offset_reading(leader_place),
-    follower: follower.offset_reading(place),
-    place,
-    leader_place,
-    is_rounded: leader.rounds(leader_place),
+    leader: leader.offset_reading(leader_distance),
+    follower: follower.offset_reading(follower_distance),
+    follower_distance,
+    leader_distance,
+    is_rounded: leader.rounds(leader_distance),
   }
 }
 
@@ -89,7 +89,7 @@ internal spec fn Layout.shares_anything(self, leader: Side) -> Bool {
   }
 }
 
-// Whether the leader's reading line stays between two edges that are one place in the follower, as
+// Whether the leader's reading line stays between two edges that coincide in the follower, as
 // the leader goes from one offset to another.
 internal spec fn Layout.passes_unmatched(self, leader: Side, from: Int, to: Int) -> Bool {
   any lower in 0..@edge_count() {
@@ -157,11 +157,11 @@ pub proof fn edges_line_up(layout: Layout, leader: Side, edge: Int) {
   require layout.shares_anything(leader) and 0 <= edge < layout.edge_count()
   require not layout.route(leader).is_gliding_at(edge)
 
-  spec (pane, place) = (layout.pane(leader), layout.edge(leader, edge))
+  spec (pane, distance) = (layout.pane(leader), layout.edge(leader, edge))
   spec miss = layout.edge_offset(leader.other(), edge)
     - layout.follower_offset(leader, layout.edge_offset(leader, edge))
   claim miss == layout.route(leader).owed_at(edge) and 0 <= miss <= 4
-  claim if pane.viewport < place < pane.content - pane.viewport { miss == 0 }
+  claim if pane.viewport < distance < pane.content - pane.viewport { miss == 0 }
 
   stops_are_edges(layout, leader)
   meets_stop(layout.route(leader), edge)

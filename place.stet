@@ -10,8 +10,8 @@ internal type Place = top | bottom | between(Between)
 internal data Between { upper: Anchor, lower: Anchor, part: Pixels, whole: Pixels }
   where part < whole
 
-// An edge, by its number. Its *twins* are the same edge of each other pair that's folded at the
-// same place. If it was chosen among those, any of them may turn out to be the nearest when they're
+// An edge, by its number. Its *twins* are the same edge of each other pair that's folded with
+// its own. If it was chosen among those, any of them may turn out to be the nearest when they're
 // unfolded. So `candidates` has all their numbers in order, its own included.
 internal data Anchor { edge: Size, candidates: List<Size> }
 
@@ -35,7 +35,7 @@ internal fn Place.narrowed(self, before: Layout, side: Side, edges: [Edge]) -> P
   if height == 0 { return carried }
 
   // The share is only rounded if it's now of a shorter way.
-  nearest = Between.around(before, side, way.position(before, side), edges)
+  nearest = Between.around(before, side, way.distance(before, side), edges)
   if nearest.whole != height { return Place.between(nearest) }
   Place.between(Between { ..nearest, part: way.part, whole: way.whole })
 }
@@ -54,7 +54,7 @@ internal fn Place.offset(self, layout: Layout, side: Side) -> Pixels {
   match self {
     :top => 0
     :bottom => limit
-    :between(way) => min(way.position(layout, side), limit)
+    :between(way) => min(way.distance(layout, side), limit)
   }
 }
 
@@ -65,17 +65,17 @@ internal fn Place.split_folds(self, layout: Layout) -> List<Pair> {
   [way.upper.split_fold(layout), way.lower.split_fold(layout)].filter_map(fold => fold)
 }
 
-// Returns where a position in the old layout is, between the nearest edges that survive.
-fn Between.around(before: Layout, side: Side, position: Pixels, edges: [Edge]) -> Between {
-  proved require reach_both_ends(edges, before) and position < before.pane(side).content
+// Returns where a distance down the old document is, between the nearest edges that survive.
+fn Between.around(before: Layout, side: Side, distance: Pixels, edges: [Edge]) -> Between {
+  proved require reach_both_ends(edges, before) and distance < before.pane(side).content
 
-  next = edges.find_where(edge => before.edge_at(side, edge.was) > position) else never
+  next = edges.find_where(edge => before.edge_at(side, edge.was) > distance) else never
   (upper, lower) = (edges[next - 1], edges[next])
   (from, to) = (before.edge_at(side, upper.was), before.edge_at(side, lower.was))
   Between {
     upper: Anchor(upper, with_twins(before, upper.was, edges)),
     lower: Anchor(lower, with_twins(before, lower.was, edges)),
-    part: position - from,
+    part: distance - from,
     whole: to - from,
   }
 }
@@ -85,7 +85,7 @@ fn Between.height(self, layout: Layout, side: Side) -> Pixels {
   max(layout.edge_at(side, @lower.edge) - layout.edge_at(side, @upper.edge), 0)
 }
 
-fn Between.position(self, layout: Layout, side: Side) -> Pixels {
+fn Between.distance(self, layout: Layout, side: Side) -> Pixels {
   layout.edge_at(side, @upper.edge) + share(@height(layout, side), @part, @whole)
 }
 

@@ -13,13 +13,13 @@ const steady_speed = 4
 // Rounding moves the leader's offsets by up to one unit, which is this far for the follower.
 const max_rounding = steady_speed
 
-// Two offsets that correspond, and the places in the documents that they're for. Only those places
+// Two offsets that correspond, and the distances down the documents that they're for. Only those
 // show whether a pane lacks a stretch, since a short one may round to no scrolling.
 internal data Stop {
   leader: Pixels,
   follower: Pixels,
-  place: Pixels,  // In the follower's document.
-  leader_place: Pixels = 0,
+  follower_distance: Pixels,
+  leader_distance: Pixels = 0,
   is_rounded: Bool = false,  // Whether the leader's offset may be.
 }
 
@@ -84,8 +84,8 @@ internal fn Route.new(stops: [Stop], glide: Pixels) -> Route {
 
     run = stops[i].leader - stops[i - 1].leader
     rise = stops[i].follower - stops[i - 1].follower
-    gain = if stops[i].place == stops[i - 1].place { 0 } else { run }
-    height = stops[i].leader_place - stops[i - 1].leader_place
+    gain = if stops[i].follower_distance == stops[i - 1].follower_distance { 0 } else { run }
+    height = stops[i].leader_distance - stops[i - 1].leader_distance
     is_sudden = run < glide
       and rise > steady_speed * run + if run < height { max_rounding } else { 0 }
 
@@ -110,7 +110,10 @@ fn ever_move_together(stops: [Stop]) -> Bool {
   claim result == share_anything(stops)
 
   for i in 1..stops.size {
-    if stops[i - 1].leader < stops[i].leader and stops[i - 1].place < stops[i].place { return true }
+    if stops[i - 1].leader < stops[i].leader
+        and stops[i - 1].follower_distance < stops[i].follower_distance {
+      return true
+    }
   }
 
   false

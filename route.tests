@@ -1,7 +1,10 @@
 // The follower keeps pace, but lacks the leader's 0..200, 500..700 and 1000..1200.
 fn route_with_waits() -> Route {
   stops = [(0, 0), (200, 0), (500, 300), (700, 300), (1000, 600), (1200, 600)]
-  Route(stops.map(((leader, follower)) => Stop { leader, follower, place: follower }), glide: 100)
+  Route(
+    stops.map(((leader, follower)) => Stop { leader, follower, follower_distance: follower }),
+    glide: 100,
+  )
 }
 
 // Returns the follower's offset after each of the leader's moves.

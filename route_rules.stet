@@ -3,14 +3,16 @@ part of route
 
 // Whether the stops start at the two tops, and never go back on either side.
 internal spec fn are_in_order(stops: [Stop]) -> Bool {
-  stops.first() == Stop { leader: 0, follower: 0, place: 0 } and every j, stop in stops {
-    every i in 0..j {
-      stops[i].leader <= stop.leader
-        and stops[i].follower <= stop.follower
-        and stops[i].place <= stop.place
-        and (stops[i].place < stop.place or stops[i].follower == stop.follower)
+  stops.first() == Stop { leader: 0, follower: 0, follower_distance: 0 }
+    and every j, stop in stops {
+      every i in 0..j {
+        stops[i].leader <= stop.leader
+          and stops[i].follower <= stop.follower
+          and stops[i].follower_distance <= stop.follower_distance
+          and (stops[i].follower_distance < stop.follower_distance
+            or stops[i].follower == stop.follower)
+      }
     }
-  }
 }
 
 // The leader's progress at a stop.
@@ -20,7 +22,7 @@ spec fn progress_to(stops: [Stop], i: Int) -> Int {
   claim if are_in_order(stops) { 0 <= result <= stops[i].leader }
 
   if i == 0 { return 0 }
-  is_lacking = stops[i].place == stops[i - 1].place
+  is_lacking = stops[i].follower_distance == stops[i - 1].follower_distance
   progress_to(stops, i - 1) + if is_lacking { 0 } else { stops[i].leader - stops[i - 1].leader }
 }
 
@@ -30,7 +32,12 @@ spec fn is_sudden(stops: [Stop], glide: Int, i: Int) -> Bool {
   require 0 < i < stops.size
 
   run = stops[i].leader - stops[i - 1].leader
-  unrounded = if run < stops[i].leader_place - stops[i - 1].leader_place { run + 1 } else { run }
+  unrounded = if run < stops[i].leader_distance - stops[i - 1].leader_distance {
+    run + 1
+  } else {
+    run
+  }
+
   run < glide and stops[i].follower - stops[i - 1].follower > 4 * unrounded
 }
 
@@ -174,7 +181,8 @@ internal proof fn keeps_in_proportion(route: Route, offset: Pixels) {
 // Whether the leader scrolls through any stretch that the follower has too.
 internal spec fn share_anything(stops: [Stop]) -> Bool {
   any i in 1..stops.size {
-    stops[i].leader > stops[i - 1].leader and stops[i].place > stops[i - 1].place
+    stops[i].leader > stops[i - 1].leader
+      and stops[i].follower_distance > stops[i - 1].follower_distance
   }
 }
 
@@ -183,10 +191,10 @@ internal spec fn Route.waits(self, a: Pixels, b: Pixels) -> Bool {
   max(a, b) <= @end.leader and @progress.at(a) == @progress.at(b)
 }
 
-// The follower waits for every move between two stops that are at the same place in it.
+// The follower waits for every move between two stops that are the same distance down it.
 internal proof fn waits_between(route: Route, upper: Int, lower: Int, from: Pixels, to: Pixels) {
   require share_anything(route.stops) and 0 <= upper <= lower < route.stops.size
-  require route.stops[upper].place == route.stops[lower].place
+  require route.stops[upper].follower_distance == route.stops[lower].follower_distance
   require route.stops[upper].leader <= min(from, to) and max(from, to) <= route.stops[lower].leader
 
   claim route.waits(from, to)

@@ -94,7 +94,7 @@ internal fn changes_nothing(before: Layout, after: Layout, old_indexes: [Size?])
     and before.pane(:right) == after.pane(:right)
 }
 
-// Pairs that are folded at one place are numbered in the order of their indexes. If the same pairs
+// Pairs that are folded together are numbered in the order of their indexes. If the same pairs
 // are then listed in another order, this has the index that each had before, so that the numbers in
 // a place stay right.
 internal data Listing { first_indexes: List<Size> = [] }

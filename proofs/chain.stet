@@ -34,9 +34,9 @@ spec fn Tail.is_from(self, pairs: [Pair], depths: [Int]) -> Bool {
   pairs.get(@index) == @pair and depths.get(@index) == @depth and @pair.is_upright()
 }
 
-// Whether the tail of some depth ends at or above a place in the right document.
-spec fn ends_by(tails: [Tail], depth: Int, place: Int) -> Bool {
-  0 <= depth < tails.size and tails[depth].pair.right.bottom <= place
+// Whether the tail of some depth ends at or above a distance down the right document.
+spec fn ends_by(tails: [Tail], depth: Int, distance: Int) -> Bool {
+  0 <= depth < tails.size and tails[depth].pair.right.bottom <= distance
 }
 
 // The tails are in order, and each pair that has a depth is either unpassed, or ends no higher than

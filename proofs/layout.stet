@@ -6,7 +6,7 @@ proof fn stops_are_edges(layout: Layout, leader: Side) {
   claim stops.size == layout.edge_count() and every i, stop in stops {
     stop.leader == layout.edge_offset(leader, i)
       and stop.follower == layout.edge_offset(leader.other(), i)
-      and stop.place == layout.edge(leader.other(), i)
+      and stop.follower_distance == layout.edge(leader.other(), i)
   }
 
   claim share_anything(stops) == layout.shares_anything(leader)
@@ -29,7 +29,7 @@ proof fn stops_are_in_order(
     every i in 0..j {
       stops[i].leader <= stops[j].leader
         and stops[i].follower <= stops[j].follower
-        and stops[i].place <= stops[j].place
+        and stops[i].follower_distance <= stops[j].follower_distance
     }
   } by {
     edges_are_in_order(landmarks, side, leader, i, j)

@@ -82,7 +82,7 @@ proof fn progress_steps(route: Route, stop: Int, offset: Pixels) {
   require share_anything(route.stops) and 0 < stop < route.stops.size
   require route.stops[stop - 1].leader <= offset < route.stops[stop].leader
 
-  spec is_lacking = route.stops[stop].place == route.stops[stop - 1].place
+  spec is_lacking = route.stops[stop].follower_distance == route.stops[stop - 1].follower_distance
   claim route.progress.at(offset + 1) - route.progress.at(offset) == if is_lacking { 0 } else { 1 }
   claim progress_to(route.stops, stop - 1) <= route.progress.at(offset)
   claim route.progress.at(offset + 1) <= progress_to(route.stops, stop)
@@ -147,7 +147,7 @@ proof fn lag_shrinks_evenly(
 
 proof fn makes_no_progress(stops: [Stop], upper: Int, lower: Int) {
   require are_in_order(stops) and 0 <= upper <= lower < stops.size
-  require stops[upper].place == stops[lower].place
+  require stops[upper].follower_distance == stops[lower].follower_distance
 
   claim progress_to(stops, upper) == progress_to(stops, lower)
 

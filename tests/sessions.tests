@@ -386,12 +386,12 @@ test "scrolling a diff pixel by pixel, in either pane by turns, never jumps or r
   }
 }
 
-// The offset at which a place is on the reading line, as the README describes that line.
-fn offset_for(pane: Pane, place: Int) -> Int {
-  (bottom, below) = (max(pane.content - pane.viewport, 0), pane.content - place)
-  if pane.content <= 2 * pane.viewport { return bottom * place / max(pane.content, 1) }
+// The offset at which a point is on the reading line, as the README describes that line.
+fn offset_for(pane: Pane, distance: Int) -> Int {
+  (bottom, below) = (max(pane.content - pane.viewport, 0), pane.content - distance)
+  if pane.content <= 2 * pane.viewport { return bottom * distance / max(pane.content, 1) }
   if below <= pane.viewport { return bottom - below / 2 }
-  if place <= pane.viewport { place / 2 } else { place - pane.viewport / 2 }
+  if distance <= pane.viewport { distance / 2 } else { distance - pane.viewport / 2 }
 }
 
 // How far a pane scrolls through the sections that the other one has too.
