@@ -2,9 +2,9 @@
 part layout_rules, proofs/layout
 
 import ./chain { can_all_be_kept, longest_chain }
-import ./numbering { Rank, is_top_edge, rank_of, top_edge }
 import ./geometry { Pair, Pane, Pixels, Region, Side, reads_in_order }
 import ./measurements { Measurements }
+import ./numbering { Rank, is_top_edge, rank_of, top_edge }
 import ./route {
   Route, Stop, are_in_order, keeps_in_proportion, keeps_to_top_speed, meets_stop, share_anything,
   waits_between,

@@ -1,7 +1,7 @@
 // Where a pane is in its document, in terms that outlast a change to the layout.
-import ./numbering { is_top_edge, rank_of }
 import ./geometry { Pair, Pixels, Side, share }
 import ./layout { Layout }
+import ./numbering { is_top_edge, rank_of }
 import ./survivors { Edge, reach_both_ends }
 
 internal type Place = top | bottom | between(Between)

@@ -1,8 +1,8 @@
 // Works out which pairs survive from one layout to the next.
 import ./chain { longest_chain }
-import ./numbering { Rank, bottom_edge, first_edge, last_edge, top_edge }
 import ./geometry { Pair, Region }
 import ./layout { Layout }
+import ./numbering { Rank, bottom_edge, first_edge, last_edge, top_edge }
 
 // Why a list of old indexes was refused. A case holds the index of the new pair that's at fault.
 pub type BadIndexes = wrong_length | unknown(Size) | repeated(Size)
@@ -134,6 +134,8 @@ fn Listing.ranked(self, layout: Layout) -> List<Size> {
 // An edge that survives, by its number in each layout.
 internal data Edge { was: Size, now: Size }
 
+type KeptRank = Rank where it >= 0
+
 // Returns the documents' top, the top and bottom of each survivor in order, and the documents'
 // bottom.
 internal fn surviving_edges(
@@ -152,11 +154,11 @@ internal fn surviving_edges(
   claim reach_both_ends(result, before)
 
   (old_kept, new_kept) = (old_listing.ranked(before), new_listing.ranked(after))
-  var old_ranks = List<Size?>.filled(before.measured.pairs.size, none)
+  var old_ranks = List<KeptRank?>.filled(before.measured.pairs.size, none)
   for rank, index in old_kept { old_ranks[index] = rank }
 
   // With the old layout set beside the new one, pairs that have changed order cross.
-  var ranks = List<(Size, Size)>(), moves = List<Pair>()
+  var ranks = List<(KeptRank, KeptRank)>(), moves = List<Pair>()
   for rank, index in new_kept {
     old_index = old_indexes[index] else continue
     old_rank = old_ranks[old_index] else continue

@@ -1,6 +1,6 @@
-import ./numbering { rank_of }
 import ./geometry { Pane }
 import ./helpers { blocks, pair, with_pairs_reversed, wrapped }
+import ./numbering { rank_of }
 
 test "with no list, indexes are as they were, and further pairs are new" {
   expect checked_indexes(none, 2, 3) == [0, 1, none]
