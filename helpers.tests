@@ -21,6 +21,8 @@ pub fn Section.heights(self) -> (Int, Int) {
 
 pub data Documents { left: Pane, right: Pane, pairs: List<Pair> }
 
+pub fn Documents.layout(self) -> Layout { Layout(@left, @right, @pairs) }
+
 pub fn stack(sections: [Section], left_viewport: u8, right_viewport: u8) -> Documents {
   var pairs = List<Pair>(), left = 0, right = 0
   for section in sections {
@@ -40,6 +42,10 @@ pub fn stack(sections: [Section], left_viewport: u8, right_viewport: u8) -> Docu
   }
 }
 
+pub fn unpaired(left: Size, right: Size, viewport: Size = 100) -> Layout {
+  Layout(Pane { content: left, viewport }, Pane { content: right, viewport }, [])
+}
+
 // Each row has a pair, and the right document has one more row at `added`.
 pub fn with_added_row(rows: Size, added: Size, viewport: Size) -> Layout {
   pairs = List.filled_by(rows, row => {
@@ -55,6 +61,14 @@ pub fn with_left_section() -> Layout {
   Layout(Pane { content: 3800, viewport: 400 }, Pane { content: 3000, viewport: 400 }, [
     pair(0, 1000, 0, 1000),
     pair(1800, 3800, 1000, 3000),
+  ])
+}
+
+// Only the right document has the 2000 between the two pairs.
+pub fn around_section(content: Size = 6000, margin: Size = 0, left_viewport: Size = 800) -> Layout {
+  Layout(Pane { content: 4000, viewport: left_viewport }, Pane { content, viewport: 800 }, [
+    pair(0, 2000, margin, margin + 2000),
+    pair(2000, 4000, margin + 4000, margin + 6000),
   ])
 }
 
@@ -83,6 +97,17 @@ pub fn view(heights: [(Int, Int)]) -> Layout {
 // Four blocks, each this tall on the left and 2000 tall on the right.
 pub fn wrapped(height: Size, viewport: Size = 400) -> Layout {
   blocks(List<(Int, Int)>.filled(4, (height, 2000)), viewport)
+}
+
+// The same source, with its preview hidden.
+pub fn source(height: Size = 1000) -> Layout { view(List<(Int, Int)>.filled(4, (height, 0))) }
+
+pub fn with_right_viewport(layout: Layout, viewport: Size) -> Layout {
+  Layout(layout.pane(:left), Pane { ..layout.pane(:right), viewport }, layout.measured.pairs)
+}
+
+pub fn with_more_pairs(layout: Layout, others: [Pair]) -> Layout {
+  Layout(layout.pane(:left), layout.pane(:right), layout.measured.pairs + others)
 }
 
 pub fn with_pairs_reversed(layout: Layout) -> Layout {

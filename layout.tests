@@ -71,7 +71,7 @@ test "the bands are those that a full scan finds" (
     }
   }
 
-  expect Layout(documents.left, documents.right, documents.pairs).bands(left, right) == expected
+  expect documents.layout().bands(left, right) == expected
 }
 
 fn followed(layout: Layout, leader: Side, offsets: [Int]) -> List<Int> {
@@ -119,8 +119,7 @@ test "a glide doesn't reach into the wait beside it" {
 test "a row that rounds to no scrolling isn't one that the follower lacks" {
   for rows in 41..=120 {
     sections = [Section.right_only(1)] + List.filled(rows, Section.matched(1, 1))
-    documents = stack(sections, 40, 40)
-    layout = Layout(documents.left, documents.right, documents.pairs)
+    layout = stack(sections, 40, 40).layout()
     for side in Side.all {
       offsets = List.filled_by(
         layout.pane(side).max_offset() + 1,
@@ -195,7 +194,7 @@ test "rows that the leader really lacks are still glided over, even a few near a
   rows = List.filled(10, Section.matched(1, 1))
   added = List.filled(4, Section.right_only(1))
   documents = stack(rows + added + List.filled(200, Section.matched(1, 1)), 40, 40)
-  layout = Layout(documents.left, documents.right, documents.pairs)
+  layout = documents.layout()
   expect followed(layout, :left, [4, 5, 6, 7, 10, 30]) == [4, 5, 6, 7, 11, 34]
 }
 
@@ -219,7 +218,7 @@ test "an aligned follower goes from end to end, never back, and waits" (
   // The documents share at least two viewports in the middle.
   documents =
     stack(sections + [:matched(255, 255), :matched(255, 255)] + sections, viewports.0, viewports.1)
-  layout = Layout(documents.left, documents.right, documents.pairs)
+  layout = documents.layout()
   pane = layout.pane(side)
   offsets = List.filled_by(pane.max_offset() + 1, offset => layout.follower_offset(side, offset))
   expect offsets.is_sorted() and offsets[0] == 0
@@ -245,7 +244,7 @@ test "the follower waits just while the leader's middle is in a section that it 
   section: Section = if is_paired { :left_only(height) } else { :unpaired(height, 0) }
   above = before + margin
   documents = stack(above + [section] + margin + after, viewports.0, viewports.1)
-  layout = Layout(documents.left, documents.right, documents.pairs)
+  layout = documents.layout()
 
   (top, distance) = (stack(above, 0, 0).left.content, stack(above, 0, 0).right.content)
   first = top - viewports.0 / 2
@@ -262,7 +261,7 @@ test "with no sudden stretch, every landmark is in the middle of both viewports 
 ) {
   margin: List<Section> = [:unpaired(250, 250)]
   documents = stack(margin + heights.map(((a, b)) => Section.matched(a, b)) + margin, 200, 120)
-  layout = Layout(documents.left, documents.right, documents.pairs)
+  layout = documents.layout()
   (own_middle, other_middle) = if side is :left { (100, 60) } else { (60, 100) }
   for given in documents.pairs {
     (own, other) = (given.on(side), given.on(side.other()))

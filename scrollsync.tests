@@ -1,4 +1,7 @@
-import ./helpers { blocks, pair, with_added_row, with_left_section }
+import ./helpers {
+  around_section, blocks, pair, unpaired, with_added_row, with_left_section, with_more_pairs,
+  with_pairs_reversed,
+}
 
 test "the follower is only commanded when it has to move" {
   var sync = Sync(with_left_section())
@@ -126,10 +129,6 @@ test "the tallest documents don't overflow" {
   expect sync.offset(:right) == pane.max_offset()
 }
 
-fn unpaired(left: Pixels, right: Pixels) -> Layout {
-  Layout(Pane { content: left, viewport: 100 }, Pane { content: right, viewport: 100 }, [])
-}
-
 test "a new layout moves the follower, and not the leader" {
   var sync = Sync(unpaired(1100, 1100))
   _ = sync.scrolled(:right, 500)
@@ -241,28 +240,24 @@ test "but it shows where the pane is, so being pulled up from there is an echo" 
   expect sync.scrolled(:right, 510) is none and sync.leader == :left
 }
 
-fn unpaired_in(viewport: Pixels, left: Pixels, right: Pixels) -> Layout {
-  Layout(Pane { content: left, viewport }, Pane { content: right, viewport }, [])
-}
-
 test "once a pane is idle, an echo that it merged can't hide the user's move to the bottom" {
-  var sync = Sync(unpaired_in(400, 5000, 5000))
+  var sync = Sync(unpaired(5000, 5000, viewport: 400))
   for offset in [4599, 4600] {
     expect sync.scrolled(:left, offset) == Command { side: :right, offset }
   }
 
   expect sync.scrolled(:right, 4600) is none
   sync.idle(:right)
-  expect sync.set_layout(unpaired_in(700, 5000, 5000)) is none
+  expect sync.set_layout(unpaired(5000, 5000, viewport: 700)) is none
   for side in Side.all { expect sync.scrolled(side, 4300) is none }
-  expect sync.set_layout(unpaired_in(400, 5000, 5000)) is none
+  expect sync.set_layout(unpaired(5000, 5000, viewport: 400)) is none
   expect sync.scrolled(:right, 4600) == Command { side: :left, offset: 4600 }
   expect sync.leader == :right
 }
 
 // The right pane is sent to its bottom and back, and reports only where it ends up.
 fn after_merged_round_trip() -> Sync {
-  var sync = Sync(unpaired_in(400, 2000, 5000))
+  var sync = Sync(unpaired(2000, 5000, viewport: 400))
   expect sync.scrolled(:left, 800) == Command { side: :right, offset: 2300 }
   expect sync.scrolled(:right, 2300) is none
   expect sync.scrolled(:left, 1600) == Command { side: :right, offset: 4600 }
@@ -287,20 +282,13 @@ test "a skipped command is still awaited from a pane that isn't said to be idle"
 }
 
 test "the other pane's commands, and later ones, are still awaited after a pane is idle" {
-  var sync = Sync(unpaired_in(400, 2000, 5000))
+  var sync = Sync(unpaired(2000, 5000, viewport: 400))
   expect sync.scrolled(:left, 800) == Command { side: :right, offset: 2300 }
   sync.idle(:left)
   expect sync.scrolled(:right, 2300) is none and sync.leader == :left
   sync.idle(:right)
   expect sync.scrolled(:left, 1600) == Command { side: :right, offset: 4600 }
   expect sync.scrolled(:right, 4600) is none and sync.leader == :left
-}
-
-// Only the right document has its section from 2000 to 4000.
-const around_section: List<Pair> = [pair(0, 2000, 0, 2000), pair(2000, 4000, 4000, 6000)]
-
-fn measured(pairs: [Pair]) -> Layout {
-  Layout(Pane { content: 4000, viewport: 800 }, Pane { content: 6000, viewport: 800 }, pairs)
 }
 
 // The user has just switched to the left pane, and the right one is far behind.
@@ -314,22 +302,22 @@ fn catching_up(layout: Layout) -> Sync {
 }
 
 test "measuring again just after a switch of panes moves nothing" {
-  var sync = catching_up(measured(around_section))
-  expect sync.set_layout(measured(around_section)) is none
+  var sync = catching_up(around_section())
+  expect sync.set_layout(around_section()) is none
   expect sync.scrolled(:left, 1602) == Command { side: :right, offset: 1718 }
 }
 
 test "nor do the same pairs in another order, though the bands take their new indexes" {
-  var sync = catching_up(measured(around_section))
-  expect sync.set_layout(measured(around_section.reversed())) is none
+  var sync = catching_up(around_section())
+  expect sync.set_layout(with_pairs_reversed(around_section())) is none
   expect sync.bands().map(band => band.pair_index) == [1, 0]
   expect sync.scrolled(:left, 1602) == Command { side: :right, offset: 1718 }
 }
 
 test "any other pairs put the follower in step, even if the same ones are kept" {
   crossing = pair(0, 4000, 100, 200)
-  var sync = catching_up(measured(around_section + [crossing]))
-  layout = measured(around_section + List.filled(each(0, 1), pair(0, 4000, 100, 201)))
+  var sync = catching_up(with_more_pairs(around_section(), [crossing]))
+  layout = with_more_pairs(around_section(), List.filled(each(0, 1), pair(0, 4000, 100, 201)))
   expect layout.kept() == [0, 1]
   expect sync.set_layout(layout) == Command { side: :right, offset: 2606 }
 }

@@ -1,7 +1,9 @@
 // Going to a pair in both panes, case by case.
-import scrollsync { Command, Layout, Pair, Pane, Sync }
+import scrollsync { Command, Layout, Pane, Sync }
 
-import ../helpers { blocks, pair, with_pairs_reversed, wrapped }
+import ../helpers {
+  blocks, pair, with_more_pairs, with_pairs_reversed, with_right_viewport, wrapped,
+}
 import ./reports { expect_no_moves, keep, left, right, scroll }
 
 // Goes to a pair, and the commands are reported at once.
@@ -10,15 +12,8 @@ fn go(edit sync: Sync, pair_index: Int, expected: [Command], margin: Size = 0) {
   expect_no_moves(edit sync, expected)
 }
 
-// Four pairs that are 1000 tall on the left and 2000 on the right, and any others.
-fn headings(right_viewport: Size = 400, others: [Pair] = []) -> Layout {
-  pairs = List.filled_by(4, at => pair(1000 * at, 1000 * (at + 1), 2000 * at, 2000 * (at + 1)))
-  preview = Pane { content: 8000, viewport: right_viewport }
-  Layout(Pane { content: 4000, viewport: 400 }, preview, pairs + others)
-}
-
 fn at_pair_two() -> Sync {
-  var sync = Sync(headings())
+  var sync = Sync(wrapped(1000))
   go(edit sync, 2, [left(2000), right(4000)])
   sync
 }
@@ -32,12 +27,12 @@ test "a heading comes to the top of both panes, and going there again moves noth
 
 test "a margin counts as at most half the shorter viewport" {
   (viewport, margin, gap) = each((400, 50, 50), (400, 900, 200), (301, 900, 150))
-  var sync = Sync(headings(viewport))
+  var sync = Sync(with_right_viewport(wrapped(1000), viewport))
   go(edit sync, 2, [left(2000 - gap), right(4000 - gap)], margin)
 }
 
 test "a pane that's already there isn't commanded" {
-  var sync = Sync(headings())
+  var sync = Sync(wrapped(1000))
   scroll(edit sync, :left, 2000, right(4200))
   go(edit sync, 2, [right(4000)])
 }
@@ -68,7 +63,7 @@ test "a follower that was catching up has its whole glide again" {
 }
 
 test "the echoes of pressing next quickly are no moves" {
-  var sync = Sync(headings())
+  var sync = Sync(wrapped(1000))
   for index in 1..=3 {
     expect sync.go_to(index) == [left(1000 * index), right(2000 * index)]
   }
@@ -96,7 +91,7 @@ test "lines that a diff adds have a top in the pane that lacks them" {
 }
 
 test "a discarded or unknown pair is refused, and nothing changes" {
-  var sync = Sync(headings(others: [pair(500, 3500, 100, 200)]))
+  var sync = Sync(with_more_pairs(wrapped(1000), [pair(500, 3500, 100, 200)]))
   scroll(edit sync, :left, 1500, right(3200))
   expect sync.go_to(4) fails :discarded(4)
   expect sync.go_to(5) fails :unknown(5)
@@ -105,7 +100,7 @@ test "a discarded or unknown pair is refused, and nothing changes" {
 }
 
 test "the leader keeps the lead, and its command comes first" {
-  var sync = Sync(headings())
+  var sync = Sync(wrapped(1000))
   scroll(edit sync, :right, 3200, left(1500))
   go(edit sync, 2, [right(4000), left(2000)])
   expect sync.leader == :right
@@ -134,7 +129,7 @@ test "at opposite ends the leader stops a unit short, so reaching its end still 
 
 test "measuring again moves nothing, and an index is one of the present layout's" {
   var sync = at_pair_two()
-  expect sync.set_layout(with_pairs_reversed(headings())) is none
+  expect sync.set_layout(with_pairs_reversed(wrapped(1000))) is none
   go(edit sync, 1, [])
   go(edit sync, 2, [left(1000), right(2000)])
 }
@@ -149,14 +144,14 @@ test "a resize keeps the heading at the top of both panes, and not an earlier pl
 }
 
 test "a pane that missed by the tolerance isn't sent again" {
-  var sync = Sync(headings())
+  var sync = Sync(wrapped(1000))
   _ = sync.go_to(2)
   expect_no_moves(edit sync, [left(1999), right(4001)])
   go(edit sync, 2, [])
 }
 
 test "nor is it sent to just where it landed, which it would never echo" {
-  var sync = Sync(headings())
+  var sync = Sync(wrapped(1000))
   _ = sync.go_to(2, margin: 1)
   expect_no_moves(edit sync, [left(2000), right(3999)])
   go(edit sync, 2, [right(4000)])
@@ -164,17 +159,17 @@ test "nor is it sent to just where it landed, which it would never echo" {
 }
 
 test "a pane that has come to rest away from its offset is sent, though that offset is right" {
-  var sync = Sync(headings())
+  var sync = Sync(wrapped(1000))
   expect sync.scrolled(:right, 3200) == left(1500)
   _ = sync.scrolled(:left, 1000)
-  _ = sync.keep_place(headings(right_viewport: 300), typing_in: :left)
+  _ = sync.keep_place(with_right_viewport(wrapped(1000), 300), typing_in: :left)
   expect_no_moves(edit sync, [left(1500)])
   expect sync.offset(:left) == 1000
   go(edit sync, 1, [left(1000), right(2000)])
 }
 
 test "an older command that would take a pane away is overruled" {
-  var sync = Sync(headings())
+  var sync = Sync(wrapped(1000))
   expect sync.scrolled(:right, 3200) == left(1500)
   _ = sync.scrolled(:left, 1000)
   expect sync.go_to(1) == [left(1000), right(2000)]
@@ -182,7 +177,7 @@ test "an older command that would take a pane away is overruled" {
 }
 
 test "a scroll that's reported before the echo is the user's move, and the echo is then followed" {
-  var sync = Sync(headings())
+  var sync = Sync(wrapped(1000))
   _ = sync.go_to(2)
   expect sync.scrolled(:left, 1500) == right(3200)
   expect sync.scrolled(:left, 2000) == right(4200)

@@ -1,27 +1,21 @@
 // Keeping the place when one pane can't scroll, because it's hidden or its document fits.
 import scrollsync { Layout, Pane, Side, Sync }
 
-import ../helpers { Section, blocks, pair, stack, wrapped }
+import ../helpers { Section, blocks, pair, source, stack, with_right_viewport, wrapped }
 import ./reports { keep, left, offsets, right, scroll }
-
-// The source of `wrapped(height)`, with its preview hidden.
-fn hidden(height: Size = 1000) -> Layout {
-  pairs = List.filled_by(4, at => pair(height * at, height * (at + 1), 0, 0))
-  Layout(Pane { content: 4 * height, viewport: 400 }, Pane { content: 0, viewport: 0 }, pairs)
-}
 
 const second_replaced: List<Int?> = [0, none, 2, 3]
 
 fn hidden_while_leading(offset: Size = 3200) -> Sync {
   var sync = Sync(wrapped(1000))
   scroll(edit sync, :right, offset, left(1500))
-  expect keep(edit sync, hidden()).is_empty()
+  expect keep(edit sync, source()).is_empty()
   sync
 }
 
 test "showing the preview after an edit leaves the source where it is" {
   var sync = hidden_while_leading()
-  expect keep(edit sync, hidden(), second_replaced).is_empty() and sync.leader == :right
+  expect keep(edit sync, source(), second_replaced).is_empty() and sync.leader == :right
   expect keep(edit sync, wrapped(1000)) == [right(3200)] and sync.leader == :left
   scroll(edit sync, :left, 1510, right(3220))
 }
@@ -41,28 +35,26 @@ test "a preview that still has its place goes back there, and still leads" {
 
 test "it doesn't move the source to match, then or at the next change" {
   var sync = hidden_while_leading()
-  expect keep(edit sync, hidden(3000)) == [left(4500)]
+  expect keep(edit sync, source(3000)) == [left(4500)]
   expect keep(edit sync, wrapped(3000)) == [right(3200)]
   expect keep(edit sync, wrapped(3000, viewport: 410)).is_empty()
 }
 
 test "nor does it take the source to its end" {
   var sync = hidden_while_leading()
-  source = Pane { content: 4000, viewport: 400 }
-  pairs = List.filled_by(4, at => pair(1000 * at, 1000 * (at + 1), 2000 * at, 2000 * (at + 1)))
-  tall = Layout(source, Pane { content: 8000, viewport: 5000 }, pairs)
+  tall = with_right_viewport(wrapped(1000), 5000)
   expect keep(edit sync, tall) == [right(3000)] and sync.leader == :left
 }
 
 test "a hidden follower that was in step is so again" {
   var sync = Sync(wrapped(1000))
   scroll(edit sync, :left, 1500, right(3200))
-  expect keep(edit sync, hidden()).is_empty()
+  expect keep(edit sync, source()).is_empty()
   expect keep(edit sync, wrapped(2000)) == [left(3000), right(3000)]
 }
 
 test "a preview that was first shown beside the source doesn't go to its top once it's alone" {
-  var sync = Sync(hidden())
+  var sync = Sync(source())
   expect sync.scrolled(:left, 1500) is none
   expect keep(edit sync, wrapped(1000)) == [right(3200)]
   expect keep(edit sync, wrapped(100)).is_empty() and offsets(sync) == (0, 3200)
@@ -70,14 +62,14 @@ test "a preview that was first shown beside the source doesn't go to its top onc
 
 test "the source's place outlasts a time when neither pane can scroll" {
   var sync = hidden_while_leading()
-  _ = keep(edit sync, hidden(), second_replaced)
-  _ = keep(edit sync, hidden(100))
+  _ = keep(edit sync, source(), second_replaced)
+  _ = keep(edit sync, source(100))
   expect keep(edit sync, wrapped(1000)) == [left(1500), right(3200)]
 }
 
 test "while the leader is hidden, a change above the pair at the other's top doesn't move it" {
   var sync = hidden_while_leading()
-  _ = keep(edit sync, hidden(), second_replaced)
+  _ = keep(edit sync, source(), second_replaced)
   pairs = [(0, 1000), (1000, 1500), (1500, 2500), (2500, 3500), (3500, 4500)].map(
     ((top, bottom)) => pair(top, bottom, 0, 0)
   )
@@ -130,8 +122,7 @@ fn side_by_side(halves: [Half]) -> Layout {
   (a, b) = (halves[0], halves[1])
   var sections = List.filled_by(4, at => Section.matched(a.heights[at], b.heights[at]))
   sections.insert(2, :unpaired(a.margin, b.margin))
-  documents = stack(sections, 4 * a.viewport, 4 * b.viewport)
-  Layout(documents.left, documents.right, documents.pairs)
+  stack(sections, 4 * a.viewport, 4 * b.viewport).layout()
 }
 
 type Step = drag(Rows) | go_to(Rows) | resize(Half) | type_in(Half) | rewrite(Half, [Bool; 4])

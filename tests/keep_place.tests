@@ -1,15 +1,13 @@
 // Keeping the user's place through a resize or an edit, case by case.
 import scrollsync { Command, Layout, Pane, Side, Sync }
 
-import ../helpers { blocks, pair, with_pairs_reversed, wrapped }
-import ./reports { expect_no_moves, left, right, scroll }
+import ../helpers { around_section, blocks, pair, with_pairs_reversed, wrapped }
+import ./reports { expect_no_moves, keep, left, right, scroll }
 
-// Makes a change, whose commands are reported at once.
-fn change(edit sync: Sync, layout: Layout, expected: [Command], old_indexes: [Int?]? = none) {
+// Makes a change that gives these commands, and leaves the lead where it was.
+fn expect_kept(edit sync: Sync, layout: Layout, expected: [Command], old_indexes: [Int?]? = none) {
   leader = sync.leader
-  expect sync.keep_place(layout, old_indexes) == expected
-  expect sync.leader == leader
-  expect_no_moves(edit sync, expected)
+  expect keep(edit sync, layout, old_indexes) == expected and sync.leader == leader
 }
 
 // Starts on four pairs that are 1000 tall on the left, and 2000 on the right.
@@ -21,34 +19,36 @@ fn scrolled_to(side: Side, offset: Int, expected: Command) -> Sync {
 
 test "a rewrap keeps the leader's place, and puts the follower in step" {
   var sync = scrolled_to(:left, 1500, right(3200))
-  change(edit sync, wrapped(2000), [left(3000), right(3000)])
+  expect_kept(edit sync, wrapped(2000), [left(3000), right(3000)])
   scroll(edit sync, :left, 3010, right(3010))
 }
 
 test "a rewrap leaves panes at their bottom, or at their top" {
   var sync = scrolled_to(:left, 3600, right(7600))
-  change(edit sync, wrapped(2000), [left(7600)])
+  expect_kept(edit sync, wrapped(2000), [left(7600)])
   sync = Sync(wrapped(1000))
-  change(edit sync, wrapped(2000), [])
+  expect_kept(edit sync, wrapped(2000), [])
 }
 
 test "a picture that loads above moves only its own pane" {
   var sync = scrolled_to(:right, 3200, left(1500))
-  change(edit sync, blocks([(1000, 2600), (1000, 2000), (1000, 2000), (1000, 2000)]), [right(3800)])
+  expect_kept(edit sync, blocks([(1000, 2600), (1000, 2000), (1000, 2000), (1000, 2000)]), [
+    right(3800),
+  ])
 }
 
 test "a pair is added at the top" {
   var sync = scrolled_to(:left, 1500, right(3200))
   layout = blocks([(500, 700), (1000, 2000), (1000, 2000), (1000, 2000), (1000, 2000)])
-  change(edit sync, layout, [left(2000), right(3900)], [none, 0, 1, 2, 3])
+  expect_kept(edit sync, layout, [left(2000), right(3900)], [none, 0, 1, 2, 3])
 }
 
 test "the pair that's being read is removed" {
   var sync = scrolled_to(:left, 1500, right(3200))
-  change(edit sync, blocks(List.filled(3, (1000, 2000))), [left(1000), right(2200)], [0, 2, 3])
+  expect_kept(edit sync, blocks(List.filled(3, (1000, 2000))), [left(1000), right(2200)], [0, 2, 3])
 
   // Undoing that goes back inside it.
-  change(edit sync, wrapped(1000), [left(1500), right(3200)], [0, none, 1, 2])
+  expect_kept(edit sync, wrapped(1000), [left(1500), right(3200)], [0, none, 1, 2])
 }
 
 test "a place in a gap keeps its share of a pair that's added there" {
@@ -59,76 +59,66 @@ test "a place in a gap keeps its share of a pair that's added there" {
 
   pairs = [first, pair(1000, 2000, 1020, 3020), pair(2000, 5000, 3040, 6040)]
   longer = Layout(Pane { ..source, content: 5000 }, Pane { ..preview, content: 6040 }, pairs)
-  change(edit sync, longer, [right(2020), left(1400)], [0, none, 1])
+  expect_kept(edit sync, longer, [right(2020), left(1400)], [0, none, 1])
 }
 
 test "the last pair is moved to the top" {
   var sync = scrolled_to(:left, 1500, right(3200))
-  change(edit sync, wrapped(1000), [left(2500), right(5200)], [3, 0, 1, 2])
+  expect_kept(edit sync, wrapped(1000), [left(2500), right(5200)], [3, 0, 1, 2])
 }
 
 test "rounding doesn't lose a place" {
   var sync = scrolled_to(:left, 1501, right(3202))
-  change(edit sync, wrapped(500), [left(750), right(3600)])
-  change(edit sync, wrapped(1000), [left(1501), right(3202)])
+  expect_kept(edit sync, wrapped(500), [left(750), right(3600)])
+  expect_kept(edit sync, wrapped(1000), [left(1501), right(3202)])
 }
 
 test "nor does being cut short" {
   var sync = scrolled_to(:left, 3500, right(7375))
-  change(edit sync, wrapped(1000, viewport: 1000), [])
-  expect_no_moves(edit sync, [left(3000), right(7000)])
-  change(edit sync, wrapped(1000), [left(3500), right(7375)])
+  expect_kept(edit sync, wrapped(1000, viewport: 1000), [])
+  expect_kept(edit sync, wrapped(1000), [left(3500), right(7375)])
 }
 
 test "nor does measuring again by either call, or saying that a pane is idle" {
   var sync = scrolled_to(:left, 1501, right(3202))
   wide = wrapped(500)
-  change(edit sync, wide, [left(750), right(3600)])
-  change(edit sync, wide, [])
+  expect_kept(edit sync, wide, [left(750), right(3600)])
+  expect_kept(edit sync, wide, [])
   expect sync.set_layout(with_pairs_reversed(wide)) is none
   for side in Side.all { sync.idle(side) }
-  change(edit sync, wrapped(1000), [left(1501), right(3202)], [3, 2, 1, 0])
+  expect_kept(edit sync, wrapped(1000), [left(1501), right(3202)], [3, 2, 1, 0])
 }
 
 test "places are taken afresh once either pane is scrolled" {
   var sync = scrolled_to(:left, 1501, right(3202))
-  change(edit sync, wrapped(500), [left(750), right(3600)])
+  expect_kept(edit sync, wrapped(500), [left(750), right(3600)])
   if each(Side.all) is :left {
     scroll(edit sync, :left, 760, right(3640))
-    change(edit sync, wrapped(1000), [left(1520), right(3240)])
+    expect_kept(edit sync, wrapped(1000), [left(1520), right(3240)])
   } else {
     scroll(edit sync, :right, 3640, left(760))
-    change(edit sync, wrapped(1000), [left(1720)])
+    expect_kept(edit sync, wrapped(1000), [left(1720)])
   }
 }
 
 test "or once the old call is given a changed layout" {
   var sync = scrolled_to(:left, 1501, right(3202))
-  change(edit sync, wrapped(500), [left(750), right(3600)])
+  expect_kept(edit sync, wrapped(500), [left(750), right(3600)])
   expect sync.set_layout(wrapped(2000)) == right(750)
   expect_no_moves(edit sync, [right(750)])
-  change(edit sync, wrapped(1000), [left(375), right(843)])
+  expect_kept(edit sync, wrapped(1000), [left(375), right(843)])
 }
 
 test "or once one of their edges doesn't survive" {
   var sync = scrolled_to(:left, 1501, right(3202))
-  change(edit sync, wrapped(500), [left(750), right(3600)])
-  change(edit sync, wrapped(1000), [left(1500), right(3200)], [0, none, 2, 3])
+  expect_kept(edit sync, wrapped(500), [left(750), right(3600)])
+  expect_kept(edit sync, wrapped(1000), [left(1500), right(3200)], [0, none, 2, 3])
 }
 
 test "a follower keeps its own place while its leader can't scroll, and when it can again" {
   var sync = scrolled_to(:left, 1500, right(3200))
-  change(edit sync, blocks(List.filled(4, (100, 1000))), [right(1600)])
-  expect_no_moves(edit sync, [left(0)])
-  change(edit sync, wrapped(2000), [left(3000), right(3200)])
-}
-
-// Only the right document has the 2000 between the two pairs.
-fn around_section(content: Size, margin: Size = 0, left_viewport: Size = 800) -> Layout {
-  Layout(Pane { content: 4000, viewport: left_viewport }, Pane { content, viewport: 800 }, [
-    pair(0, 2000, margin, margin + 2000),
-    pair(2000, 4000, margin + 4000, margin + 6000),
-  ])
+  expect_kept(edit sync, blocks(List.filled(4, (100, 1000))), [right(1600)])
+  expect_kept(edit sync, wrapped(2000), [left(3000), right(3200)])
 }
 
 fn out_of_step() -> Sync {
@@ -141,26 +131,25 @@ fn out_of_step() -> Sync {
 test "a follower that's out of step stays put, and comes into step as the user scrolls on" {
   var sync = out_of_step(), by_old_call = out_of_step()
   expect by_old_call.set_layout(around_section(6100)) == right(2606)
-  change(edit sync, around_section(6100), [])
+  expect_kept(edit sync, around_section(6100), [])
   scroll(edit sync, :left, 1602, right(1718))
 }
 
 test "it goes with its own place" {
   var sync = out_of_step()
-  change(edit sync, around_section(6100, margin: 100), [right(1809)])
+  expect_kept(edit sync, around_section(6100, margin: 100), [right(1809)])
 }
 
 test "exact ends outrank its place, but don't lose it" {
   var sync = out_of_step()
-  change(edit sync, around_section(6000, left_viewport: 3000), [right(5200)])
-  expect_no_moves(edit sync, [left(1000)])
-  change(edit sync, around_section(6000), [left(1601), right(1709)])
+  expect_kept(edit sync, around_section(6000, left_viewport: 3000), [right(5200)])
+  expect_kept(edit sync, around_section(6000), [left(1601), right(1709)])
 }
 
 test "the same measurements change nothing but the bands' indexes" {
   var sync = out_of_step()
   same = around_section(6000)
-  change(edit sync, with_pairs_reversed(same), [], [1, 0])
+  expect_kept(edit sync, with_pairs_reversed(same), [], [1, 0])
   expect sync.bands().map(band => band.pair_index) == [1, 0]
   scroll(edit sync, :left, 2000, right(4000))
 }
@@ -185,7 +174,7 @@ fn after_wide_and_narrow() -> Sync {
 test "echoes and stops that are several layouts late are no moves, and lose no place" {
   var sync = after_wide_and_narrow()
   expect_no_moves(edit sync, [left(1600), left(1500), right(7000), left(6000), right(6000)])
-  change(edit sync, wrapped(1000), [left(3000), right(6250)])
+  expect_kept(edit sync, wrapped(1000), [left(3000), right(6250)])
 }
 
 test "nor are they moves once the old call has had a turn" {
@@ -242,7 +231,7 @@ test "the pane that's typed in leads and stays put, however its offset was round
 
 test "with no pane named, the same edit keeps the leader's place" {
   var sync = scrolled_to(:right, 3200, left(1500))
-  change(edit sync, with_typed_line(), [right(3214), left(1512)])
+  expect_kept(edit sync, with_typed_line(), [right(3214), left(1512)])
 }
 
 test "naming a pane changes nothing if the measurements are the same" {
@@ -252,9 +241,9 @@ test "naming a pane changes nothing if the measurements are the same" {
 
 test "a named pane's place is taken afresh where it stays" {
   var sync = scrolled_to(:left, 1501, right(3202))
-  change(edit sync, wrapped(500), [left(750), right(3600)])
+  expect_kept(edit sync, wrapped(500), [left(750), right(3600)])
   expect sync.keep_place(wrapped(1000), typing_in: :left) == [right(1687)]
-  change(edit sync, wrapped(2000), [left(1500), right(1500)])
+  expect_kept(edit sync, wrapped(2000), [left(1500), right(1500)])
 }
 
 test "a named pane stops at its new end with no command, and takes the other to its end" {
@@ -315,21 +304,21 @@ test "with no pane named, it's overruled" {
 
 test "a change just above a pair that has replaced the one being read doesn't move it" {
   var sync = scrolled_to(:left, 1500, right(3200))
-  change(edit sync, wrapped(1000), [], [0, none, 2, 3])
+  expect_kept(edit sync, wrapped(1000), [], [0, none, 2, 3])
   layout = blocks([(1000, 2000), (500, 700), (1000, 2000), (1000, 2000), (1000, 2000)])
-  change(edit sync, layout, [left(2000), right(3900)], [0, none, 1, 2, 3])
+  expect_kept(edit sync, layout, [left(2000), right(3900)], [0, none, 1, 2, 3])
 }
 
 test "nor does a change to the upper part of a pair that has been split" {
   var sync = scrolled_to(:left, 1500, right(3200))
   split = blocks([(1000, 2000), (200, 400), (800, 1600), (1000, 2000), (1000, 2000)])
-  change(edit sync, split, [], [0, none, none, 2, 3])
+  expect_kept(edit sync, split, [], [0, none, none, 2, 3])
   grown = blocks([(1000, 2000), (300, 400), (800, 1600), (1000, 2000), (1000, 2000)])
-  change(edit sync, grown, [left(1600)])
+  expect_kept(edit sync, grown, [left(1600)])
 }
 
 test "a place keeps its exact share of a pair that has replaced its own" {
   var sync = scrolled_to(:left, 1501, right(3202))
-  change(edit sync, wrapped(500), [left(750), right(3600)], [0, none, 2, 3])
-  change(edit sync, wrapped(1000), [left(1501), right(3202)])
+  expect_kept(edit sync, wrapped(500), [left(750), right(3600)], [0, none, 2, 3])
+  expect_kept(edit sync, wrapped(1000), [left(1501), right(3202)])
 }

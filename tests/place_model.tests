@@ -30,10 +30,7 @@ fn Draft.scrolls(self, side: Side) -> Bool { @layout().pane(side).max_offset() >
 
 fn Draft.is_alone(self, side: Side) -> Bool { @scrolls(side) and not @scrolls(side.other()) }
 
-fn Draft.layout(self) -> Layout {
-  documents = @documents()
-  Layout(documents.left, documents.right, documents.pairs)
-}
+fn Draft.layout(self) -> Layout { @documents().layout() }
 
 fn Draft.paired_ids(self) -> List<Int> {
   @blocks.filter(block => block.section is not :unpaired(_, _)).map(block => block.id)

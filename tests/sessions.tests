@@ -1,7 +1,7 @@
 // Whole sessions, with panes that are slow to act and slow to report, and a user in each of them.
 import scrollsync { BadRegion, Command, Layout, Pane, Side, Sync }
 
-import ../helpers { Section, Tangle, stack, with_pairs_reversed }
+import ../helpers { Section, Tangle, stack, unpaired, with_pairs_reversed }
 
 // If a user lands on a commanded offset, that can't be told from a merged echo, and the echoes that
 // are then on their way can't be told from the user's next moves. Those are `unclear`.
@@ -157,8 +157,7 @@ fn Session.is_quiet(self) -> Bool {
 // Both documents begin and end with more than two viewports that they share.
 fn layout_of(sections: [Section], viewport: u8) -> Layout {
   margin: List<Section> = [:matched(255, 255), :matched(255, 255)]
-  documents = stack(margin + sections + margin, viewport, viewport)
-  Layout(documents.left, documents.right, documents.pairs)
+  stack(margin + sections + margin, viewport, viewport).layout()
 }
 
 type Miss = Int where -3 <= it <= 3
@@ -217,10 +216,7 @@ test "however reports race, no echo leads, and the panes come to rest in place" 
 
 data Edited { sections: List<Section>, viewports: (u8, u8) }
 
-fn Edited.layout(self) -> Layout {
-  documents = stack(@sections, @viewports.0, @viewports.1)
-  Layout(documents.left, documents.right, documents.pairs)
-}
+fn Edited.layout(self) -> Layout { stack(@sections, @viewports.0, @viewports.1).layout() }
 
 test "nor does an echo lead while edits change the documents and their pairs" (
   first: Edited,
@@ -231,30 +227,29 @@ test "nor does an echo lead while edits change the documents and their pairs" (
   session.play(events, edited => edited.layout())
 }
 
-// In documents this short, commands and ends are often within the tolerance of each other.
 type Rows = Int where 0 <= it <= 8
 
-fn unpaired(heights: (Rows, Rows)) -> Layout {
-  Layout(Pane { content: heights.0, viewport: 1 }, Pane { content: heights.1, viewport: 1 }, [])
-}
+// In documents this short, commands and ends are often within the tolerance of each other.
+data Short { left: Rows, right: Rows }
+
+const eight_rows = Short { left: 8, right: 8 }
+
+fn Short.layout(self) -> Layout { unpaired(@left, @right, viewport: 1) }
 
 test "nor does one lead in short documents that keep shrinking and growing" (
   tolerance: Tolerance,
-  events: [Event<(Rows, Rows)>; 60],
+  events: [Event<Short>; 60],
 ) {
-  var session = Session(unpaired((8, 8)), tolerance)
-  session.play(events, unpaired)
+  var session = Session(eight_rows.layout(), tolerance)
+  session.play(events, Short.layout)
 }
 
 // With nobody in the right pane, none of its reports can be unclear.
-test "a pane that nobody touches never leads" (
-  tolerance: Tolerance,
-  events: [Event<(Rows, Rows)>; 100],
-) {
-  var session = Session(unpaired((8, 8)), tolerance)
+test "a pane that nobody touches never leads" (tolerance: Tolerance, events: [Event<Short>; 100]) {
+  var session = Session(eight_rows.layout(), tolerance)
   session.play(
     events.filter(event => event is not (:drag(:right, _) | :wheel(:right, _))),
-    unpaired,
+    Short.layout,
   )
   expect session.sync.leader == :left
 }
@@ -262,11 +257,11 @@ test "a pane that nobody touches never leads" (
 // The other pane may still be busy, and each round's echoes are later than the last round's `idle`.
 test "whatever came before, an idle pane's user leads, and still no echo does" (
   tolerance: Tolerance,
-  rounds: [([Event<(Rows, Rows)>; 12], Side, Rows?); 8],
+  rounds: [([Event<Short>; 12], Side, Rows?); 8],
 ) {
-  var session = Session(unpaired((8, 8)), tolerance)
+  var session = Session(eight_rows.layout(), tolerance)
   for (events, side, drag) in rounds {
-    session.race(events, unpaired)
+    session.race(events, Short.layout)
     session.idle(side)
     offset = drag else continue
     before = session.panes[Int(side)].offset
@@ -275,10 +270,10 @@ test "whatever came before, an idle pane's user leads, and still no echo does" (
     if session.panes[Int(side)].offset != before { expect session.sync.leader == side }
   }
 
-  session.play([], unpaired)
+  session.play([], Short.layout)
 }
 
-type Turn = drag(Side, Rows) | resize(Rows, Rows) | resize_and_merge(Rows, Rows)
+type Turn = drag(Side, Rows) | resize(Short) | resize_and_merge(Short)
 
 // The sessions above excuse a user who lands where the pane was ever sent. Here each pane lands
 // exactly and has reported before the next turn, so there's no echo to mistake the user for.
@@ -286,7 +281,7 @@ test "once the panes have answered, every move of the user's leads" (
   tolerance: Tolerance,
   turns: [Turn; 30],
 ) {
-  var session = Session(unpaired((8, 8)), tolerance)
+  var session = Session(eight_rows.layout(), tolerance)
   session.excess = each(0, 100)
   measurements = each(1, 2)  // Each pane may have its own handler for a resize.
   for turn in turns {
@@ -297,11 +292,11 @@ test "once the panes have answered, every move of the user's leads" (
         session.deliver(side)
         if session.panes[Int(side)].offset != before { expect session.sync.leader == side }
       }
-      :resize(left, right) => {
-        for _ in 0..measurements { session.resize(unpaired((left, right))) }
+      :resize(heights) => {
+        for _ in 0..measurements { session.resize(heights.layout()) }
       }
-      :resize_and_merge(left, right) => {
-        session.resize(unpaired((left, right)))
+      :resize_and_merge(heights) => {
+        session.resize(heights.layout())
         session.obey(session.sync.leader.other())
         session.merge(session.sync.leader.other())
       }
@@ -338,7 +333,8 @@ test "measuring again with nothing changed has no effect on any later answer" (
 type Elastic = Int where -3 <= it <= 10
 
 test "a report beyond an end has just the effect of that end" (reports: [(Side, Elastic); 30]) {
-  var elastic = Sync(unpaired((8, 8)), tolerance: 0), rigid = Sync(unpaired((8, 8)), tolerance: 0)
+  var elastic = Sync(eight_rows.layout(), tolerance: 0)
+  var rigid = Sync(eight_rows.layout(), tolerance: 0)
   for (side, offset) in reports {
     expect elastic.scrolled(side, offset) == rigid.scrolled(side, offset.clamp(0, 7))
     expect elastic.leader == rigid.leader
@@ -546,12 +542,12 @@ test "nor does it if the layouts on the way discard pairs" (
 
 test "no echo leads while users race with both calls, and with typing" (
   tolerance: Tolerance,
-  rounds: [((Rows, Rows), Side?, [Event<(Rows, Rows)>; 5]); 12],
+  rounds: [(Short, Side?, [Event<Short>; 5]); 12],
 ) {
-  var session = Session(unpaired((8, 8)), tolerance)
+  var session = Session(eight_rows.layout(), tolerance)
   for (heights, typing_in, events) in rounds {
-    session.keep_place(unpaired(heights), typing_in)
-    session.race(events, unpaired)
+    session.keep_place(heights.layout(), typing_in)
+    session.race(events, Short.layout)
   }
 
   session.settle()
@@ -561,18 +557,18 @@ test "no echo leads while users race with both calls, and with typing" (
 // that to happen are in keep_place.tests.
 test "the panes then come to rest in place, if they obey before a call that can't command one" (
   tolerance: Tolerance,
-  rounds: [((Rows, Rows), Side?, [Event<(Rows, Rows)>; 5]); 12],
+  rounds: [(Short, Side?, [Event<Short>; 5]); 12],
 ) {
-  var session = Session(unpaired((8, 8)), tolerance)
+  var session = Session(eight_rows.layout(), tolerance)
   for (heights, typing_in, events) in rounds {
     if typing_in is some(side) {
       if side == session.sync.leader { session.finish(side) } else { session.obey_all(side) }
     }
 
-    session.keep_place(unpaired(heights), typing_in)
+    session.keep_place(heights.layout(), typing_in)
     for event in events {
       if event is :resize(_) { session.obey_all(session.sync.leader) }
-      session.race([event], unpaired)
+      session.race([event], Short.layout)
     }
   }
 
@@ -595,14 +591,14 @@ test "once the panes have answered a change that keeps the place, the user is fo
   tolerance: Tolerance,
   turns: [(Turn, Side?); 30],
 ) {
-  var session = Session(unpaired((8, 8)), tolerance)
+  var session = Session(eight_rows.layout(), tolerance)
   session.excess = each(0, 100)
   for (turn, typing_in) in turns {
     match turn {
       :drag(side, offset) => session.expect_user_is_followed(side, offset)
-      :resize(left, right) => session.keep_place(unpaired((left, right)), typing_in)
-      :resize_and_merge(left, right) => {
-        session.keep_place(unpaired((left, right)), typing_in)
+      :resize(heights) => session.keep_place(heights.layout(), typing_in)
+      :resize_and_merge(heights) => {
+        session.keep_place(heights.layout(), typing_in)
         for side in Side.all {
           session.obey(side)
           session.merge(side)
@@ -619,13 +615,13 @@ test "once the panes have answered a change that keeps the place, the user is fo
 
 test "so is an idle pane's user, whatever changes came before" (
   tolerance: Tolerance,
-  rounds: [([((Rows, Rows), Side?, [Event<(Rows, Rows)>; 3]); 3], Side, Rows); 6],
+  rounds: [([(Short, Side?, [Event<Short>; 3]); 3], Side, Rows); 6],
 ) {
-  var session = Session(unpaired((8, 8)), tolerance)
+  var session = Session(eight_rows.layout(), tolerance)
   for (changes, side, offset) in rounds {
     for (heights, typing_in, events) in changes {
-      session.keep_place(unpaired(heights), typing_in)
-      session.race(events, unpaired)
+      session.keep_place(heights.layout(), typing_in)
+      session.race(events, Short.layout)
     }
 
     session.idle(side)

@@ -1,10 +1,9 @@
 // Switching between a source alone and its preview alone.
 import scrollsync { Layout, Pair, Pane, Region, Side, Sync }
 
-import ../helpers { Tangle, pair, view, wrapped }
+import ../helpers { Tangle, pair, source, view, wrapped }
 import ./reports { expect_no_moves, keep, left, offsets, right, scroll }
 
-fn source(height: Size = 1000) -> Layout { view(List<(Int, Int)>.filled(4, (height, 0))) }
 fn preview() -> Layout { view(List<(Int, Int)>.filled(4, (0, 2000))) }
 fn neither() -> Layout { source(0) }
 
