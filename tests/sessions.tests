@@ -31,6 +31,8 @@ fn Session.new(layout: Layout, tolerance: Tolerance = 0) -> Session {
   Session { layout, tolerance, sync: Sync(layout, tolerance) }
 }
 
+fn Session.real_offset(self, side: Side) -> Int { @panes[Int(side)].offset }
+
 // Like a browser, a pane stays within its document, and only reports a change.
 fn Session.move(edit self, side: Side, wanted: Int, cause: Cause) {
   offset = wanted.clamp(0, @layout.pane(side).max_offset())
@@ -123,7 +125,7 @@ fn Session.stop_at_ends(edit self) {
 
     // Cutting short a scroll that nobody has heard of yet counts as part of that scroll.
     cause = @panes[Int(side)].reports.last()?.cause else :program
-    @move(side, @panes[Int(side)].offset, cause)
+    @move(side, @real_offset(side), cause)
   }
 }
 
@@ -154,6 +156,22 @@ fn Session.is_quiet(self) -> Bool {
   @panes.all(pane => pane.commands.is_empty() and pane.reports.is_empty())
 }
 
+// How far a pane is from where the package takes it to be.
+fn Session.miss(self, side: Side) -> Int { (@real_offset(side) - @sync.offset(side)).abs() }
+
+fn Session.expect_at_rest(self, max_miss: Tolerance) {
+  expect @is_quiet()
+  for side in Side.all { expect @miss(side) <= max_miss }
+}
+
+fn Session.expect_user_is_followed(edit self, side: Side, offset: Int) {
+  before = @real_offset(side)
+  @move(side, offset, :user)
+  @deliver(side)
+  now = @real_offset(side)
+  if now != before { expect @sync.leader == side and @sync.offset(side) == now }
+}
+
 // Both documents begin and end with more than two viewports that they share.
 fn layout_of(sections: [Section], viewport: u8) -> Layout {
   margin: List<Section> = [:matched(255, 255), :matched(255, 255)]
@@ -179,7 +197,7 @@ fn Session.race<Shape>(
   for event in events {
     match event {
       :drag(side, offset) => @move(side, offset, :user)
-      :wheel(side, step) => @move(side, @panes[Int(side)].offset + step, :user)
+      :wheel(side, step) => @move(side, @real_offset(side) + step, :user)
       :obey(side, miss) => @obey(side, miss)
       :merge(side) => @merge(side)
       :repeat(side) => @repeat(side)
@@ -196,14 +214,8 @@ fn Session.play<Shape>(
 ) {
   @race(events, lay_out)
   @settle()
-  for side in Side.all {
-    miss = @panes[Int(side)].offset - @sync.offset(side)
-    if side == @sync.leader {
-      expect miss == 0
-    } else if not @was_user_missed {
-      expect miss.abs() <= @tolerance
-    }
-  }
+  expect @miss(@sync.leader) == 0
+  if not @was_user_missed { @expect_at_rest(max_miss: @tolerance) }
 }
 
 test "however reports race, no echo leads, and the panes come to rest in place" (
@@ -264,10 +276,7 @@ test "whatever came before, an idle pane's user leads, and still no echo does" (
     session.race(events, Short.layout)
     session.idle(side)
     offset = drag else continue
-    before = session.panes[Int(side)].offset
-    session.move(side, offset, :user)
-    session.deliver(side)
-    if session.panes[Int(side)].offset != before { expect session.sync.leader == side }
+    session.expect_user_is_followed(side, offset)
   }
 
   session.play([], Short.layout)
@@ -286,12 +295,7 @@ test "once the panes have answered, every move of the user's leads" (
   measurements = each(1, 2)  // Each pane may have its own handler for a resize.
   for turn in turns {
     match turn {
-      :drag(side, offset) => {
-        before = session.panes[Int(side)].offset
-        session.move(side, offset, :user)
-        session.deliver(side)
-        if session.panes[Int(side)].offset != before { expect session.sync.leader == side }
-      }
+      :drag(side, offset) => { session.expect_user_is_followed(side, offset) }
       :resize(heights) => {
         for _ in 0..measurements { session.resize(heights.layout()) }
       }
@@ -303,9 +307,7 @@ test "once the panes have answered, every move of the user's leads" (
     }
 
     session.settle()
-    for side in Side.all {
-      expect session.panes[Int(side)].offset == session.sync.offset(side)
-    }
+    session.expect_at_rest(max_miss: 0)
   }
 }
 
@@ -366,18 +368,18 @@ test "scrolling a diff pixel by pixel, in either pane by turns, never jumps or r
     })
 
     if side != session.sync.leader and distance != 0 {
-      in_step = session.layout.follower_offset(side, session.panes[Int(side)].offset)
-      lag = (in_step - session.panes[Int(side.other())].offset).abs()
+      in_step = session.layout.follower_offset(side, session.real_offset(side))
+      lag = (in_step - session.real_offset(side.other())).abs()
     }
 
     // It keeps pace, and has half a viewport both to pass its own sections and to make up the lag.
     fastest = 1 + followers_own.ceil_div(100) + lag.ceil_div(100)
     step = Int(distance).sign()
     for _ in 0..Int(distance).abs() {
-      before = session.panes[Int(side.other())].offset
-      session.move(side, session.panes[Int(side)].offset + step, :user)
+      before = session.real_offset(side.other())
+      session.move(side, session.real_offset(side) + step, :user)
       session.settle()
-      expect 0 <= (session.panes[Int(side.other())].offset - before) * step <= fastest
+      expect 0 <= (session.real_offset(side.other()) - before) * step <= fastest
     }
   }
 }
@@ -408,10 +410,10 @@ fn expect_no_jumps(edited: Edited, turns: [(Side, i8)]) {
   var session = Session(edited.layout()), lag = 0
   for (side, distance) in turns {
     (own, other) = (session.layout.pane(side), session.layout.pane(side.other()))
-    start = session.panes[Int(side)].offset
+    start = session.real_offset(side)
     if side != session.sync.leader {
       in_step = session.layout.follower_offset(side, start)
-      lag = max(lag, (in_step - session.panes[Int(side.other())].offset).abs())
+      lag = max(lag, (in_step - session.real_offset(side.other())).abs())
     }
 
     // It has half a viewport for any section and for its lag, unless waiting or an end leaves less.
@@ -422,10 +424,10 @@ fn expect_no_jumps(edited: Edited, turns: [(Side, i8)]) {
 
     step = Int(distance).sign()
     for _ in 0..Int(distance).abs() {
-      before = session.panes[Int(side.other())].offset
-      session.move(side, session.panes[Int(side)].offset + step, :user)
+      before = session.real_offset(side.other())
+      session.move(side, session.real_offset(side) + step, :user)
       session.settle()
-      expect 0 <= (session.panes[Int(side.other())].offset - before) * step <= fastest
+      expect 0 <= (session.real_offset(side.other()) - before) * step <= fastest
     }
   }
 }
@@ -503,9 +505,7 @@ fn Session.resize_and_go_back<Shape: Copy>(
   @keep_place(first)
   @settle()
   expect @whereabouts() == start
-  for side in Side.all {
-    expect (@panes[Int(side)].offset - @sync.offset(side)).abs() <= @tolerance
-  }
+  @expect_at_rest(max_miss: @tolerance)
 }
 
 fn Session.whereabouts(self) -> (Side, Int, Int) {
@@ -573,18 +573,7 @@ test "the panes then come to rest in place, if they obey before a call that can'
   }
 
   session.settle()
-  for side in Side.all {
-    miss = session.panes[Int(side)].offset - session.sync.offset(side)
-    expect session.was_user_missed or miss.abs() <= tolerance
-  }
-}
-
-fn Session.expect_user_is_followed(edit self, side: Side, offset: Int) {
-  before = @panes[Int(side)].offset
-  @move(side, offset, :user)
-  @deliver(side)
-  now = @panes[Int(side)].offset
-  if now != before { expect @sync.leader == side and @sync.offset(side) == now }
+  if not session.was_user_missed { session.expect_at_rest(max_miss: tolerance) }
 }
 
 test "once the panes have answered a change that keeps the place, the user is followed" (
@@ -607,9 +596,7 @@ test "once the panes have answered a change that keeps the place, the user is fo
     }
 
     session.settle()
-    for side in Side.all {
-      expect session.panes[Int(side)].offset == session.sync.offset(side)
-    }
+    session.expect_at_rest(max_miss: 0)
   }
 }
 
@@ -656,9 +643,7 @@ test "however late the panes are, going to pairs ends at the last, and again mov
   last = session.whereabouts()
   session.settle()
   expect session.whereabouts() == last
-  for side in Side.all {
-    expect (session.panes[Int(side)].offset - session.sync.offset(side)).abs() <= tolerance
-  }
+  session.expect_at_rest(max_miss: tolerance)
 }
 
 test "no echo leads while users race with going to pairs, and the panes come to rest in place" (
@@ -677,10 +662,7 @@ test "no echo leads while users race with going to pairs, and the panes come to 
   }
 
   session.settle()
-  for side in Side.all {
-    miss = session.panes[Int(side)].offset - session.sync.offset(side)
-    expect session.was_user_missed or miss.abs() <= tolerance
-  }
+  if not session.was_user_missed { session.expect_at_rest(max_miss: tolerance) }
 }
 
 test "whatever came before, idle panes get to a pair, and each command moves its pane" (
@@ -699,13 +681,11 @@ test "whatever came before, idle panes get to a pair, and each command moves its
     session.settle()
     for side in Side.all { session.idle(side) }
     for command in session.sync.go_to(pair_index, margin) {
-      expect command.offset != session.panes[Int(command.side)].offset
+      expect command.offset != session.real_offset(command.side)
       session.send(command)
     }
 
     session.settle()
-    for side in Side.all {
-      expect (session.panes[Int(side)].offset - session.sync.offset(side)).abs() <= tolerance
-    }
+    session.expect_at_rest(max_miss: tolerance)
   }
 }
