@@ -2,220 +2,12 @@
 import scrollsync { BadRegion, Command, Layout, Pane, Side, Sync }
 
 import ../helpers { Section, Tangle, stack, unpaired, with_pairs_reversed }
-
-// If a user lands on a commanded offset, that can't be told from a merged echo, and the echoes that
-// are then on their way can't be told from the user's next moves. Those are `unclear`.
-type Cause = user | program | unclear
-data Scroll { offset: Int, cause: Cause }
-
-type FakePane {
-  offset: Int = 0,
-  commands: List<Scroll> = [],  // Those that it hasn't carried out yet.
-  reports: List<Scroll> = [],   // Those that haven't arrived yet.
-  last_arrived: Int = 0,
-  ever_sent_to: Set<Int> = Set(),  // Every offset that's within the tolerance of one.
-}
-
-type Tolerance = Int where 0 <= it <= 3
-
-type Session {
-  layout: Layout,
-  tolerance: Tolerance,
-  sync: Sync,
-  panes: List<FakePane> = [FakePane {}, FakePane {}],
-  was_user_missed: Bool = false,  // Whether a user has been taken for an echo or a repeat.
-  excess: Int = 0,                // What a pane adds to a report of its bottom.
-}
-
-fn Session.new(layout: Layout, tolerance: Tolerance = 0) -> Session {
-  Session { layout, tolerance, sync: Sync(layout, tolerance) }
-}
-
-fn Session.real_offset(self, side: Side) -> Int { @panes[Int(side)].offset }
-
-// Like a browser, a pane stays within its document, and only reports a change.
-fn Session.move(edit self, side: Side, wanted: Int, cause: Cause) {
-  offset = wanted.clamp(0, @layout.pane(side).max_offset())
-  edit pane = @panes[Int(side)]
-  if offset != pane.offset { pane.reports.push(Scroll { offset, cause }) }
-  pane.offset = offset
-}
-
-fn Session.send(edit self, given: Command?) {
-  command = given else return
-  @panes[Int(command.side)].commands.push(Scroll { offset: command.offset, cause: :program })
-  @note_sent_to(command.side, command.offset)
-}
-
-fn Session.note_sent_to(edit self, side: Side, offset: Int) {
-  for miss in -@tolerance..=@tolerance { @panes[Int(side)].ever_sent_to.add(offset + miss) }
-}
-
-// A pane may miss the offset that it was sent to, by as much as the tolerance.
-fn Session.obey(edit self, side: Side, miss: Int = 0) {
-  if @panes[Int(side)].commands.is_empty() { return }
-  command = @panes[Int(side)].commands.remove(0)
-  @move(side, command.offset + miss.clamp(-@tolerance, @tolerance), command.cause)
-}
-
-// Reports where a pane is, though it hasn't moved.
-fn Session.repeat(edit self, side: Side) {
-  edit pane = @panes[Int(side)]
-  cause = pane.reports.last()?.cause else :program
-  pane.reports.push(Scroll { offset: pane.offset, cause })
-}
-
-// Merges a pane's two oldest reports into one.
-fn Session.merge(edit self, side: Side) {
-  edit reports = @panes[Int(side)].reports
-  if reports.size >= 2 { _ = reports.remove(0) }
-}
-
-fn Session.deliver(edit self, side: Side) {
-  edit pane = @panes[Int(side)]
-  if pane.reports.is_empty() { return }
-  report = pane.reports.remove(0)
-  limit = @layout.pane(side).max_offset()
-  has_moved = min(report.offset, limit) != min(pane.last_arrived, limit)
-  looks_commanded =
-    pane.ever_sent_to.has(report.offset) or pane.ever_sent_to.has(min(report.offset, limit))
-
-  // A user who undoes a command before it's reported can't be told from a repeated report.
-  if report.cause is :user and report.offset == pane.last_arrived { @was_user_missed = true }
-  pane.last_arrived = report.offset
-
-  leader = @sync.leader
-  command = @sync.scrolled(side, report.offset + if report.offset == limit { @excess } else { 0 })
-  match report.cause {
-    :program => expect @sync.leader == leader
-    :user | :unclear if looks_commanded => {
-      is_followed = @sync.leader == side and @sync.offset(side) == min(report.offset, limit)
-      if not is_followed { @was_user_missed = true }
-      mark_unclear(edit pane.commands)
-      mark_unclear(edit pane.reports)
-    }
-    :user | :unclear => expect @sync.leader == if has_moved { side } else { leader }
-  }
-
-  @send(command)
-}
-
-fn mark_unclear(edit scrolls: List<Scroll>) {
-  for edit scroll in scrolls {
-    if scroll.cause is :program { scroll.cause = :unclear }
-  }
-}
-
-fn Session.resize(edit self, layout: Layout) {
-  @layout = layout
-  command = @sync.set_layout(layout)
-  @send(command)
-  @stop_at_ends()
-}
-
-fn Session.keep_place(edit self, layout: Layout, typing_in: Side? = none) {
-  @layout = layout
-  for command in @sync.keep_place(layout, typing_in: typing_in) { @send(command) }
-  @stop_at_ends()
-}
-
-fn Session.stop_at_ends(edit self) {
-  for side in Side.all {
-    @note_sent_to(side, @layout.pane(side).max_offset())
-
-    // Cutting short a scroll that nobody has heard of yet counts as part of that scroll.
-    cause = @panes[Int(side)].reports.last()?.cause else :program
-    @move(side, @real_offset(side), cause)
-  }
-}
-
-fn Session.obey_all(edit self, side: Side) {
-  while not @panes[Int(side)].commands.is_empty() { @obey(side) }
-}
-
-fn Session.finish(edit self, side: Side) {
-  @obey_all(side)
-  while not @panes[Int(side)].reports.is_empty() { @deliver(side) }
-}
-
-// Once a pane is said to be idle, its earlier commands no longer excuse missing its user.
-fn Session.idle(edit self, side: Side) {
-  @finish(side)
-  @sync.idle(side)
-  @panes[Int(side)].ever_sent_to = Set()
-}
-
-// Each pane finishes what it has, which may command the other. With no feedback, all is then quiet
-// once the first has answered the second's commands.
-fn Session.settle(edit self) {
-  for side in [Side.left, Side.right, Side.left] { @finish(side) }
-  expect @is_quiet()
-}
-
-fn Session.is_quiet(self) -> Bool {
-  @panes.all(pane => pane.commands.is_empty() and pane.reports.is_empty())
-}
-
-// How far a pane is from where the package takes it to be.
-fn Session.miss(self, side: Side) -> Int { (@real_offset(side) - @sync.offset(side)).abs() }
-
-fn Session.expect_at_rest(self, max_miss: Tolerance) {
-  expect @is_quiet()
-  for side in Side.all { expect @miss(side) <= max_miss }
-}
-
-fn Session.expect_user_is_followed(edit self, side: Side, offset: Int) {
-  before = @real_offset(side)
-  @move(side, offset, :user)
-  @deliver(side)
-  now = @real_offset(side)
-  if now != before { expect @sync.leader == side and @sync.offset(side) == now }
-}
+import ./fake_panes { Event, Session, Tolerance }
 
 // Both documents begin and end with more than two viewports that they share.
 fn layout_of(sections: [Section], viewport: u8) -> Layout {
   margin: List<Section> = [:matched(255, 255), :matched(255, 255)]
   stack(margin + sections + margin, viewport, viewport).layout()
-}
-
-type Miss = Int where -3 <= it <= 3
-
-type Event<Shape> =
-  | drag(Side, u16)
-  | wheel(Side, i8)
-  | obey(Side, Miss)
-  | merge(Side)
-  | repeat(Side)
-  | deliver(Side)
-  | resize(Shape)
-
-fn Session.race<Shape>(
-  edit self,
-  events: [Event<Shape>],
-  lay_out: fn(Shape) -> Layout fails BadRegion,
-) {
-  for event in events {
-    match event {
-      :drag(side, offset) => @move(side, offset, :user)
-      :wheel(side, step) => @move(side, @real_offset(side) + step, :user)
-      :obey(side, miss) => @obey(side, miss)
-      :merge(side) => @merge(side)
-      :repeat(side) => @repeat(side)
-      :deliver(side) => @deliver(side)
-      :resize(shape) => @resize(lay_out(shape))
-    }
-  }
-}
-
-fn Session.play<Shape>(
-  edit self,
-  events: [Event<Shape>],
-  lay_out: fn(Shape) -> Layout fails BadRegion,
-) {
-  @race(events, lay_out)
-  @settle()
-  expect @miss(@sync.leader) == 0
-  if not @was_user_missed { @expect_at_rest(max_miss: @tolerance) }
 }
 
 test "however reports race, no echo leads, and the panes come to rest in place" (
@@ -478,38 +270,34 @@ test "reports that are mistaken for echoes don't start a feedback loop" {
 }
 
 // Nobody scrolls here, so no report may have any effect.
-fn Session.resize_and_go_back<Shape: Copy>(
-  edit self,
+fn resize_and_go_back<Shape: Copy>(
+  edit session: Session,
   drags: [(Side, u8)],
   events: [Event<Shape>],
   lay_out: fn(Shape) -> Layout fails BadRegion,
 ) {
   for (side, offset) in drags {
-    @move(side, Int(offset) % (@layout.pane(side).max_offset() + 1), :user)
-    @settle()
+    session.move(side, Int(offset) % (session.layout.pane(side).max_offset() + 1), :user)
+    session.settle()
   }
 
-  (first, start) = (copy @layout, @whereabouts())
+  (first, start) = (copy session.layout, session.whereabouts())
   for event in events {
     match event {
-      :drag(_, _) | :wheel(_, _) => @keep_place(first)
-      :resize(shape) => @keep_place(lay_out(shape))
+      :drag(_, _) | :wheel(_, _) => session.keep_place(first)
+      :resize(shape) => session.keep_place(lay_out(shape))
       else => {
-        before = @whereabouts()
-        @race([event], lay_out)
-        expect @whereabouts() == before
+        before = session.whereabouts()
+        session.race([event], lay_out)
+        expect session.whereabouts() == before
       }
     }
   }
 
-  @keep_place(first)
-  @settle()
-  expect @whereabouts() == start
-  @expect_at_rest(max_miss: @tolerance)
-}
-
-fn Session.whereabouts(self) -> (Side, Int, Int) {
-  (@sync.leader, @sync.offset(:left), @sync.offset(:right))
+  session.keep_place(first)
+  session.settle()
+  expect session.whereabouts() == start
+  session.expect_at_rest(max_miss: session.tolerance)
 }
 
 // The same pairs at other heights. They're given from the bottom up, and any may be folded away.
@@ -527,7 +315,7 @@ test "resizing and going back loses nothing, however late the panes are" (
   events: [Event<Rewrapped>; 60],
 ) {
   var session = Session(first.layout(), tolerance)
-  session.resize_and_go_back(drags, events, rewrapped => rewrapped.layout())
+  resize_and_go_back(edit session, drags, events, rewrapped => rewrapped.layout())
 }
 
 test "nor does it if the layouts on the way discard pairs" (
@@ -537,7 +325,7 @@ test "nor does it if the layouts on the way discard pairs" (
   events: [Event<Tangle>; 60],
 ) {
   var session = Session(first.layout(), tolerance)
-  session.resize_and_go_back(drags, events, tangle => tangle.layout())
+  resize_and_go_back(edit session, drags, events, tangle => tangle.layout())
 }
 
 test "no echo leads while users race with both calls, and with typing" (
@@ -617,10 +405,6 @@ test "so is an idle pane's user, whatever changes came before" (
 }
 
 type PairIndex = Int where 0 <= it < 5
-
-fn Session.go_to(edit self, pair_index: PairIndex, margin: Rows) {
-  for command in @sync.go_to(pair_index, margin) { @send(command) }
-}
 
 test "however late the panes are, going to pairs ends at the last, and again moves nothing" (
   shape: Rewrapped,
