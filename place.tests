@@ -21,7 +21,7 @@ test "the top and the bottom stay so, and a place beyond the end is cut short" {
   expect moved(3500, wrapped(500)) == 1600
 }
 
-test "a pane that can't scroll is at its top" {
+test "an offset of 0 is the top, even if it's also the bottom" {
   (before, after) = (wrapped(100), wrapped(1000))
   expect Place.taken(before, :left, 0, surviving_edges(before, after, unmoved)) == :top
 }

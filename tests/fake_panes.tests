@@ -105,7 +105,7 @@ fn mark_unclear(edit scrolls: List<Scroll>) {
   }
 }
 
-pub fn Session.resize(edit self, layout: Layout) {
+pub fn Session.set_layout(edit self, layout: Layout) {
   @layout = layout
   command = @sync.set_layout(layout)
   @send(command)
@@ -203,7 +203,7 @@ pub fn Session.race<Shape>(
       :merge(side) => @merge(side)
       :repeat(side) => @repeat(side)
       :deliver(side) => @deliver(side)
-      :resize(shape) => @resize(lay_out(shape))
+      :resize(shape) => @set_layout(lay_out(shape))
     }
   }
 }

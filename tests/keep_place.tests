@@ -101,7 +101,7 @@ test "places are taken afresh once either pane is scrolled" {
   }
 }
 
-test "or once the old call is given a changed layout" {
+test "or once `set_layout` is given a changed layout" {
   var sync = scrolled_to(:left, 1501, right(3202))
   expect_kept(edit sync, wrapped(500), [left(750), right(3600)])
   expect sync.set_layout(wrapped(2000)) == right(750)
@@ -129,8 +129,8 @@ fn out_of_step() -> Sync {
 }
 
 test "a follower that's out of step stays put, and comes into step as the user scrolls on" {
-  var sync = out_of_step(), by_old_call = out_of_step()
-  expect by_old_call.set_layout(around_section(6100)) == right(2606)
+  var sync = out_of_step(), by_set_layout = out_of_step()
+  expect by_set_layout.set_layout(around_section(6100)) == right(2606)
   expect_kept(edit sync, around_section(6100), [])
   scroll(edit sync, :left, 1602, right(1718))
 }
@@ -177,7 +177,7 @@ test "echoes and stops that are several layouts late are no moves, and lose no p
   expect_kept(edit sync, wrapped(1000), [left(3000), right(6250)])
 }
 
-test "nor are they moves once the old call has had a turn" {
+test "nor are they moves once `set_layout` has had a turn" {
   var sync = after_wide_and_narrow()
   _ = sync.set_layout(wrapped(2100))
   expect_no_moves(edit sync, [left(1600), left(1500), left(6000)])

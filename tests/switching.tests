@@ -254,9 +254,9 @@ test "whatever I was shown before I scrolled, the other pane opens at the text t
 data Change { is_shown: [Bool; 2], turn: Rows? }
 
 // The pairs of a pane that's hidden don't cross, so each view keeps other pairs, in another order.
-type Session { tangle: Tangle, sync: Sync, turn: Size = 0, height: Size = 20 }
+type Switcher { tangle: Tangle, sync: Sync, turn: Size = 0, height: Size = 20 }
 
-fn Session.show(edit self, change: Change) {
+fn Switcher.show(edit self, change: Change) {
   old_turn = @turn
   @turn = change.turn else old_turn
   (has_left, has_right) = (change.is_shown[0], change.is_shown[1])
@@ -279,7 +279,7 @@ fn Session.show(edit self, change: Change) {
 // It may hide one pane first, and show the other in a later change.
 data Switch { is_in_two_steps: Bool, turns: (Rows?, Rows?) }
 
-fn Session.switch_to(edit self, side: Side, how: Switch) {
+fn Switcher.switch_to(edit self, side: Side, how: Switch) {
   if how.is_in_two_steps {
     @show(Change { is_shown: [false, false], turn: how.turns.0 })
   }
@@ -293,26 +293,26 @@ test "whatever came before, and whichever pairs each view keeps, switching back 
   tangle: Tangle,
   rounds: [([Step; 3], Side, [Switch; 4]); 6],
 ) {
-  var session = Session { tangle, sync: Sync(tangle.layout()) }
+  var switcher = Switcher { tangle, sync: Sync(tangle.layout()) }
   for (steps, side, switches) in rounds {
     for step in steps {
       match step {
-        :drag(dragged, offset) => _ = session.sync.scrolled(dragged, 2 * offset)
-        :show(change) => session.show(change)
-        :resize(is_shown) => session.show(Change { is_shown, turn: none })
+        :drag(dragged, offset) => _ = switcher.sync.scrolled(dragged, 2 * offset)
+        :show(change) => switcher.show(change)
+        :resize(is_shown) => switcher.show(Change { is_shown, turn: none })
         :rewrap(next, change) => {
           // If pairs only traded places, a switch back could be going back, which outranks it.
-          session.height += 1
-          session.tangle = next
-          session.show(change)
+          switcher.height += 1
+          switcher.tangle = next
+          switcher.show(change)
         }
       }
     }
 
     var seen = List<(Int, Int)>()
     for at, how in switches {
-      session.switch_to(if at % 2 == 0 { side } else { side.other() }, how)
-      seen.push(offsets(session.sync))
+      switcher.switch_to(if at % 2 == 0 { side } else { side.other() }, how)
+      seen.push(offsets(switcher.sync))
     }
 
     expect seen[2..] == seen[..2]

@@ -35,10 +35,10 @@ test "once the panes have answered, every move of the user's leads" (
     match turn {
       :drag(side, offset) => { session.expect_user_is_followed(side, offset) }
       :resize(heights) => {
-        for _ in 0..measurements { session.resize(heights.layout()) }
+        for _ in 0..measurements { session.set_layout(heights.layout()) }
       }
       :resize_and_merge(heights) => {
-        session.resize(heights.layout())
+        session.set_layout(heights.layout())
         session.obey(session.sync.leader.other())
         session.merge(session.sync.leader.other())
       }
