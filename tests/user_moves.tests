@@ -33,7 +33,7 @@ test "once the panes have answered, every move of the user's leads" (
   measurements = each(1, 2)  // Each pane may have its own handler for a resize.
   for turn in turns {
     match turn {
-      :drag(side, offset) => { session.expect_user_is_followed(side, offset) }
+      :drag(side, offset) => session.expect_user_is_followed(side, offset)
       :resize(heights) => {
         for _ in 0..measurements { session.set_layout(heights.layout()) }
       }
