@@ -2,13 +2,12 @@
 // each kept pair, and then the documents' bottom.
 
 // Where a pair comes among those that its layout keeps, counting from 0. The documents' top counts
-// as the bottom of rank -1, and their bottom as the top of the rank after the last. No list is
-// longer than this limit.
-internal type Rank = Int where -1 <= it <= 1 << 48
+// as the bottom of rank -1, and their bottom as the top of the rank after the last.
+internal type Rank = Int where -1 <= it <= 1 << 56
 
 internal const first_edge = 0
 
-internal fn last_edge(kept_count: Rank) -> Int { top_edge(kept_count) }
+internal fn last_edge(kept_count: Size) -> Int { top_edge(kept_count) }
 
 internal fn top_edge(rank: Rank) -> Int { 2 * rank + 1 }
 

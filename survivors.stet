@@ -134,7 +134,8 @@ fn Listing.ranked(self, layout: Layout) -> List<Size> {
 // An edge that survives, by its number in each layout.
 internal data Edge { was: Size, now: Size }
 
-type KeptRank = Rank where it >= 0
+// The rank of a real pair. No list is longer than this, so the numbers of its edges fit in a Size.
+type KeptRank = Rank where 0 <= it <= 1 << 48
 
 // Returns the documents' top, the top and bottom of each survivor in order, and the documents'
 // bottom.
