@@ -1,6 +1,6 @@
 // What a Sync remembers from one change of layout to the next, until the user scrolls.
 import ./change { Change }
-import ./places { Places }
+import ./places { Placement, Places }
 import ./position { Position }
 import ./resizes { Start, start_after }
 import ./survivors { Listing, surviving_edges }
@@ -53,18 +53,22 @@ internal fn Memory.carry_through(edit self, change: Change) -> Position {
 
   // Going back outranks both the places and the views.
   back = start?.way_back(change, listing)
-  to = back?.placement else {
-    edges = surviving_edges(change.before, change.after, change.old_indexes, listing, new_listing)
-    places.after(change, edges, views)
+  is_back_at_start = back is some(way) and way.is_complete
+  Placement { position, places: new_places } = match take back {
+    some(way) => way.placement
+    none => {
+      edges = surviving_edges(change.before, change.after, change.old_indexes, listing, new_listing)
+      places.after(change, edges, views)
+    }
   }
 
   self = Memory {
     is_leader_placed: true,
-    places: to.places,
+    places: new_places,
     listing: new_listing,
-    start: start_after(start, change, back, places, listing),
+    start: if is_back_at_start { none } else { start_after(start, change, places, listing) },
     views: views.after(change),
   }
 
-  to.position
+  position
 }

@@ -49,15 +49,14 @@ fn Start.has_lost(self, place: Place, layout: Layout, listing: Listing) -> Bool 
 }
 
 // Returns where resizes count from after a change, given the places and the listing from before it.
-// A run begins at its first resize. It ends at any other change, or when going back is complete.
+// A run begins at its first resize, and any other kind of change ends it.
 internal fn start_after(
   take start: Start?,
   change: Change,
-  back: WayBack?,
   places: Places,
   listing: Listing,
 ) -> Start? {
-  if not change.is_resize() or (back is some(way) and way.is_complete) { return none }
+  if not change.is_resize() { return none }
   if start is not none { return start }
 
   placement = Placement { position: change.from, places }
